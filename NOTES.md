@@ -1,0 +1,16 @@
+# Notes
+
+## Open questions about the spec
+- Does a gem that touches a face stay within it? We say yes. A planner who needs an allowance for the saw gives a gem that's larger by that much.
+- Which face "blocks" a gem that crosses several? We name the first in the crystal's list of faces, which needn't be the one that's crossed farthest.
+- "Widths" is read as the width along a direction that the caller gives, and not the least width over all directions.
+- A placement is read as a shift by whole units. A gem that's turned or scaled is another shape.
+
+## Rules that must always hold
+1. No corner of my shape is farther along a direction than the extreme corner that I'm given, and that corner is one of mine.
+2. A placement is never approved if any part of the gem is outside any face of the crystal.
+3. A placement that fits is never refused, and the face that I'm told blocks the gem really does.
+4. No answer is rounded or overflows, however large my coordinates and directions are.
+5. A width is exactly the gap between the two planes that hold my shape along that direction.
+6. Finding an extreme corner takes a few steps, even on a huge shape, or one where thousands of edges meet at a tip.
+7. A dent among the corners that I give is never filled in without my asking.
