@@ -1,0 +1,67 @@
+// Points, directions and the exact arithmetic on them.
+
+must not panic
+
+// The limit is what lets the normal of any face fit in 64 bits. It's a meter, in nanometers.
+pub const max_coordinate = 1_000_000_000
+
+pub type Coordinate = i32 where -max_coordinate <= it <= max_coordinate
+
+pub data Point { x: Coordinate, y: Coordinate, z: Coordinate }
+
+// Returns none if a coordinate is out of range.
+pub fn Point.of(x: Int, y: Int, z: Int) -> Point? {
+  claim (result is some(point) and point.x == x and point.y == y and point.z == z)
+    == (max(max(x, y), z) <= max_coordinate and min(min(x, y), z) >= -max_coordinate)
+
+  Point { x: try Coordinate.of(x), y: try Coordinate.of(y), z: try Coordinate.of(z) }
+}
+
+// Any Int that can be negated.
+pub type Component = Int where it > Int.min_value()
+
+// A direction needn't have a length of 1.
+pub data Direction { x: Component, y: Component, z: Component } where x != 0 or y != 0 or z != 0
+
+// Returns none if all three numbers are 0, or if one of them is the lowest Int.
+pub fn Direction.of(x: Int, y: Int, z: Int) -> Direction? {
+  claim (result is some(direction) and direction.x == x and direction.y == y and direction.z == z)
+    == (min(min(x, y), z) > Int.min_value() and (x != 0 or y != 0 or z != 0))
+
+  if x == 0 and y == 0 and z == 0 { return none }
+  Direction { x: try Component.of(x), y: try Component.of(y), z: try Component.of(z) }
+}
+
+pub fn Direction.opposite(self) -> Direction { Direction { x: -@x, y: -@y, z: -@z } }
+
+// This is rounded, so no verdict may depend on it.
+pub fn Direction.length(self) -> F64 {
+  (F64(@x).powi(2) + F64(@y).powi(2) + F64(@z).powi(2)).sqrt()
+}
+
+const max_height: i128 = 1 << 95
+
+pub type Height = i128 where -max_height < it < max_height
+
+// How far along the direction a point is, times the direction's length.
+pub inline fn Direction.height(self, point: Point) -> Height {
+  claim result == @x * point.x + @y * point.y + @z * point.z
+
+  i128(@x) * point.x + i128(@y) * point.y + i128(@z) * point.z
+}
+
+type Gap = Int where -2 * max_coordinate <= it <= 2 * max_coordinate
+
+// The way from one point to another.
+pub data Edge { x: Gap, y: Gap, z: Gap }
+
+pub fn edge(from: Point, to: Point) -> Edge {
+  Edge { x: Int(to.x) - from.x, y: Int(to.y) - from.y, z: Int(to.z) - from.z }
+}
+
+// The side from which a, b and c run counterclockwise, or none if they're on one line.
+pub fn normal_of(a: Point, b: Point, c: Point) -> Direction? {
+  u = edge(a, b)
+  v = edge(a, c)
+  Direction.of(u.y * v.z - u.z * v.y, u.z * v.x - u.x * v.z, u.x * v.y - u.y * v.x)
+}
