@@ -1,0 +1,48 @@
+// Shapes to test with.
+
+import random
+import ../geometry/space { Direction, Point, max_coordinate }
+
+pub fn point(x: Int, y: Int, z: Int) -> Point { Point.of(x, y, z) else panic("out of range") }
+
+pub fn direction(x: Int, y: Int, z: Int) -> Direction {
+  Direction.of(x, y, z) else panic("not a direction")
+}
+
+// On a small grid, many points are repeated, in line or in one plane. The grid can also be
+// stretched to the limits of the coordinates, and its points nudged so that they only nearly line
+// up.
+pub type Spread = tight | stretched | nudged | anywhere
+
+pub fn scatter(seed: Int, count: Int, spread: Spread) -> List<Point> {
+  var rng = random.new(seed)
+  List.filled_by(count, _ => {
+    point(coordinate(edit rng, spread), coordinate(edit rng, spread), coordinate(edit rng, spread))
+  })
+}
+
+fn coordinate(edit rng: random.Rng, spread: Spread) -> Int {
+  step = rng.below(5) - 2
+  match spread {
+    :tight => step
+    :stretched => step * (max_coordinate / 2)
+    :nudged => step * (max_coordinate / 2 - 1) + rng.below(3) - 1
+    :anywhere => rng.below(2 * max_coordinate + 1) - max_coordinate
+  }
+}
+
+pub fn box(x: Int, y: Int, z: Int) -> List<Point> {
+  List.filled_by(8, i => point(x * (i & 1), y * ((i >> 1) & 1), z * (i >> 2)))
+}
+
+// Points near a sphere. If it's large, they're all corners.
+pub fn ball(seed: Int, count: Int, radius: Int) -> List<Point> {
+  var rng = random.new(seed)
+  List.filled_by(count, _ => {
+    (x, y, z) = (rng.normal(), rng.normal(), rng.normal())
+    scale = F64(radius) / (x * x + y * y + z * z).sqrt()
+    point(rounded(x * scale), rounded(y * scale), rounded(z * scale))
+  })
+}
+
+fn rounded(x: F64) -> Int { x.round().to_int() else panic("not finite") }
