@@ -1,0 +1,56 @@
+import ../tests/plain
+import ../tests/samples { Spread, box, scatter }
+
+type Count = Int where 4 <= it <= 24
+
+test "a box has six faces of four corners, and no diagonals" {
+  points = box(2, 3, 4)
+  hull = Hull.of(points) else panic("flat")
+  expect faces_of(hull, points).map(face => face.corners.size) == [4, 4, 4, 4, 4, 4]
+  expect Skeleton.of(hull, points).around(0).sorted() == [1, 2, 4]
+}
+
+test "only true corners count as corners" (seed: Int, count: Count, spread: Spread) {
+  points = scatter(seed, count, spread)
+  skeleton = Skeleton.of(Hull.of(points) else return, points)
+  var found = List<Point>()
+  for at, point in points {
+    if skeleton.is_corner(at) { found.push(point) }
+  }
+
+  expected = plain.corners(points)
+  expect Set.of(found) == expected and found.size == expected.size
+}
+
+test "neighbors are joined by edges, and come in order" (seed: Int, count: Count, spread: Spread) {
+  points = plain.corners(scatter(seed, count, spread)).keys()
+  skeleton = Skeleton.of(Hull.of(points) else return, points)
+  planes = plain.faces(points)
+  for at, corner in points {
+    around = skeleton.around(at).map(neighbor => points[neighbor])
+    expect Set.of(around) == Set.of(points.filter(p => plain.are_neighbors(planes, corner, p)))
+    for i, neighbor in around {
+      next = around[(i + 1) % around.size]
+      expect planes.any(plane => plane.has(corner) and plane.has(neighbor) and plane.has(next))
+    }
+  }
+}
+
+test "the faces are those of the plain version" (seed: Int, count: Count, spread: Spread) {
+  points = plain.corners(scatter(seed, count, spread)).keys()
+  faces = faces_of(Hull.of(points) else return, points)
+  planes = plain.faces(points)
+  expect faces.size == planes.size and Set.of(faces.map(plane_of)) == planes
+  for face in faces {
+    ring = face.corners
+    expect Set.of(ring) == Set.of(points.filter(point => plane_of(face).has(point)))
+    for i, corner in ring {
+      turn = plain.normal(corner, ring[(i + 1) % ring.size], ring[(i + 2) % ring.size])
+      expect plain.dot(turn, plain.of_direction(face.normal)) > 0
+    }
+  }
+}
+
+fn plane_of(face: Face) -> plain.Plane {
+  plain.Plane { normal: plain.of_direction(face.normal), offset: face.offset }
+}
