@@ -1,5 +1,6 @@
 // Shapes to test with.
 
+import math { tau }
 import random
 import ../geometry/space { Direction, Point, max_coordinate }
 
@@ -42,6 +43,30 @@ pub fn ball(seed: Int, count: Int, radius: Int) -> List<Point> {
     (x, y, z) = (rng.normal(), rng.normal(), rng.normal())
     scale = F64(radius) / (x * x + y * y + z * z).sqrt()
     point(rounded(x * scale), rounded(y * scale), rounded(z * scale))
+  })
+}
+
+// A regular polygon that's as large as the coordinates allow.
+pub fn circle(sides: Int, z: Int) -> List<Point> {
+  List.filled_by(sides, i => {
+    angle = tau * F64(i) / F64(sides)
+    radius = F64(max_coordinate)
+    point(rounded(radius * angle.cos()), rounded(radius * angle.sin()), z)
+  })
+}
+
+// The tip is a neighbor of every other corner.
+pub fn cone(sides: Int) -> List<Point> {
+  circle(sides, max_coordinate) + [point(0, 0, -max_coordinate)]
+}
+
+pub fn prism(sides: Int) -> List<Point> { circle(sides, -1000) + circle(sides, 1000) }
+
+// Whichever corners are dropped, the two at the ends are neighbors of all the rest.
+pub fn twisted_curve(count: Int) -> List<Point> {
+  List.filled_by(count, i => {
+    t = i - count / 2
+    point(t * 1_000_000, t * t * 1000, t * t * t)
   })
 }
 

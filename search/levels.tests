@@ -1,0 +1,24 @@
+import ../tests/plain
+import ../tests/samples { ball, cone, prism, twisted_curve }
+
+fn levels_of(points: [Point]) -> List<Level> {
+  simplify(Hull.of(points) else panic("flat"), points)
+}
+
+test "each level drops some corners, and no two that are neighbors" {
+  points = each(ball(1, 36, 1_000_000), cone(30), prism(16), twisted_curve(30))
+  levels = levels_of(points)
+  expect levels[0].corners.size == points.size and levels.size > 1
+  for at in 1..levels.size {
+    (fine, coarse) = (levels[at - 1].corners, levels[at].corners)
+    dropped = fine.filter(corner => not coarse.has(corner)).map(corner => points[corner])
+    expect dropped.size > 0 and dropped.size == fine.size - coarse.size
+    planes = plain.faces(fine.map(corner => points[corner]))
+    expect dropped.all(a => dropped.all(b => not plain.are_neighbors(planes, a, b)))
+  }
+}
+
+test "a thousand corners need few levels" {
+  points = each(ball(1, 1000, 1_000_000_000), cone(1000), prism(500), twisted_curve(1000))
+  expect levels_of(points).size <= 16
+}
