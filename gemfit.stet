@@ -4,6 +4,8 @@
 pub module
 
 import ./geometry/space
+import ./geometry/surface
+import ./shape
 
 pub type Height = space.Height
 
@@ -14,3 +16,7 @@ pub const max_coordinate = space.max_coordinate
 pub type Coordinate = space.Coordinate
 pub type Point = space.Point
 pub type Direction = space.Direction
+
+pub type Shape = shape.Shape
+pub type ShapeError = shape.ShapeError
+pub type Face = surface.Face

@@ -54,3 +54,8 @@ pub fn corners(points: [Point]) -> Set<Point> {
 pub fn are_neighbors(planes: Set<Plane>, a: Point, b: Point) -> Bool {
   a != b and planes.count(plane => plane.has(a) and plane.has(b)) >= 2
 }
+
+// How far along the direction the farthest of the points is.
+pub fn reach(points: [Point], direction: Triple) -> i128 {
+  points.map(point => dot(direction, of_point(point))).max() else panic("no points")
+}

@@ -1,0 +1,84 @@
+// The levels of a shape, packed for finding its extreme corner in any direction.
+//
+// Suppose that a corner is extreme in one level. In the next finer level, either it still is, or
+// just one of its neighbors is higher, and that one is extreme. Such a neighbor has to be one of
+// those that the coarser level dropped. So each corner has one list, of its dropped neighbors from
+// the coarsest level to the finest. A search reads a list until it meets a higher corner, goes on
+// with that corner's list, and stops when a list runs out. It never needs to know its level.
+
+import ../geometry/space { Direction, Point }
+import ./levels { Level }
+
+// The link is where this corner's own list starts, or else `end_of_list`. The corner is stored here
+// and not looked up, so that a list is read straight through, four entries to a cache line.
+data Entry { corner: Point, link: i32 }
+
+const end_of_list: i32 = -1
+
+pub type Hierarchy { top: List<Entry>, entries: List<Entry> } where top.size > 0
+
+pub fn Hierarchy.extreme(self, direction: Direction) -> Point {
+  var best = @top[0], best_height = direction.height(best.corner)
+  for entry in @top[1..] {
+    height = direction.height(entry.corner)
+    if height > best_height { (best, best_height) = (entry, height) }
+  }
+
+  var at = Int(best.link)
+  loop {
+    entry = @entries[at]
+    if entry.link == end_of_list { return best.corner }
+    height = direction.height(entry.corner)
+    if height > best_height {
+      (best, best_height, at) = (entry, height, Int(entry.link))
+    } else {
+      at += 1
+    }
+  }
+}
+
+// The levels run from the whole shape to the simplest one.
+pub fn Hierarchy.pack(levels: [Level], points: [Point]) -> Hierarchy {
+  // Until every list has its place, a link is the corner's position in `points`.
+  var lists = List.filled(points.size, List<Entry>())
+  var top = levels[levels.size - 1].corners.map(corner => unplaced_entry(points, corner))
+  var coarsest_first = copy levels[levels.size - 1].corners
+  for level in reverse levels {
+    for at, corner in level.corners {
+      if level.is_dropped[at] {
+        coarsest_first.push(corner)
+        continue
+      }
+
+      for neighbor in level.skeleton.around(at) {
+        if level.is_dropped[neighbor] {
+          lists[corner].push(unplaced_entry(points, level.corners[neighbor]))
+        }
+      }
+    }
+  }
+
+  // The lists that most searches read are kept together, and the empty ones share the first entry.
+  end = Entry { corner: points[0], link: end_of_list }
+  var entries: List<Entry> = [end], starts = List.filled(points.size, i32(0))
+  for corner in coarsest_first {
+    if lists[corner].is_empty() { continue }
+    starts[corner] = i32(entries.size)
+    entries.extend(lists[corner])
+    entries.push(end)
+  }
+
+  place_links(edit top, starts)
+  place_links(edit entries, starts)
+  Hierarchy { top, entries }
+}
+
+fn unplaced_entry(points: [Point], corner: u32) -> Entry {
+  Entry { corner: points[corner], link: i32(corner) }
+}
+
+fn place_links(edit entries: [Entry], starts: [i32]) {
+  for edit entry in entries {
+    if entry.link >= 0 { entry.link = starts[entry.link] }
+  }
+}

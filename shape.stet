@@ -1,0 +1,64 @@
+// A convex shape, and what can be asked of it alone.
+
+import ./geometry/hull { Hull }
+import ./geometry/space { Direction, Point }
+import ./geometry/surface { Face, Skeleton, faces_of }
+import ./search/hierarchy { Hierarchy }
+import ./search/levels { simplify }
+
+// Nothing about a shape depends on the order in which its points were given.
+pub type Shape {
+  // Sorted by x, then y, then z.
+  pub readonly corners: List<Point>,
+  pub readonly faces: List<Face>,
+  // How many corners each level has, from the whole shape to the simplest.
+  pub readonly level_sizes: List<Int>,
+  hierarchy: Hierarchy,
+}
+
+pub type ShapeError = flat | not_a_corner(Point)
+
+ShapeError is Shown {
+  fn text(self) -> Text {
+    match self {
+      :flat => "the points all lie in one plane, so they enclose nothing"
+      :not_a_corner(point) => "{point} isn't a corner of a convex shape with the other points"
+    }
+  }
+}
+
+// The convex shape that has exactly these corners, which may be repeated. Any other point is
+// refused, since it may be the bottom of a dent that a gem would then be allowed to fill.
+pub fn Shape.new(corners: [Point]) -> Shape fails ShapeError {
+  shape = Shape.hull_of(corners)
+  kept = Set.of(shape.corners)
+  if corners.first_where(point => not kept.has(point)) is some(lost) { fail :not_a_corner(lost) }
+  shape
+}
+
+// The smallest convex shape that holds all of these points. It fills in any dents.
+pub fn Shape.hull_of(points: [Point]) -> Shape fails ShapeError {
+  var distinct = points.sorted_by(point => (point.x, point.y, point.z))
+  distinct.dedup()
+  var hull = Hull.of(distinct) else fail :flat
+  skeleton = Skeleton.of(hull, distinct)
+  var corners = List<Point>()
+  for at, point in distinct {
+    if skeleton.is_corner(at) { corners.push(point) }
+  }
+
+  if corners.size < distinct.size {
+    hull = Hull.of(corners) else panic("a hull's corners have the same volume")
+  }
+
+  levels = simplify(hull, corners)
+  Shape {
+    faces: faces_of(hull, corners),
+    level_sizes: levels.map(level => level.corners.size),
+    hierarchy: Hierarchy.pack(levels, corners),
+    corners,
+  }
+}
+
+// A corner that's as far along the direction as any other.
+pub fn Shape.extreme(self, direction: Direction) -> Point { @hierarchy.extreme(direction) }
