@@ -7,15 +7,24 @@
 // with that corner's list, and stops when a list runs out. It never needs to know its level.
 
 import ../geometry/space { Direction, Point }
+import ./fan { Fan }
 import ./levels { Level }
 
-// The link is where this corner's own list starts, or else `end_of_list`. The corner is stored here
-// and not looked up, so that a list is read straight through, four entries to a cache line.
+// A corner that loses more neighbors than this in one level searches them with a Fan.
+const max_scanned = 24
+
+// The link is where this corner's own list starts. The corner is stored here and not looked up, so
+// that a list is read straight through, four entries to a cache line. An entry with a negative link
+// isn't a corner. It's the end of a list, or stands for a hub.
 data Entry { corner: Point, link: i32 }
 
 const end_of_list: i32 = -1
+const first_hub: i32 = -2  // The other hubs count down from here.
 
-pub type Hierarchy { top: List<Entry>, entries: List<Entry> } where top.size > 0
+// Many entries, of which the fan picks the only one that could be higher.
+data Hub { fan: Fan, entries: List<Entry> }
+
+pub type Hierarchy { top: List<Entry>, entries: List<Entry>, hubs: List<Hub> } where top.size > 0
 
 pub fn Hierarchy.extreme(self, direction: Direction) -> Point {
   var best = @top[0], best_height = direction.height(best.corner)
@@ -26,8 +35,13 @@ pub fn Hierarchy.extreme(self, direction: Direction) -> Point {
 
   var at = Int(best.link)
   loop {
-    entry = @entries[at]
-    if entry.link == end_of_list { return best.corner }
+    var entry = @entries[at]
+    if entry.link < 0 {
+      if entry.link == end_of_list { return best.corner }
+      hub = @hubs[first_hub - entry.link]
+      entry = hub.entries[hub.fan.candidate(direction)]
+    }
+
     height = direction.height(entry.corner)
     if height > best_height {
       (best, best_height, at) = (entry, height, Int(entry.link))
@@ -39,22 +53,20 @@ pub fn Hierarchy.extreme(self, direction: Direction) -> Point {
 
 // The levels run from the whole shape to the simplest one.
 pub fn Hierarchy.pack(levels: [Level], points: [Point]) -> Hierarchy {
-  // Until every list has its place, a link is the corner's position in `points`.
-  var lists = List.filled(points.size, List<Entry>())
+  var lists = List.filled(points.size, List<Entry>()), hubs = List<Hub>()
   var top = levels[levels.size - 1].corners.map(corner => unplaced_entry(points, corner))
-  var coarsest_first = copy levels[levels.size - 1].corners
+  var coarsest_first = copy levels[levels.size - 1].corners, dropped = List<Entry>()
   for level in reverse levels {
     for at, corner in level.corners {
-      if level.is_dropped[at] {
-        coarsest_first.push(corner)
-        continue
-      }
-
+      if level.is_dropped[at] { coarsest_first.push(corner) }
+      dropped.clear()
       for neighbor in level.skeleton.around(at) {
         if level.is_dropped[neighbor] {
-          lists[corner].push(unplaced_entry(points, level.corners[neighbor]))
+          dropped.push(unplaced_entry(points, level.corners[neighbor]))
         }
       }
+
+      add_level(edit lists[corner], edit hubs, points[corner], dropped)
     }
   }
 
@@ -70,9 +82,26 @@ pub fn Hierarchy.pack(levels: [Level], points: [Point]) -> Hierarchy {
 
   place_links(edit top, starts)
   place_links(edit entries, starts)
-  Hierarchy { top, entries }
+  for edit hub in hubs { place_links(edit hub.entries, starts) }
+  Hierarchy { top, entries, hubs }
 }
 
+// Adds the neighbors that a corner loses in one level, which are in order around it, to its list.
+fn add_level(edit list: List<Entry>, edit hubs: List<Hub>, corner: Point, dropped: [Entry]) {
+  if dropped.size <= max_scanned {
+    list.extend(dropped)
+    return
+  }
+
+  last = dropped.size - 1
+  list.extend([dropped[0], dropped[last], Entry { corner, link: first_hub - i32(hubs.size) }])
+  hubs.push(Hub {
+    fan: Fan.new(corner, dropped.map(entry => entry.corner)),
+    entries: dropped[1..last],
+  })
+}
+
+// Until every list has its place, a link is the corner's position in `points`.
 fn unplaced_entry(points: [Point], corner: u32) -> Entry {
   Entry { corner: points[corner], link: i32(corner) }
 }
