@@ -16,6 +16,7 @@ pub const max_coordinate = space.max_coordinate
 pub type Coordinate = space.Coordinate
 pub type Point = space.Point
 pub type Direction = space.Direction
+pub type Distance = space.Distance
 
 pub type Shape = shape.Shape
 pub type ShapeError = shape.ShapeError

@@ -1,7 +1,7 @@
 // A convex shape, and what can be asked of it alone.
 
 import ./geometry/hull { Hull }
-import ./geometry/space { Direction, Point }
+import ./geometry/space { Direction, Distance, Point }
 import ./geometry/surface { Face, Skeleton, faces_of }
 import ./search/hierarchy { Hierarchy }
 import ./search/levels { simplify }
@@ -62,3 +62,10 @@ pub fn Shape.hull_of(points: [Point]) -> Shape fails ShapeError {
 
 // A corner that's as far along the direction as any other.
 pub fn Shape.extreme(self, direction: Direction) -> Point { @hierarchy.extreme(direction) }
+
+// The gap between the two planes that hold the shape and are square to the direction.
+pub fn Shape.width(self, direction: Direction) -> Distance {
+  front = direction.height(@extreme(direction))
+  back = direction.height(@extreme(direction.opposite()))
+  Distance { scaled: front - back, along: direction }
+}

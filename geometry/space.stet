@@ -65,3 +65,10 @@ pub fn normal_of(a: Point, b: Point, c: Point) -> Direction? {
   v = edge(a, c)
   Direction.of(u.y * v.z - u.z * v.y, u.z * v.x - u.x * v.z, u.x * v.y - u.y * v.x)
 }
+
+// A distance along a direction. It's usually irrational, so what's kept is `scaled`, the distance
+// times the direction's length, which is exact. Compare that only along the same direction.
+pub data Distance { scaled: i128, along: Direction }
+
+// The distance in the units of the coordinates, rounded.
+pub fn Distance.to_float(self) -> F64 { F64(@scaled) / @along.length() }

@@ -61,3 +61,20 @@ test "ties and near ties don't mislead the search" {
     }
   }
 }
+
+test "a width doesn't depend on the direction's length" {
+  shape = Shape.new(box(10, 20, 30))
+  expect shape.width(direction(0, each(1, -1, 1 << 62), 0)).to_float() == 20.0
+  slanted = shape.width(direction(3, -4, 0))
+  expect slanted.scaled == 110 and slanted.to_float() == 22.0
+}
+
+test "a width spans all of the points" (seed: Int, spread: Spread, directions: [Direction]) {
+  points = scatter(seed, 120, spread)
+  shape = Shape.hull_of(points)
+  for along in directions {
+    [x, y, z] = plain.of_direction(along)
+    expect shape.width(along).scaled
+      == plain.reach(points, [x, y, z]) + plain.reach(points, [-x, -y, -z])
+  }
+}
