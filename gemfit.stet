@@ -5,6 +5,7 @@ pub module
 
 import ./geometry/space
 import ./geometry/surface
+import ./room
 import ./shape
 
 pub type Height = space.Height
@@ -21,3 +22,7 @@ pub type Distance = space.Distance
 pub type Shape = shape.Shape
 pub type ShapeError = shape.ShapeError
 pub type Face = surface.Face
+
+pub type Room = room.Room
+pub type Verdict = room.Verdict
+pub type Block = room.Block

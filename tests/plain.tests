@@ -59,3 +59,13 @@ pub fn are_neighbors(planes: Set<Plane>, a: Point, b: Point) -> Bool {
 pub fn reach(points: [Point], direction: Triple) -> i128 {
   points.map(point => dot(direction, of_point(point))).max() else panic("no points")
 }
+
+// How far beyond the plane the gem reaches once it's shifted, times the normal's length.
+pub fn overshoot(plane: Plane, gem: [Point], shift: Point) -> i128 {
+  heights = gem.map(corner => {
+    [x, y, z] = of_point(corner)
+    dot(plane.normal, [x + shift.x, y + shift.y, z + shift.z])
+  })
+
+  (heights.max() else panic("no corners")) - plane.offset
+}
