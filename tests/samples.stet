@@ -1,4 +1,4 @@
-// Shapes to test with.
+// Shapes for the tests and the benchmark.
 
 import math { tau }
 import random
