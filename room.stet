@@ -3,7 +3,8 @@
 // Shifting a gem doesn't change which of its corners is nearest to a face of the crystal. So each
 // face's corner is found once, and a placement is tested without looking at the gem again.
 
-import ./geometry/space { Direction, Distance, Point }
+import ./geometry/space { Cuboid, Distance, Point, edge }
+import ./search/walls { Wall, Walls }
 import ./shape { Shape }
 
 pub type Verdict = fits | blocked(Block)
@@ -17,33 +18,30 @@ pub data Block {
   overshoot: Distance,
 }
 
-// The gem stays within one face for as long as `normal.height(shift) <= slack`.
-data Wall { normal: Direction, slack: i128, corner: Point }
-
-// The room that one gem has to move in one crystal.
-pub type Room { walls: List<Wall> }
+// The room that one gem has to move in one crystal. Each face has a wall, which the shift has to
+// stay within, and the gem's corner that meets the face first.
+pub type Room { walls: Walls, corners: List<Point> }
 
 pub fn Room.new(crystal: Shape, gem: Shape) -> Room {
-  walls = crystal.faces.map(face => {
-    corner = gem.extreme(face.normal)
-    Wall { normal: face.normal, slack: face.offset - face.normal.height(corner), corner }
+  corners = crystal.faces.map(face => gem.extreme(face.normal))
+  walls = List.filled_by(corners.size, at => {
+    face = crystal.faces[at]
+    Wall { normal: face.normal, limit: face.offset - face.normal.height(corners[at]) }
   })
 
-  Room { walls }
+  Room { walls: Walls.new(walls, centering_shift(crystal, gem)), corners }
+}
+
+// It's only a hint for speed, so if no shift centers the gem, any other will do.
+fn centering_shift(crystal: Shape, gem: Shape) -> Point {
+  gap = edge(Cuboid.around(gem.corners).center(), Cuboid.around(crystal.corners).center())
+  Point.of(gap.x, gap.y, gap.z) else Point { x: 0, y: 0, z: 0 }
 }
 
 // Tests the gem with `shift` added to each of its corners. A gem that only touches a face fits.
 pub fn Room.check(self, shift: Point) -> Verdict {
-  for face, wall in @walls {
-    scaled = wall.normal.height(shift) - wall.slack
-    if scaled > 0 {
-      return :blocked(Block {
-        face,
-        corner: wall.corner,
-        overshoot: Distance { scaled, along: wall.normal },
-      })
-    }
-  }
-
-  :fits
+  face = @walls.first_crossed(shift) else return :fits
+  wall = @walls.walls[face]
+  overshoot = Distance { scaled: wall.normal.height(shift) - wall.limit, along: wall.normal }
+  :blocked(Block { face, corner: @corners[face], overshoot })
 }

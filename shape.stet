@@ -5,11 +5,13 @@ import ./geometry/space { Direction, Distance, Point }
 import ./geometry/surface { Face, Skeleton, faces_of }
 import ./search/hierarchy { Hierarchy }
 import ./search/levels { simplify }
+import ./search/walls { cluster }
 
 // Nothing about a shape depends on the order in which its points were given.
 pub type Shape {
   // Sorted by x, then y, then z.
   pub readonly corners: List<Point>,
+  // Those that face the same way are near each other, which is what makes a Room fast.
   pub readonly faces: List<Face>,
   // How many corners each level has, from the whole shape to the simplest.
   pub readonly level_sizes: List<Int>,
@@ -51,9 +53,10 @@ pub fn Shape.hull_of(points: [Point]) -> Shape fails ShapeError {
     hull = Hull.of(corners) else panic("a hull's corners have the same volume")
   }
 
+  faces = faces_of(hull, corners)
   levels = simplify(hull, corners)
   Shape {
-    faces: faces_of(hull, corners),
+    faces: cluster(faces.map(face => face.normal)).map(at => faces[at]),
     level_sizes: levels.map(level => level.corners.size),
     hierarchy: Hierarchy.pack(levels, corners),
     corners,

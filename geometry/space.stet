@@ -34,6 +34,8 @@ pub fn Direction.of(x: Int, y: Int, z: Int) -> Direction? {
 
 pub fn Direction.opposite(self) -> Direction { Direction { x: -@x, y: -@y, z: -@z } }
 
+pub fn Direction.largest_part(self) -> Int { max(max(@x.abs(), @y.abs()), @z.abs()) }
+
 // This is rounded, so no verdict may depend on it.
 pub fn Direction.length(self) -> F64 {
   (F64(@x).powi(2) + F64(@y).powi(2) + F64(@z).powi(2)).sqrt()
@@ -72,3 +74,29 @@ pub data Distance { scaled: i128, along: Direction }
 
 // The distance in the units of the coordinates, rounded.
 pub fn Distance.to_float(self) -> F64 { F64(@scaled) / @along.length() }
+
+// A box whose edges run along the axes.
+pub data Cuboid { low: Point, high: Point }
+
+pub fn Cuboid.around(points: [Point]) -> Cuboid {
+  require points.size > 0
+
+  var low = points[0], high = points[0]
+  for point in points {
+    low = Point { x: min(low.x, point.x), y: min(low.y, point.y), z: min(low.z, point.z) }
+    high = Point { x: max(high.x, point.x), y: max(high.y, point.y), z: max(high.z, point.z) }
+  }
+
+  Cuboid { low, high }
+}
+
+// Its length, width and height, added up.
+pub fn Cuboid.extent(self) -> Int {
+  diagonal = edge(@low, @high)
+  diagonal.x + diagonal.y + diagonal.z
+}
+
+// Rounded toward 0.
+pub fn Cuboid.center(self) -> Point {
+  Point { x: (@low.x + @high.x) / 2, y: (@low.y + @high.y) / 2, z: (@low.z + @high.z) / 2 }
+}

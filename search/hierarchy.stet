@@ -6,8 +6,10 @@
 // the coarsest level to the finest. A search reads a list until it meets a higher corner, goes on
 // with that corner's list, and stops when a list runs out. It never needs to know its level.
 
-import ../geometry/space { Direction, Point }
+import hint
+import ../geometry/space { Cuboid, Direction, Point }
 import ./fan { Fan }
+import ./leader { Extent, Leader }
 import ./levels { Level }
 
 // A corner that loses more neighbors than this in one level searches them with a Fan.
@@ -24,38 +26,40 @@ const first_hub: i32 = -2  // The other hubs count down from here.
 // Many entries, of which the fan picks the only one that could be higher.
 data Hub { fan: Fan, entries: List<Entry> }
 
-pub type Hierarchy { top: List<Entry>, entries: List<Entry>, hubs: List<Hub> } where top.size > 0
+pub type Hierarchy { start: Entry, entries: List<Entry>, hubs: List<Hub>, extent: Extent }
 
 pub fn Hierarchy.extreme(self, direction: Direction) -> Point {
-  var best = @top[0], best_height = direction.height(best.corner)
-  for entry in @top[1..] {
-    height = direction.height(entry.corner)
-    if height > best_height { (best, best_height) = (entry, height) }
-  }
-
-  var at = Int(best.link)
+  var leader = Leader.new(direction, @extent, @start.corner), at = Int(@start.link)
   loop {
-    var entry = @entries[at]
-    if entry.link < 0 {
-      if entry.link == end_of_list { return best.corner }
-      hub = @hubs[first_hub - entry.link]
-      entry = hub.entries[hub.fan.candidate(direction)]
-    }
-
-    height = direction.height(entry.corner)
-    if height > best_height {
-      (best, best_height, at) = (entry, height, Int(entry.link))
+    entry = @entries[at]
+    at += 1
+    if entry.link >= 0 {
+      if leader.challenge(entry.corner) { at = entry.link }
+    } else if entry.link == end_of_list {
+      return leader.point
     } else {
-      at += 1
+      picked = @hubs[first_hub - entry.link].pick(direction)
+      if leader.challenge(picked.corner) { at = picked.link }
     }
   }
+}
+
+fn Hub.pick(self, direction: Direction) -> Entry {
+  hint.no_inline()  // It would crowd the registers of the search's loop.
+  @entries[@fan.candidate(direction)]
 }
 
 // The levels run from the whole shape to the simplest one.
 pub fn Hierarchy.pack(levels: [Level], points: [Point]) -> Hierarchy {
   var lists = List.filled(points.size, List<Entry>()), hubs = List<Hub>()
-  var top = levels[levels.size - 1].corners.map(corner => unplaced_entry(points, corner))
-  var coarsest_first = copy levels[levels.size - 1].corners, dropped = List<Entry>()
+
+  // The simplest level is scanned, so the list of each of its corners begins with the later ones.
+  top = levels[levels.size - 1].corners
+  for at, corner in top {
+    lists[corner] = top[at + 1..].map(later => unplaced_entry(points, later))
+  }
+
+  var coarsest_first = copy top, dropped = List<Entry>()
   for level in reverse levels {
     for at, corner in level.corners {
       if level.is_dropped[at] { coarsest_first.push(corner) }
@@ -80,10 +84,10 @@ pub fn Hierarchy.pack(levels: [Level], points: [Point]) -> Hierarchy {
     entries.push(end)
   }
 
-  place_links(edit top, starts)
   place_links(edit entries, starts)
   for edit hub in hubs { place_links(edit hub.entries, starts) }
-  Hierarchy { top, entries, hubs }
+  start = Entry { corner: points[top[0]], link: starts[top[0]] }
+  Hierarchy { start, entries, hubs, extent: Cuboid.around(points).extent() }
 }
 
 // Adds the neighbors that a corner loses in one level, which are in order around it, to its list.

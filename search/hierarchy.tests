@@ -20,7 +20,7 @@ fn Hierarchy.longest_search(self) -> Int {
     }
   }
 
-  @top.size + (@top.map(entry => from[entry.link]).max() else panic("an empty top"))
+  from[@start.link]
 }
 
 test "no direction takes many steps, even at a tip where 2,000 edges meet" {

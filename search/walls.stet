@@ -1,0 +1,119 @@
+// Finds the first of many walls that a point is beyond, without testing most of them.
+//
+// Each wall gets a bound: a cautious copy of its test that needs only 64 bits. Each run of eight
+// bounds gets one that's as cautious as any of them, and so on up. A point that clears a bound is
+// within all the walls under it. Only the exact test of a wall can say that a point is beyond it.
+
+import arrays
+import ../geometry/space { Direction, Edge, Point, edge }
+
+// A point is within a wall if `normal.height(point) <= limit`.
+pub data Wall { normal: Direction, limit: i128 }
+
+const group_size = 8
+
+// layers[0] has a bound for each wall, and the last layer has at most one group.
+pub type Walls { pub readonly walls: List<Wall>, center: Point, layers: List<List<Bound>> }
+
+// It's fastest if the walls are in the order that `cluster` gives, and the center is well
+// within them. Neither changes an answer.
+pub fn Walls.new(take walls: List<Wall>, center: Point) -> Walls {
+  var layers: List<List<Bound>> = [walls.map(wall => Bound.of(wall, center))]
+  while layers[layers.size - 1].size > group_size {
+    above = layers[layers.size - 1].chunks(group_size).map(group => Bound.over(group))
+    layers.push(above)
+  }
+
+  Walls { walls, center, layers }
+}
+
+pub fn Walls.first_crossed(self, point: Point) -> Int? {
+  @search(@layers.size - 1, 0, point, edge(@center, point))
+}
+
+fn Walls.search(self, layer: Int, group: Int, point: Point, offset: Edge) -> Int? {
+  bounds = @layers[layer][..]
+  for at in group * group_size..min((group + 1) * group_size, bounds.size) {
+    if bounds[at].is_cleared_by(offset) { continue }
+    if layer == 0 {
+      if @walls[at].normal.height(point) > @walls[at].limit { return at }
+    } else if @search(layer - 1, at, point, offset) is some(wall) {
+      return wall
+    }
+  }
+
+  none
+}
+
+// A normal is scaled so that its largest part is this, so that walls can be compared.
+const unit = 1 << 28
+
+type Slope = i32 where -unit <= it <= unit + 1
+
+// The scaled normal is between `low` and `high`, and the scaled limit, measured from the center, is
+// at least `limit`.
+data Bound { low: [Slope; 3], high: [Slope; 3], limit: Int }
+
+fn Bound.of(wall: Wall, center: Point) -> Bound {
+  low = scaled(wall.normal)
+  limit = ((wall.limit - wall.normal.height(center)) * unit).floor_div(wall.normal.largest_part())
+  Bound { low, high: [low[0] + 1, low[1] + 1, low[2] + 1], limit: Int(limit) }
+}
+
+// Rounds down.
+fn scaled(normal: Direction) -> [Slope; 3] {
+  arrays.map(
+    [normal.x, normal.y, normal.z],
+    part => Slope((i128(part) * unit).floor_div(normal.largest_part())),
+  )
+}
+
+fn Bound.over(group: [Bound]) -> Bound {
+  var all = group[0]
+  for bound in group {
+    for axis in 0..3 {
+      all.low[axis] = min(all.low[axis], bound.low[axis])
+      all.high[axis] = max(all.high[axis], bound.high[axis])
+    }
+
+    all.limit = min(all.limit, bound.limit)
+  }
+
+  all
+}
+
+inline fn Bound.is_cleared_by(self, offset: Edge) -> Bool {
+  @most(0, offset.x) + @most(1, offset.y) + @most(2, offset.z) <= @limit
+}
+
+inline fn Bound.most(self, axis: Int, distance: Int) -> Int {
+  distance * if distance < 0 { @low[axis] } else { @high[axis] }
+}
+
+// Returns the positions of the normals in an order that puts similar ones together, in runs of 8,
+// 16 and so on, like the leaves of a k-d tree.
+pub fn cluster(normals: [Direction]) -> List<Int> {
+  var items = List.filled_by(normals.size, at => Clustered { at, slopes: scaled(normals[at]) })
+  split(edit items)
+  items.map(item => item.at)
+}
+
+data Clustered { at: Int, slopes: [Slope; 3] }
+
+fn split(edit items: [Clustered]) {
+  if items.size <= group_size { return }
+
+  var low = copy items[0].slopes, high = copy items[0].slopes
+  for item in items {
+    for axis in 0..3 {
+      low[axis] = min(low[axis], item.slopes[axis])
+      high[axis] = max(high[axis], item.slopes[axis])
+    }
+  }
+
+  widest = [0, 1, 2].max_by(axis => high[axis] - low[axis]) else panic("there are three axes")
+  items.sort_by_int(item => item.slopes[widest])
+  half = 1 << (u64(items.size - 1).bit_width() - 1)
+  split(edit items[..half])
+  split(edit items[half..])
+}
