@@ -32,6 +32,10 @@ ShapeError is Shown {
 // The convex shape that has exactly these corners, which may be repeated. Any other point is
 // refused, since it may be the bottom of a dent that a gem would then be allowed to fill.
 pub fn Shape.new(corners: [Point]) -> Shape fails ShapeError {
+  claim if succeeds {
+    every point in corners { result.corners.has(point) }
+  }
+
   shape = Shape.hull_of(corners)
   kept = Set.of(shape.corners)
   if corners.first_where(point => not kept.has(point)) is some(lost) { fail :not_a_corner(lost) }
@@ -68,6 +72,11 @@ pub fn Shape.extreme(self, direction: Direction) -> Point { @hierarchy.extreme(d
 
 // The gap between the two planes that hold the shape and are square to the direction.
 pub fn Shape.width(self, direction: Direction) -> Distance {
+  claim result.along == direction
+  claim result.scaled
+    == direction.height(@extreme(direction))
+      + direction.opposite().height(@extreme(direction.opposite()))
+
   front = direction.height(@extreme(direction))
   back = direction.height(@extreme(direction.opposite()))
   Distance { scaled: front - back, along: direction }

@@ -47,6 +47,11 @@ data Digits { x: Digit, y: Digit, z: Digit }
 data Divider { high: Digits, middle: Digits, low: Digits }
 
 fn Divider.cross(a: Direction, b: Direction) -> Divider {
+  claim never panics
+  claim result.x() == a.y * b.z - a.z * b.y
+  claim result.y() == a.z * b.x - a.x * b.z
+  claim result.z() == a.x * b.y - a.y * b.x
+
   x = digits_of(i128(a.y) * b.z - i128(a.z) * b.y)
   y = digits_of(i128(a.z) * b.x - i128(a.x) * b.z)
   z = digits_of(i128(a.x) * b.y - i128(a.y) * b.x)
@@ -64,6 +69,9 @@ fn digits_of(number: i128) -> (Digit, Digit, Digit) {
 
 // Whether the divider's dot product with the direction is positive.
 fn Divider.rises(self, direction: Direction) -> Bool {
+  claim never panics
+  claim result == (@x() * direction.x + @y() * direction.y + @z() * direction.z > 0)
+
   carried = ((@low.dot(direction) - 1) >> digit_bits) + @middle.dot(direction)
   (carried >> digit_bits) + @high.dot(direction) >= 0
 }
@@ -71,3 +79,7 @@ fn Divider.rises(self, direction: Direction) -> Bool {
 inline fn Digits.dot(self, direction: Direction) -> i128 {
   i128(@x) * direction.x + i128(@y) * direction.y + i128(@z) * direction.z
 }
+
+spec fn Divider.x(self) -> Int { (@high.x * digit_base + @middle.x) * digit_base + @low.x }
+spec fn Divider.y(self) -> Int { (@high.y * digit_base + @middle.y) * digit_base + @low.y }
+spec fn Divider.z(self) -> Int { (@high.z * digit_base + @middle.z) * digit_base + @low.z }

@@ -22,7 +22,10 @@ pub type Leader {
   rough_height: RoughHeight,
   // The most that the dropped bits can add to the gap between two rough heights, or take from it.
   doubt: Extent,
+  extent: Extent,
 }
+  claim @rough == Rough.of(@direction) and @rough_height == @rough.height(@point)
+  claim @doubt == @extent or dropped_bits(@direction) == 0
 
 data Rough { x: RoughComponent, y: RoughComponent, z: RoughComponent }
 
@@ -30,15 +33,34 @@ inline fn Rough.height(self, point: Point) -> RoughHeight {
   @x * point.x + @y * point.y + @z * point.z
 }
 
+inline fn dropped_bits(direction: Direction) -> Int {
+  max(u64(direction.largest_part()).bit_width() - rough_bits, 0)
+}
+
+inline fn Rough.of(direction: Direction) -> Rough {
+  dropped = dropped_bits(direction)
+  Rough { x: direction.x >> dropped, y: direction.y >> dropped, z: direction.z >> dropped }
+}
+
 pub inline fn Leader.new(direction: Direction, extent: Extent, point: Point) -> Leader {
-  dropped = max(u64(direction.largest_part()).bit_width() - rough_bits, 0)
-  rough = Rough { x: direction.x >> dropped, y: direction.y >> dropped, z: direction.z >> dropped }
-  doubt = if dropped == 0 { 0 } else { extent }
-  Leader { point, direction, rough, rough_height: rough.height(point), doubt }
+  claim result.direction == direction and result.extent == extent and result.point == point
+
+  rough = Rough.of(direction)
+  doubt = if dropped_bits(direction) == 0 { 0 } else { extent }
+  Leader { point, direction, rough, rough_height: rough.height(point), doubt, extent }
 }
 
 // Makes the point the leader if it's strictly higher, and returns whether it was.
 pub inline fn Leader.challenge(edit self, point: Point) -> Bool {
+  claim if walk(old @point, point) <= @extent {
+    result == (@direction.height(point) > @direction.height(old @point))
+  }
+
+  claim @point == if result { point } else { old @point }
+  claim @direction == old @direction and @extent == old @extent
+
+  proof rough_is_close(@direction, @point, point)
+  proof rough_is_close(@direction, point, @point)
   height = @rough.height(point)
   if height <= @rough_height - @doubt { return false }
   if height <= @rough_height + @doubt and not is_higher(@direction, point, @point) { return false }
@@ -49,4 +71,27 @@ pub inline fn Leader.challenge(edit self, point: Point) -> Bool {
 fn is_higher(direction: Direction, a: Point, b: Point) -> Bool {
   hint.no_inline()
   direction.height(a) > direction.height(b)
+}
+
+spec fn walk(a: Point, b: Point) -> Int {
+  (Int(a.x) - b.x).abs() + (Int(a.y) - b.y).abs() + (Int(a.z) - b.z).abs()
+}
+
+proof fn rough_is_close(direction: Direction, a: Point, b: Point) {
+  spec rough = Rough.of(direction)
+  spec doubt = if dropped_bits(direction) == 0 { 0 } else { walk(a, b) }
+  claim if rough.height(a) - rough.height(b) >= doubt { direction.height(a) >= direction.height(b) }
+  claim if rough.height(a) - rough.height(b) > doubt { direction.height(a) > direction.height(b) }
+
+  scale = 1 << dropped_bits(direction)
+  one_axis(direction.x, rough.x, scale, Int(a.x) - b.x)
+  one_axis(direction.y, rough.y, scale, Int(a.y) - b.y)
+  one_axis(direction.z, rough.z, scale, Int(a.z) - b.z)
+  prove direction.height(a) - direction.height(b)
+    >= scale * (rough.height(a) - rough.height(b) - doubt)
+}
+
+proof fn one_axis(part: Int, rough: Int, scale: Int, gap: Int) {
+  require rough * scale <= part < (rough + 1) * scale
+  claim part * gap >= scale * rough * gap - (scale - 1) * gap.abs()
 }
