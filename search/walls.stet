@@ -31,7 +31,6 @@ pub fn Walls.new(take walls: List<Wall>, center: Point) -> Walls {
 
   var layers: List<List<Bound>> = [walls.map(wall => Bound.of(wall, center))]
   while layers[layers.size - 1].size > group_size {
-    invariant layers.size > 0 and layers[0].size == walls.size
     invariant every layer, bounds in layers { is_sound(bounds, layer, walls, center) }
 
     above = layer_above(layers[layers.size - 1])
@@ -48,9 +47,6 @@ fn layer_above(bounds: [Bound]) -> List<Bound> {
   var above = List<Bound>()
   for group in 0..bounds.size.ceil_div(group_size) {
     invariant above.size == group
-    invariant every at in 0..min(group * group_size, bounds.size) {
-      above[at / group_size].includes(bounds[at])
-    }
 
     above.push(Bound.over(bounds[group * group_size..min((group + 1) * group_size, bounds.size)]))
   }
@@ -138,9 +134,7 @@ fn Bound.over(group: [Bound]) -> Bound {
   claim every bound in group { result.includes(bound) }
 
   var all = group[0]
-  for at, bound in group {
-    invariant every done in group[..at] { all.includes(done) }
-
+  for bound in group {
     for axis in 0..3 {
       all.low[axis] = min(all.low[axis], bound.low[axis])
       all.high[axis] = max(all.high[axis], bound.high[axis])

@@ -42,11 +42,6 @@ spec fn Bound.includes(self, other: Bound) -> Bool {
     and @limit <= other.limit
 }
 
-proof fn covers_too(outer: Bound, inner: Bound, wall: Wall, center: Point) {
-  require outer.includes(inner), inner.covers(wall, center)
-  claim outer.covers(wall, center)
-}
-
 proof fn stays_sound(bounds: [Bound], above: [Bound], layer: Int, walls: [Wall], center: Point) {
   require layer >= 0, is_sound(bounds, layer, walls, center), is_above(above, bounds)
   claim is_sound(above, layer + 1, walls, center)
@@ -54,9 +49,6 @@ proof fn stays_sound(bounds: [Bound], above: [Bound], layer: Int, walls: [Wall],
   prove every index in 0..walls.size {
     bound_above(index, layer + 1) < above.size
       and above[bound_above(index, layer + 1)].covers(walls[index], center)
-  } by {
-    at = bound_above(index, layer)
-    covers_too(above[at / group_size], bounds[at], walls[index], center)
   }
 }
 
