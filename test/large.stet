@@ -1,0 +1,53 @@
+// Runs large and awkward shapes, which are too slow for an ordinary test.
+
+import gemfit { Point, Room, Shape, max_coordinate }
+import ../tests/samples { ball, circle, cone, direction, point, prism, twisted_curve }
+
+data Wrong { shape: Text, about: Text }
+
+fn main() {
+  far = max_coordinate
+  examine("ball", ball(1, 100_000, far))
+  examine("cone", cone(50_000))
+  examine("prism", prism(25_000))
+  examine("curve", twisted_curve(2000))
+  examine("shallow cone", circle(50_000, 0) + [point(0, 0, 1)])
+  examine("shallow double cone", circle(50_000, 0) + [point(far / 2, 5, 1), point(-far / 2, 0, -1)])
+  examine("cone with a low tip", circle(50_000, 0) + [point(0, 0, far), point(far - 9, 0, 10)])
+  examine("two arcs", List.filled_by(50_000, i => skew_arcs(i / 2 - 12_500, i % 2 == 0)))
+  examine("bowl", List.filled_by(200 * 200, i => bowl(i % 200 - 100, i / 200 - 100)))
+  examine("solid block", List.filled_by(125_000, i => point(i % 50, i / 50 % 50, i / 2500)))
+}
+
+fn skew_arcs(t: Int, is_upper: Bool) -> Point {
+  if is_upper { point(t, 0, 500_000_000 - t * t) } else { point(0, t, t * t - 500_000_000) }
+}
+
+fn bowl(x: Int, y: Int) -> Point { point(x, y, x * x + y * y) }
+
+fn examine(name: Str, points: [Point]) {
+  start = Clock.monotonic()
+  shape = Shape.hull_of(points)
+  Console.print("{name}: {shape.level_sizes[0]} corners in {Clock.monotonic() - start}")
+
+  // Each edge belongs to two faces, so Euler's formula notices a face that's missing.
+  edges = shape.faces.sum(face => face.corners.size) / 2
+  expect_that(shape.corners.size - edges + shape.faces.size == 2, name, "the number of faces")
+  for face in shape.faces {
+    expect_that(face.corners.has(shape.extreme(face.normal)), name, "a face's extreme corner")
+  }
+
+  for toward in ball(2, 50, max_coordinate) {
+    along = direction(toward.x, toward.y, toward.z)
+    reach = along.height(shape.extreme(along))
+    expect_that(points.all(p => along.height(p) <= reach), name, "an extreme corner")
+  }
+
+  room = Room.new(shape, shape)
+  expect_that(room.check(point(0, 0, 0)) == :fits, name, "fitting in itself")
+  expect_that(room.check(point(0, 0, 1)) != :fits, name, "a shift of one unit")
+}
+
+fn expect_that(holds: Bool, shape: Str, about: Str) {
+  if not holds { fail Wrong { shape, about } }
+}
