@@ -1,5 +1,5 @@
 import ../geometry/hull { Hull }
-import ../tests/samples { ball, cone, prism, twisted_curve }
+import ../tests/samples { ball, box, cone, prism, twisted_curve }
 import ./levels { simplify }
 
 fn hierarchy_of(points: [Point]) -> Hierarchy {
@@ -29,4 +29,13 @@ test "no direction takes many steps, even at a tip where 2,000 edges meet" {
   hierarchy = hierarchy_of(points)
   expect hierarchy.longest_search() <= 128
   expect hierarchy.entries.size + hierarchy.hubs.sum(hub => hub.entries.size) <= 6 * points.size
+}
+
+// The 64-bit shortcut is only exact if this holds.
+test "no two corners are farther apart than the extent" {
+  points = each(box(9, 1, 1), box(1, 9, 1), box(1, 1, 9), twisted_curve(30))
+  extent = hierarchy_of(points).extent
+  for a in points {
+    expect points.all(b => (a.x - b.x).abs() + (a.y - b.y).abs() + (a.z - b.z).abs() <= extent)
+  }
 }
