@@ -14,3 +14,9 @@
 5. A width is exactly the gap between the two planes that hold my shape along that direction.
 6. Finding an extreme corner takes a few steps, even on a huge shape, or one where thousands of edges meet at a tip.
 7. A dent among the corners that I give is never filled in without my asking.
+
+## Other rules
+- A corner may be given more than once.
+- The order of the given points changes nothing: not the order of `corners` or `faces`, nor which of several tied corners is the extreme one.
+- A gem needs a volume, as a crystal does, so a flat outline is refused.
+- A blocked gem's `corner` is given as it is in the gem, before the shift.
