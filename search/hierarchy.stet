@@ -6,7 +6,6 @@
 // the coarsest level to the finest. A search reads a list until it meets a higher corner, goes on
 // with that corner's list, and stops when a list runs out. It never needs to know its level.
 
-import hint
 import ../geometry/space { Cuboid, Direction, Point }
 import ./fan { Fan }
 import ./leader { Extent, Leader }
@@ -44,10 +43,7 @@ pub fn Hierarchy.extreme(self, direction: Direction) -> Point {
   }
 }
 
-fn Hub.pick(self, direction: Direction) -> Entry {
-  hint.no_inline()  // It would crowd the registers of the search's loop.
-  @entries[@fan.candidate(direction)]
-}
+fn Hub.pick(self, direction: Direction) -> Entry { @entries[@fan.candidate(direction)] }
 
 // The levels run from the whole shape to the simplest one.
 pub fn Hierarchy.pack(levels: [Level], points: [Point]) -> Hierarchy {

@@ -3,7 +3,6 @@
 
 must not panic
 
-import hint
 import ../geometry/space { Direction, Point, max_coordinate }
 
 const rough_bits = 31
@@ -69,7 +68,6 @@ pub inline fn Leader.challenge(edit self, point: Point) -> Bool {
 }
 
 fn is_higher(direction: Direction, a: Point, b: Point) -> Bool {
-  hint.no_inline()
   direction.height(a) > direction.height(b)
 }
 

@@ -6,7 +6,6 @@
 
 part proofs/walls
 
-import arrays
 import ../geometry/space { Direction, Edge, Point, edge }
 
 // A point is within a wall if `normal.height(point) <= limit`.
@@ -122,13 +121,12 @@ fn Bound.of(wall: Wall, center: Point) -> Bound {
   Bound { low, high: [low[0] + 1, low[1] + 1, low[2] + 1], limit: Int(limit) }
 }
 
-// Rounds down.
 fn scaled(normal: Direction) -> [Slope; 3] {
-  arrays.map(
-    [normal.x, normal.y, normal.z],
-    part => Slope((i128(part) * unit).floor_div(normal.largest_part())),
-  )
+  largest = normal.largest_part()
+  [slope_of(normal.x, largest), slope_of(normal.y, largest), slope_of(normal.z, largest)]
 }
+
+fn slope_of(part: Int, largest: Int) -> Slope { Slope((i128(part) * unit).floor_div(largest)) }
 
 fn Bound.over(group: [Bound]) -> Bound {
   claim every bound in group { result.includes(bound) }
