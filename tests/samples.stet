@@ -70,4 +70,4 @@ pub fn twisted_curve(count: Int) -> List<Point> {
   })
 }
 
-fn rounded(x: F64) -> Int { x.round().to_int() else panic("not finite") }
+pub fn rounded(x: F64) -> Int { x.round().to_int() else panic("not finite") }
