@@ -1,10 +1,10 @@
-// What's proved of a placement, from the two shapes to the verdict. This file is only here for its
-// proofs. That `extreme` finds the farthest corner is only tested, so nothing here relies on it.
+// What's claimed of a placement, from the two shapes to the verdict. This file is only here for its
+// claims.
 
 import ./geometry/space { Point }
 import ./geometry/surface { Face }
 import ./room { Room, Verdict }
-import ./shape { Shape }
+import ./shape { Shape, ShapeError }
 
 // How far beyond a face a shifted corner is, times the length of the face's normal.
 spec fn beyond(face: Face, corner: Point, shift: Point) -> Int {
@@ -16,25 +16,39 @@ spec fn beyond(face: Face, corner: Point, shift: Point) -> Int {
 }
 
 pub fn place(crystal: Shape, gem: Shape, shift: Point) -> Verdict {
-  // An approved gem has no point beyond any face, unless it's farther than the extreme corner.
-  claim if result is :fits {
-    every face in crystal.faces {
-      every point: Point {
-        if face.normal.height(point) <= face.normal.height(gem.extreme(face.normal)) {
-          beyond(face, point, shift) <= 0
-        }
-      }
-    }
-  }
-
-  // A gem is refused only if its extreme corner is beyond the face that's named.
+  // A gem is refused only if the corner that's named is beyond the face that's named.
   claim if result is :blocked(block) {
     0 <= block.face < crystal.faces.size
-      and block.corner == gem.extreme(crystal.faces[block.face].normal)
       and block.overshoot.along == crystal.faces[block.face].normal
       and block.overshoot.scaled == beyond(crystal.faces[block.face], block.corner, shift)
       and block.overshoot.scaled > 0
   }
 
   Room.new(crystal, gem).check(shift)
+}
+
+// This starts from points, so that the shapes that tests generate for it are real ones.
+pub fn place_hulls(
+  crystal_points: [Point],
+  gem_points: [Point],
+  shift: Point,
+) -> (Shape, Shape, Verdict) fails ShapeError {
+  // An approved gem has no point beyond any face.
+  tested claim if succeeds and result is (crystal, _, :fits) {
+    every face in crystal.faces { holds(face, gem_points, shift) }
+  }
+
+  // A refusal names the first face that's crossed, and the gem's extreme corner toward it.
+  tested claim if succeeds and result is (crystal, gem, :blocked(block)) {
+    block.corner == gem.extreme(crystal.faces[block.face].normal)
+      and every face in crystal.faces[..block.face] { holds(face, gem_points, shift) }
+  }
+
+  (crystal, gem) = (Shape.hull_of(crystal_points), Shape.hull_of(gem_points))
+  verdict = place(crystal, gem, shift)
+  (crystal, gem, verdict)
+}
+
+spec fn holds(face: Face, points: [Point], shift: Point) -> Bool {
+  every point in points { beyond(face, point, shift) <= 0 }
 }

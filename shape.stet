@@ -1,11 +1,13 @@
 // A convex shape, and what can be asked of it alone.
 
 import ./geometry/hull { Hull }
+import ./geometry/rough { Frame }
 import ./geometry/space { Direction, Distance, Point }
 import ./geometry/surface { Face, Skeleton, faces_of }
 import ./search/hierarchy { Hierarchy }
 import ./search/levels { simplify }
-import ./search/walls { cluster }
+import ./search/cluster { cluster }
+import ./search/walls { Walls }
 
 // Nothing about a shape depends on the order in which its points were given.
 pub type Shape {
@@ -16,7 +18,10 @@ pub type Shape {
   // How many corners each level has, from the whole shape to the simplest.
   pub readonly level_sizes: List<Int>,
   hierarchy: Hierarchy,
+  // The faces again, packed. Every Room in this shape shares them.
+  internal readonly walls: Frozen<Walls>,
 }
+  claim @walls.value.are_those_of(@faces)
 
 pub type ShapeError = flat | not_a_corner(Point)
 
@@ -57,10 +62,12 @@ pub fn Shape.hull_of(points: [Point]) -> Shape fails ShapeError {
     hull = Hull.of(corners) else panic("a hull's corners have the same volume")
   }
 
-  faces = faces_of(hull, corners)
+  traced = faces_of(hull, corners)
+  faces = cluster(traced.map(face => face.normal)).map(at => traced[at])
   levels = simplify(hull, corners)
   Shape {
-    faces: cluster(faces.map(face => face.normal)).map(at => faces[at]),
+    walls: Frozen.of(Walls.of(faces, Frame.around(corners))),
+    faces,
     level_sizes: levels.map(level => level.corners.size),
     hierarchy: Hierarchy.pack(levels, corners),
     corners,

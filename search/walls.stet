@@ -1,184 +1,94 @@
-// Finds the first of many walls that a point is beyond, without testing most of them.
-//
-// Each wall gets a bound: a cautious copy of its test that needs only 64 bits. Each run of eight
-// bounds gets one that's as cautious as any of them, and so on up. A point that clears a bound is
-// within all the walls under it. Only the exact test of a wall can say that a point is beyond it.
+// A shape's faces, packed for testing sixteen at a time. Sixteen faces in a row make a tile, and
+// sixteen tiles make a patch. The faces of a tile or a patch face much the same way.
 
-part proofs/walls
+import ../geometry/rough { Frame, Row, Vector, Vectors, greatest, lanes, least }
+import ../geometry/space { Direction, Height }
+import ../geometry/surface { Face }
 
-import ../geometry/space { Direction, Edge, Point, edge }
+pub data Plane { normal: Direction, offset: Height }
 
-// A point is within a wall if `normal.height(point) <= limit`.
-pub data Wall { normal: Direction, limit: i128 }
+// A slope is a normal that's scaled so that its largest part is 1, and an offset is scaled with it
+// and measured from the shape's center. A spare lane has an infinite offset, so nothing crosses it.
+pub data Tile { slopes: Vectors, offsets: Row }
 
-pub spec fn Wall.is_crossed_by(self, point: Point) -> Bool {
-  @normal.x * point.x + @normal.y * point.y + @normal.z * point.z > @limit
+// Each lane is a box around the slopes of one tile or one patch.
+pub data Cones { middle: Vectors = Vectors {}, spread: Vectors = Vectors {} }
+
+pub data Walls {
+  frame: Frame,
+  planes: List<Plane>,
+  tiles: List<Tile>,
+  // Roughly where each tile is on the shape.
+  spots: List<Vector>,
+  tile_cones: List<Cones>,
+  patch_cones: List<Cones>,
 }
 
-const group_size = 8
+pub simd fn Walls.of(faces: [Face], frame: Frame) -> Walls {
+  claim result.are_those_of(faces)
 
-// layers[0] has a bound for each wall, and the last layer has at most one group.
-pub type Walls { pub readonly walls: List<Wall>, center: Point, layers: List<List<Bound>> }
-  claim @layers.size > 0 and @layers[0].size == @walls.size
-  claim @layers[@layers.size - 1].size <= group_size
-  claim every layer, bounds in @layers { is_sound(bounds, layer, @walls, @center) }
-
-// It's fastest if the walls are in the order that `cluster` gives, and the center is well
-// within them. Neither changes an answer.
-pub fn Walls.new(take walls: List<Wall>, center: Point) -> Walls {
-  claim result.walls == old walls
-
-  var layers: List<List<Bound>> = [walls.map(wall => Bound.of(wall, center))]
-  while layers[layers.size - 1].size > group_size {
-    invariant every layer, bounds in layers { is_sound(bounds, layer, walls, center) }
-
-    above = layer_above(layers[layers.size - 1])
-    proof stays_sound(layers[layers.size - 1], above, layers.size - 1, walls, center)
-    layers.push(above)
-  }
-
-  Walls { walls, center, layers }
-}
-
-fn layer_above(bounds: [Bound]) -> List<Bound> {
-  claim is_above(result, bounds)
-
-  var above = List<Bound>()
-  for group in 0..bounds.size.ceil_div(group_size) {
-    invariant above.size == group
-
-    above.push(Bound.over(bounds[group * group_size..min((group + 1) * group_size, bounds.size)]))
-  }
-
-  above
-}
-
-pub fn Walls.first_crossed(self, point: Point) -> Int? {
-  claim if result is some(found) {
-    0 <= found < @walls.size and @walls[found].is_crossed_by(point)
-  }
-
-  claim every at, wall in @walls {
-    if wall.is_crossed_by(point) { result is some(found) and found <= at }
-  }
-
-  @search(@layers.size - 1, 0, point, edge(@center, point))
-}
-
-// allow(deep-input): each layer is an eighth of the one below, so there are fewer than 20.
-fn Walls.search(self, layer: Int, group: Int, point: Point, offset: Edge) -> Int? {
-  proved require 0 <= layer < @layers.size and group >= 0 and offset == edge(@center, point)
-  decreases layer
-  claim terminates
-  claim if result is some(found) {
-    0 <= found < @walls.size
-      and @walls[found].is_crossed_by(point)
-      and bound_above(found, layer) / group_size == group
-  }
-
-  claim every index, wall in @walls {
-    if wall.is_crossed_by(point) and bound_above(index, layer) / group_size == group {
-      result is some(found) and found <= index
-    }
-  }
-
-  bounds = @layers[layer][..]
-  for at in group * group_size..min((group + 1) * group_size, bounds.size) {
-    invariant every index, wall in @walls {
-      if group * group_size <= bound_above(index, layer) < at { not wall.is_crossed_by(point) }
+  tile_count = faces.size.ceil_div(lanes)
+  var tiles = List<Tile>(), spots = List<Vector>()
+  var tile_cones = List.filled(tile_count.ceil_div(lanes), Cones {})
+  var patch_cones = List.filled(tile_cones.size.ceil_div(lanes), Cones {})
+  tiles.reserve_exact(tile_count)
+  for at in 0..tile_count {
+    members = faces[at * lanes..].first_items(lanes)
+    var tile = Tile { slopes: Vectors {}, offsets: [F32.infinity(); lanes] }
+    var spot = Vector { x: 0.0, y: 0.0, z: 0.0 }
+    for lane, face in members {
+      corner = frame.place(face.corners[0])
+      slope = slope_of(face.normal)
+      tile.slopes.set(lane, slope)
+      tile.offsets[lane] = slope.dot(corner)
+      spot = spot.plus(corner)
     }
 
-    if bounds[at].is_cleared_by(offset) {
-      proof clearing_is_safe(self, layer, at, point, offset)
-      continue
-    }
-
-    if layer == 0 {
-      if @walls[at].normal.height(point) > @walls[at].limit { return at }
-    } else if @search(layer - 1, at, point, offset) is some(found) {
-      proof order_is_kept(found, layer, @walls.size)
-      return found
-    }
+    for lane in members.size..lanes { tile.slopes.set(lane, tile.slopes.at(0)) }
+    tile_cones[at / lanes].enclose(at % lanes, tile.slopes, tile.slopes)
+    spots.push(spot.times(1.0 / F32(members.size)))
+    tiles.push(tile)
   }
 
-  none
-}
-
-// A normal is scaled so that its largest part is this, so that walls can be compared.
-const unit = 1 << 28
-
-type Slope = i32 where -unit <= it <= unit + 1
-
-// The scaled normal is between `low` and `high`, and the scaled limit, measured from the center, is
-// at least `limit`.
-data Bound { low: [Slope; 3], high: [Slope; 3], limit: Int }
-
-fn Bound.of(wall: Wall, center: Point) -> Bound {
-  claim result.covers(wall, center)
-
-  low = scaled(wall.normal)
-  limit = ((wall.limit - wall.normal.height(center)) * unit).floor_div(wall.normal.largest_part())
-  Bound { low, high: [low[0] + 1, low[1] + 1, low[2] + 1], limit: Int(limit) }
-}
-
-fn scaled(normal: Direction) -> [Slope; 3] {
-  largest = normal.largest_part()
-  [slope_of(normal.x, largest), slope_of(normal.y, largest), slope_of(normal.z, largest)]
-}
-
-fn slope_of(part: Int, largest: Int) -> Slope { Slope((i128(part) * unit).floor_div(largest)) }
-
-fn Bound.over(group: [Bound]) -> Bound {
-  claim every bound in group { result.includes(bound) }
-
-  var all = group[0]
-  for bound in group {
-    for axis in 0..3 {
-      all.low[axis] = min(all.low[axis], bound.low[axis])
-      all.high[axis] = max(all.high[axis], bound.high[axis])
+  for at, cones in tile_cones {
+    used = min(tile_count - at * lanes, lanes)
+    var lows = Vectors {}, highs = Vectors {}
+    for lane in 0..lanes {
+      from = min(lane, used - 1)
+      lows.set(lane, cones.middle.at(from).minus(cones.spread.at(from)))
+      highs.set(lane, cones.middle.at(from).plus(cones.spread.at(from)))
     }
 
-    all.limit = min(all.limit, bound.limit)
+    patch_cones[at / lanes].enclose(at % lanes, lows, highs)
   }
 
-  all
+  planes = faces.map(face => Plane { normal: face.normal, offset: face.offset })
+  Walls { frame, planes, tiles, spots, tile_cones, patch_cones }
 }
 
-inline fn Bound.is_cleared_by(self, offset: Edge) -> Bool {
-  @most(0, offset.x) + @most(1, offset.y) + @most(2, offset.z) <= @limit
-}
-
-inline fn Bound.most(self, axis: Int, distance: Int) -> Int {
-  distance * if distance < 0 { @low[axis] } else { @high[axis] }
-}
-
-// Returns the positions of the normals in an order that puts similar ones together, in runs of 8,
-// 16 and so on, like the leaves of a k-d tree.
-pub fn cluster(normals: [Direction]) -> List<Int> {
-  var items = List.filled_by(normals.size, at => Clustered { at, slopes: scaled(normals[at]) })
-  split(edit items)
-  items.map(item => item.at)
-}
-
-data Clustered { at: Int, slopes: [Slope; 3] }
-
-fn split(edit items: [Clustered]) {
-  decreases items.size
-  claim terminates
-
-  if items.size <= group_size { return }
-
-  var low = copy items[0].slopes, high = copy items[0].slopes
-  for item in items {
-    for axis in 0..3 {
-      low[axis] = min(low[axis], item.slopes[axis])
-      high[axis] = max(high[axis], item.slopes[axis])
-    }
+pub spec fn Walls.are_those_of(self, faces: [Face]) -> Bool {
+  @planes.size == faces.size and every at, face in faces {
+    @planes[at].normal == face.normal and @planes[at].offset == face.offset
   }
+}
 
-  widest = [0, 1, 2].max_by(axis => high[axis] - low[axis]) else panic("there are three axes")
-  items.sort_by_int(item => item.slopes[widest])
-  half = 1 << (u64(items.size - 1).bit_width() - 1)
-  split(edit items[..half])
-  split(edit items[half..])
+inline fn slope_of(normal: Direction) -> Vector {
+  scale = 1.0 / F64(normal.largest_part())
+  Vector {
+    x: F32(F64(normal.x) * scale),
+    y: F32(F64(normal.y) * scale),
+    z: F32(F64(normal.z) * scale),
+  }
+}
+
+inline fn Cones.enclose(edit self, lane: Int, lows: Vectors, highs: Vectors) {
+  low = Vector { x: least(lows.x), y: least(lows.y), z: least(lows.z) }
+  high = Vector { x: greatest(highs.x), y: greatest(highs.y), z: greatest(highs.z) }
+  @middle.set(lane, high.plus(low).times(0.5))
+  @spread.set(lane, high.minus(low).times(0.5))
+}
+
+// The most that a step rises along any slope in one lane's box.
+pub inline fn Cones.most(self, lane: Int, step: Vector, plus: F32) -> F32 {
+  @middle.at(lane).dot(step, plus) + @spread.at(lane).dot(step.abs())
 }

@@ -1,0 +1,82 @@
+// Rounded arithmetic, on sixteen numbers at a time. It only ever narrows a search. Whatever it
+// leaves in doubt is settled exactly.
+
+import ./space { Cuboid, Direction, Point }
+
+pub const lanes = 16
+
+// The most that rounding to an F32 changes a number by, as a share of that number.
+pub const rounding: F32 = 1.0 / 16_777_216.0
+
+pub type Row = [F32; lanes]
+
+pub data Vector { x: F32, y: F32, z: F32 }
+
+// A vector in each lane.
+pub data Vectors { x: Row = [0.0; lanes], y: Row = [0.0; lanes], z: Row = [0.0; lanes] }
+
+pub inline fn Vector.between(from: Point, to: Point) -> Vector {
+  Vector { x: F32(to.x - from.x), y: F32(to.y - from.y), z: F32(to.z - from.z) }
+}
+
+pub inline fn Vector.minus(self, other: Vector) -> Vector {
+  Vector { x: @x - other.x, y: @y - other.y, z: @z - other.z }
+}
+
+pub inline fn Vector.plus(self, other: Vector) -> Vector {
+  Vector { x: @x + other.x, y: @y + other.y, z: @z + other.z }
+}
+
+pub inline fn Vector.times(self, scale: F32) -> Vector {
+  Vector { x: @x * scale, y: @y * scale, z: @z * scale }
+}
+
+// Its length, going along the axes.
+pub inline fn Vector.walk(self) -> F32 { @x.abs() + @y.abs() + @z.abs() }
+
+pub inline fn Vector.dot(self, other: Vector, plus: F32 = 0.0) -> F32 {
+  @x.mul_add(other.x, @y.mul_add(other.y, @z.mul_add(other.z, plus)))
+}
+
+pub inline fn Vector.abs(self) -> Vector { Vector { x: @x.abs(), y: @y.abs(), z: @z.abs() } }
+
+pub inline fn Vectors.at(self, lane: Int) -> Vector {
+  Vector { x: @x[lane], y: @y[lane], z: @z[lane] }
+}
+
+pub inline fn Vectors.set(edit self, lane: Int, vector: Vector) {
+  (@x[lane], @y[lane], @z[lane]) = (vector.x, vector.y, vector.z)
+}
+
+pub inline fn lesser(a: F32, b: F32) -> F32 {
+  if a < b { a } else { b }
+}
+
+pub inline fn greater(a: F32, b: F32) -> F32 {
+  if a > b { a } else { b }
+}
+
+pub inline fn least(row: Row) -> F32 {
+  var half = [F32(0); 8], quarter = [F32(0); 4]
+  for k in 0..8 { half[k] = lesser(row[k], row[k + 8]) }
+  for k in 0..4 { quarter[k] = lesser(half[k], half[k + 4]) }
+  lesser(lesser(quarter[0], quarter[2]), lesser(quarter[1], quarter[3]))
+}
+
+pub inline fn greatest(row: Row) -> F32 {
+  var half = [F32(0); 8], quarter = [F32(0); 4]
+  for k in 0..8 { half[k] = greater(row[k], row[k + 8]) }
+  for k in 0..4 { quarter[k] = greater(half[k], half[k + 4]) }
+  greater(greater(quarter[0], quarter[2]), greater(quarter[1], quarter[3]))
+}
+
+// A shape's points are measured from its center before they're rounded, so that the error depends
+// on its size and not on its place. No corner is farther from there than `reach`, along the axes.
+pub data Frame { center: Point, reach: F32 }
+
+pub fn Frame.around(points: [Point]) -> Frame {
+  box = Cuboid.around(points)
+  Frame { center: box.center(), reach: F32(box.extent() / 2 + 2) }
+}
+
+pub inline fn Frame.place(self, point: Point) -> Vector { Vector.between(@center, point) }

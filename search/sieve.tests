@@ -1,0 +1,40 @@
+import ../geometry/space { max_coordinate }
+import ../shape { Shape }
+import ../tests/samples { Spread, ball, point, scatter }
+
+// Puts the gem exactly on each corner of each face. Rounding mustn't clear a face that's touched,
+// or it could clear one that's crossed by the least amount.
+fn expect_touches_offered(crystal: Shape, gem: Shape) {
+  walls = crystal.walls.value
+  (contacts, heights) = Contacts.find(walls, gem)
+  sieve = Sieve.new(walls, gem.walls.frame, contacts, heights)
+  for at, face in crystal.faces {
+    expect contacts.at(at) == gem.extreme(face.normal)
+    for corner in face.corners {
+      way = edge(contacts.at(at), corner)
+      shift = Point.of(way.x, way.y, way.z) else continue
+      expect sieve.first(walls, shift, offered => if offered == at { some(at) } else { none }) == at
+    }
+  }
+}
+
+test "the least crossing of any one face is found" (seed: Int, a: Spread, b: Spread) {
+  expect_touches_offered(
+    Shape.hull_of(scatter(seed, 100, a)),
+    Shape.hull_of(scatter(seed / 2, 30, b)),
+  )
+}
+
+test "one near face isn't hidden by the far ones in its tile or its patch" (
+  seed: Int,
+  crystal_bits: u8,
+  gem_bits: u8,
+  away: Point,
+) {
+  crystal = ball(seed, 200, max_coordinate >> (1 + crystal_bits % 26))
+  gem = ball(seed / 2, 40, max_coordinate >> (gem_bits % 26))
+  expect_touches_offered(
+    Shape.hull_of(crystal.map(p => point(p.x + away.x / 2, p.y + away.y / 2, p.z / 2))),
+    Shape.hull_of(gem),
+  )
+}
