@@ -3,7 +3,7 @@
 import ./geometry/hull { Hull }
 import ./geometry/rough { Frame }
 import ./geometry/space { Direction, Distance, Point }
-import ./geometry/surface { Face, Skeleton, faces_of }
+import ./geometry/surface { Creases, Face, faces_of, true_corners }
 import ./search/hierarchy { Hierarchy }
 import ./search/levels { simplify }
 import ./search/cluster { cluster }
@@ -52,17 +52,14 @@ pub fn Shape.hull_of(points: [Point]) -> Shape fails ShapeError {
   var distinct = points.sorted_by(point => (point.x, point.y, point.z))
   distinct.dedup()
   var hull = Hull.of(distinct) else fail :flat
-  skeleton = Skeleton.of(hull, distinct)
-  var corners = List<Point>()
-  for at, point in distinct {
-    if skeleton.is_corner(at) { corners.push(point) }
-  }
-
+  var creases = Creases.of(hull, distinct)
+  corners = true_corners(hull, creases, distinct)
   if corners.size < distinct.size {
     hull = Hull.of(corners) else panic("a hull's corners have the same volume")
+    creases = Creases.of(hull, corners)
   }
 
-  traced = faces_of(hull, corners)
+  traced = faces_of(hull, creases, corners)
   faces = cluster(traced.map(face => face.normal)).map(at => traced[at])
   levels = simplify(hull, corners)
   Shape {

@@ -5,11 +5,12 @@ fn expect_wraps(hull: Hull, points: [Point]) {
   var corners = Set<u32>()
   for at, triangle in hull.triangles {
     corners.extend(triangle.corners)
-    expect points.all(point => not triangle.is_below(point))
-    for side, beyond in triangle.across {
-      other = hull.triangles[beyond]
-      back = other.side_from(triangle.corners[(side + 1) % 3])
-      expect other.across[back] == at and other.corners[(back + 1) % 3] == triangle.corners[side]
+    for point in 0..points.size { expect triangle.rise(points, u32(point)) <= 0 }
+    for index, back in triangle.across {
+      side = side_of(u32(at), u32(index))
+      expect hull.triangles[back / 4].across[back % 4] == side
+      expect hull.start(back) == hull.end(side) and hull.end(back) == hull.start(side)
+      expect hull.may_have_flats or triangle.rise(points, hull.end(next_side(back))) < 0
     }
   }
 

@@ -1,29 +1,69 @@
 // The true edges and faces of a hull, without the diagonals that cut its flat faces into triangles.
 
-import ./hull { Hull }
+import ./hull { Hull, next_side, side_of }
 import ./space { Direction, Height, Point }
 
 // A point is within a face if `normal.height(point) <= offset`. The normal points outward and is in
 // lowest terms, and the corners run counterclockwise as seen from outside.
 pub data Face { normal: Direction, offset: Height, corners: List<Point> }
 
+// Which sides of a hull's triangles the surface bends at. Each triangle has a bit for each side.
+pub type Creases { bits: List<u8> }
+
+pub fn Creases.of(hull: Hull, points: [Point]) -> Creases {
+  var bits = List.filled(hull.triangles.size, u8(0b111))
+  if not hull.may_have_flats { return Creases { bits } }
+  for at, triangle in hull.triangles {
+    normal = triangle.normal(points)
+    offset = normal.height(points[triangle.corners[0]])
+    for index, side in triangle.across {
+      if side / 4 > at and normal.height(points[hull.end(next_side(side))]) == offset {
+        bits[at] &= ~(u8(1) << index)
+        bits[side / 4] &= ~(u8(1) << (side % 4))
+      }
+    }
+  }
+
+  Creases { bits }
+}
+
+pub inline fn Creases.has(self, side: u32) -> Bool { (@bits[side / 4] >> (side % 4)) & 1 == 1 }
+
+// A point that's partway along an edge has at most two edges, and one in a face or inside has none.
+pub fn true_corners(hull: Hull, creases: Creases, points: [Point]) -> List<Point> {
+  var degrees = List.filled(points.size, u32(0))
+  for at, triangle in hull.triangles {
+    for index in 0..3 {
+      degrees[triangle.corners[index]] += u32((creases.bits[at] >> index) & 1)
+    }
+  }
+
+  var corners = List<Point>()
+  corners.reserve_exact(degrees.count(degree => degree >= 3))
+  for at, point in points {
+    if degrees[at] >= 3 { corners.push(point) }
+  }
+
+  corners
+}
+
 // Which points are joined by an edge.
 pub type Skeleton { starts: List<Int>, neighbors: List<u32> }
 
 pub fn Skeleton.of(hull: Hull, points: [Point]) -> Skeleton {
-  var touching = List<u32?>.filled(points.size, none)
+  creases = Creases.of(hull, points)
+  var leaving = List<u32?>.filled(points.size, none)
   for at, triangle in hull.triangles {
-    for corner in triangle.corners { touching[corner] = u32(at) }
+    for index, corner in triangle.corners { leaving[corner] = side_of(u32(at), u32(index)) }
   }
 
   var skeleton = Skeleton { starts: [0], neighbors: [] }
-  for corner, found in touching {
-    if found is some(triangle) {
-      first = Side.leaving(hull, triangle, u32(corner))
+  for found in leaving {
+    if found is some(first) {
       var side = first
       loop {
-        if side.is_crease(hull, points) { skeleton.neighbors.push(side.end(hull)) }
-        side = side.turned(hull)
+        if creases.has(side) { skeleton.neighbors.push(hull.end(side)) }
+        side = hull.turned(side)
         if side == first { break }
       }
     }
@@ -39,26 +79,23 @@ pub fn Skeleton.around(self, corner: Int) -> [u32] {
   @neighbors[@starts[corner]..@starts[corner + 1]]
 }
 
-// A point that's partway along an edge has at most two edges, and one in a face or inside has none.
-pub fn Skeleton.is_corner(self, point: Int) -> Bool { @around(point).size >= 3 }
-
 // Every one of the points has to be a true corner of the hull.
-pub fn faces_of(hull: Hull, points: [Point]) -> List<Face> {
-  var faces = List<Face>(), is_traced = List.filled(hull.triangles.size, [false; 3])
+pub fn faces_of(hull: Hull, creases: Creases, points: [Point]) -> List<Face> {
+  var faces = List<Face>(), untraced = copy creases
   for at, triangle in hull.triangles {
     for index in 0..3 {
-      var side = Side { triangle: u32(at), index }
-      if is_traced[at][index] or not side.is_crease(hull, points) { continue }
+      var side = side_of(u32(at), u32(index))
+      if not untraced.has(side) { continue }
 
       var corners = List<Point>()
-      while not is_traced[side.triangle][side.index] {
-        is_traced[side.triangle][side.index] = true
-        corners.push(points[side.start(hull)])
-        side = side.next()
-        while not side.is_crease(hull, points) { side = side.turned(hull) }
+      while untraced.has(side) {
+        untraced.bits[side / 4] &= ~(u8(1) << (side % 4))
+        corners.push(points[hull.start(side)])
+        side = next_side(side)
+        while not creases.has(side) { side = hull.turned(side) }
       }
 
-      normal = in_lowest_terms(triangle.normal)
+      normal = in_lowest_terms(triangle.normal(points))
       faces.push(Face { normal, offset: normal.height(corners[0]), corners })
     }
   }
@@ -69,28 +106,4 @@ pub fn faces_of(hull: Hull, points: [Point]) -> List<Face> {
 fn in_lowest_terms(normal: Direction) -> Direction {
   factor = normal.x.gcd(normal.y).gcd(normal.z)
   Direction { x: normal.x / factor, y: normal.y / factor, z: normal.z / factor }
-}
-
-// One of the three sides of one of the hull's triangles.
-data Side { triangle: u32, index: Int }
-
-fn Side.leaving(hull: Hull, triangle: u32, corner: u32) -> Side {
-  Side { triangle, index: hull.triangles[triangle].side_from(corner) }
-}
-
-fn Side.start(self, hull: Hull) -> u32 { hull.triangles[@triangle].corners[@index] }
-
-fn Side.end(self, hull: Hull) -> u32 { @next().start(hull) }
-
-fn Side.next(self) -> Side { Side { triangle: @triangle, index: (@index + 1) % 3 } }
-
-// The side that leaves the same corner, in the triangle across this one.
-fn Side.turned(self, hull: Hull) -> Side {
-  Side.leaving(hull, hull.triangles[@triangle].across[@index], @start(hull))
-}
-
-// Whether the surface bends here.
-fn Side.is_crease(self, hull: Hull, points: [Point]) -> Bool {
-  triangle = hull.triangles[@triangle]
-  triangle.normal.height(points[@turned(hull).end(hull)]) != triangle.offset
 }

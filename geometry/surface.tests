@@ -6,18 +6,15 @@ type Count = Int where 4 <= it <= 24
 test "a box has six faces of four corners, and no diagonals" {
   points = box(2, 3, 4)
   hull = Hull.of(points) else panic("flat")
-  expect faces_of(hull, points).map(face => face.corners.size) == [4, 4, 4, 4, 4, 4]
+  expect faces_of(hull, Creases.of(hull, points), points).map(face => face.corners.size)
+    == [4, 4, 4, 4, 4, 4]
   expect Skeleton.of(hull, points).around(0).sorted() == [1, 2, 4]
 }
 
 test "only true corners count as corners" (seed: Int, count: Count, spread: Spread) {
   points = scatter(seed, count, spread)
-  skeleton = Skeleton.of(Hull.of(points) else return, points)
-  var found = List<Point>()
-  for at, point in points {
-    if skeleton.is_corner(at) { found.push(point) }
-  }
-
+  hull = Hull.of(points) else return
+  found = true_corners(hull, Creases.of(hull, points), points)
   expected = plain.corners(points)
   expect Set.of(found) == expected and found.size == expected.size
 }
@@ -38,7 +35,8 @@ test "neighbors are joined by edges, and come in order" (seed: Int, count: Count
 
 test "the faces are those of the plain version" (seed: Int, count: Count, spread: Spread) {
   points = plain.corners(scatter(seed, count, spread)).keys()
-  faces = faces_of(Hull.of(points) else return, points)
+  hull = Hull.of(points) else return
+  faces = faces_of(hull, Creases.of(hull, points), points)
   planes = plain.faces(points)
   expect faces.size == planes.size and Set.of(faces.map(plane_of)) == planes
   for face in faces {
