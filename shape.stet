@@ -2,10 +2,11 @@
 
 import ./geometry/hull { Hull }
 import ./geometry/rough { Frame }
+import ./geometry/skeleton { Skeleton }
 import ./geometry/space { Direction, Distance, Point }
 import ./geometry/surface { Creases, Face, faces_of, true_corners }
 import ./search/hierarchy { Hierarchy }
-import ./search/levels { simplify }
+import ./search/levels { Levels }
 import ./search/cluster { cluster }
 import ./search/walls { Walls }
 
@@ -61,11 +62,11 @@ pub fn Shape.hull_of(points: [Point]) -> Shape fails ShapeError {
 
   traced = faces_of(hull, creases, corners)
   faces = cluster(traced.map(face => face.normal)).map(at => traced[at])
-  levels = simplify(hull, corners)
+  levels = Levels.of(Skeleton.of(hull, creases, corners), corners.size, hull.anchors)
   Shape {
     walls: Frozen.of(Walls.of(faces, Frame.around(corners))),
     faces,
-    level_sizes: levels.map(level => level.corners.size),
+    level_sizes: levels.sizes,
     hierarchy: Hierarchy.pack(levels, corners),
     corners,
   }

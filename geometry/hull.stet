@@ -20,7 +20,8 @@ pub data Triangle { corners: [u32; 3], across: [u32; 3] }
 
 // A flat face is covered by several triangles, which may meet at a point that isn't a true corner.
 // Unless `may_have_flats` is set, each triangle is a whole face.
-pub data Hull { triangles: List<Triangle>, may_have_flats: Bool }
+// It grew from the tetrahedron of the `anchors`.
+pub data Hull { triangles: List<Triangle>, anchors: [u32; 4], may_have_flats: Bool }
 
 pub inline fn Hull.start(self, side: u32) -> u32 { @triangles[side / 4].corners[side % 4] }
 
@@ -33,7 +34,8 @@ pub inline fn Hull.turned(self, side: u32) -> u32 {
 
 // Returns none if the points all lie in one plane.
 pub simd fn Hull.of(points: [Point]) -> Hull? {
-  var builder = Builder.start(points, try find_tetrahedron(points))
+  anchors = try find_tetrahedron(points)
+  var builder = Builder.start(points, anchors)
   builder.share_orphans(4, 0)
 
   // Oldest first, so that the hull grows evenly and no new corner has a great many edges.
@@ -46,12 +48,12 @@ pub simd fn Hull.of(points: [Point]) -> Hull? {
   }
 
   triangles = builder.slots[..builder.slot_count].map(slot => slot.triangle)
-  Hull { triangles, may_have_flats: builder.has_met_tie }
+  Hull { triangles, anchors, may_have_flats: builder.has_met_tie }
 }
 
 // Picks four points that are far apart, with the last behind the triangle of the first three.
 // Returns none if the points all lie in one plane.
-pub fn find_tetrahedron(points: [Point]) -> [u32; 4]? {
+fn find_tetrahedron(points: [Point]) -> [u32; 4]? {
   a = try points.find_min_by(point => (point.x, point.y, point.z))
   b = try points.find_max_by(point => (point.x, point.y, point.z))
   c = try points.find_max_by(point => normal_of(points[a], points[b], point)?.length() else 0.0)

@@ -47,38 +47,6 @@ pub fn true_corners(hull: Hull, creases: Creases, points: [Point]) -> List<Point
   corners
 }
 
-// Which points are joined by an edge.
-pub type Skeleton { starts: List<Int>, neighbors: List<u32> }
-
-pub fn Skeleton.of(hull: Hull, points: [Point]) -> Skeleton {
-  creases = Creases.of(hull, points)
-  var leaving = List<u32?>.filled(points.size, none)
-  for at, triangle in hull.triangles {
-    for index, corner in triangle.corners { leaving[corner] = side_of(u32(at), u32(index)) }
-  }
-
-  var skeleton = Skeleton { starts: [0], neighbors: [] }
-  for found in leaving {
-    if found is some(first) {
-      var side = first
-      loop {
-        if creases.has(side) { skeleton.neighbors.push(hull.end(side)) }
-        side = hull.turned(side)
-        if side == first { break }
-      }
-    }
-
-    skeleton.starts.push(skeleton.neighbors.size)
-  }
-
-  skeleton
-}
-
-// A corner's neighbors, in order around it.
-pub fn Skeleton.around(self, corner: Int) -> [u32] {
-  @neighbors[@starts[corner]..@starts[corner + 1]]
-}
-
 // Every one of the points has to be a true corner of the hull.
 pub fn faces_of(hull: Hull, creases: Creases, points: [Point]) -> List<Face> {
   var faces = List<Face>(), untraced = copy creases

@@ -8,7 +8,6 @@ test "a box has six faces of four corners, and no diagonals" {
   hull = Hull.of(points) else panic("flat")
   expect faces_of(hull, Creases.of(hull, points), points).map(face => face.corners.size)
     == [4, 4, 4, 4, 4, 4]
-  expect Skeleton.of(hull, points).around(0).sorted() == [1, 2, 4]
 }
 
 test "only true corners count as corners" (seed: Int, count: Count, spread: Spread) {
@@ -17,20 +16,6 @@ test "only true corners count as corners" (seed: Int, count: Count, spread: Spre
   found = true_corners(hull, Creases.of(hull, points), points)
   expected = plain.corners(points)
   expect Set.of(found) == expected and found.size == expected.size
-}
-
-test "neighbors are joined by edges, and come in order" (seed: Int, count: Count, spread: Spread) {
-  points = plain.corners(scatter(seed, count, spread)).keys()
-  skeleton = Skeleton.of(Hull.of(points) else return, points)
-  planes = plain.faces(points)
-  for at, corner in points {
-    around = skeleton.around(at).map(neighbor => points[neighbor])
-    expect Set.of(around) == Set.of(points.filter(p => plain.are_neighbors(planes, corner, p)))
-    for i, neighbor in around {
-      next = around[(i + 1) % around.size]
-      expect planes.any(plane => plane.has(corner) and plane.has(neighbor) and plane.has(next))
-    }
-  }
 }
 
 test "the faces are those of the plain version" (seed: Int, count: Count, spread: Spread) {

@@ -9,10 +9,7 @@
 import ../geometry/space { Cuboid, Direction, Point }
 import ./fan { Fan }
 import ./leader { Extent, Leader }
-import ./levels { Level }
-
-// A corner that loses more neighbors than this in one level searches them with a Fan.
-const max_scanned = 24
+import ./levels { Levels, Loss, Tip }
 
 // The link is where this corner's own list starts. The corner is stored here and not looked up, so
 // that a list is read straight through, four entries to a cache line. An entry with a negative link
@@ -22,8 +19,8 @@ data Entry { corner: Point, link: i32 }
 const end_of_list: i32 = -1
 const first_hub: i32 = -2  // The other hubs count down from here.
 
-// Many entries, of which the fan picks the only one that could be higher.
-data Hub { fan: Fan, entries: List<Entry> }
+// Of the entries between a hub and `after`, the fan picks the only one that could be higher.
+data Hub { fan: Fan, after: i32 }
 
 pub type Hierarchy { start: Entry, entries: List<Entry>, hubs: List<Hub>, extent: Extent }
 
@@ -37,77 +34,53 @@ pub fn Hierarchy.extreme(self, direction: Direction) -> Point {
     } else if entry.link == end_of_list {
       return leader.point
     } else {
-      picked = @hubs[first_hub - entry.link].pick(direction)
-      if leader.challenge(picked.corner) { at = picked.link }
+      hub = @hubs[first_hub - entry.link]
+      picked = @entries[at + hub.fan.candidate(direction)]
+      at = if leader.challenge(picked.corner) { picked.link } else { hub.after }
     }
   }
 }
 
-fn Hub.pick(self, direction: Direction) -> Entry { @entries[@fan.candidate(direction)] }
-
-// The levels run from the whole shape to the simplest one.
-pub fn Hierarchy.pack(levels: [Level], points: [Point]) -> Hierarchy {
-  var lists = List.filled(points.size, List<Entry>()), hubs = List<Hub>()
-
+pub fn Hierarchy.pack(levels: Levels, points: [Point]) -> Hierarchy {
   // The simplest level is scanned, so the list of each of its corners begins with the later ones.
-  top = levels[levels.size - 1].corners
-  for at, corner in top {
-    lists[corner] = top[at + 1..].map(later => unplaced_entry(points, later))
+  top = levels.coarsest_first[..levels.sizes[levels.sizes.size - 1]]
+
+  // The lists that most searches read are kept together.
+  var starts = List.filled(points.size, i32(0))
+  var ends = List.filled(points.size, i32(0))
+  var size: i32 = 0
+  for at, corner in levels.coarsest_first {
+    starts[corner] = size
+    size += i32(levels.loss_counts[corner] + max(top.size - at - 1, 0))
+    ends[corner] = size
+    size += 1
   }
 
-  var coarsest_first = copy top, dropped = List<Entry>()
-  for level in reverse levels {
-    for at, corner in level.corners {
-      if level.is_dropped[at] { coarsest_first.push(corner) }
-      dropped.clear()
-      for neighbor in level.skeleton.around(at) {
-        if level.is_dropped[neighbor] {
-          dropped.push(unplaced_entry(points, level.corners[neighbor]))
-        }
-      }
-
-      add_level(edit lists[corner], edit hubs, points[corner], dropped)
+  var entries = List.filled(size, Entry { corner: points[0], link: end_of_list })
+  for at, corner in top {
+    for place, later in top[at + 1..] {
+      entries[starts[corner] + place] = Entry { corner: points[later], link: starts[later] }
     }
   }
 
-  // The lists that most searches read are kept together, and the empty ones share the first entry.
-  end = Entry { corner: points[0], link: end_of_list }
-  var entries: List<Entry> = [end], starts = List.filled(points.size, i32(0))
-  for corner in coarsest_first {
-    if lists[corner].is_empty() { continue }
-    starts[corner] = i32(entries.size)
-    entries.extend(lists[corner])
-    entries.push(end)
+  var unfilled = copy ends
+  for Loss { corner, neighbor } in levels.losses {
+    unfilled[corner] -= 1
+    entries[unfilled[corner]] = Entry { corner: points[neighbor], link: starts[neighbor] }
   }
 
-  place_links(edit entries, starts)
-  for edit hub in hubs { place_links(edit hub.entries, starts) }
+  // A tip's entries for one level become the first, the last, a hub and then the rest in order.
+  var hubs = List<Hub>()
+  for Tip { corner, lost, loss_count } in levels.tips {
+    at = ends[corner] - i32(loss_count)
+    after = at + i32(lost.size) + 1
+    around = lost.map(neighbor => Entry { corner: points[neighbor], link: starts[neighbor] })
+    (entries[at], entries[at + 1]) = (around[0], around[lost.size - 1])
+    entries[at + 2].link = first_hub - i32(hubs.size)
+    entries[at + 3..after].copy_from(around[1..lost.size - 1])
+    hubs.push(Hub { fan: Fan.new(points[corner], around.map(entry => entry.corner)), after })
+  }
+
   start = Entry { corner: points[top[0]], link: starts[top[0]] }
   Hierarchy { start, entries, hubs, extent: Cuboid.around(points).extent() }
-}
-
-// Adds the neighbors that a corner loses in one level, which are in order around it, to its list.
-fn add_level(edit list: List<Entry>, edit hubs: List<Hub>, corner: Point, dropped: [Entry]) {
-  if dropped.size <= max_scanned {
-    list.extend(dropped)
-    return
-  }
-
-  last = dropped.size - 1
-  list.extend([dropped[0], dropped[last], Entry { corner, link: first_hub - i32(hubs.size) }])
-  hubs.push(Hub {
-    fan: Fan.new(corner, dropped.map(entry => entry.corner)),
-    entries: dropped[1..last],
-  })
-}
-
-// Until every list has its place, a link is the corner's position in `points`.
-fn unplaced_entry(points: [Point], corner: u32) -> Entry {
-  Entry { corner: points[corner], link: i32(corner) }
-}
-
-fn place_links(edit entries: [Entry], starts: [i32]) {
-  for edit entry in entries {
-    if entry.link >= 0 { entry.link = starts[entry.link] }
-  }
 }

@@ -1,0 +1,44 @@
+import ../tests/plain
+import ../tests/samples { Spread, box, scatter }
+
+type Count = Int where 4 <= it <= 24
+
+fn skeleton_of(hull: Hull, points: [Point]) -> Skeleton {
+  Skeleton.of(hull, Creases.of(hull, points), points)
+}
+
+fn expect_edges(skeleton: Skeleton, points: [Point], kept: [Point]) {
+  planes = plain.faces(kept)
+  for at, corner in points {
+    if not kept.has(corner) { continue }
+    around = skeleton.around(u32(at)).map(neighbor => points[neighbor])
+    expect Set.of(around) == Set.of(kept.filter(p => plain.are_neighbors(planes, corner, p)))
+    for i, neighbor in around {
+      next = around[(i + 1) % around.size]
+      expect planes.any(plane => plane.has(corner) and plane.has(neighbor) and plane.has(next))
+    }
+  }
+}
+
+test "a box has no diagonals" {
+  points = box(2, 3, 4)
+  expect skeleton_of(Hull.of(points) else panic("flat"), points).around(0).sorted() == [1, 2, 4]
+}
+
+test "neighbors are joined by edges, and come in order" (seed: Int, count: Count, spread: Spread) {
+  points = plain.corners(scatter(seed, count, spread)).keys()
+  expect_edges(skeleton_of(Hull.of(points) else return, points), points, points)
+}
+
+test "cutting off corners leaves the edges of the rest" (seed: Int, count: Count, spread: Spread) {
+  points = plain.corners(scatter(seed, count, spread)).keys()
+  hull = Hull.of(points) else return
+  var skeleton = skeleton_of(hull, points), kept = copy points, rim = Rim.new()
+  for at, point in points {
+    degree = skeleton.degree(u32(at))
+    if hull.anchors.has(u32(at)) or degree > max_degree { continue }
+    skeleton.cut_off(u32(at), degree, edit rim, _ => {})
+    kept.retain(other => other != point)
+    expect_edges(skeleton, points, kept)
+  }
+}
