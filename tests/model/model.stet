@@ -40,7 +40,7 @@ pub fn Model.of(points: [Point]) -> Model? {
 }
 
 // allow(deep-input): each call halves the faces.
-fn cluster(edit faces: [Face]) {
+pub fn cluster(edit faces: [Face]) {
   if faces.size <= 8 { return }
   widest = [0, 1, 2].max_by(axis => {
     slopes = faces.map(face => slope(face.normal, axis))
