@@ -4,7 +4,7 @@ import ./geometry/hull { Hull }
 import ./geometry/rough { Frame }
 import ./geometry/skeleton { Skeleton }
 import ./geometry/space { Direction, Distance, Point }
-import ./geometry/surface { Creases, Face, faces_of, true_corners }
+import ./geometry/surface { Creases, Face, Outlines, true_corners }
 import ./search/hierarchy { Hierarchy }
 import ./search/levels { Levels }
 import ./search/cluster { cluster }
@@ -60,8 +60,8 @@ pub fn Shape.hull_of(points: [Point]) -> Shape fails ShapeError {
     creases = Creases.of(hull, corners)
   }
 
-  traced = faces_of(hull, creases, corners)
-  faces = cluster(traced.map(face => face.normal)).map(at => traced[at])
+  outlines = Outlines.of(hull, creases, corners)
+  faces = cluster(outlines.normals).map(at => outlines.face(at, hull, creases, corners))
   levels = Levels.of(Skeleton.of(hull, creases, corners), corners.size, hull.anchors)
   Shape {
     walls: Frozen.of(Walls.of(faces, Frame.around(corners))),

@@ -1,5 +1,6 @@
 // The true edges and faces of a hull, without the diagonals that cut its flat faces into triangles.
 
+import ./divisors { put_in_lowest_terms }
 import ./hull { Hull, next_side, side_of }
 import ./space { Direction, Height, Point }
 
@@ -10,24 +11,28 @@ pub data Face { normal: Direction, offset: Height, corners: List<Point> }
 // Which sides of a hull's triangles the surface bends at. Each triangle has a bit for each side.
 pub type Creases { bits: List<u8> }
 
+const all_sides: u8 = 0b111
+
 pub fn Creases.of(hull: Hull, points: [Point]) -> Creases {
-  var bits = List.filled(hull.triangles.size, u8(0b111))
-  if not hull.may_have_flats { return Creases { bits } }
+  var creases = Creases { bits: List.filled(hull.triangles.size, all_sides) }
+  if not hull.may_have_flats { return creases }
   for at, triangle in hull.triangles {
     normal = triangle.normal(points)
     offset = normal.height(points[triangle.corners[0]])
     for index, side in triangle.across {
       if side / 4 > at and normal.height(points[hull.end(next_side(side))]) == offset {
-        bits[at] &= ~(u8(1) << index)
-        bits[side / 4] &= ~(u8(1) << (side % 4))
+        creases.remove(side_of(u32(at), u32(index)))
+        creases.remove(side)
       }
     }
   }
 
-  Creases { bits }
+  creases
 }
 
 pub inline fn Creases.has(self, side: u32) -> Bool { (@bits[side / 4] >> (side % 4)) & 1 == 1 }
+
+fn Creases.remove(edit self, side: u32) { @bits[side / 4] &= ~(u8(1) << (side % 4)) }
 
 // A point that's partway along an edge has at most two edges, and one in a face or inside has none.
 pub fn true_corners(hull: Hull, creases: Creases, points: [Point]) -> List<Point> {
@@ -47,31 +52,56 @@ pub fn true_corners(hull: Hull, creases: Creases, points: [Point]) -> List<Point
   corners
 }
 
+// For each face, the first of the hull's sides that's on its edge, and its normal.
+pub data Outlines { first_sides: List<u32>, normals: List<Direction> }
+
 // Every one of the points has to be a true corner of the hull.
-pub fn faces_of(hull: Hull, creases: Creases, points: [Point]) -> List<Face> {
-  var faces = List<Face>(), untraced = copy creases
-  for at, triangle in hull.triangles {
+pub fn Outlines.of(hull: Hull, creases: Creases, points: [Point]) -> Outlines {
+  first_sides = if hull.may_have_flats {
+    trace_faces(hull, creases)
+  } else {
+    List.filled_by(hull.triangles.size, at => side_of(u32(at), 0))
+  }
+
+  var normals = first_sides.map(side => hull.triangles[side / 4].normal(points))
+  put_in_lowest_terms(edit normals)
+  Outlines { first_sides, normals }
+}
+
+fn trace_faces(hull: Hull, creases: Creases) -> List<u32> {
+  var first_sides = List<u32>(), untraced = copy creases
+  for at in 0..hull.triangles.size {
     for index in 0..3 {
-      var side = side_of(u32(at), u32(index))
-      if not untraced.has(side) { continue }
-
-      var corners = List<Point>()
-      while untraced.has(side) {
-        untraced.bits[side / 4] &= ~(u8(1) << (side % 4))
-        corners.push(points[hull.start(side)])
-        side = next_side(side)
-        while not creases.has(side) { side = hull.turned(side) }
-      }
-
-      normal = in_lowest_terms(triangle.normal(points))
-      faces.push(Face { normal, offset: normal.height(corners[0]), corners })
+      first = side_of(u32(at), u32(index))
+      if not untraced.has(first) { continue }
+      first_sides.push(first)
+      walk_around(hull, creases, first, side => { untraced.remove(side) })
     }
   }
 
-  faces
+  first_sides
 }
 
-fn in_lowest_terms(normal: Direction) -> Direction {
-  factor = normal.x.gcd(normal.y).gcd(normal.z)
-  Direction { x: normal.x / factor, y: normal.y / factor, z: normal.z / factor }
+// Visits each side on the edge of a face.
+inline fn walk_around(hull: Hull, creases: Creases, first: u32, visit: fn(u32)) {
+  var side = first
+  loop {
+    visit(side)
+    side = next_side(side)
+    while not creases.has(side) { side = hull.turned(side) }
+    if side == first { return }
+  }
+}
+
+pub inline fn Outlines.face(self, at: u32, hull: Hull, creases: Creases, points: [Point]) -> Face {
+  (first, normal) = (@first_sides[at], @normals[at])
+  var corners = List<Point>()
+  if creases.bits[first / 4] == all_sides {
+    [a, b, c] = hull.triangles[first / 4].corners
+    corners = [points[a], points[b], points[c]]
+  } else {
+    walk_around(hull, creases, first, side => corners.push(points[hull.start(side)]))
+  }
+
+  Face { normal, offset: normal.height(corners[0]), corners }
 }
