@@ -35,7 +35,15 @@ pub fn Room.new(crystal: Shape, gem: Shape) -> Room {
 pub simd fn Room.check(self, shift: Point) -> Verdict {
   claim if result is :blocked(block) { @explains(block, shift) }
 
-  :blocked(@sieve.first(@walls.value, shift, face => @block_at(face, shift)) else return :fits)
+  // The first face that's in doubt is nearly always crossed.
+  face = @sieve.first(@walls.tiles, shift, face => some(face)) else return :fits
+  :blocked(@block_at(face, shift) else return @check_closely(shift))
+}
+
+simd fn Room.check_closely(self, shift: Point) -> Verdict {
+  claim if result is :blocked(block) { @explains(block, shift) }
+
+  :blocked(@sieve.first(@walls.tiles, shift, face => @block_at(face, shift)) else return :fits)
 }
 
 inline fn Room.block_at(self, face: Size, shift: Point) -> Block? {

@@ -54,7 +54,7 @@ pub simd fn Contacts.find(walls: Walls, gem: Shape) -> (Contacts, List<Row>) {
 }
 
 // A rounded height is off by at most 5 roundings of the gem's reach, and a cone's bound on the gap
-// between two heights by at most 24.
+// between two heights by at most 28.
 inline fn doubt_of(gem: Shape) -> F32 { 32.0 * rounding * gem.walls.frame.reach }
 
 // Spare lanes repeat the last corner.

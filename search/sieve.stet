@@ -11,89 +11,127 @@ import ../geometry/space { Edge, Point, edge }
 import ./contacts { Contacts }
 import ./walls { Cones, Tile, Walls }
 
-// In each lane, a shift to the pivot would clear every face by at least `slack`. Any pivot gives
-// the same answers. The bound is tightest if the gem nearly touches all of the faces there.
-data Bounds { pivots: Vectors = Vectors {}, slacks: Row = [F32.infinity(); lanes] }
+const rows_per_mask = 64 / lanes
+
+// Each lane bounds the faces whose slopes are in a cone. It's exact for a shift to the pivot, and
+// looser the farther a shift is from there. So any pivot gives the same answers, but the best is
+// where the gem nearly touches all of those faces.
+data Bounds { cones: Cones, pivots: Vectors = Vectors {}, limits: Row = [F32.infinity(); lanes] }
+
+// `slacks` says by how much a shift to the pivot would clear the faces.
+inline fn Bounds.set(edit self, lane: Int, pivot: Vector, slacks: Row) {
+  @pivots.set(lane, pivot)
+  @limits[lane] = @cones.middle.at(lane).dot(pivot, least(slacks))
+}
+
+inline fn Bounds.in_doubt(self, step: Vector, margin: F32) -> u64 {
+  bitmask_x16(k => {
+    looseness = @cones.spread.at(k).dot(step.minus(@pivots.at(k)).abs())
+    looseness > @cones.middle.at(k).dot(step.times(-1.0), @limits[k]) - margin
+  })
+}
+
+// A bound for each of a patch's tiles, and a limit for each of their faces.
+data Patch { bounds: Bounds, limits: [Row; lanes] }
 
 pub type Sieve {
   // Shifts are measured from this one, which puts the gem's center on the crystal's.
   centering: Edge,
   reach: F32,
-  limits: List<Row>,
-  tile_bounds: List<Bounds>,
   patch_bounds: List<Bounds>,
+  patches: List<Patch>,
 }
 
-pub simd fn Sieve.new(
-  walls: Walls,
-  gem: Frame,
-  contacts: Contacts,
-  take heights: List<Row>,
-) -> Sieve {
-  var limits = heights
-  var tile_bounds = List.filled(walls.tile_cones.size, Bounds {})
-  var patch_bounds = List.filled(walls.patch_cones.size, Bounds {})
+pub simd fn Sieve.new(walls: Walls, gem: Frame, contacts: Contacts, heights: [Row]) -> Sieve {
+  var patch_bounds = walls.patch_cones.map(cones => Bounds { cones }), patches = List<Patch>()
+  patches.reserve_exact(walls.tile_cones.size)
   last_face = walls.planes.size - 1
-  for patch, edit bounds in tile_bounds {
-    first = patch * lanes
-    end = min(first + lanes, limits.size)
+  for index, cones in walls.tile_cones {
+    first = index * lanes
+    tiles = walls.tiles[first..].first_items(lanes)
+    patches.push(Patch { bounds: Bounds { cones }, limits: [[0.0; lanes]; lanes] })
+    edit patch = patches[index]
     var total = Vector { x: 0.0, y: 0.0, z: 0.0 }
-    for at in first..end {
-      tile = walls.tiles[at]
-      edit row = limits[at]
-      for k in 0..lanes { row[k] = tile.offsets[k] - row[k] }
+    for lane, tile in tiles {
+      at = first + lane
       a = gem.place(contacts.at(min(at * lanes + 3, last_face)))
       b = gem.place(contacts.at(min(at * lanes + 12, last_face)))
       pivot = walls.spots[at].minus(a.plus(b).times(0.5))
-      var slacks = [F32(0); lanes]
-      for k in 0..lanes { slacks[k] = row[k] - tile.slopes.at(k).dot(pivot) }
-      bounds.pivots.set(at % lanes, pivot)
-      bounds.slacks[at % lanes] = least(slacks)
+      var limits = [F32(0); lanes], slacks = [F32(0); lanes]
+      for k in 0..lanes {
+        limits[k] = tile.offsets[k] - heights[at][k]
+        slacks[k] = limits[k] - tile.slopes.at(k).dot(pivot)
+      }
+
+      patch.limits[lane] = limits
+      patch.bounds.set(lane, pivot, slacks)
       total = total.plus(pivot)
     }
 
     // No one shift touches all of a patch's faces. Halfway to the center rules out the most.
-    pivot = total.times(0.5 / F32(end - first))
+    pivot = total.times(0.5 / F32(tiles.size))
     var slacks = [F32.infinity(); lanes]
-    for at in first..end {
-      (tile, row) = (walls.tiles[at], limits[at])
+    for lane, tile in tiles {
+      limits = patch.limits[lane]
       for k in 0..lanes {
-        slacks[k] = lesser(slacks[k], row[k] - tile.slopes.at(k).dot(pivot))
+        slacks[k] = lesser(slacks[k], limits[k] - tile.slopes.at(k).dot(pivot))
       }
     }
 
-    patch_bounds[patch / lanes].pivots.set(patch % lanes, pivot)
-    patch_bounds[patch / lanes].slacks[patch % lanes] = least(slacks)
+    patch_bounds[index / lanes].set(index % lanes, pivot, slacks)
   }
 
   Sieve {
     centering: edge(gem.center, walls.frame.center),
     reach: walls.frame.reach + gem.reach,
-    limits,
-    tile_bounds,
     patch_bounds,
+    patches,
   }
 }
 
 // Offers `test` each face that the gem may cross, in order, until it returns an answer.
-pub inline fn Sieve.first<T: Plain>(self, walls: Walls, shift: Point, test: fn(Size) -> T?) -> T? {
+pub inline fn Sieve.first<T: Plain>(self, tiles: [Tile], shift: Point, test: fn(Size) -> T?) -> T? {
   step = Vector {
     x: F32(shift.x - @centering.x),
     y: F32(shift.y - @centering.y),
     z: F32(shift.z - @centering.z),
   }
 
+  // No slope has a part over 1, so nothing that's rounded is much larger than this sum. From the
+  // exact numbers to a bound's test, the errors add up to fewer than 50 roundings of it.
   margin = 64.0 * rounding * (@reach + step.walk())
-  for group, bounds in @patch_bounds {
-    var patches = bounds.in_doubt(walls.patch_cones[group], step, margin)
+
+  // A shape with so few faces is quicker to test without its bounds.
+  if tiles.size <= rows_per_mask {
+    var faces: u64 = 0
+    for at, tile in tiles {
+      faces |= faces_in_doubt(tile, @patches[0].limits[at], step, margin) << (lanes * at)
+    }
+
+    while faces != 0 {
+      if test(first_set_bit(faces)) is some(answer) { return answer }
+      faces = clear_first_set_bit(faces)
+    }
+
+    return none
+  }
+
+  for start in 0..@patch_bounds.size by rows_per_mask {
+    var patches: u64 = 0
+    for at, bounds in @patch_bounds[start..].first_items(rows_per_mask) {
+      patches |= bounds.in_doubt(step, margin) << (lanes * at)
+    }
+
     while patches != 0 {
-      patch = group * lanes + first_set_bit(patches)
+      index = start * lanes + first_set_bit(patches)
       patches = clear_first_set_bit(patches)
-      var tiles = @tile_bounds[patch].in_doubt(walls.tile_cones[patch], step, margin)
-      while tiles != 0 {
-        tile = patch * lanes + first_set_bit(tiles)
-        tiles = clear_first_set_bit(tiles)
-        var faces = faces_in_doubt(walls.tiles[tile], @limits[tile], step, margin)
+      patch = @patches[index]
+      var left = patch.bounds.in_doubt(step, margin)
+      while left != 0 {
+        lane = first_set_bit(left)
+        left = clear_first_set_bit(left)
+        tile = index * lanes + lane
+        var faces = faces_in_doubt(tiles[tile], patch.limits[lane], step, margin)
         while faces != 0 {
           if test(tile * lanes + first_set_bit(faces)) is some(answer) { return answer }
           faces = clear_first_set_bit(faces)
@@ -103,10 +141,6 @@ pub inline fn Sieve.first<T: Plain>(self, walls: Walls, shift: Point, test: fn(S
   }
 
   none
-}
-
-inline fn Bounds.in_doubt(self, cones: Cones, step: Vector, margin: F32) -> u64 {
-  bitmask_x16(k => cones.most(k, step.minus(@pivots.at(k)), margin) > @slacks[k])
 }
 
 inline fn faces_in_doubt(tile: Tile, limits: Row, step: Vector, margin: F32) -> u64 {

@@ -13,7 +13,8 @@ fn expect_touches_offered(crystal: Shape, gem: Shape) {
     for corner in face.corners {
       way = edge(contacts.at(at), corner)
       shift = Point.of(way.x, way.y, way.z) else continue
-      expect sieve.first(walls, shift, offered => if offered == at { some(at) } else { none }) == at
+      expect sieve.first(walls.tiles, shift, offered => if offered == at { some(at) } else { none })
+        == at
     }
   }
 }

@@ -87,8 +87,3 @@ inline fn Cones.enclose(edit self, lane: Int, lows: Vectors, highs: Vectors) {
   @middle.set(lane, high.plus(low).times(0.5))
   @spread.set(lane, high.minus(low).times(0.5))
 }
-
-// The most that a step rises along any slope in one lane's box.
-pub inline fn Cones.most(self, lane: Int, step: Vector, plus: F32) -> F32 {
-  @middle.at(lane).dot(step, plus) + @spread.at(lane).dot(step.abs())
-}
