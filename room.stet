@@ -49,10 +49,8 @@ simd fn Room.check_closely(self, shift: Point) -> Verdict {
 inline fn Room.block_at(self, face: Size, shift: Point) -> Block? {
   Plane { normal, offset } = @walls.planes[face]
   corner = @contacts.at(face)
-  scaled = i128(normal.x) * (corner.x + shift.x)
-    + i128(normal.y) * (corner.y + shift.y)
-    + i128(normal.z) * (corner.z + shift.z)
-    - offset
+  (x, y, z) = (Int(corner.x) + shift.x, Int(corner.y) + shift.y, Int(corner.z) + shift.z)
+  scaled = i128(normal.x) * x + i128(normal.y) * y + i128(normal.z) * z - offset
   if scaled <= 0 { return none }
   Block { face, corner, overshoot: Distance { scaled, along: normal } }
 }

@@ -63,11 +63,12 @@ pub fn Shape.hull_of(points: [Point]) -> Shape fails ShapeError {
   outlines = Outlines.of(hull, creases, corners)
   faces = cluster(outlines.normals).map(at => outlines.face(at, hull, creases, corners))
   levels = Levels.of(Skeleton.of(hull, creases, corners), corners.size, hull.anchors)
+  frame = Frame.around(corners)
   Shape {
-    walls: Frozen.of(Walls.of(faces, Frame.around(corners))),
+    walls: Frozen.of(Walls.of(faces, frame)),
     faces,
     level_sizes: levels.sizes,
-    hierarchy: Hierarchy.pack(levels, corners),
+    hierarchy: Hierarchy.pack(levels, corners, frame),
     corners,
   }
 }
@@ -82,7 +83,6 @@ pub fn Shape.width(self, direction: Direction) -> Distance {
     == direction.height(@extreme(direction))
       + direction.opposite().height(@extreme(direction.opposite()))
 
-  front = direction.height(@extreme(direction))
-  back = direction.height(@extreme(direction.opposite()))
-  Distance { scaled: front - back, along: direction }
+  (front, back) = @hierarchy.extremes(direction)
+  Distance { scaled: direction.height(front) - direction.height(back), along: direction }
 }

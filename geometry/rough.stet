@@ -19,6 +19,10 @@ pub inline fn Vector.between(from: Point, to: Point) -> Vector {
   Vector { x: F32(to.x - from.x), y: F32(to.y - from.y), z: F32(to.z - from.z) }
 }
 
+pub inline fn Vector.along(direction: Direction) -> Vector {
+  Vector { x: F32(direction.x), y: F32(direction.y), z: F32(direction.z) }
+}
+
 pub inline fn Vector.minus(self, other: Vector) -> Vector {
   Vector { x: @x - other.x, y: @y - other.y, z: @z - other.z }
 }
@@ -76,7 +80,7 @@ pub data Frame { center: Point, reach: F32 }
 
 pub fn Frame.around(points: [Point]) -> Frame {
   box = Cuboid.around(points)
-  Frame { center: box.center(), reach: F32(box.extent() / 2 + 2) }
+  Frame { center: box.center(), reach: F32(box.extent().ceil_div(2) + 1) }
 }
 
 pub inline fn Frame.place(self, point: Point) -> Vector { Vector.between(@center, point) }

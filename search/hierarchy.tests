@@ -1,45 +1,41 @@
-import ../geometry/hull { Hull }
-import ../geometry/skeleton { Skeleton }
-import ../geometry/surface { Creases }
-import ../tests/samples { ball, box, cone, prism, twisted_curve }
+import gemfit { Shape }
+import ../tests/model/model { Model }
+import ../tests/samples { ball, circle, direction, point }
 
-fn hierarchy_of(points: [Point]) -> Hierarchy {
-  hull = Hull.of(points) else panic("flat")
-  levels = Levels.of(Skeleton.of(hull, Creases.of(hull, points), points), points.size, hull.anchors)
-  Hierarchy.pack(levels, points)
-}
-
-// The most comparisons on any path through the lists, whether or not a direction takes that path.
-fn Hierarchy.longest_search(self) -> Int {
-  // Links only lead forward.
-  var from = List.filled(@entries.size, 0)
-  for at, entry in reverse @entries {
-    if entry.link >= 0 {
-      from[at] = 1 + max(from[at + 1], from[entry.link])
-    } else if entry.link != end_of_list {
-      hub = @hubs[first_hub - entry.link]
-      choices = @entries[at + 1..hub.after]
-      after = choices.map(choice => from[choice.link]).max() else panic("an empty hub")
-      from[at] = u64(choices.size).bit_width() + 1 + max(from[hub.after], after)
+test "the bits that rounding drops can decide a close contest" (points: [Point]) {
+  model = Model.of(points) else return
+  shape = Shape.hull_of(points)
+  for face in shape.faces {
+    Direction { x, y, z } = face.normal
+    scale = (Int.max_value() - 1) / face.normal.largest_part()
+    for nudge in -1..=1 {
+      along = direction(x * scale + nudge, y * scale, z * scale)
+      expect shape.extreme(along) == model.extreme(along)
+      expect shape.width(along).scaled
+        == along.height(model.extreme(along)) - along.height(model.extreme(along.opposite()))
     }
   }
-
-  from[@start.link]
 }
 
-test "no direction takes many steps, even at a tip where 2,000 edges meet" {
+// These shapes have eight zones across. The bowl's faces are square to many of the zones' corners.
+test "a direction on the border of a zone gets the right corner" {
   set_time_limit(120s)
-  points = each(ball(1, 2000, 1_000_000_000), cone(2000), prism(1000), twisted_curve(2000))
-  hierarchy = hierarchy_of(points)
-  expect hierarchy.longest_search() <= 128
-  expect hierarchy.entries.size <= 6 * points.size
-}
+  points = each(
+    ball(1, 520, 1_000_000_000),
+    List.filled_by(23 * 23, i => bowl(i % 23 - 11, i / 23 - 11)),
+    circle(520, 0) + [point(0, 0, 1)],
+  )
 
-// The 64-bit shortcut is only exact if this holds.
-test "no two corners are farther apart than the extent" {
-  points = each(box(9, 1, 1), box(1, 9, 1), box(1, 1, 9), twisted_curve(30))
-  extent = hierarchy_of(points).extent
-  for a in points {
-    expect points.all(b => (a.x - b.x).abs() + (a.y - b.y).abs() + (a.z - b.z).abs() <= extent)
+  (shape, model) = (Shape.hull_of(points), Model.of(points) else panic("flat"))
+  for x in -8..=8 {
+    for y in x.abs() - 8..=8 - x.abs() {
+      z = 8 - x.abs() - y.abs()
+      for (sign, nudge) in [(1, 0), (-1, 0), (1, 1), (-1, -1)] {
+        along = direction(x * (1 << 40) + nudge, y * (1 << 40), sign * z * (1 << 40))
+        expect shape.extreme(along) == model.extreme(along)
+      }
+    }
   }
 }
+
+fn bowl(x: Int, y: Int) -> Point { point(12 * x, 12 * y, x * x + y * y) }

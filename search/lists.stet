@@ -1,0 +1,155 @@
+// The levels of a shape, packed as a list for each corner.
+//
+// Suppose that a corner is extreme in one level. In the next finer level, either it still is, or
+// just one of its neighbors is higher, and that one is extreme. Such a neighbor has to be one of
+// those that the coarser level dropped. So each corner has one list, of its edges to its dropped
+// neighbors from the coarsest level to the finest. A search reads a list until it meets an edge
+// that rises, goes on with that neighbor's list, and stops when a list runs out. It never needs to
+// know its level.
+
+import masks { bitmask_x16, first_set_bit }
+import ../geometry/rough { Vector, lanes, rounding }
+import ../geometry/space { Direction, Point }
+import ./fan { Fan }
+import ./levels { Levels, Loss, Tip }
+
+// An entry is an edge, and a link to where the neighbor's list starts. An entry with a negative
+// link stands for a hub, or is the end of a list and holds that list's own corner.
+pub data Entry { x: i32, y: i32, z: i32, link: i32 }
+
+pub const end_of_list: i32 = -1
+const first_hub: i32 = -2  // The other hubs count down from here.
+
+// Sixteen entries, which are read at once.
+pub data Row {
+  x: [i32; lanes] = [0; lanes],
+  y: [i32; lanes] = [0; lanes],
+  z: [i32; lanes] = [0; lanes],
+  links: [i32; lanes] = [0; lanes],
+}
+
+pub inline fn Row.at(self, lane: Int) -> Entry {
+  Entry { x: @x[lane], y: @y[lane], z: @z[lane], link: @links[lane] }
+}
+
+pub inline fn Row.set(edit self, lane: Int, entry: Entry) {
+  (@x[lane], @y[lane], @z[lane], @links[lane]) = (entry.x, entry.y, entry.z, entry.link)
+}
+
+pub inline fn Row.vector(self, lane: Int) -> Vector {
+  Vector { x: F32(@x[lane]), y: F32(@y[lane]), z: F32(@z[lane]) }
+}
+
+pub inline fn Entry.is_hub(self) -> Bool { @link <= first_hub }
+
+pub inline fn Entry.height(self, direction: Direction) -> i128 {
+  i128(direction.x) * @x + i128(direction.y) * @y + i128(direction.z) * @z
+}
+
+// Of the entries between a hub and `after`, the fan picks the only one that could rise.
+data Hub { fan: Fan, after: Size }
+
+// The lists of coarser corners come first, so a link is below `level_ends[i]` just if its corner is
+// in level i.
+pub type Lists {
+  rows: List<Row>,
+  hubs: List<Hub>,
+  pub readonly level_ends: List<Int>,
+  // The corners of the simplest level, each with a link to its list.
+  pub readonly top: List<Entry>,
+}
+
+pub inline fn Lists.entry(self, at: Size) -> Entry { @rows[at / lanes].at(at % lanes) }
+
+pub inline fn Lists.prefetch(self, link: i32) { @rows.prefetch(link / lanes) }
+
+inline fn Lists.put(edit self, at: u32, entry: Entry) { @rows[at / lanes].set(at % lanes, entry) }
+
+// Searches from one place in a list, for which that list's corner has to be extreme so far.
+// `along` is the direction, rounded.
+pub inline fn Lists.descend(self, start: Size, direction: Direction, along: Vector) -> Point {
+  // A rounded rise is off by at most 5 roundings of the sum of its terms' sizes.
+  slack = along.abs().times(-8.0 * rounding)
+  var at = start
+  loop {
+    row = @rows[at / lanes]
+    var rises = [F32(0); lanes], floors = [F32(0); lanes]
+    for k in 0..lanes {
+      (rises[k], floors[k]) = (along.dot(row.vector(k)), slack.dot(row.vector(k).abs()))
+    }
+
+    unread = u64.max_value() <<% (at % lanes)
+    stops = unread & bitmask_x16(k => (rises[k] > floors[k]) | (row.links[k] < 0))
+    at -= at % lanes
+    if stops == 0 {
+      at += lanes
+      continue
+    }
+
+    lane = first_set_bit(stops)
+    Entry { x, y, z, link } = row.at(lane)
+    if link == end_of_list { return Point { x, y, z } }
+    is_sure = (bitmask_x16(k => rises[k] > -floors[k]) >> lane) & 1 == 1
+    at = if is_sure and link >= 0 { link } else { @step_exactly(at + lane, direction) }
+  }
+}
+
+fn Lists.step_exactly(self, at: Size, direction: Direction) -> Size {
+  var entry = @entry(at), after = at + 1
+  if entry.is_hub() {
+    hub = @hubs[first_hub - entry.link]
+    (entry, after) = (@entry(at + 1 + hub.fan.candidate(direction)), hub.after)
+  }
+
+  if entry.height(direction) > 0 { entry.link } else { after }
+}
+
+// A corner, and where its list starts and how far back it's been filled.
+data Listed { point: Point, start: u32 = 0, filled: u32 = 0 }
+
+inline fn Listed.edge_to(self, neighbor: Listed) -> Entry {
+  (from, to) = (@point, neighbor.point)
+  Entry { x: to.x - from.x, y: to.y - from.y, z: to.z - from.z, link: i32(neighbor.start) }
+}
+
+inline fn entry_of(point: Point, link: i32) -> Entry {
+  Entry { x: point.x, y: point.y, z: point.z, link }
+}
+
+pub fn Lists.pack(levels: Levels, points: [Point]) -> Lists {
+  // No list takes more rows than it has to.
+  var corners = points.map(point => Listed { point }), size: u32 = 0
+  for corner in levels.coarsest_first {
+    count = levels.loss_counts[corner]
+    size += (lanes - size % lanes) * u32(size % lanes + count % lanes >= lanes)
+    (corners[corner].start, corners[corner].filled) = (size, size + count)
+    size += count + 1
+  }
+
+  top = levels.coarsest_first[..levels.sizes[levels.sizes.size - 1]]
+  var lists = Lists {
+    rows: List.filled(size.ceil_div(lanes), Row {}),
+    hubs: [],
+    level_ends: levels.sizes.map(count => Int(corners[levels.coarsest_first[count - 1]].start) + 1),
+    top: top.map(corner => entry_of(points[corner], i32(corners[corner].start))),
+  }
+
+  for Listed { point, filled, .. } in corners { lists.put(filled, entry_of(point, end_of_list)) }
+  for Loss { corner, neighbor } in levels.losses {
+    corners[corner].filled -= 1
+    lists.put(corners[corner].filled, corners[corner].edge_to(corners[neighbor]))
+  }
+
+  // A tip's entries for one level become the first, the last, a hub and then the rest in order.
+  for Tip { corner, lost, loss_count } in levels.tips {
+    at = corners[corner].start + levels.loss_counts[corner] - loss_count
+    edges = lost.map(neighbor => corners[corner].edge_to(corners[neighbor]))
+    hub = Entry { x: 0, y: 0, z: 0, link: first_hub - i32(lists.hubs.size) }
+    entries = [edges[0], edges[lost.size - 1], hub] + edges[1..lost.size - 1]
+    for place, entry in entries { lists.put(at + u32(place), entry) }
+    fan = Fan.new(points[corner], lost.map(neighbor => points[neighbor]))
+    lists.hubs.push(Hub { fan, after: at + entries.size })
+  }
+
+  lists
+}
