@@ -26,8 +26,8 @@ pub type Room { walls: Frozen<Walls>, contacts: Contacts, sieve: Sieve }
 pub fn Room.new(crystal: Shape, gem: Shape) -> Room {
   claim result.walls.value.are_those_of(crystal.faces)
 
-  (contacts, heights) = Contacts.find(crystal.walls.value, gem)
-  sieve = Sieve.new(crystal.walls.value, gem.walls.frame, contacts, heights)
+  (contacts, profile) = Contacts.find(crystal.walls.value, gem)
+  sieve = Sieve.new(crystal.walls.value, gem.walls.frame, profile)
   Room { walls: crystal.walls, contacts, sieve }
 }
 

@@ -8,7 +8,7 @@
 import masks { bitmask_x16, clear_first_set_bit, first_set_bit }
 import ../geometry/rough { Frame, Row, Vector, Vectors, lanes, least, lesser, rounding }
 import ../geometry/space { Edge, Point, edge }
-import ./contacts { Contacts }
+import ./contacts { Profile }
 import ./walls { Cones, Tile, Walls }
 
 const rows_per_mask = 64 / lanes
@@ -42,10 +42,9 @@ pub type Sieve {
   patches: List<Patch>,
 }
 
-pub simd fn Sieve.new(walls: Walls, gem: Frame, contacts: Contacts, heights: [Row]) -> Sieve {
+pub simd fn Sieve.new(walls: Walls, gem: Frame, profile: Profile) -> Sieve {
   var patch_bounds = walls.patch_cones.map(cones => Bounds { cones }), patches = List<Patch>()
   patches.reserve_exact(walls.tile_cones.size)
-  last_face = walls.planes.size - 1
   for index, cones in walls.tile_cones {
     first = index * lanes
     tiles = walls.tiles[first..].first_items(lanes)
@@ -53,13 +52,10 @@ pub simd fn Sieve.new(walls: Walls, gem: Frame, contacts: Contacts, heights: [Ro
     edit patch = patches[index]
     var total = Vector { x: 0.0, y: 0.0, z: 0.0 }
     for lane, tile in tiles {
-      at = first + lane
-      a = gem.place(contacts.at(min(at * lanes + 3, last_face)))
-      b = gem.place(contacts.at(min(at * lanes + 12, last_face)))
-      pivot = walls.spots[at].minus(a.plus(b).times(0.5))
+      pivot = walls.spots[index].at(lane).minus(profile.favorites[index].at(lane))
       var limits = [F32(0); lanes], slacks = [F32(0); lanes]
       for k in 0..lanes {
-        limits[k] = tile.offsets[k] - heights[at][k]
+        limits[k] = tile.offsets[k] - profile.heights[first + lane][k]
         slacks[k] = limits[k] - tile.slopes.at(k).dot(pivot)
       }
 

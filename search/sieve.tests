@@ -1,4 +1,5 @@
 import ../geometry/space { max_coordinate }
+import ./contacts { Contacts }
 import ../shape { Shape }
 import ../tests/samples { Spread, ball, point, scatter }
 
@@ -6,8 +7,8 @@ import ../tests/samples { Spread, ball, point, scatter }
 // or it could clear one that's crossed by the least amount.
 fn expect_touches_offered(crystal: Shape, gem: Shape) {
   walls = crystal.walls.value
-  (contacts, heights) = Contacts.find(walls, gem)
-  sieve = Sieve.new(walls, gem.walls.frame, contacts, heights)
+  (contacts, profile) = Contacts.find(walls, gem)
+  sieve = Sieve.new(walls, gem.walls.frame, profile)
   for at, face in crystal.faces {
     expect contacts.at(at) == gem.extreme(face.normal)
     for corner in face.corners {

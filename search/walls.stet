@@ -19,7 +19,7 @@ pub data Walls {
   planes: List<Plane>,
   tiles: List<Tile>,
   // Roughly where each tile is on the shape.
-  spots: List<Vector>,
+  spots: List<Vectors>,
   tile_cones: List<Cones>,
   patch_cones: List<Cones>,
 }
@@ -28,7 +28,7 @@ pub simd fn Walls.of(faces: [Face], frame: Frame) -> Walls {
   claim result.are_those_of(faces)
 
   tile_count = faces.size.ceil_div(lanes)
-  var tiles = List<Tile>(), spots = List<Vector>()
+  var tiles = List<Tile>(), spots = List.filled(tile_count.ceil_div(lanes), Vectors {})
   var tile_cones = List.filled(tile_count.ceil_div(lanes), Cones {})
   var patch_cones = List.filled(tile_cones.size.ceil_div(lanes), Cones {})
   tiles.reserve_exact(tile_count)
@@ -46,7 +46,7 @@ pub simd fn Walls.of(faces: [Face], frame: Frame) -> Walls {
 
     for lane in members.size..lanes { tile.slopes.set(lane, tile.slopes.at(0)) }
     tile_cones[at / lanes].enclose(at % lanes, tile.slopes, tile.slopes)
-    spots.push(spot.times(1.0 / F32(members.size)))
+    spots[at / lanes].set(at % lanes, spot.times(1.0 / F32(members.size)))
     tiles.push(tile)
   }
 
