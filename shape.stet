@@ -1,5 +1,6 @@
 // A convex shape, and what can be asked of it alone.
 
+import sorted/numbers { sort_ints }
 import ./geometry/hull { Hull }
 import ./geometry/rough { Frame }
 import ./geometry/skeleton { Skeleton }
@@ -50,27 +51,57 @@ pub fn Shape.new(corners: [Point]) -> Shape fails ShapeError {
 
 // The smallest convex shape that holds all of these points. It fills in any dents.
 pub fn Shape.hull_of(points: [Point]) -> Shape fails ShapeError {
-  var distinct = points.sorted_by(point => (point.x, point.y, point.z))
-  distinct.dedup()
-  var hull = Hull.of(distinct) else fail :flat
-  var creases = Creases.of(hull, distinct)
-  corners = true_corners(hull, creases, distinct)
-  if corners.size < distinct.size {
+  var corners = sorted_distinct(points)
+  var hull = Hull.of(corners) else fail :flat
+  var creases = Creases.of(hull, corners)
+  given = corners.size
+  corners = true_corners(hull, creases, corners)
+  if corners.size < given {
     hull = Hull.of(corners) else panic("a hull's corners have the same volume")
     creases = Creases.of(hull, corners)
   }
 
+  frame = Frame.around(corners)
+  (level_sizes, hierarchy) = hierarchy_of(hull, creases, corners, frame)
+  (faces, walls) = faces_of(hull, creases, corners, frame)
+  Shape { corners, faces, level_sizes, hierarchy, walls: Frozen.of(walls) }
+}
+
+// Sorts by x alone, as plain numbers, and then sorts each run of points that have the same x.
+fn sorted_distinct(points: [Point]) -> List<Point> {
+  var keys = List.filled_by(points.size, at => (Int(points[at].x) << 32) + u32(at))
+  sort_ints(edit keys)
+  var sorted = keys.map(key => points[key & 0xffff_ffff]), start = 0
+  for at in 1..=sorted.size {
+    if at < sorted.size and sorted[at].x == sorted[start].x { continue }
+    if at - start > 1 {
+      sorted[start..at].sort_by_int(point => (Int(point.y) << 32) + point.z)
+    }
+
+    start = at
+  }
+
+  sorted.dedup()
+  sorted
+}
+
+fn faces_of(hull: Hull, creases: Creases, corners: [Point], frame: Frame) -> (List<Face>, Walls) {
+  claim result.1.are_those_of(result.0)
+
   outlines = Outlines.of(hull, creases, corners)
   faces = cluster(outlines.normals).map(at => outlines.face(at, hull, creases, corners))
+  walls = Walls.of(faces, frame)
+  (faces, walls)
+}
+
+fn hierarchy_of(
+  hull: Hull,
+  creases: Creases,
+  corners: [Point],
+  frame: Frame,
+) -> (List<Int>, Hierarchy) {
   levels = Levels.of(Skeleton.of(hull, creases, corners), corners.size, hull.anchors)
-  frame = Frame.around(corners)
-  Shape {
-    walls: Frozen.of(Walls.of(faces, frame)),
-    faces,
-    level_sizes: levels.sizes,
-    hierarchy: Hierarchy.pack(levels, corners, frame),
-    corners,
-  }
+  (levels.sizes, Hierarchy.pack(levels, corners, frame))
 }
 
 // A corner that's as far along the direction as any other.
