@@ -63,8 +63,8 @@ pub fn Shape.hull_of(points: [Point]) -> Shape fails ShapeError {
 
   frame = Frame.around(corners)
   (level_sizes, hierarchy) = hierarchy_of(hull, creases, corners, frame)
-  (faces, walls) = faces_of(hull, creases, corners, frame)
-  Shape { corners, faces, level_sizes, hierarchy, walls: Frozen.of(walls) }
+  faces = faces_of(hull, creases, corners)
+  Shape { walls: Frozen.of(Walls.of(faces, frame)), corners, faces, level_sizes, hierarchy }
 }
 
 // Sorts by x alone, as plain numbers, and then sorts each run of points that have the same x.
@@ -85,13 +85,10 @@ fn sorted_distinct(points: [Point]) -> List<Point> {
   sorted
 }
 
-fn faces_of(hull: Hull, creases: Creases, corners: [Point], frame: Frame) -> (List<Face>, Walls) {
-  claim result.1.are_those_of(result.0)
-
+// This takes the hull, so that its memory is free for the walls.
+fn faces_of(take hull: Hull, creases: Creases, corners: [Point]) -> List<Face> {
   outlines = Outlines.of(hull, creases, corners)
-  faces = cluster(outlines.normals).map(at => outlines.face(at, hull, creases, corners))
-  walls = Walls.of(faces, frame)
-  (faces, walls)
+  cluster(outlines.normals).map(at => outlines.face(at, hull, creases, corners))
 }
 
 fn hierarchy_of(
