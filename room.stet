@@ -6,7 +6,7 @@
 import ./geometry/space { Distance, Point }
 import ./search/contacts { Contacts }
 import ./search/sieve { Sieve }
-import ./search/walls { Plane, Walls }
+import ./search/walls { Plane }
 import ./shape { Shape }
 
 pub type Verdict = fits | blocked(Block)
@@ -20,15 +20,17 @@ pub data Block {
   overshoot: Distance,
 }
 
-// The room that one gem has to move in one crystal.
-pub type Room { walls: Frozen<Walls>, contacts: Contacts, sieve: Sieve }
+// The room that one gem has to move in one crystal. It has its own copy of the crystal's faces.
+// Sharing them as a Frozen is quicker, but then a caller couldn't make a Shape or a Room a `const`.
+pub type Room { planes: List<Plane>, contacts: Contacts, sieve: Sieve }
 
 pub fn Room.new(crystal: Shape, gem: Shape) -> Room {
-  claim result.walls.value.are_those_of(crystal.faces)
+  claim result.planes == crystal.walls.planes
 
-  (contacts, profile) = Contacts.find(crystal.walls.value, gem)
-  sieve = Sieve.new(crystal.walls.value, gem.walls.frame, profile)
-  Room { walls: crystal.walls, contacts, sieve }
+  planes = copy crystal.walls.planes
+  (contacts, profile) = Contacts.find(crystal.walls, gem)
+  sieve = Sieve.new(crystal.walls, gem.walls.frame, profile)
+  Room { planes, contacts, sieve }
 }
 
 // Tests the gem with `shift` added to each of its corners. A gem that only touches a face fits.
@@ -36,18 +38,18 @@ pub simd fn Room.check(self, shift: Point) -> Verdict {
   claim if result is :blocked(block) { @explains(block, shift) }
 
   // The first face that's in doubt is nearly always crossed.
-  face = @sieve.first(@walls.tiles, shift, face => some(face)) else return :fits
+  face = @sieve.first(shift, face => some(face)) else return :fits
   :blocked(@block_at(face, shift) else return @check_closely(shift))
 }
 
 simd fn Room.check_closely(self, shift: Point) -> Verdict {
   claim if result is :blocked(block) { @explains(block, shift) }
 
-  :blocked(@sieve.first(@walls.tiles, shift, face => @block_at(face, shift)) else return :fits)
+  :blocked(@sieve.first(shift, face => @block_at(face, shift)) else return :fits)
 }
 
 inline fn Room.block_at(self, face: Size, shift: Point) -> Block? {
-  Plane { normal, offset } = @walls.planes[face]
+  Plane { normal, offset } = @planes[face]
   corner = @contacts.at(face)
   (x, y, z) = (Int(corner.x) + shift.x, Int(corner.y) + shift.y, Int(corner.z) + shift.z)
   scaled = i128(normal.x) * x + i128(normal.y) * y + i128(normal.z) * z - offset
@@ -57,14 +59,14 @@ inline fn Room.block_at(self, face: Size, shift: Point) -> Block? {
 
 // How far beyond a face the gem is, times the length of the face's normal.
 spec fn Room.beyond(self, face: Int, shift: Point) -> Int {
-  plane = @walls.planes[face]
+  plane = @planes[face]
   plane.normal.height(@contacts.at(face)) + plane.normal.height(shift) - plane.offset
 }
 
 spec fn Room.explains(self, block: Block, shift: Point) -> Bool {
-  0 <= block.face < @walls.planes.size
+  0 <= block.face < @planes.size
     and block.corner == @contacts.at(block.face)
-    and block.overshoot.along == @walls.planes[block.face].normal
+    and block.overshoot.along == @planes[block.face].normal
     and block.overshoot.scaled == @beyond(block.face, shift)
     and block.overshoot.scaled > 0
 }

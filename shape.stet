@@ -20,10 +20,10 @@ pub type Shape {
   // How many corners each level has, from the whole shape to the simplest.
   pub readonly level_sizes: List<Int>,
   hierarchy: Hierarchy,
-  // The faces again, packed. Every Room in this shape shares them.
-  internal readonly walls: Frozen<Walls>,
+  // The faces again, packed for making a Room.
+  internal readonly walls: Walls,
 }
-  claim @walls.value.are_those_of(@faces)
+  claim @walls.are_those_of(@faces)
 
 pub type ShapeError = flat | not_a_corner(Point)
 
@@ -64,7 +64,7 @@ pub fn Shape.hull_of(points: [Point]) -> Shape fails ShapeError {
   frame = Frame.around(corners)
   (level_sizes, hierarchy) = hierarchy_of(hull, creases, corners, frame)
   faces = faces_of(hull, creases, corners)
-  Shape { walls: Frozen.of(Walls.of(faces, frame)), corners, faces, level_sizes, hierarchy }
+  Shape { walls: Walls.of(faces, frame), corners, faces, level_sizes, hierarchy }
 }
 
 // Sorts by x alone, as plain numbers, and then sorts each run of points that have the same x.

@@ -31,62 +31,60 @@ inline fn Bounds.in_doubt(self, step: Vector, margin: F32) -> u64 {
   })
 }
 
-// A bound for each of a patch's tiles, and a limit for each of their faces.
-data Patch { bounds: Bounds, limits: [Row; lanes] }
-
 pub type Sieve {
   // Shifts are measured from this one, which puts the gem's center on the crystal's.
   centering: Edge,
   reach: F32,
   patch_bounds: List<Bounds>,
-  patches: List<Patch>,
+  tile_bounds: List<Bounds>,
+  // Here a tile's offsets are the faces' limits.
+  tiles: List<Tile>,
 }
 
 pub simd fn Sieve.new(walls: Walls, gem: Frame, profile: Profile) -> Sieve {
-  var patch_bounds = walls.patch_cones.map(cones => Bounds { cones }), patches = List<Patch>()
-  patches.reserve_exact(walls.tile_cones.size)
-  for index, cones in walls.tile_cones {
-    first = index * lanes
-    tiles = walls.tiles[first..].first_items(lanes)
-    patches.push(Patch { bounds: Bounds { cones }, limits: [[0.0; lanes]; lanes] })
-    edit patch = patches[index]
+  var patch_bounds = walls.patch_cones.map(cones => Bounds { cones })
+  var tile_bounds = walls.tile_cones.map(cones => Bounds { cones }), tiles = List<Tile>()
+  tiles.reserve_exact(walls.tiles.size)
+  for patch, edit bounds in tile_bounds {
+    first = patch * lanes
     var total = Vector { x: 0.0, y: 0.0, z: 0.0 }
-    for lane, tile in tiles {
-      pivot = walls.spots[index].at(lane).minus(profile.favorites[index].at(lane))
+    for lane, tile in walls.tiles[first..].first_items(lanes) {
+      pivot = walls.spots[patch].at(lane).minus(profile.favorites[patch].at(lane))
+      heights = profile.heights[first + lane]
       var limits = [F32(0); lanes], slacks = [F32(0); lanes]
       for k in 0..lanes {
-        limits[k] = tile.offsets[k] - profile.heights[first + lane][k]
+        limits[k] = tile.offsets[k] - heights[k]
         slacks[k] = limits[k] - tile.slopes.at(k).dot(pivot)
       }
 
-      patch.limits[lane] = limits
-      patch.bounds.set(lane, pivot, slacks)
+      tiles.push(Tile { slopes: tile.slopes, offsets: limits })
+      bounds.set(lane, pivot, slacks)
       total = total.plus(pivot)
     }
 
     // No one shift touches all of a patch's faces. Halfway to the center rules out the most.
-    pivot = total.times(0.5 / F32(tiles.size))
+    pivot = total.times(0.5 / F32(tiles.size - first))
     var slacks = [F32.infinity(); lanes]
-    for lane, tile in tiles {
-      limits = patch.limits[lane]
+    for tile in tiles[first..] {
       for k in 0..lanes {
-        slacks[k] = lesser(slacks[k], limits[k] - tile.slopes.at(k).dot(pivot))
+        slacks[k] = lesser(slacks[k], tile.offsets[k] - tile.slopes.at(k).dot(pivot))
       }
     }
 
-    patch_bounds[index / lanes].set(index % lanes, pivot, slacks)
+    patch_bounds[patch / lanes].set(patch % lanes, pivot, slacks)
   }
 
   Sieve {
     centering: edge(gem.center, walls.frame.center),
     reach: walls.frame.reach + gem.reach,
     patch_bounds,
-    patches,
+    tile_bounds,
+    tiles,
   }
 }
 
 // Offers `test` each face that the gem may cross, in order, until it returns an answer.
-pub inline fn Sieve.first<T: Plain>(self, tiles: [Tile], shift: Point, test: fn(Size) -> T?) -> T? {
+pub inline fn Sieve.first<T: Plain>(self, shift: Point, test: fn(Size) -> T?) -> T? {
   step = Vector {
     x: F32(shift.x - @centering.x),
     y: F32(shift.y - @centering.y),
@@ -98,11 +96,9 @@ pub inline fn Sieve.first<T: Plain>(self, tiles: [Tile], shift: Point, test: fn(
   margin = 64.0 * rounding * (@reach + step.walk())
 
   // A shape with so few faces is quicker to test without its bounds.
-  if tiles.size <= rows_per_mask {
+  if @tiles.size <= rows_per_mask {
     var faces: u64 = 0
-    for at, tile in tiles {
-      faces |= faces_in_doubt(tile, @patches[0].limits[at], step, margin) << (lanes * at)
-    }
+    for at, tile in @tiles { faces |= faces_in_doubt(tile, step, margin) << (lanes * at) }
 
     while faces != 0 {
       if test(first_set_bit(faces)) is some(answer) { return answer }
@@ -119,15 +115,13 @@ pub inline fn Sieve.first<T: Plain>(self, tiles: [Tile], shift: Point, test: fn(
     }
 
     while patches != 0 {
-      index = start * lanes + first_set_bit(patches)
+      patch = start * lanes + first_set_bit(patches)
       patches = clear_first_set_bit(patches)
-      patch = @patches[index]
-      var left = patch.bounds.in_doubt(step, margin)
-      while left != 0 {
-        lane = first_set_bit(left)
-        left = clear_first_set_bit(left)
-        tile = index * lanes + lane
-        var faces = faces_in_doubt(tiles[tile], patch.limits[lane], step, margin)
+      var tiles = @tile_bounds[patch].in_doubt(step, margin)
+      while tiles != 0 {
+        tile = patch * lanes + first_set_bit(tiles)
+        tiles = clear_first_set_bit(tiles)
+        var faces = faces_in_doubt(@tiles[tile], step, margin)
         while faces != 0 {
           if test(tile * lanes + first_set_bit(faces)) is some(answer) { return answer }
           faces = clear_first_set_bit(faces)
@@ -139,6 +133,6 @@ pub inline fn Sieve.first<T: Plain>(self, tiles: [Tile], shift: Point, test: fn(
   none
 }
 
-inline fn faces_in_doubt(tile: Tile, limits: Row, step: Vector, margin: F32) -> u64 {
-  bitmask_x16(k => tile.slopes.at(k).dot(step, margin) > limits[k])
+inline fn faces_in_doubt(tile: Tile, step: Vector, margin: F32) -> u64 {
+  bitmask_x16(k => tile.slopes.at(k).dot(step, margin) > tile.offsets[k])
 }

@@ -6,7 +6,7 @@ import ../tests/samples { Spread, ball, point, scatter }
 // Puts the gem exactly on each corner of each face. Rounding mustn't clear a face that's touched,
 // or it could clear one that's crossed by the least amount.
 fn expect_touches_offered(crystal: Shape, gem: Shape) {
-  walls = crystal.walls.value
+  walls = crystal.walls
   (contacts, profile) = Contacts.find(walls, gem)
   sieve = Sieve.new(walls, gem.walls.frame, profile)
   for at, face in crystal.faces {
@@ -14,8 +14,7 @@ fn expect_touches_offered(crystal: Shape, gem: Shape) {
     for corner in face.corners {
       way = edge(contacts.at(at), corner)
       shift = Point.of(way.x, way.y, way.z) else continue
-      expect sieve.first(walls.tiles, shift, offered => if offered == at { some(at) } else { none })
-        == at
+      expect sieve.first(shift, offered => if offered == at { some(at) } else { none }) == at
     }
   }
 }

@@ -106,3 +106,10 @@ test "verdicts are right on both sides of where the gem first touches" (seed: In
     if expect_right(room, crystal, gem, middle) { inside = middle } else { outside = middle }
   }
 }
+
+const fixed_gem = Shape.new(box(4, 4, 4)) catch _ { panic("a box has a volume") }
+const fixed_room = Room.new(fixed_gem, fixed_gem)
+
+test "a shape and a room can be constants" {
+  expect fixed_room.check(point(0, 0, 0)) == :fits and fixed_room.check(point(0, 1, 0)) != :fits
+}
