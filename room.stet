@@ -29,7 +29,7 @@ pub fn Room.new(crystal: Shape, gem: Shape) -> Room {
 
   planes = copy crystal.walls.planes
   (contacts, profile) = Contacts.find(crystal.walls, gem)
-  sieve = Sieve.new(crystal.walls, gem.walls.frame, profile)
+  sieve = Sieve.new(crystal.walls, gem.walls.frame, contacts, profile)
   Room { planes, contacts, sieve }
 }
 

@@ -8,8 +8,8 @@
 import masks { bitmask_x16, clear_first_set_bit, first_set_bit }
 import ../geometry/rough { Frame, Row, Vector, Vectors, lanes, least, lesser, rounding }
 import ../geometry/space { Edge, Point, edge }
-import ./contacts { Profile }
-import ./walls { Cones, Tile, Walls }
+import ./contacts { Contacts, Profile }
+import ./walls { Cones, Plane, Tile, Walls }
 
 const rows_per_mask = 64 / lanes
 
@@ -18,10 +18,13 @@ const rows_per_mask = 64 / lanes
 // where the gem nearly touches all of those faces.
 data Bounds { cones: Cones, pivots: Vectors = Vectors {}, limits: Row = [F32.infinity(); lanes] }
 
-// `slacks` says by how much a shift to the pivot would clear the faces.
+// `slacks` says by how much a shift to the pivot would clear the faces. From there to the test in
+// `in_doubt`, the errors add up to fewer than 32 roundings of the pivot, the slack and the shift.
 inline fn Bounds.set(edit self, lane: Int, pivot: Vector, slacks: Row) {
   @pivots.set(lane, pivot)
-  @limits[lane] = @cones.middle.at(lane).dot(pivot, least(slacks))
+  slack = least(slacks)
+  margin = 64.0 * rounding * (pivot.walk() + slack.abs())
+  @limits[lane] = @cones.middle.at(lane).dot(pivot, slack) - margin
 }
 
 inline fn Bounds.in_doubt(self, step: Vector, margin: F32) -> u64 {
@@ -34,14 +37,17 @@ inline fn Bounds.in_doubt(self, step: Vector, margin: F32) -> u64 {
 pub type Sieve {
   // Shifts are measured from this one, which puts the gem's center on the crystal's.
   centering: Edge,
-  reach: F32,
   patch_bounds: List<Bounds>,
   tile_bounds: List<Bounds>,
   // Here a tile's offsets are the faces' limits.
   tiles: List<Tile>,
 }
 
-pub simd fn Sieve.new(walls: Walls, gem: Frame, profile: Profile) -> Sieve {
+pub simd fn Sieve.new(walls: Walls, gem: Frame, contacts: Contacts, profile: Profile) -> Sieve {
+  centering = edge(gem.center, walls.frame.center)
+
+  // A rounded limit is off by at most 7 roundings of the two reaches, so this much is taken off it.
+  doubt = 16.0 * rounding * (walls.frame.reach + gem.reach)
   var patch_bounds = walls.patch_cones.map(cones => Bounds { cones })
   var tile_bounds = walls.tile_cones.map(cones => Bounds { cones }), tiles = List<Tile>()
   tiles.reserve_exact(walls.tiles.size)
@@ -49,14 +55,19 @@ pub simd fn Sieve.new(walls: Walls, gem: Frame, profile: Profile) -> Sieve {
     first = patch * lanes
     var total = Vector { x: 0.0, y: 0.0, z: 0.0 }
     for lane, tile in walls.tiles[first..].first_items(lanes) {
-      pivot = walls.spots[patch].at(lane).minus(profile.favorites[patch].at(lane))
+      var pivot = walls.spots[patch].at(lane).minus(profile.favorites[patch].at(lane))
       heights = profile.heights[first + lane]
       var limits = [F32(0); lanes], slacks = [F32(0); lanes]
-      for k in 0..lanes {
-        limits[k] = tile.offsets[k] - heights[k]
-        slacks[k] = limits[k] - tile.slopes.at(k).dot(pivot)
+      for k in 0..lanes { limits[k] = tile.offsets[k] - heights[k] - doubt }
+
+      // Where the centered gem all but touches, that doubt would swamp the small shifts that
+      // matter.
+      if bitmask_x16(k => limits[k].abs() < 16.0 * doubt) != 0 {
+        limits = close_limits(walls, contacts, first + lane, centering)
+        pivot = Vector { x: 0.0, y: 0.0, z: 0.0 }
       }
 
+      for k in 0..lanes { slacks[k] = limits[k] - tile.slopes.at(k).dot(pivot) }
       tiles.push(Tile { slopes: tile.slopes, offsets: limits })
       bounds.set(lane, pivot, slacks)
       total = total.plus(pivot)
@@ -74,13 +85,21 @@ pub simd fn Sieve.new(walls: Walls, gem: Frame, profile: Profile) -> Sieve {
     patch_bounds[patch / lanes].set(patch % lanes, pivot, slacks)
   }
 
-  Sieve {
-    centering: edge(gem.center, walls.frame.center),
-    reach: walls.frame.reach + gem.reach,
-    patch_bounds,
-    tile_bounds,
-    tiles,
+  Sieve { centering, patch_bounds, tile_bounds, tiles }
+}
+
+// A tile's limits, worked out exactly and then rounded down.
+fn close_limits(walls: Walls, contacts: Contacts, tile: Size, centering: Edge) -> Row {
+  var limits = [F32.infinity(); lanes]
+  for lane, Plane { normal, offset } in walls.planes[tile * lanes..].first_items(lanes) {
+    corner = contacts.at(tile * lanes + lane)
+    (x, y, z) = (centering.x + corner.x, centering.y + corner.y, centering.z + corner.z)
+    scaled = offset - (i128(normal.x) * x + i128(normal.y) * y + i128(normal.z) * z)
+    limit = F32(F64(scaled) / F64(normal.largest_part()))
+    limits[lane] = limit - 4.0 * rounding * limit.abs()
   }
+
+  limits
 }
 
 // Offers `test` each face that the gem may cross, in order, until it returns an answer.
@@ -91,9 +110,8 @@ pub inline fn Sieve.first<T: Plain>(self, shift: Point, test: fn(Size) -> T?) ->
     z: F32(shift.z - @centering.z),
   }
 
-  // No slope has a part over 1, so nothing that's rounded is much larger than this sum. From the
-  // exact numbers to a bound's test, the errors add up to fewer than 50 roundings of it.
-  margin = 64.0 * rounding * (@reach + step.walk())
+  // The limits already allow for the errors that don't depend on the shift.
+  margin = 64.0 * rounding * step.walk()
 
   // A shape with so few faces is quicker to test without its bounds.
   if @tiles.size <= rows_per_mask {

@@ -1,5 +1,4 @@
-import ../geometry/space { max_coordinate }
-import ./contacts { Contacts }
+import ../geometry/space { Direction, max_coordinate }
 import ../shape { Shape }
 import ../tests/samples { Spread, ball, point, scatter }
 
@@ -8,11 +7,18 @@ import ../tests/samples { Spread, ball, point, scatter }
 fn expect_touches_offered(crystal: Shape, gem: Shape) {
   walls = crystal.walls
   (contacts, profile) = Contacts.find(walls, gem)
-  sieve = Sieve.new(walls, gem.walls.frame, profile)
+  sieve = Sieve.new(walls, gem.walls.frame, contacts, profile)
   for at, face in crystal.faces {
     expect contacts.at(at) == gem.extreme(face.normal)
     for corner in face.corners {
-      way = edge(contacts.at(at), corner)
+      var way = edge(contacts.at(at), corner)
+
+      // With no shift from the center nothing is rounded, so there the face is crossed instead.
+      if way == sieve.centering {
+        Direction { x, y, z } = face.normal
+        way = Edge { x: way.x + x.sign(), y: way.y + y.sign(), z: way.z + z.sign() }
+      }
+
       shift = Point.of(way.x, way.y, way.z) else continue
       expect sieve.first(shift, offered => if offered == at { some(at) } else { none }) == at
     }
@@ -38,4 +44,14 @@ test "one near face isn't hidden by the far ones in its tile or its patch" (
     Shape.hull_of(crystal.map(p => point(p.x + away.x / 2, p.y + away.y / 2, p.z / 2))),
     Shape.hull_of(gem),
   )
+}
+
+test "a gem that's all but the crystal itself" (seed: Int, bits: u8) {
+  corners = ball(seed, 100, (max_coordinate - 1) >> (bits % 26))
+  nudges = scatter(seed, corners.size, :tight)
+  gem = List.filled_by(
+    corners.size,
+    at => point(corners[at].x + nudges[at].x / 2, corners[at].y, corners[at].z),
+  )
+  expect_touches_offered(Shape.hull_of(corners), Shape.hull_of(gem))
 }
