@@ -57,16 +57,19 @@ inline fn Room.block_at(self, face: Size, shift: Point) -> Block? {
   Block { face, corner, overshoot: Distance { scaled, along: normal } }
 }
 
-// How far beyond a face the gem is, times the length of the face's normal.
-spec fn Room.beyond(self, face: Int, shift: Point) -> Int {
-  plane = @planes[face]
-  plane.normal.height(@contacts.at(face)) + plane.normal.height(shift) - plane.offset
-}
-
+// Whether the block's corner really is beyond its face, by just its overshoot.
 spec fn Room.explains(self, block: Block, shift: Point) -> Bool {
   0 <= block.face < @planes.size
     and block.corner == @contacts.at(block.face)
     and block.overshoot.along == @planes[block.face].normal
-    and block.overshoot.scaled == @beyond(block.face, shift)
+    and block.overshoot.scaled == beyond(@planes[block.face], block.corner, shift)
     and block.overshoot.scaled > 0
+}
+
+spec fn beyond(plane: Plane, corner: Point, shift: Point) -> Int {
+  normal = plane.normal
+  normal.x * (corner.x + shift.x)
+    + normal.y * (corner.y + shift.y)
+    + normal.z * (corner.z + shift.z)
+    - plane.offset
 }

@@ -54,7 +54,6 @@ inline fn slope_of(part: Int, largest: Int, scale: F64) -> i32 {
 }
 
 // `sorted_by` has the axes that the items are to be sorted by, from the one that counts most.
-// allow(deep-input): each call halves the items.
 simd fn split(
   edit items: [Item],
   edit spare: [Item],
@@ -62,6 +61,10 @@ simd fn split(
   sorted_by: [Axis; 4],
   edit order: [u32],
 ) {
+  require spare.size == items.size
+  decreases items.size
+  claim terminates
+
   axes = if items.size <= group_size { sorted_by } else { led_by(widest_axis(items), sorted_by) }
   if items.size <= lanes {
     sort_few(edit items, axes, edit order)

@@ -200,7 +200,7 @@ inline fn Contacts.hold_contest(
   }
 
   var picks = [u8(0); lanes]
-  for k in 0..lanes { picks[k] = u8.wrap(winners[k]) }
+  for k in 0..lanes { picks[k] = u8(winners[k]) }
   @picks.push(picks)
   heights.push(best)
 

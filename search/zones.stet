@@ -88,6 +88,9 @@ pub fn Zones.of(lists: Lists, corner_count: Int, frame: Frame) -> Zones {
 
 // allow(deep-input): each call halves the zone.
 simd fn Zones.fill(edit self, zone: Zone, inherited: Contenders, lists: Lists, reach: F32) {
+  require zone.across > 0
+  decreases @across - zone.across
+
   edges = zone.edges()
   var kept = copy inherited
   kept.drop_beaten(edges, reach)
@@ -99,7 +102,7 @@ simd fn Zones.fill(edit self, zone: Zone, inherited: Contenders, lists: Lists, r
     kept = finer
   }
 
-  if zone.across == @across {
+  if zone.across >= @across {
     @starts[zone.row * @across + zone.column] = kept.row(lists)
     return
   }

@@ -39,8 +39,9 @@ pub fn Model.of(points: [Point]) -> Model? {
   Model { corners, faces, level_sizes: levels.map(level => level.corners.size), coarsest_first }
 }
 
-// allow(deep-input): each call halves the faces.
 pub fn cluster(edit faces: [Face]) {
+  decreases faces.size
+
   if faces.size <= 8 { return }
   widest = [0, 1, 2].max_by(axis => {
     slopes = faces.map(face => slope(face.normal, axis))
