@@ -20,3 +20,4 @@
 - The order of the given points changes nothing: not the order of `corners` or `faces`, nor which of several tied corners is the extreme one.
 - A gem needs a volume, as a crystal does, so a flat outline is refused.
 - A blocked gem's `corner` is given as it is in the gem, before the shift.
+- A Shape or a Room can be a `const`, and a Room can outlive the shapes that it was made from.

@@ -47,26 +47,43 @@ Coordinates and shifts run from -10⁹ to 10⁹, which lets every face's normal 
 demo/main.stet places a round gem in a grown crystal. Build it with `stet build demo/main.stet -o tmp/demo`, and run `tmp/demo`.
 
 ## Speed
-These are from bench/main.stet, on one core of a shared Xeon, for a round stone. Runs differ by up to a factor of two.
+All of these are on one core of a shared Xeon with AVX-512. Runs differ by up to a factor of two, and AVX2 is about a tenth slower.
+
+bench/batch.stet is a planner's batch. Each of 40 crystals has up to 20,000 points, and is asked for 50,000 extreme corners and 50,000 widths. Then 100 gems are each tried in it at 5,000 shifts. That takes 4.5 s in the package, and peaks at 13.5 MB.
+
+| Building a crystal | `extreme` | `width` | Building a gem | `Room.new` | `check` |
+|-:|-:|-:|-:|-:|-:|
+| 17 ms | 90 ns | 125 ns | 175 µs | 170 µs | 100 ns |
+
+bench/main.stet times a round stone of any size.
 
 | Corners | Building the shape | `extreme` | A scan of the corners | `Room.new` | `check` | A scan of the faces |
 |-:|-:|-:|-:|-:|-:|-:|
-| 100 | 0.5 ms | 120 ns | 490 ns | 35 µs | 75 ns | 660 ns |
-| 10,000 | 60 ms | 220 ns | 36 µs | 2.5 ms | 360 ns | 71 µs |
-| 1,000,000 | 14 s | 1.3 µs | 4 ms | 270 ms | 3.6 µs | 12 ms |
+| 100 | 0.3 ms | 100 ns | 410 ns | 16 µs | 56 ns | 690 ns |
+| 10,000 | 24 ms | 120 ns | 42 µs | 0.3 ms | 85 ns | 73 µs |
+| 1,000,000 | 7 s | 530 ns | 4.6 ms | 48 ms | 3.4 µs | 15 ms |
 
-The largest run peaks at 660 MB. `extreme` takes about log n steps, or log² n where very many edges meet at a tip. `check` skips groups of faces that the gem is well clear of, so it's slowest when the gem nearly touches most of them.
+The largest run peaks at 710 MB. `extreme` takes about log n steps, or log² n where very many edges meet at a tip. `check` skips groups of faces that the gem is well clear of, so it's slowest when the gem nearly touches most of them. A room takes about 60 bytes for each of the crystal's faces.
+
+The searches compare rounded numbers, sixteen at a time, with a margin for the rounding. Whatever is within the margin is settled in exact integers, so a tie takes longer but gets the same answer.
 
 ## What's proved
-- A placement is approved only if the gem's extreme corner toward each of the crystal's faces, and every point that's no farther, stays within that face. It's refused only if the extreme corner is beyond the face that's named, by exactly the overshoot that's given (proved.stet). No face is wrongly skipped.
-- A point's height along a direction is exact, and can't overflow. The 64-bit shortcut for comparing two corners gives the exact answer too, provided that the shape's bounding box is right.
+- A placement is refused only if the corner that's named is beyond the face that's named, by exactly the overshoot that's given (proved.stet).
+- A point's height along a direction is exact, and can't overflow.
 - A width is exactly the gap between the extreme corners in two opposite directions.
 - If `Shape.new` succeeds, every point that you gave is in the shape's `corners`.
 
 ## What's only tested
-**That the extreme corner really is the farthest, and that a shape's corners and faces are the right ones, is only tested.** The verdicts and widths rest on both. The tests compare them with a plain version that tries every corner and every plane through three points. They include ties, points that are in line or in one plane, and coordinates at the limits. test/large.stet makes cheaper checks on awkward shapes of up to 100,000 corners.
+**That an approved gem is within every face, that the extreme corner really is the farthest, and that a shape's corners and faces are the right ones, is only tested.** So is that a refusal names the first face that's crossed, and the gem's extreme corner toward it. All of these rest on the margins for rounding, which comments in the code account for, but which aren't proved.
 
-It's also only tested that a level never drops two neighbors, that a shape's bounding box is right, and that no search takes more than 128 comparisons on four shapes of 2,000 corners. Where an index or a sum isn't proved to fit, it's checked at run time, so nothing wraps.
+The tests compare the package with tests/plain.tests, which tries every corner and every plane through three points, and with tests/model, a plain version in exact integers whose every answer it has to match. They include ties, points that are in line or in one plane, and coordinates at the limits. test/same.stet compares it with the model on stones of up to 45,000 points, and test/large.stet makes cheaper checks on awkward shapes of up to 100,000 corners.
+
+It's also only tested that a level never drops two neighbors, and that no way down the levels takes more than 128 comparisons on four shapes of 2,000 corners. Where an index or a sum isn't proved to fit, it's checked at run time, so nothing wraps.
 
 ## Where things are
-geometry/ has the arithmetic, the hull and its faces. In search/, levels.stet simplifies a shape, hierarchy.stet packs and searches the levels, and walls.stet finds the face that blocks a gem. shape.stet and room.stet put those together.
+geometry/ has the exact and the rounded arithmetic, the hull, and its faces and edges. search/ has the rest, which shape.stet and room.stet put together.
+
+| For | Files in search/ |
+|-|-|
+| Extreme corners | levels.stet simplifies a shape, and lists.stet packs the levels, with fan.stet for tips. zones.stet says in which level a search starts, and hierarchy.stet runs it. |
+| Placements | cluster.stet orders the faces, and walls.stet packs them. contacts.stet finds the gem's corner toward each, and sieve.stet finds the face that blocks it. |
