@@ -24,6 +24,9 @@ pub type Shape {
   internal readonly walls: Walls,
 }
   claim @walls.are_those_of(@faces)
+  // Most of the margins for rounding are shares of the reach.
+  claim every corner in @corners { @walls.frame.covers(corner) }
+  claim @hierarchy.frame == @walls.frame
 
 pub type ShapeError = flat | not_a_corner(Point)
 

@@ -1,7 +1,7 @@
 // Rounded arithmetic, on sixteen numbers at a time. It only ever narrows a search. Whatever it
 // leaves in doubt is settled exactly.
 
-import ./space { Cuboid, Direction, Point }
+import ./space { Cuboid, Direction, Point, max_coordinate }
 
 pub const lanes = 16
 
@@ -74,13 +74,24 @@ pub inline fn greatest(row: Row) -> F32 {
   greater(greater(quarter[0], quarter[2]), greater(quarter[1], quarter[3]))
 }
 
+pub type Reach = Int where 1 <= it <= 3 * max_coordinate + 1
+
 // A shape's points are measured from its center before they're rounded, so that the error depends
 // on its size and not on its place. No corner is farther from there than `reach`, along the axes.
-pub data Frame { center: Point, reach: F32 }
+pub data Frame { center: Point, reach: Reach }
+
+pub spec fn Frame.covers(self, point: Point) -> Bool {
+  (point.x - @center.x).abs() + (point.y - @center.y).abs() + (point.z - @center.z).abs() <= @reach
+}
 
 pub fn Frame.around(points: [Point]) -> Frame {
+  claim every point in points { result.covers(point) }
+
   box = Cuboid.around(points)
-  Frame { center: box.center(), reach: F32(box.extent().ceil_div(2) + 1) }
+  Frame { center: box.center(), reach: box.extent().ceil_div(2) + 1 }
 }
+
+// What so many roundings of the reach come to.
+pub inline fn Frame.margin(self, roundings: F32) -> F32 { roundings * rounding * F32(@reach) }
 
 pub inline fn Frame.place(self, point: Point) -> Vector { Vector.between(@center, point) }

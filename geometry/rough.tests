@@ -5,7 +5,7 @@ test "no point is farther from the center than the reach" (first: Point, others:
   center = frame.center
   for Point { x, y, z } in points {
     walk = (Int(x) - center.x).abs() + (Int(y) - center.y).abs() + (Int(z) - center.z).abs()
-    expect F32(walk) <= frame.reach
+    expect walk <= frame.reach
   }
 }
 

@@ -78,11 +78,18 @@ pub fn Distance.to_float(self) -> F64 { F64(@scaled) / @along.length() }
 // A box whose edges run along the axes.
 pub data Cuboid { low: Point, high: Point }
 
+pub spec fn Cuboid.holds(self, point: Point) -> Bool {
+  @low.x <= point.x <= @high.x and @low.y <= point.y <= @high.y and @low.z <= point.z <= @high.z
+}
+
 pub fn Cuboid.around(points: [Point]) -> Cuboid {
   require points.size > 0
+  claim every point in points { result.holds(point) }
 
   var low = points[0], high = points[0]
-  for point in points {
+  for at, point in points {
+    invariant every earlier in points[..at] { Cuboid { low, high }.holds(earlier) }
+
     low = Point { x: min(low.x, point.x), y: min(low.y, point.y), z: min(low.z, point.z) }
     high = Point { x: max(high.x, point.x), y: max(high.y, point.y), z: max(high.z, point.z) }
   }

@@ -5,7 +5,7 @@
 // once. The gem's hierarchy settles close contests, and any patch that has too many contenders.
 
 import masks { bitmask_x16, clear_first_set_bit, first_set_bit }
-import ../geometry/rough { Row, Vector, Vectors, greater, greatest, lanes, lesser, rounding }
+import ../geometry/rough { Row, Vector, Vectors, greater, greatest, lanes, lesser }
 import ../geometry/space { Point }
 import ../shape { Shape }
 import ./walls { Cones, Walls }
@@ -74,7 +74,7 @@ pub simd fn Contacts.find(walls: Walls, gem: Shape) -> (Contacts, Profile) {
 
 // A rounded height is off by at most 5 roundings of the gem's reach, and a cone's bound on the gap
 // between two heights by at most 28.
-inline fn doubt_of(gem: Shape) -> F32 { 32.0 * rounding * gem.walls.frame.reach }
+inline fn doubt_of(gem: Shape) -> F32 { gem.walls.frame.margin(32.0) }
 
 // Spare lanes repeat the last corner.
 inline fn rows_of(gem: Shape) -> List<Vectors> {

@@ -2,15 +2,17 @@
 // and goes down the finer levels' packed lists from the winner.
 
 import masks { bitmask_x16, clear_first_set_bit, first_set_bit }
-import ../geometry/rough { Frame, Vector, greatest, lanes, rounding }
+import ../geometry/rough { Frame, Vector, greatest, lanes }
 import ../geometry/space { Direction, Point }
 import ./levels { Levels }
 import ./lists { Entry, Lists, Row, end_of_list }
 import ./zones { Zones, spare }
 
-pub type Hierarchy { lists: Lists, zones: Zones, frame: Frame }
+pub type Hierarchy { lists: Lists, zones: Zones, pub readonly frame: Frame }
 
 pub fn Hierarchy.pack(levels: Levels, points: [Point], frame: Frame) -> Hierarchy {
+  claim result.frame == frame
+
   lists = Lists.pack(levels, points)
   Hierarchy { zones: Zones.of(lists, points.size, frame), lists, frame }
 }
@@ -37,7 +39,7 @@ inline fn Hierarchy.start(self, direction: Direction, along: Vector) -> Entry {
   for k in 0..lanes { heights[k] = along.dot(row.vector(k)) }
 
   // Each height is off by at most 5 roundings of this product.
-  enough = greatest(heights) - 16.0 * rounding * @frame.reach * along.walk()
+  enough = greatest(heights) - @frame.margin(16.0) * along.walk()
   close = u64(bitmask_x16(k => (heights[k] >= enough) & (row.links[k] != spare)))
   var winner = first_set_bit(close)
   if clear_first_set_bit(close) != 0 { winner = exact_winner(row, close, direction) }

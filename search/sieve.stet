@@ -47,7 +47,7 @@ pub simd fn Sieve.new(walls: Walls, gem: Frame, contacts: Contacts, profile: Pro
   centering = edge(gem.center, walls.frame.center)
 
   // A rounded limit is off by at most 7 roundings of the two reaches, so this much is taken off it.
-  doubt = 16.0 * rounding * (walls.frame.reach + gem.reach)
+  doubt = walls.frame.margin(16.0) + gem.margin(16.0)
   var patch_bounds = walls.patch_cones.map(cones => Bounds { cones })
   var tile_bounds = walls.tile_cones.map(cones => Bounds { cones }), tiles = List<Tile>()
   tiles.reserve_exact(walls.tiles.size)

@@ -25,7 +25,7 @@ pub data Walls {
 }
 
 pub simd fn Walls.of(faces: [Face], frame: Frame) -> Walls {
-  claim result.are_those_of(faces)
+  claim result.are_those_of(faces) and result.frame == frame
 
   tile_count = faces.size.ceil_div(lanes)
   var tiles = List<Tile>(), spots = List.filled(tile_count.ceil_div(lanes), Vectors {})

@@ -5,7 +5,7 @@
 // corners that may be extreme there fit in one row. A small shape starts from its simplest level.
 
 import masks { bitmask_x32 }
-import ../geometry/rough { Frame, Vector, greater, lanes, lesser, rounding }
+import ../geometry/rough { Frame, Vector, greater, lanes, lesser }
 import ./lists { Entry, Lists, Row, end_of_list }
 
 // A shape has at least this many corners for each zone.
@@ -79,7 +79,7 @@ pub fn Zones.of(lists: Lists, corner_count: Int, frame: Frame) -> Zones {
   var zones = Zones { across, starts: List.filled(2 * across * across, Row {}) }
   for row in 0..2 * first {
     for column in 0..first {
-      zones.fill(Zone { row, column, across: first }, top, lists, frame.reach)
+      zones.fill(Zone { row, column, across: first }, top, lists, frame)
     }
   }
 
@@ -87,17 +87,17 @@ pub fn Zones.of(lists: Lists, corner_count: Int, frame: Frame) -> Zones {
 }
 
 // allow(deep-input): each call halves the zone.
-simd fn Zones.fill(edit self, zone: Zone, inherited: Contenders, lists: Lists, reach: F32) {
+simd fn Zones.fill(edit self, zone: Zone, inherited: Contenders, lists: Lists, frame: Frame) {
   require zone.across > 0
   decreases @across - zone.across
 
   edges = zone.edges()
   var kept = copy inherited
-  kept.drop_beaten(edges, reach)
+  kept.drop_beaten(edges, frame)
   while kept.level > 0 {
     var finer = copy kept
     if not finer.refine(lists) { break }
-    if finer.count > kept.count { finer.drop_beaten(edges, reach) }
+    if finer.count > kept.count { finer.drop_beaten(edges, frame) }
     if finer.count > lanes { break }
     kept = finer
   }
@@ -109,7 +109,7 @@ simd fn Zones.fill(edit self, zone: Zone, inherited: Contenders, lists: Lists, r
 
   for quarter in 0..4 {
     (row, column) = (2 * zone.row + quarter / 2, 2 * zone.column + quarter % 2)
-    @fill(Zone { row, column, across: 2 * zone.across }, kept, lists, reach)
+    @fill(Zone { row, column, across: 2 * zone.across }, kept, lists, frame)
   }
 }
 
@@ -145,7 +145,7 @@ inline fn Contenders.refine(edit self, lists: Lists) -> Bool {
 }
 
 // Drops each corner that some other is higher than throughout a zone.
-inline fn Contenders.drop_beaten(edit self, edges: [Vector; 4], reach: F32) {
+inline fn Contenders.drop_beaten(edit self, edges: [Vector; 4], frame: Frame) {
   var xs = [F32(0); max_contenders], ys = [F32(0); max_contenders], zs = [F32(0); max_contenders]
   for at, corner in @corners[..@count] {
     (xs[at], ys[at], zs[at]) = (F32(corner.x), F32(corner.y), F32(corner.z))
@@ -169,7 +169,7 @@ inline fn Contenders.drop_beaten(edit self, edges: [Vector; 4], reach: F32) {
 
   // A lead is off by at most 14 roundings of the reach. Rounding may also put a direction in a zone
   // that it's just outside of, which is worth fewer than 32 more.
-  margin = 128.0 * rounding * reach
+  margin = frame.margin(128.0)
   var count = 0
   for at in 0..@count {
     @corners[count] = @corners[at]
