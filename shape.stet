@@ -26,7 +26,7 @@ pub type Shape {
   claim @walls.are_those_of(@faces)
   // Most of the margins for rounding are shares of the reach.
   claim every corner in @corners { @walls.frame.covers(corner) }
-  claim @hierarchy.frame == @walls.frame
+  claim @hierarchy.frame == @walls.frame and @hierarchy.corners == @corners
 
 pub type ShapeError = flat | not_a_corner(Point)
 
@@ -46,6 +46,10 @@ pub fn Shape.new(corners: [Point]) -> Shape fails ShapeError {
     every point in corners { result.corners.has(point) }
   }
 
+  claim if succeeds {
+    every corner in result.corners { corners.has(corner) }
+  }
+
   shape = Shape.hull_of(corners)
   kept = Set.of(shape.corners)
   if corners.first_where(point => not kept.has(point)) is some(lost) { fail :not_a_corner(lost) }
@@ -54,6 +58,10 @@ pub fn Shape.new(corners: [Point]) -> Shape fails ShapeError {
 
 // The smallest convex shape that holds all of these points. It fills in any dents.
 pub fn Shape.hull_of(points: [Point]) -> Shape fails ShapeError {
+  claim if succeeds {
+    every corner in result.corners { points.has(corner) }
+  }
+
   var corners = sorted_distinct(points)
   var hull = Hull.of(corners) else fail :flat
   var creases = Creases.of(hull, corners)
@@ -72,10 +80,14 @@ pub fn Shape.hull_of(points: [Point]) -> Shape fails ShapeError {
 
 // Sorts by x alone, as plain numbers, and then sorts each run of points that have the same x.
 fn sorted_distinct(points: [Point]) -> List<Point> {
+  claim every point in result { points.has(point) }
+
   var keys = List.filled_by(points.size, at => (Int(points[at].x) << 32) + u32(at))
   sort_ints(edit keys)
   var sorted = keys.map(key => points[key & 0xffff_ffff]), start = 0
   for at in 1..=sorted.size {
+    invariant every point in sorted { points.has(point) }
+
     if at < sorted.size and sorted[at].x == sorted[start].x { continue }
     if at - start > 1 {
       sorted[start..at].sort_by_int(point => (Int(point.y) << 32) + point.z)
@@ -105,7 +117,11 @@ fn hierarchy_of(
 }
 
 // A corner that's as far along the direction as any other.
-pub fn Shape.extreme(self, direction: Direction) -> Point { @hierarchy.extreme(direction) }
+pub fn Shape.extreme(self, direction: Direction) -> Point {
+  claim @corners.has(result)
+
+  @hierarchy.extreme(direction)
+}
 
 // The gap between the two planes that hold the shape and are square to the direction.
 pub fn Shape.width(self, direction: Direction) -> Distance {

@@ -8,16 +8,25 @@ import ./levels { Levels }
 import ./lists { Entry, Lists, Row, end_of_list }
 import ./zones { Zones, spare }
 
-pub type Hierarchy { lists: Lists, zones: Zones, pub readonly frame: Frame }
+pub type Hierarchy {
+  lists: Lists,
+  zones: Zones,
+  pub readonly frame: Frame,
+  pub readonly corners: ProofOnly<List<Point>>,
+}
+  claim @lists.end_among(@corners) and @zones.end_among(@corners, @frame)
 
 pub fn Hierarchy.pack(levels: Levels, points: [Point], frame: Frame) -> Hierarchy {
-  claim result.frame == frame
+  claim result.frame == frame and result.corners == points
 
   lists = Lists.pack(levels, points)
-  Hierarchy { zones: Zones.of(lists, points.size, frame), lists, frame }
+  zones = Zones.of(lists, points.size, frame)
+  Hierarchy { zones, lists, frame, corners: proof_only(points) }
 }
 
 pub simd fn Hierarchy.extreme(self, direction: Direction) -> Point {
+  claim @corners.has(result)
+
   along = Vector.along(direction)
   @finish(@start(direction, along), direction, along)
 }
@@ -34,6 +43,8 @@ pub simd fn Hierarchy.extremes(self, direction: Direction) -> (Point, Point) {
 }
 
 inline fn Hierarchy.start(self, direction: Direction, along: Vector) -> Entry {
+  claim result.ends_among(@corners, @frame.center)
+
   row = @zones.start_for(along)
   var heights = [F32(0); lanes]
   for k in 0..lanes { heights[k] = along.dot(row.vector(k)) }

@@ -20,6 +20,8 @@ pub data Entry { x: i32, y: i32, z: i32, link: i32 }
 pub const end_of_list: i32 = -1
 const first_hub: i32 = -2  // The other hubs count down from here.
 
+const zero = Point { x: 0, y: 0, z: 0 }
+
 // Sixteen entries, which are read at once.
 pub data Row {
   x: [i32; lanes] = [0; lanes],
@@ -38,6 +40,21 @@ pub inline fn Row.set(edit self, lane: Int, entry: Entry) {
 
 pub inline fn Row.vector(self, lane: Int) -> Vector {
   Vector { x: F32(@x[lane]), y: F32(@y[lane]), z: F32(@z[lane]) }
+}
+
+// Each list that ends in this row ends at one of the points, measured from the origin.
+pub spec fn Row.ends_among(self, points: [Point], origin: Point) -> Bool {
+  every lane in 0..lanes { @at(lane).ends_among(points, origin) }
+}
+
+pub spec fn Entry.ends_among(self, points: [Point], origin: Point) -> Bool {
+  @link != end_of_list or any point in points {
+    point.x == origin.x + @x and point.y == origin.y + @y and point.z == origin.z + @z
+  }
+}
+
+pub inline fn Entry.measured_from(self, origin: Point) -> Entry {
+  Entry { x: @x - origin.x, y: @y - origin.y, z: @z - origin.z, link: @link }
 }
 
 pub inline fn Entry.is_hub(self) -> Bool { @link <= first_hub }
@@ -59,15 +76,29 @@ pub type Lists {
   pub readonly top: List<Entry>,
 }
 
+pub spec fn Lists.end_among(self, points: [Point]) -> Bool {
+  every row in @rows { row.ends_among(points, zero) }
+}
+
 pub inline fn Lists.entry(self, at: Size) -> Entry { @rows[at / lanes].at(at % lanes) }
 
 pub inline fn Lists.prefetch(self, link: i32) { @rows.prefetch(link / lanes) }
 
-inline fn Lists.put(edit self, at: u32, entry: Entry) { @rows[at / lanes].set(at % lanes, entry) }
+inline fn Lists.put(edit self, at: u32, entry: Entry) {
+  claim every points: List<Point> {
+    if (old self).end_among(points) and entry.ends_among(points, zero) { @end_among(points) }
+  }
+
+  @rows[at / lanes].set(at % lanes, entry)
+}
 
 // Searches from one place in a list, for which that list's corner has to be extreme so far.
 // `along` is the direction, rounded.
 pub inline fn Lists.descend(self, start: Size, direction: Direction, along: Vector) -> Point {
+  claim every points: List<Point> {
+    if @end_among(points) { points.has(result) }
+  }
+
   // A rounded rise is off by at most 5 roundings of the sum of its terms' sizes.
   slack = along.abs().times(-8.0 * rounding)
   var at = start
@@ -117,6 +148,8 @@ inline fn entry_of(point: Point, link: i32) -> Entry {
 }
 
 pub fn Lists.pack(levels: Levels, points: [Point]) -> Lists {
+  claim result.end_among(points)
+
   // No list takes more rows than it has to.
   var corners = points.map(point => Listed { point }), size: u32 = 0
   for corner in levels.coarsest_first {
@@ -134,19 +167,35 @@ pub fn Lists.pack(levels: Levels, points: [Point]) -> Lists {
     top: top.map(corner => entry_of(points[corner], i32(corners[corner].start))),
   }
 
-  for Listed { point, filled, .. } in corners { lists.put(filled, entry_of(point, end_of_list)) }
+  for at, point in points {
+    invariant lists.end_among(points)
+
+    lists.put(corners[at].filled, entry_of(point, end_of_list))
+  }
+
   for Loss { corner, neighbor } in levels.losses {
+    invariant lists.end_among(points)
+
     corners[corner].filled -= 1
     lists.put(corners[corner].filled, corners[corner].edge_to(corners[neighbor]))
   }
 
   // A tip's entries for one level become the first, the last, a hub and then the rest in order.
   for Tip { corner, lost, loss_count } in levels.tips {
+    invariant lists.end_among(points)
+
     at = corners[corner].start + levels.loss_counts[corner] - loss_count
     edges = lost.map(neighbor => corners[corner].edge_to(corners[neighbor]))
     hub = Entry { x: 0, y: 0, z: 0, link: first_hub - i32(lists.hubs.size) }
     entries = [edges[0], edges[lost.size - 1], hub] + edges[1..lost.size - 1]
-    for place, entry in entries { lists.put(at + u32(place), entry) }
+    prove every entry in edges { entry.link >= 0 }
+    prove every entry in entries { entry.link != end_of_list }
+    for place, entry in entries {
+      invariant lists.end_among(points)
+
+      lists.put(at + u32(place), entry)
+    }
+
     fan = Fan.new(points[corner], lost.map(neighbor => points[neighbor]))
     lists.hubs.push(Hub { fan, after: at + entries.size })
   }

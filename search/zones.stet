@@ -6,6 +6,7 @@
 
 import masks { bitmask_x32 }
 import ../geometry/rough { Frame, Vector, greater, lanes, lesser }
+import ../geometry/space { Point }
 import ./lists { Entry, Lists, Row, end_of_list }
 
 // A shape has at least this many corners for each zone.
@@ -22,6 +23,10 @@ const max_contenders = 2 * lanes
 // The directions that point up are a square of zones, and so are those that point down. `across` is
 // 0 if there's only one zone.
 pub type Zones { across: Size, starts: List<Row> }
+
+pub spec fn Zones.end_among(self, points: [Point], frame: Frame) -> Bool {
+  every row in @starts { row.ends_among(points, frame.center) }
+}
 
 // Each of the row's corners is measured from the shape's center, and links to where its list goes
 // on. The first of the highest is the extreme corner of some level.
@@ -62,15 +67,17 @@ inline fn Zone.edges(self) -> [Vector; 4] {
 data Contenders { corners: [Entry; max_contenders], count: Size = 0, level: Int }
 
 pub fn Zones.of(lists: Lists, corner_count: Int, frame: Frame) -> Zones {
+  claim every points: List<Point> {
+    if lists.end_among(points) { result.end_among(points, frame) }
+  }
+
   blank = Entry { x: 0, y: 0, z: 0, link: 0 }
   var top = Contenders { corners: [blank; max_contenders], level: lists.level_ends.size - 1 }
   center = frame.center
-  for Entry { x, y, z, link } in lists.top {
-    top.add(Entry { x: x - center.x, y: y - center.y, z: z - center.z, link })
-  }
+  for corner in lists.top { top.add(corner.measured_from(center)) }
 
   most_across = (corner_count / corners_per_zone / 2).isqrt()
-  if most_across < min_across { return Zones { across: 0, starts: [top.row(lists)] } }
+  if most_across < min_across { return Zones { across: 0, starts: [top.row(lists, center)] } }
 
   // Zones are made by quartering larger ones, starting from 4 or 6 across.
   splits = most_across.bit_width() - 3
@@ -90,6 +97,9 @@ pub fn Zones.of(lists: Lists, corner_count: Int, frame: Frame) -> Zones {
 simd fn Zones.fill(edit self, zone: Zone, inherited: Contenders, lists: Lists, frame: Frame) {
   require zone.across > 0
   decreases @across - zone.across
+  claim every points: List<Point> {
+    if lists.end_among(points) and (old self).end_among(points, frame) { @end_among(points, frame) }
+  }
 
   edges = zone.edges()
   var kept = copy inherited
@@ -103,7 +113,7 @@ simd fn Zones.fill(edit self, zone: Zone, inherited: Contenders, lists: Lists, f
   }
 
   if zone.across >= @across {
-    @starts[zone.row * @across + zone.column] = kept.row(lists)
+    @starts[zone.row * @across + zone.column] = kept.row(lists, frame.center)
     return
   }
 
@@ -180,11 +190,15 @@ inline fn Contenders.drop_beaten(edit self, edges: [Vector; 4], frame: Frame) {
 }
 
 // A corner whose list has run out is marked, which saves a search from reading the list.
-inline fn Contenders.row(self, lists: Lists) -> Row {
+inline fn Contenders.row(self, lists: Lists, center: Point) -> Row {
+  claim every points: List<Point> {
+    if lists.end_among(points) { result.ends_among(points, center) }
+  }
+
   var row = Row {}
   for lane, corner in @corners[..@count] {
-    is_over = lists.entry(corner.link).link == end_of_list
-    row.set(lane, Entry { ..corner, link: if is_over { end_of_list } else { corner.link } })
+    next = lists.entry(corner.link)
+    row.set(lane, if next.link == end_of_list { next.measured_from(center) } else { corner })
   }
 
   for lane in @count..lanes { row.set(lane, Entry { ..@corners[0], link: spare }) }
