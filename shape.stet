@@ -102,6 +102,8 @@ fn sorted_distinct(points: [Point]) -> List<Point> {
 
 // This takes the hull, so that its memory is free for the walls.
 fn faces_of(take hull: Hull, creases: Creases, corners: [Point]) -> List<Face> {
+  claim every face in result { face.is_through_one_of(corners) }
+
   outlines = Outlines.of(hull, creases, corners)
   cluster(outlines.normals).map(at => outlines.face(at, hull, creases, corners))
 }

@@ -1,12 +1,17 @@
 // Rounded arithmetic, on sixteen numbers at a time. It only ever narrows a search. Whatever it
 // leaves in doubt is settled exactly.
 
-import ./space { Cuboid, Direction, Point, max_coordinate }
+part proofs/rough
+
+import ./space { Component, Cuboid, Direction, Point, max_coordinate }
 
 pub const lanes = 16
 
 // The most that rounding to an F32 changes a number by, as a share of that number.
-pub const rounding: F32 = 1.0 / 16_777_216.0
+pub const rounding = 1.0 / 16_777_216.0
+
+// Far more than any height. It stands in for infinity, which would have no bound on its error.
+pub const far: F32 = 1e12
 
 pub type Row = [F32; lanes]
 
@@ -15,6 +20,9 @@ pub data Vector { x: F32, y: F32, z: F32 }
 // A vector in each lane.
 pub data Vectors { x: Row = [0.0; lanes], y: Row = [0.0; lanes], z: Row = [0.0; lanes] }
 
+// A box around some slopes.
+pub data Cone { middle: Vector, spread: Vector }
+
 pub inline fn Vector.between(from: Point, to: Point) -> Vector {
   Vector { x: F32(to.x - from.x), y: F32(to.y - from.y), z: F32(to.z - from.z) }
 }
@@ -22,6 +30,14 @@ pub inline fn Vector.between(from: Point, to: Point) -> Vector {
 pub inline fn Vector.along(direction: Direction) -> Vector {
   Vector { x: F32(direction.x), y: F32(direction.y), z: F32(direction.z) }
 }
+
+// A slope is a normal that's scaled so that its largest part is 1.
+pub inline fn Vector.slope_of(normal: Direction) -> Vector {
+  largest = normal.largest_part()
+  Vector { x: share(normal.x, largest), y: share(normal.y, largest), z: share(normal.z, largest) }
+}
+
+inline fn share(part: Int, whole: Int) -> F32 { F32(F64(part) * (1.0 / F64(whole))) }
 
 pub inline fn Vector.minus(self, other: Vector) -> Vector {
   Vector { x: @x - other.x, y: @y - other.y, z: @z - other.z }
@@ -60,7 +76,16 @@ pub inline fn greater(a: F32, b: F32) -> F32 {
   if a > b { a } else { b }
 }
 
+// It has no NaN.
+pub spec fn is_ordered(row: Row) -> Bool {
+  every k in 0..lanes { row[k] == row[k] }
+}
+
 pub inline fn least(row: Row) -> F32 {
+  claim if is_ordered(row) {
+    (every k in 0..lanes { result <= row[k] }) and any k in 0..lanes { identical(result, row[k]) }
+  }
+
   var half = [F32(0); 8], quarter = [F32(0); 4]
   for k in 0..8 { half[k] = lesser(row[k], row[k + 8]) }
   for k in 0..4 { quarter[k] = lesser(half[k], half[k + 4]) }
@@ -68,6 +93,10 @@ pub inline fn least(row: Row) -> F32 {
 }
 
 pub inline fn greatest(row: Row) -> F32 {
+  claim if is_ordered(row) {
+    (every k in 0..lanes { result >= row[k] }) and any k in 0..lanes { identical(result, row[k]) }
+  }
+
   var half = [F32(0); 8], quarter = [F32(0); 4]
   for k in 0..8 { half[k] = greater(row[k], row[k + 8]) }
   for k in 0..4 { quarter[k] = greater(half[k], half[k + 4]) }

@@ -8,6 +8,12 @@ import ./space { Direction, Height, Point }
 // lowest terms, and the corners run counterclockwise as seen from outside.
 pub data Face { normal: Direction, offset: Height, corners: List<Point> }
 
+pub spec fn Face.is_through_one_of(self, points: [Point]) -> Bool {
+  @corners.size > 0
+    and @offset == @normal.height(@corners[0])
+    and every corner in @corners { points.has(corner) }
+}
+
 // Which sides of a hull's triangles the surface bends at. Each triangle has a bit for each side.
 pub type Creases { bits: List<u8> }
 
@@ -96,6 +102,8 @@ inline fn walk_around(hull: Hull, creases: Creases, first: u32, visit: fn(u32)) 
 }
 
 pub inline fn Outlines.face(self, at: u32, hull: Hull, creases: Creases, points: [Point]) -> Face {
+  claim result.is_through_one_of(points)
+
   (first, normal) = (@first_sides[at], @normals[at])
   var corners = List<Point>()
   if creases.bits[first / 4] == all_sides {
