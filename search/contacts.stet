@@ -4,27 +4,29 @@
 // them, and fewer still toward any face of one tile. Those are tried against its sixteen faces at
 // once. The gem's hierarchy settles close contests, and any patch that has too many contenders.
 
-import masks { bitmask_x16, clear_first_set_bit, first_set_bit }
-import ../geometry/rough { Row, Vector, Vectors, greater, greatest, lanes, lesser }
-import ../geometry/space { Point }
+part proofs/contacts
+
+import ../geometry/rough { Row, Vector, Vectors, far, lanes, max_slop }
+import ../geometry/space { Direction, Point }
 import ../shape { Shape }
-import ./walls { Cones, Walls }
+import ./contest {
+  Contenders, Contest, Shortlists, is_only_farthest, max_contenders, no_shortlists, rows_of,
+}
+import ./walls { Walls }
 
-// Past these, it's quicker to ask the hierarchy about each face.
-const max_contenders = 256
+// Past this, it's quicker to ask the hierarchy about each face.
 const max_scanned_per_face = 64
-
-const word_size = 32
-
-// For each tile of a patch, a bit for each contender that may be extreme toward one of its faces.
-type Shortlists = [[u32; lanes]; max_contenders / word_size]
 
 const patch_size = lanes * lanes
 
+type Picks = [u8; lanes]
+
 // Each patch has its own run of `corners`, and each of its faces picks one from that run.
-pub type Contacts { corners: List<Point>, starts: List<u32>, picks: List<[u8; lanes]> }
+pub type Contacts { corners: List<Point>, starts: List<u32>, picks: List<Picks> }
 
 pub inline fn Contacts.at(self, face: Size) -> Point {
+  claim @has(face) and result == @corner_for(face)
+
   @corners[Int(@starts[face / patch_size]) + @picks[face / lanes][face % lanes]]
 }
 
@@ -37,197 +39,218 @@ pub data Profile {
 }
 
 pub simd fn Contacts.find(walls: Walls, gem: Shape) -> (Contacts, Profile) {
+  claim result.0.are_right(result.1.heights, walls, gem)
+    and result.1.heights.size == walls.tiles.size
+
   var contacts = Contacts { corners: [], starts: [], picks: [] }, profile = Profile {}
   contacts.picks.reserve_exact(walls.tiles.size)
   profile.heights.reserve_exact(walls.tiles.size)
   profile.favorites.grow_to(walls.tile_cones.size, Vectors {})
+  frame = gem.walls.frame
   is_scanned = gem.corners.size <= max_scanned_per_face * min(walls.planes.size, patch_size)
-  rows = if is_scanned { rows_of(gem) } else { [] }
-  var contenders = List<Vector>(), shortlists: Shortlists = [[0; lanes]; max_contenders / word_size]
+  rows = if is_scanned { rows_of(gem.corners, frame) } else { [] }
+  var contenders = Contenders {}, shortlists = no_shortlists()
   for patch in 0..walls.tile_cones.size {
-    start = contacts.corners.size
-    contacts.starts.push(u32(start))
-    contenders.clear()
+    invariant contacts.are_right(profile.heights, walls, gem)
+    invariant contacts.starts.size == patch
+      and profile.heights.size == min(patch * lanes, walls.tiles.size)
+
     if is_scanned {
-      find_contenders(walls, patch, gem, rows, edit contacts.corners, edit contenders)
+      contenders.find(walls.patch_cones[patch / lanes].at(patch % lanes), gem.corners, frame, rows)
     }
 
-    is_crowded = not is_scanned or contenders.size > max_contenders
-    if is_crowded {
-      contacts.corners.truncate(start)
+    if not is_scanned or contenders.corners.size > max_contenders {
+      contacts.ask_hierarchy(walls, patch, gem, edit profile)
     } else {
       profile.favorites[patch] =
-        shortlist(walls.tile_cones[patch], contenders, doubt_of(gem), edit shortlists)
-    }
-
-    for tile in patch * lanes..min((patch + 1) * lanes, walls.tiles.size) {
-      if is_crowded {
-        contacts.ask_hierarchy(walls, tile, gem, edit profile)
-      } else {
-        contacts.hold_contest(walls, tile, gem, contenders, shortlists, edit profile.heights)
-      }
+        contenders.shortlist(walls.tile_cones[patch], frame, edit shortlists)
+      contacts.hold_contests(walls, patch, gem, contenders, shortlists, edit profile.heights)
     }
   }
 
   (contacts, profile)
 }
 
-// A rounded height is off by at most 5 roundings of the gem's reach, and a cone's bound on the gap
-// between two heights by at most 28.
-inline fn doubt_of(gem: Shape) -> F32 { gem.walls.frame.margin(32.0) }
-
-// Spare lanes repeat the last corner.
-inline fn rows_of(gem: Shape) -> List<Vectors> {
-  var rows = List.filled(gem.corners.size.ceil_div(lanes), Vectors {})
-  for at in 0..rows.size * lanes {
-    corner = gem.corners[min(at, gem.corners.size - 1)]
-    rows[at / lanes].set(at % lanes, gem.walls.frame.place(corner))
-  }
-
-  rows
-}
-
-// Adds each corner that may be as high as the favorite along some slope of the patch.
-inline fn find_contenders(
+inline fn Contacts.hold_contests(
+  edit self,
   walls: Walls,
   patch: Size,
   gem: Shape,
-  rows: [Vectors],
-  edit corners: List<Point>,
-  edit contenders: List<Vector>,
-) {
-  cones = walls.patch_cones[patch / lanes]
-  (middle, spread) = (cones.middle.at(patch % lanes), cones.spread.at(patch % lanes))
-  var best = [-F32.infinity(); lanes], best_row = [u32(0); lanes]
-  for at, row in rows {
-    for k in 0..lanes {
-      height = middle.dot(row.at(k))
-      best_row[k] = if height > best[k] { u32(at) } else { best_row[k] }
-      best[k] = greater(height, best[k])
-    }
-  }
-
-  top = greatest(best)
-  lane = bitmask_x16(k => best[k] == top).trailing_zeros()
-  favorite = rows[best_row[lane]].at(lane)
-  doubt = doubt_of(gem)
-  for at, row in rows {
-    var found = u64(bitmask_x16(k => may_rise(row.at(k).minus(favorite), middle, spread, doubt)))
-
-    while found != 0 {
-      k = first_set_bit(found)
-      found = clear_first_set_bit(found)
-      corners.push(gem.corners.get(at * lanes + k) else break)
-      contenders.push(row.at(k))
-    }
-  }
-}
-
-// Does for all of a patch's tiles at once what `find_contenders` does for the patch. Returns
-// their favorites.
-inline fn shortlist(
-  cones: Cones,
-  contenders: [Vector],
-  doubt: F32,
-  edit shortlists: Shortlists,
-) -> Vectors {
-  var best = [-F32.infinity(); lanes]
-  var xs = [F32(0); lanes]
-  var ys = [F32(0); lanes]
-  var zs = [F32(0); lanes]
-  for contender in contenders {
-    for k in 0..lanes {
-      height = cones.middle.at(k).dot(contender)
-      xs[k] = if height > best[k] { contender.x } else { xs[k] }
-      ys[k] = if height > best[k] { contender.y } else { ys[k] }
-      zs[k] = if height > best[k] { contender.z } else { zs[k] }
-      best[k] = greater(height, best[k])
-    }
-  }
-
-  for word in 0..contenders.size.ceil_div(word_size).round_up(2) {
-    var bits = [u32(0); lanes]
-    for at, contender in contenders[min(word * word_size, contenders.size)..].first_items(
-      word_size
-    ) {
-      bit = u32(1) << at
-      for k in 0..lanes {
-        step = contender.minus(Vector { x: xs[k], y: ys[k], z: zs[k] })
-        bits[k] |= if may_rise(step, cones.middle.at(k), cones.spread.at(k), doubt) {
-          bit
-        } else {
-          0
-        }
-      }
-    }
-
-    shortlists[word] = bits
-  }
-
-  Vectors { x: xs, y: ys, z: zs }
-}
-
-// Whether a step may be level or rise along some slope of a cone.
-inline fn may_rise(step: Vector, middle: Vector, spread: Vector, doubt: F32) -> Bool {
-  middle.dot(step, spread.dot(step.abs(), doubt)) >= 0.0
-}
-
-inline fn Contacts.hold_contest(
-  edit self,
-  walls: Walls,
-  tile: Size,
-  gem: Shape,
-  contenders: [Vector],
+  contenders: Contenders,
   shortlists: Shortlists,
   edit heights: List<Row>,
 ) {
+  proved require @are_right(heights, walls, gem)
+    and @starts.size == patch
+    and heights.size == patch * lanes
+  proved require is_ready(contenders, shortlists, walls, patch, gem)
+  claim @are_right(heights, walls, gem)
+  claim @starts.size == patch + 1 and heights.size == min((patch + 1) * lanes, walls.tiles.size)
+
+  start = @corners.size
+  @starts.push(u32(start))
+  @corners.extend(contenders.corners)
+  proof adding_keeps_right(old self, self, heights, walls, gem)
+  for tile in patch * lanes..min((patch + 1) * lanes, walls.tiles.size) {
+    invariant @are_right(heights, walls, gem) and heights.size == tile
+
+    (picks, row) = hold_contest(walls, tile, gem, contenders, shortlists)
+    prove @corners[start..] == contenders.corners
+    @add_tile(picks, row, edit heights, walls, gem)
+  }
+}
+
+inline fn Contacts.add_tile(
+  edit self,
+  picks: Picks,
+  row: Row,
+  edit heights: List<Row>,
+  walls: Walls,
+  gem: Shape,
+) {
+  proved require @are_right(heights, walls, gem)
+    and heights.size / lanes < @starts.size
+    and @starts[heights.size / lanes] <= @corners.size
+  proved require are_contacts(
+    picks,
+    row,
+    @corners[@starts[heights.size / lanes]..],
+    walls,
+    heights.size,
+    gem,
+  )
+  claim @are_right(heights, walls, gem) and heights.size == old heights.size + 1
+
+  @picks.push(picks)
+  heights.push(row)
+}
+
+inline fn hold_contest(
+  walls: Walls,
+  tile: Size,
+  gem: Shape,
+  contenders: Contenders,
+  shortlists: Shortlists,
+) -> (Picks, Row) {
+  proved require tile < walls.tiles.size
+    and is_ready(contenders, shortlists, walls, tile / lanes, gem)
+  claim are_contacts(result.0, result.1, contenders.corners, walls, tile, gem)
+
   slopes = walls.tiles[tile].slopes
-  var best = [-F32.infinity(); lanes], second = [-F32.infinity(); lanes], winners = [u32(0); lanes]
-  for word in 0..contenders.size.ceil_div(2 * word_size) {
-    var left = u64(shortlists[2 * word][tile % lanes])
-      | (u64(shortlists[2 * word + 1][tile % lanes]) << word_size)
-    while left != 0 {
-      at = 2 * word * word_size + first_set_bit(left)
-      left = clear_first_set_bit(left)
-      (contender, pick) = (contenders[at], u32(at))
-      for k in 0..lanes {
-        height = slopes.at(k).dot(contender)
-        winners[k] = if height > best[k] { pick } else { winners[k] }
-        second[k] = greater(second[k], lesser(height, best[k]))
-        best[k] = greater(height, best[k])
-      }
+  proof contest.heights_are_tame(walls.tiles[tile], contenders, gem.corners, gem.walls.frame)
+  held = Contest.hold(slopes, contenders.places, shortlists, tile % lanes)
+  var picks = [u8(0); lanes], row = copy held.best
+  for k in 0..lanes {
+    invariant every j in 0..k { picks[j] == held.winners[j] }
+
+    picks[k] = u8(held.winners[k])
+  }
+
+  close = held.close_calls(gem.walls.frame)
+  proof contest.best_is_tame(held, slopes, contenders.places)
+  prove every lane in 0..lanes {
+    has_bit(close, lane)
+      or is_picked(picks[lane], row[lane], contenders.corners, walls, tile * lanes + lane, gem)
+  } by {
+    if not has_bit(close, lane) and tile * lanes + lane < walls.planes.size {
+      winner_is_contact(held, contenders, shortlists, walls, tile, lane, gem)
     }
   }
 
-  var picks = [u8(0); lanes]
-  for k in 0..lanes { picks[k] = u8(winners[k]) }
-  @picks.push(picks)
-  heights.push(best)
+  if close != 0 {
+    settle(edit picks, edit row, close, contenders.corners, walls, tile, gem)
+  }
 
-  doubt = doubt_of(gem)
-  close = bitmask_x16(k => best[k] - second[k] <= doubt)
-  if close != 0 { @settle(walls, tile, gem, close) }
+  (picks, row)
 }
 
-fn Contacts.settle(edit self, walls: Walls, tile: Size, gem: Shape, close: u16) {
-  for lane, plane in walls.planes[tile * lanes..].first_items(lanes) {
+fn settle(
+  edit picks: Picks,
+  edit row: Row,
+  close: u16,
+  run: [Point],
+  walls: Walls,
+  tile: Size,
+  gem: Shape,
+) {
+  proved require is_tame(row) and every lane in 0..lanes {
+    has_bit(close, lane) or is_picked(picks[lane], row[lane], run, walls, tile * lanes + lane, gem)
+  }
+
+  claim are_contacts(picks, row, run, walls, tile, gem)
+
+  for lane in 0..min(lanes, walls.planes.size - tile * lanes) {
+    invariant is_tame(row) and every k in 0..lanes {
+      (k >= lane and has_bit(close, k))
+        or is_picked(picks[k], row[k], run, walls, tile * lanes + k, gem)
+    }
+
     if (close >> lane) & 1 == 0 { continue }
-    pick = @corners[@starts[tile / lanes]..].find(gem.extreme(plane.normal))
-      else panic("an extreme corner is always a contender")
-    @picks[tile][lane] = u8(pick)
+    (corner, height) = ask(walls, tile * lanes + lane, gem)
+    picks[lane] = u8(run.find(corner) else panic("an extreme corner is always a contender"))
+    row[lane] = height
   }
 }
 
-fn Contacts.ask_hierarchy(edit self, walls: Walls, tile: Size, gem: Shape, edit profile: Profile) {
+fn Contacts.ask_hierarchy(edit self, walls: Walls, patch: Size, gem: Shape, edit profile: Profile) {
+  proved require @are_right(profile.heights, walls, gem)
+    and @starts.size == patch
+    and profile.heights.size == patch * lanes
+  proved require patch < walls.tile_cones.size
+  claim @are_right(profile.heights, walls, gem)
+  claim @starts.size == patch + 1
+    and profile.heights.size == min((patch + 1) * lanes, walls.tiles.size)
+
+  start = @corners.size
+  @starts.push(u32(start))
+  proof adding_keeps_right(old self, self, profile.heights, walls, gem)
+  for tile in patch * lanes..min((patch + 1) * lanes, walls.tiles.size) {
+    invariant @are_right(profile.heights, walls, gem)
+      and profile.heights.size == tile
+      and start <= @corners.size
+
+    spec before = self
+    (picks, row) = ask_about_tile(edit @corners, start, walls, tile, gem)
+    proof adding_keeps_right(before, self, profile.heights, walls, gem)
+    @add_tile(picks, row, edit profile.heights, walls, gem)
+    profile.favorites[patch].set(tile % lanes, gem.walls.frame.place(@at(tile * lanes)))
+  }
+}
+
+inline fn ask_about_tile(
+  edit corners: List<Point>,
+  start: Size,
+  walls: Walls,
+  tile: Size,
+  gem: Shape,
+) -> (Picks, Row) {
+  proved require start <= corners.size
+  claim (old corners).is_prefix_of(corners)
+  claim are_contacts(result.0, result.1, corners[start..], walls, tile, gem)
+
   var picks = [u8(0); lanes], row = [F32(0); lanes]
-  for lane, plane in walls.planes[tile * lanes..].first_items(lanes) {
-    corner = gem.extreme(plane.normal)
-    picks[lane] = u8(@corners.size - @starts[tile / lanes])
-    row[lane] = walls.tiles[tile].slopes.at(lane).dot(gem.walls.frame.place(corner))
-    @corners.push(corner)
+  for lane in 0..min(lanes, walls.planes.size - tile * lanes) {
+    invariant (old corners).is_prefix_of(corners) and is_tame(row)
+    invariant every k in 0..lane {
+      is_picked(picks[k], row[k], corners[start..], walls, tile * lanes + k, gem)
+    }
+
+    (corner, height) = ask(walls, tile * lanes + lane, gem)
+    (picks[lane], row[lane]) = (u8(corners.size - start), height)
+    corners.push(corner)
   }
 
-  @picks.push(picks)
-  profile.heights.push(row)
-  profile.favorites[tile / lanes].set(tile % lanes, gem.walls.frame.place(@at(tile * lanes)))
+  (picks, row)
+}
+
+// A face's corner, from the hierarchy, and its height.
+inline fn ask(walls: Walls, face: Size, gem: Shape) -> (Point, F32) {
+  require face < walls.planes.size
+  claim is_contact(result.0, result.1, walls.planes[face].normal, gem) and -far <= result.1 <= far
+
+  corner = gem.extreme(walls.planes[face].normal)
+  slope = walls.tiles[face / lanes].slopes.at(face % lanes)
+  proof rough.slope_is_small(walls.planes[face].normal)
+  proof rough.height_is_tame(slope, gem.walls.frame, corner)
+  (corner, slope.dot(gem.walls.frame.place(corner)))
 }

@@ -88,6 +88,13 @@ proof fn unseal_walk(vector: Vector) {
   unseal(F64(vector.z).abs())
 }
 
+pub proof fn walk_range(vector: Vector) {
+  require vector.is_tame()
+  claim 0.0 <= vector.fine_walk() <= 4e11
+
+  unseal_walk(vector)
+}
+
 pub proof fn walk_error(vector: Vector) {
   require vector.is_tame()
   claim is_near(F64(vector.walk()), vector.fine_walk(), 0.001 * vector.fine_walk() + tiny)
@@ -96,9 +103,9 @@ pub proof fn walk_error(vector: Vector) {
   unseal_walk(vector)
 }
 
-pub proof fn dot_is_tame(slope: Vector, way: Vector) {
-  require slope.is_small(), way.is_within(5e9)
-  claim -2e10 <= slope.dot(way) <= 2e10
+pub proof fn height_is_tame(slope: Vector, frame: Frame, point: Point) {
+  require slope.is_within(1.001)
+  claim -2e10 <= slope.dot(frame.place(point)) <= 2e10
 }
 
 pub proof fn dot_size(slope: Vector, way: Vector, scale: F64) {
@@ -109,13 +116,39 @@ pub proof fn dot_size(slope: Vector, way: Vector, scale: F64) {
   unseal_walk(way)
 }
 
-pub proof fn dot_error(slope: Vector, way: Vector, plus: F32, scale: F64) {
+proof fn dot_error(slope: Vector, way: Vector, plus: F32, scale: F64) {
   require slope.is_small(), way.is_tame(), -1e11 <= plus <= 1e11
   require 1e-9 <= scale <= 1e11, way.fine_walk() + F64(plus).abs() <= scale
   claim is_near(F64(slope.dot(way, plus)), slope.fine_dot(way) + F64(plus), 3.2 * rounding * scale)
 
   unseal_dot(slope, way)
   unseal_walk(way)
+}
+
+// The way is at most `length` long, and what's added to its height is at most `more`.
+pub proof fn sum_error(slope: Vector, way: Vector, plus: F32, length: F64, more: F64) {
+  require slope.is_small(), way.is_tame(), 1e-9 <= length <= 4e10, 0.0 <= more <= 5e10
+  require way.fine_walk() <= length, is_within(F64(plus), more)
+  claim is_within(slope.fine_dot(way), 1.02 * length)
+  claim is_near(
+    F64(slope.dot(way, plus)),
+    slope.fine_dot(way) + F64(plus),
+    3.3 * rounding * (length + more),
+  )
+  claim is_within(F64(slope.dot(way, plus)), 1.03 * (length + more))
+
+  walk_range(way)
+  dot_size(slope, way, length)
+  dot_error(slope, way, plus, 1.01 * (length + more))
+  loosen(F64(slope.dot(way, plus)), slope.fine_dot(way), F64(plus), length, more)
+}
+
+proof fn loosen(total: F64, height: F64, plus: F64, length: F64, more: F64) {
+  require 1e-9 <= length <= 4e10, 0.0 <= more <= 5e10, is_scale(length + more)
+  require is_within(height, 1.02 * length), is_within(plus, more)
+  require is_near(total, height + plus, 3.2 * rounding * (1.01 * (length + more)))
+  claim is_near(total, height + plus, 3.3 * rounding * (length + more))
+  claim is_within(total, 1.03 * (length + more))
 }
 
 pub proof fn height_error(slope: Vector, way: Vector, scale: F64) {

@@ -45,7 +45,7 @@ proof fn lane_is_right(face: Face, frame: Frame) {
   claim is_offset_of(offset, Plane { normal: face.normal, offset: face.offset }, frame)
 
   rough.slope_is_small(face.normal)
-  rough.dot_is_tame(slope, frame.place(face.corners[0]))
+  rough.height_is_tame(slope, frame, face.corners[0])
 }
 
 pub spec fn holds_all(cone: Cone, tile: Tile, roundings: F64) -> Bool {
@@ -121,4 +121,12 @@ proof fn widening_error_on_axis(middle: F32, spread: F32, slope: F32, low: F32, 
   require low <= middle - spread, middle + spread <= high
   claim -1.01 <= (high + low) * 0.5 <= 1.01 and -1.01 <= (high - low) * 0.5 <= 1.01
   claim is_near(F64(slope), F64((high + low) * 0.5), F64((high - low) * 0.5) + max_slop * rounding)
+}
+
+pub proof fn Walls.face_is_held(self, tile: Int, lane: Int) {
+  require 0 <= tile, 0 <= lane < lanes, tile * lanes + lane < @planes.size
+  claim @tiles[tile].has(lane, @planes[tile * lanes + lane], @frame)
+  claim @tile_cones[tile / lanes].at(tile % lanes).holds(@tiles[tile].slopes.at(lane), max_slop)
+  claim @patch_cones[tile / lanes / lanes].at(tile / lanes % lanes)
+    .holds(@tiles[tile].slopes.at(lane), max_slop)
 }
