@@ -16,12 +16,39 @@ spec fn beyond(face: Face, corner: Point, shift: Point) -> Int {
 }
 
 pub fn place(crystal: Shape, gem: Shape, shift: Point) -> Verdict {
-  // A gem is refused only if the corner that's named is beyond the face that's named.
+  spec held = if result is :blocked(block) { block.face } else { crystal.faces.size }
+
+  // A gem is refused only if the corner that's named is its own, and is beyond the face that's
+  // named.
   claim if result is :blocked(block) {
     0 <= block.face < crystal.faces.size
+      and gem.corners.has(block.corner)
       and block.overshoot.along == crystal.faces[block.face].normal
       and block.overshoot.scaled == beyond(crystal.faces[block.face], block.corner, shift)
       and block.overshoot.scaled > 0
+  }
+
+  // Each face holds the gem's extreme corner toward it, if the gem is approved. If it's refused,
+  // each face before the one that's named does.
+  claim every at in 0..held {
+    face = crystal.faces[at]
+    if gem.extreme(face.normal) returns extreme { beyond(face, extreme, shift) <= 0 }
+  }
+
+  // So those faces hold the whole gem, if its extreme corners are the farthest.
+  claim every at in 0..held {
+    face = crystal.faces[at]
+    if gem.extreme(face.normal) returns extreme and is_farthest(extreme, face, gem.corners) {
+      holds(face, gem.corners, shift)
+    }
+  }
+
+  // A refusal names the extreme corner, unless it has found one that's farther than all the others.
+  claim if result is :blocked(block) and gem.extreme(block.overshoot.along) returns extreme {
+    face = crystal.faces[block.face]
+    block.corner == extreme
+      or (is_farthest(block.corner, face, gem.corners)
+        and not is_farthest(extreme, face, gem.corners))
   }
 
   Room.new(crystal, gem).check(shift)
@@ -33,6 +60,11 @@ pub fn place_hulls(
   gem_points: [Point],
   shift: Point,
 ) -> (Shape, Shape, Verdict) fails ShapeError {
+  // A gem that fits is never refused.
+  claim if succeeds and result is (crystal, _, verdict) {
+    if every face in crystal.faces { holds(face, gem_points, shift) } { verdict is :fits }
+  }
+
   // An approved gem has no point beyond any face.
   tested claim if succeeds and result is (crystal, _, :fits) {
     every face in crystal.faces { holds(face, gem_points, shift) }
@@ -51,4 +83,8 @@ pub fn place_hulls(
 
 spec fn holds(face: Face, points: [Point], shift: Point) -> Bool {
   every point in points { beyond(face, point, shift) <= 0 }
+}
+
+spec fn is_farthest(corner: Point, face: Face, corners: [Point]) -> Bool {
+  every other in corners { face.normal.height(other) <= face.normal.height(corner) }
 }

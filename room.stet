@@ -4,7 +4,7 @@
 // face's corner is found once, and a placement is tested without looking at the gem again.
 
 import ./geometry/space { Distance, Point }
-import ./search/contacts { Contacts }
+import ./search/contacts { Contacts, is_nearest }
 import ./search/sieve { Sieve }
 import ./search/walls { Plane }
 import ./shape { Shape }
@@ -23,29 +23,35 @@ pub data Block {
 // The room that one gem has to move in one crystal. It has its own copy of the crystal's faces.
 // Sharing them as a Frozen is quicker, but then a caller couldn't make a Shape or a Room a `const`.
 pub type Room { planes: List<Plane>, contacts: Contacts, sieve: Sieve }
+  claim every face in 0..@planes.size { @contacts.has(face) }
+  claim @sieve.misses_nothing(@planes, @contacts)
 
 pub fn Room.new(crystal: Shape, gem: Shape) -> Room {
   claim result.planes == crystal.walls.planes
+  claim every face, plane in result.planes {
+    is_nearest(result.contacts.corner_for(face), plane.normal, gem)
+  }
 
   planes = copy crystal.walls.planes
   (contacts, profile) = Contacts.find(crystal.walls, gem)
-  sieve = Sieve.new(crystal.walls, gem.walls.frame, contacts, profile)
+  sieve = Sieve.new(crystal.walls, gem, contacts, profile)
   Room { planes, contacts, sieve }
 }
 
 // Tests the gem with `shift` added to each of its corners. A gem that only touches a face fits.
 pub simd fn Room.check(self, shift: Point) -> Verdict {
-  claim if result is :blocked(block) { @explains(block, shift) }
+  claim @is_right(result, shift)
 
   // The first face that's in doubt is nearly always crossed.
-  face = @sieve.first(shift, face => some(face)) else return :fits
+  face = @sieve.first(shift, _ => true) else return :fits
   :blocked(@block_at(face, shift) else return @check_closely(shift))
 }
 
 simd fn Room.check_closely(self, shift: Point) -> Verdict {
-  claim if result is :blocked(block) { @explains(block, shift) }
+  claim @is_right(result, shift)
 
-  :blocked(@sieve.first(shift, face => @block_at(face, shift)) else return :fits)
+  face = @sieve.first(shift, face => @block_at(face, shift) is not none) else return :fits
+  :blocked(@block_at(face, shift) else panic("the face is crossed"))
 }
 
 inline fn Room.block_at(self, face: Size, shift: Point) -> Block? {
@@ -57,19 +63,25 @@ inline fn Room.block_at(self, face: Size, shift: Point) -> Block? {
   Block { face, corner, overshoot: Distance { scaled, along: normal } }
 }
 
+spec fn Room.is_right(self, verdict: Verdict, shift: Point) -> Bool {
+  match verdict {
+    :fits => @clears(@planes.size, shift)
+    :blocked(block) => @explains(block, shift) and @clears(block.face, shift)
+  }
+}
+
+// Whether the first so many faces each hold the gem's nearest corner.
+spec fn Room.clears(self, count: Int, shift: Point) -> Bool {
+  every face in 0..min(count, @planes.size) {
+    @planes[face].beyond(@contacts.corner_for(face), shift) <= 0
+  }
+}
+
 // Whether the block's corner really is beyond its face, by just its overshoot.
 spec fn Room.explains(self, block: Block, shift: Point) -> Bool {
   0 <= block.face < @planes.size
-    and block.corner == @contacts.at(block.face)
+    and block.corner == @contacts.corner_for(block.face)
     and block.overshoot.along == @planes[block.face].normal
-    and block.overshoot.scaled == beyond(@planes[block.face], block.corner, shift)
+    and block.overshoot.scaled == @planes[block.face].beyond(block.corner, shift)
     and block.overshoot.scaled > 0
-}
-
-spec fn beyond(plane: Plane, corner: Point, shift: Point) -> Int {
-  normal = plane.normal
-  normal.x * (corner.x + shift.x)
-    + normal.y * (corner.y + shift.y)
-    + normal.z * (corner.z + shift.z)
-    - plane.offset
 }

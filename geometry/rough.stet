@@ -13,6 +13,10 @@ pub const rounding = 1.0 / 16_777_216.0
 // Far more than any height. It stands in for infinity, which would have no bound on its error.
 pub const far: F32 = 1e12
 
+// An exact height along a slope is counted in whole ticks, with this many to a unit.
+pub const ticks_per_unit = 1 << 28
+pub const tick = 1.0 / 268_435_456.0
+
 pub type Row = [F32; lanes]
 
 pub data Vector { x: F32, y: F32, z: F32 }

@@ -1,38 +1,26 @@
 // Finds the first face that a shifted gem crosses, without testing most of them.
 //
-// The gem crosses a face if the shift's height along the face's slope is over the face's limit.
-// Each tile and each patch has a bound, which a shift can only clear if it crosses none of their
-// faces. All of this is rounded, so a bound has to be cleared by a margin, and only the caller's
-// exact test can say that a face is crossed.
+// The bounds of the patches, then those of the tiles, and then the faces' own limits rule out the
+// faces that the gem is clear of. All of this is rounded, so only the caller's exact test can say
+// that a face is crossed.
+
+part proofs/sieve
 
 import masks { bitmask_x16, clear_first_set_bit, first_set_bit }
-import ../geometry/rough { Frame, Row, Vector, Vectors, lanes, least, lesser, rounding }
-import ../geometry/space { Edge, Point, edge }
+import ../geometry/rough {
+  Frame, Reach, Row, Vector, Way, far, is_near, is_scale, is_within, lanes, max_slop, rounding,
+  tick, ticks_per_unit, units,
+}
+import ../geometry/space { Component, Edge, Point, edge }
+import ../shape { Shape }
+import ./bounds {
+  Bound, Bounds, Step, faces_in_doubt, has_tame_limits, is_in_doubt, is_tame_limit, may_cross,
+}
 import ./contacts { Contacts, Profile }
-import ./walls { Cones, Plane, Tile, Walls }
+import ./walls { Plane, Tile, Walls, holds_all }
 
 const rows_per_mask = 64 / lanes
-
-// Each lane bounds the faces whose slopes are in a cone. It's exact for a shift to the pivot, and
-// looser the farther a shift is from there. So any pivot gives the same answers, but the best is
-// where the gem nearly touches all of those faces.
-data Bounds { cones: Cones, pivots: Vectors = Vectors {}, limits: Row = [F32.infinity(); lanes] }
-
-// `slacks` says by how much a shift to the pivot would clear the faces. From there to the test in
-// `in_doubt`, the errors add up to fewer than 32 roundings of the pivot, the slack and the shift.
-inline fn Bounds.set(edit self, lane: Int, pivot: Vector, slacks: Row) {
-  @pivots.set(lane, pivot)
-  slack = least(slacks)
-  margin = 64.0 * rounding * (pivot.walk() + slack.abs())
-  @limits[lane] = @cones.middle.at(lane).dot(pivot, slack) - margin
-}
-
-inline fn Bounds.in_doubt(self, step: Vector, margin: F32) -> u64 {
-  bitmask_x16(k => {
-    looseness = @cones.spread.at(k).dot(step.minus(@pivots.at(k)).abs())
-    looseness > @cones.middle.at(k).dot(step.times(-1.0), @limits[k]) - margin
-  })
-}
+const patch_size = lanes * lanes
 
 pub type Sieve {
   // Shifts are measured from this one, which puts the gem's center on the crystal's.
@@ -42,115 +30,326 @@ pub type Sieve {
   // Here a tile's offsets are the faces' limits.
   tiles: List<Tile>,
 }
+  claim @tile_bounds.size == @tiles.size.ceil_div(lanes)
+  claim @patch_bounds.size == @tile_bounds.size.ceil_div(lanes)
 
-pub simd fn Sieve.new(walls: Walls, gem: Frame, contacts: Contacts, profile: Profile) -> Sieve {
-  centering = edge(gem.center, walls.frame.center)
+pub simd fn Sieve.new(walls: Walls, gem: Shape, contacts: Contacts, profile: Profile) -> Sieve {
+  proved require contacts.are_right(profile.heights, walls, gem)
+    and profile.heights.size == walls.tiles.size
 
-  // A rounded limit is off by at most 7 roundings of the two reaches, so this much is taken off it.
-  doubt = walls.frame.margin(16.0) + gem.margin(16.0)
+  // No rounding ever clears a face that's crossed.
+  claim result.misses_nothing(walls.planes, contacts)
+
+  centering = edge(gem.walls.frame.center, walls.frame.center)
   var patch_bounds = walls.patch_cones.map(cones => Bounds { cones })
   var tile_bounds = walls.tile_cones.map(cones => Bounds { cones }), tiles = List<Tile>()
   tiles.reserve_exact(walls.tiles.size)
-  for patch, edit bounds in tile_bounds {
-    first = patch * lanes
-    var total = Vector { x: 0.0, y: 0.0, z: 0.0 }
-    for lane, tile in walls.tiles[first..].first_items(lanes) {
-      var pivot = walls.spots[patch].at(lane).minus(profile.favorites[patch].at(lane))
-      heights = profile.heights[first + lane]
-      var limits = [F32(0); lanes], slacks = [F32(0); lanes]
-      for k in 0..lanes { limits[k] = tile.offsets[k] - heights[k] - doubt }
-
-      // Where the centered gem all but touches, that doubt would swamp the small shifts that
-      // matter.
-      if bitmask_x16(k => limits[k].abs() < 16.0 * doubt) != 0 {
-        limits = close_limits(walls, contacts, first + lane, centering)
-        pivot = Vector { x: 0.0, y: 0.0, z: 0.0 }
-      }
-
-      for k in 0..lanes { slacks[k] = limits[k] - tile.slopes.at(k).dot(pivot) }
-      tiles.push(Tile { slopes: tile.slopes, offsets: limits })
-      bounds.set(lane, pivot, slacks)
-      total = total.plus(pivot)
+  for patch in 0..walls.tile_cones.size {
+    invariant tiles.size == min(patch * lanes, walls.tiles.size)
+    invariant every at, tile in tiles { is_sieve_tile(tile, at, walls, contacts, centering) }
+    invariant every at, tile in tiles { tile_bounds[at / lanes].at(at % lanes).covers(tile) }
+    invariant every at, tile in tiles {
+      patch_bounds[at / patch_size].at(at / lanes % lanes).covers(tile)
     }
+
+    invariant every at, bounds in tile_bounds { identical(bounds.cones, walls.tile_cones[at]) }
+    invariant every at, bounds in patch_bounds { identical(bounds.cones, walls.patch_cones[at]) }
+
+    total = add_tiles(edit tiles, edit tile_bounds[patch], patch, walls, gem, contacts, profile)
 
     // No one shift touches all of a patch's faces. Halfway to the center rules out the most.
-    pivot = total.times(0.5 / F32(tiles.size - first))
-    var slacks = [F32.infinity(); lanes]
-    for tile in tiles[first..] {
-      for k in 0..lanes {
-        slacks[k] = lesser(slacks[k], tile.offsets[k] - tile.slopes.at(k).dot(pivot))
-      }
+    members = tiles[patch * lanes..]
+    pivot = total.times(0.5 / F32(members.size))
+    cone = walls.patch_cones[patch / lanes].at(patch % lanes)
+    prove every lane, tile in members {
+      has_tame_limits(tile) and holds_all(cone, tile, max_slop)
+    } by {
+      tile_is_held(tile, patch * lanes + lane, walls, contacts, centering)
     }
 
-    patch_bounds[patch / lanes].set(patch % lanes, pivot, slacks)
+    bound = Bound.around(members, cone, pivot)
+    prove every at in patch * lanes..tiles.size { bound.covers(tiles[at]) } by {
+      prove identical(tiles[at], members[at - patch * lanes])
+    }
+
+    patch_bounds[patch / lanes].set(patch % lanes, bound)
   }
 
-  Sieve { centering, patch_bounds, tile_bounds, tiles }
+  sieve = Sieve { centering, patch_bounds, tile_bounds, tiles }
+  proof nothing_is_missed(sieve, walls, contacts)
+  sieve
 }
 
+// Adds a patch's tiles, and sets their bounds. Returns the sum of their pivots.
+inline fn add_tiles(
+  edit tiles: List<Tile>,
+  edit bounds: Bounds,
+  patch: Size,
+  walls: Walls,
+  gem: Shape,
+  contacts: Contacts,
+  profile: Profile,
+) -> Vector {
+  spec offset = edge(gem.walls.frame.center, walls.frame.center)
+
+  proved require contacts.are_right(profile.heights, walls, gem)
+    and profile.heights.size == walls.tiles.size
+  proved require patch < walls.tile_cones.size
+    and tiles.size == patch * lanes
+    and identical(bounds.cones, walls.tile_cones[patch])
+  claim tiles.size == min((patch + 1) * lanes, walls.tiles.size)
+    and identical(bounds.cones, old bounds.cones)
+  claim every at in 0..patch * lanes { identical(tiles[at], (old tiles)[at]) }
+  claim every at in patch * lanes..tiles.size {
+    is_sieve_tile(tiles[at], at, walls, contacts, offset)
+      and bounds.at(at % lanes).covers(tiles[at])
+  }
+
+  var total = Vector { x: 0.0, y: 0.0, z: 0.0 }
+  for at in patch * lanes..min((patch + 1) * lanes, walls.tiles.size) {
+    invariant tiles.size == at and identical(bounds.cones, old bounds.cones)
+    invariant every done in 0..patch * lanes { identical(tiles[done], (old tiles)[done]) }
+    invariant every done in patch * lanes..at {
+      is_sieve_tile(tiles[done], done, walls, contacts, offset)
+        and bounds.at(done % lanes).covers(tiles[done])
+    }
+
+    lane = at % lanes
+    (tile, is_close) = sieve_tile(at, walls, gem, contacts, profile.heights)
+    pivot = if is_close {
+      Vector { x: 0.0, y: 0.0, z: 0.0 }
+    } else {
+      walls.spots[patch].at(lane).minus(profile.favorites[patch].at(lane))
+    }
+
+    proof tile_is_held(tile, at, walls, contacts, offset)
+    bounds.set(lane, Bound.around([tile], walls.tile_cones[patch].at(lane), pivot))
+    tiles.push(tile)
+    total = total.plus(pivot)
+  }
+
+  total
+}
+
+// A tile with its faces' limits, and whether the centered gem all but touches one of them.
+inline fn sieve_tile(
+  at: Size,
+  walls: Walls,
+  gem: Shape,
+  contacts: Contacts,
+  heights: [Row],
+) -> (Tile, Bool) {
+  proved require at < walls.tiles.size
+    and contacts.are_right(heights, walls, gem)
+    and heights.size == walls.tiles.size
+  claim is_sieve_tile(
+    result.0,
+    at,
+    walls,
+    contacts,
+    edge(gem.walls.frame.center, walls.frame.center),
+  )
+
+  tile = walls.tiles[at]
+  centering = edge(gem.walls.frame.center, walls.frame.center)
+  doubt = doubt_of(walls.frame, gem.walls.frame)
+  var limits = [F32(0); lanes]
+  for k in 0..lanes {
+    invariant every j in 0..k {
+      identical(limits[j], tile.offsets[j] - heights[at][j] - doubt)
+    }
+
+    limits[k] = tile.offsets[k] - heights[at][k] - doubt
+  }
+
+  prove every k in 0..lanes {
+    is_limit_at(limits[k], at * lanes + k, walls.planes, contacts, centering)
+  } by {
+    rough_limit_is_low(at, k, walls, gem, contacts, heights)
+  }
+
+  // Where the centered gem all but touches, that doubt would swamp the small shifts that matter.
+  is_close = bitmask_x16(k => limits[k].abs() < 16.0 * doubt) != 0
+  if is_close { limits = close_limits(walls.planes, contacts, at, centering) }
+  (Tile { slopes: tile.slopes, offsets: limits }, is_close)
+}
+
+// A rounded limit is off by less than this, so this much is taken off it.
+inline fn doubt_of(crystal: Frame, gem: Frame) -> F32 { crystal.margin(16.0) + gem.margin(16.0) }
+
 // A tile's limits, worked out exactly and then rounded down.
-fn close_limits(walls: Walls, contacts: Contacts, tile: Size, centering: Edge) -> Row {
-  var limits = [F32.infinity(); lanes]
-  for lane, Plane { normal, offset } in walls.planes[tile * lanes..].first_items(lanes) {
-    corner = contacts.at(tile * lanes + lane)
-    (x, y, z) = (centering.x + corner.x, centering.y + corner.y, centering.z + corner.z)
-    scaled = offset - (i128(normal.x) * x + i128(normal.y) * y + i128(normal.z) * z)
-    limit = F32(F64(scaled) / F64(normal.largest_part()))
-    limits[lane] = limit - 4.0 * rounding * limit.abs()
+fn close_limits(planes: [Plane], contacts: Contacts, tile: Size, centering: Edge) -> Row {
+  claim every k in 0..lanes {
+    is_limit_at(result[k], tile * lanes + k, planes, contacts, centering)
+  }
+
+  var limits = [far; lanes]
+  for lane in 0..min(lanes, planes.size - tile * lanes) {
+    invariant every k in 0..lane {
+      is_limit_at(limits[k], tile * lanes + k, planes, contacts, centering)
+    }
+
+    invariant every k in lane..lanes { limits[k] == far }
+
+    limits[lane] =
+      close_limit(planes[tile * lanes + lane], contacts.at(tile * lanes + lane), centering)
   }
 
   limits
 }
 
-// Offers `test` each face that the gem may cross, in order, until it returns an answer.
-pub inline fn Sieve.first<T: Plain>(self, shift: Point, test: fn(Size) -> T?) -> T? {
-  step = Vector {
-    x: F32(shift.x - @centering.x),
-    y: F32(shift.y - @centering.y),
-    z: F32(shift.z - @centering.z),
+inline fn close_limit(plane: Plane, corner: Point, centering: Edge) -> F32 {
+  claim is_tame_limit(result) and is_limit(result, plane, corner, centering)
+
+  Plane { normal, offset } = plane
+  (x, y, z) = (centering.x + corner.x, centering.y + corner.y, centering.z + corner.z)
+  scaled = offset - (i128(normal.x) * x + i128(normal.y) * y + i128(normal.z) * z)
+  ticks = Int((scaled * ticks_per_unit).floor_div(normal.largest_part()))
+  prove ticks == exact_limit(plane, corner, centering)
+  proof rounding_is_down(ticks)
+  rounded_down(ticks)
+}
+
+inline fn rounded_down(ticks: Int) -> F32 {
+  limit = F32(ticks) * tick
+  limit - 4.0 * rounding * limit.abs()
+}
+
+// The first face that's crossed. `is_crossed` is only asked about those that the gem may cross.
+pub inline fn Sieve.first(self, shift: Point, is_crossed: fn(Size) -> Bool) -> Size? {
+  claim if result is some(face) { is_crossed(face) }
+  claim every face in 0..(result else @face_room()) {
+    if @suspects(face, @step_to(shift)) { not is_crossed(face) }
   }
 
-  // The limits already allow for the errors that don't depend on the shift.
-  margin = 64.0 * rounding * step.walk()
+  step = @step_to(shift)
 
   // A shape with so few faces is quicker to test without its bounds.
   if @tiles.size <= rows_per_mask {
     var faces: u64 = 0
-    for at, tile in @tiles { faces |= faces_in_doubt(tile, step, margin) << (lanes * at) }
+    for at, tile in @tiles {
+      invariant every face in 0..at * lanes {
+        if @suspects(face, step) { has_bit(faces, face) }
+      }
 
-    while faces != 0 {
-      if test(first_set_bit(faces)) is some(answer) { return answer }
-      faces = clear_first_set_bit(faces)
+      faces = with_row(faces, at, faces_in_doubt(tile, step))
     }
 
-    return none
+    return first_among(faces, 0, is_crossed)
   }
 
-  for start in 0..@patch_bounds.size by rows_per_mask {
-    var patches: u64 = 0
-    for at, bounds in @patch_bounds[start..].first_items(rows_per_mask) {
-      patches |= bounds.in_doubt(step, margin) << (lanes * at)
+  for group in 0..@patch_bounds.size.ceil_div(rows_per_mask) {
+    invariant every face in 0..group * 64 * patch_size {
+      if @suspects(face, step) { not is_crossed(face) }
     }
 
+    var patches = @patches_in_doubt(group, step)
     while patches != 0 {
-      patch = start * lanes + first_set_bit(patches)
-      patches = clear_first_set_bit(patches)
-      var tiles = @tile_bounds[patch].in_doubt(step, margin)
-      while tiles != 0 {
-        tile = patch * lanes + first_set_bit(tiles)
-        tiles = clear_first_set_bit(tiles)
-        var faces = faces_in_doubt(@tiles[tile], step, margin)
-        while faces != 0 {
-          if test(tile * lanes + first_set_bit(faces)) is some(answer) { return answer }
-          faces = clear_first_set_bit(faces)
+      invariant every face in 0..(group + 1) * 64 * patch_size {
+        if @suspects(face, step) {
+          has_bit(patches, face / patch_size - group * 64) or not is_crossed(face)
         }
       }
+
+      patch = group * 64 + first_set_bit(patches)
+      patches = clear_first_set_bit(patches)
+      if @first_in_patch(patch, step, is_crossed) is some(face) { return face }
     }
   }
 
   none
 }
 
-inline fn faces_in_doubt(tile: Tile, step: Vector, margin: F32) -> u64 {
-  bitmask_x16(k => tile.slopes.at(k).dot(step, margin) > tile.offsets[k])
+pub inline fn Sieve.step_to(self, shift: Point) -> Step { Step.of(way_from(@centering, shift)) }
+
+inline fn way_from(centering: Edge, shift: Point) -> Vector {
+  Vector {
+    x: F32(shift.x - centering.x),
+    y: F32(shift.y - centering.y),
+    z: F32(shift.z - centering.z),
+  }
+}
+
+// A bit for each of 64 patches.
+inline fn Sieve.patches_in_doubt(self, group: Size, step: Step) -> u64 {
+  claim every face in group * 64 * patch_size..(group + 1) * 64 * patch_size {
+    if @suspects(face, step) { has_bit(result, face / patch_size - group * 64) }
+  }
+
+  var patches: u64 = 0
+  for at, bounds in @patch_bounds[group * rows_per_mask..].first_items(rows_per_mask) {
+    invariant every face in group * 64 * patch_size..(group * 64 + at * lanes) * patch_size {
+      if @suspects(face, step) { has_bit(patches, face / patch_size - group * 64) }
+    }
+
+    patches = with_row(patches, at, bounds.in_doubt(step))
+  }
+
+  patches
+}
+
+inline fn with_row(mask: u64, row: Int, bits: u64) -> u64 {
+  require 0 <= row < rows_per_mask
+  claim every k in 0..64 {
+    if has_bit(mask, k) { has_bit(result, k) }
+  }
+
+  claim every k in row * lanes..64 {
+    if has_bit(bits, k - row * lanes) { has_bit(result, k) }
+  }
+
+  mask | (bits <<% (lanes * row))
+}
+
+inline fn Sieve.first_in_patch(
+  self,
+  patch: Size,
+  step: Step,
+  is_crossed: fn(Size) -> Bool,
+) -> Size? {
+  claim if result is some(face) { is_crossed(face) and face / patch_size == patch }
+  claim every face in patch * patch_size..(result else (patch + 1) * patch_size) {
+    if @suspects(face, step) { not is_crossed(face) }
+  }
+
+  var tiles = @tile_bounds[patch].in_doubt(step)
+  while tiles != 0 {
+    invariant every k in lanes..64 { not has_bit(tiles, k) }
+    invariant every face in patch * patch_size..(patch + 1) * patch_size {
+      if @suspects(face, step) { has_bit(tiles, face / lanes % lanes) or not is_crossed(face) }
+    }
+
+    tile = patch * lanes + first_set_bit(tiles)
+    tiles = clear_first_set_bit(tiles)
+    if first_among(faces_in_doubt(@tiles[tile], step), tile * lanes, is_crossed) is some(face) {
+      return face
+    }
+  }
+
+  none
+}
+
+// Bit k stands for the face `start + k`.
+inline fn first_among(faces: u64, start: Size, is_crossed: fn(Size) -> Bool) -> Size? {
+  claim if result is some(face) { is_crossed(face) and has_bit(faces, face - start) }
+  claim every face in start..(result else start + 64) {
+    if has_bit(faces, face - start) { not is_crossed(face) }
+  }
+
+  var left = faces
+  while left != 0 {
+    invariant every k in 0..64 {
+      if has_bit(left, k) { has_bit(faces, k) }
+    }
+
+    invariant every face in start..start + 64 {
+      if has_bit(faces, face - start) { has_bit(left, face - start) or not is_crossed(face) }
+    }
+
+    face = start + first_set_bit(left)
+    if is_crossed(face) { return face }
+    left = clear_first_set_bit(left)
+  }
+
+  none
 }

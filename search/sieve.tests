@@ -1,5 +1,4 @@
 import ../geometry/space { Direction, max_coordinate }
-import ../shape { Shape }
 import ../tests/samples { Spread, ball, point, scatter }
 
 // Puts the gem exactly on each corner of each face. Rounding mustn't clear a face that's touched,
@@ -7,7 +6,7 @@ import ../tests/samples { Spread, ball, point, scatter }
 fn expect_touches_offered(crystal: Shape, gem: Shape) {
   walls = crystal.walls
   (contacts, profile) = Contacts.find(walls, gem)
-  sieve = Sieve.new(walls, gem.walls.frame, contacts, profile)
+  sieve = Sieve.new(walls, gem, contacts, profile)
   for at, face in crystal.faces {
     expect contacts.at(at) == gem.extreme(face.normal)
     for corner in face.corners {
@@ -20,7 +19,7 @@ fn expect_touches_offered(crystal: Shape, gem: Shape) {
       }
 
       shift = Point.of(way.x, way.y, way.z) else continue
-      expect sieve.first(shift, offered => if offered == at { some(at) } else { none }) == at
+      expect sieve.first(shift, offered => offered == at) == at
     }
   }
 }

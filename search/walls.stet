@@ -11,6 +11,14 @@ import ../geometry/surface { Face }
 
 pub data Plane { normal: Direction, offset: Height }
 
+// How far beyond the plane a shifted corner is, times the length of the plane's normal.
+pub spec fn Plane.beyond(self, corner: Point, shift: Point) -> Int {
+  @normal.x * (corner.x + shift.x)
+    + @normal.y * (corner.y + shift.y)
+    + @normal.z * (corner.z + shift.z)
+    - @offset
+}
+
 // Each lane has a face's slope, and an offset that's scaled with it and measured from the shape's
 // center. A spare lane's offset is `far`, so nothing crosses it.
 pub data Tile { slopes: Vectors, offsets: Row }

@@ -12,7 +12,11 @@ pub const tiny = 1e-30
 // This is one range. It's written in bands, so that the prover takes one at a time. In each band
 // the F64s' own errors have a fixed bound, which is far less than a rounding of the scale.
 pub spec fn is_scale(scale: F64) -> Bool {
-  1e-9 <= scale <= 1e-4 or 1e-4 <= scale <= 1e1 or 1e1 <= scale <= 1e6 or 1e6 <= scale <= 1e11
+  1e-9 <= scale <= 1e-4
+    or 1e-4 <= scale <= 1e1
+    or 1e1 <= scale <= 1e6
+    or 1e6 <= scale <= 1e11
+    or 1e11 <= scale <= 1e15
 }
 
 pub spec fn is_near(a: F64, b: F64, error: F64) -> Bool { a <= b + error and b <= a + error }
@@ -31,7 +35,7 @@ pub spec fn Vector.is_tame(self) -> Bool { @is_within(1e11) }
 
 // The number itself. The prover won't unfold this far, so it takes a sealed formula as one unknown,
 // and isn't led off by its terms. It would look inside a function that's only `opaque`.
-spec fn sealed(number: F64) -> F64 { wrapped(number, 1000) }
+pub spec fn sealed(number: F64) -> F64 { wrapped(number, 1000) }
 
 spec fn wrapped(number: F64, depth: Int) -> F64 {
   opaque
@@ -41,7 +45,7 @@ spec fn wrapped(number: F64, depth: Int) -> F64 {
 
 proof fn unwrap(number: F64, depth: Int) { claim identical(wrapped(number, depth), number) }
 
-proof fn unseal(number: F64) {
+pub proof fn unseal(number: F64) {
   claim identical(sealed(number), number)
 
   unwrap(number, 1000)
@@ -49,7 +53,7 @@ proof fn unseal(number: F64) {
 
 spec fn product(a: F32, b: F32) -> F64 { sealed(F64(a) * F64(b)) }
 
-pub spec fn size(a: F32) -> F64 { sealed(F64(a).abs()) }
+spec fn size(a: F32) -> F64 { sealed(F64(a).abs()) }
 
 spec data Terms { x: F64, y: F64, z: F64 }
 
@@ -99,6 +103,8 @@ pub proof fn walk_error(vector: Vector) {
   require vector.is_tame()
   claim is_near(F64(vector.walk()), vector.fine_walk(), 0.001 * vector.fine_walk() + tiny)
   claim 0.0 <= vector.walk() <= 4e11 and 0.0 <= vector.fine_walk() <= 4e11
+  claim if vector.is_within(5e9) { vector.fine_walk() <= 2e10 }
+  claim if vector.is_within(1e10) { vector.fine_walk() <= 4e10 }
 
   unseal_walk(vector)
 }
@@ -109,7 +115,7 @@ pub proof fn height_is_tame(slope: Vector, frame: Frame, point: Point) {
 }
 
 pub proof fn dot_size(slope: Vector, way: Vector, scale: F64) {
-  require slope.is_small(), way.is_tame(), 1e-9 <= scale <= 1e11, way.fine_walk() <= scale
+  require slope.is_small(), way.is_tame(), 1e-9 <= scale <= 1e15, way.fine_walk() <= scale
   claim is_within(slope.fine_dot(way), 1.02 * scale)
 
   unseal_dot(slope, way)
@@ -117,8 +123,8 @@ pub proof fn dot_size(slope: Vector, way: Vector, scale: F64) {
 }
 
 proof fn dot_error(slope: Vector, way: Vector, plus: F32, scale: F64) {
-  require slope.is_small(), way.is_tame(), -1e11 <= plus <= 1e11
-  require 1e-9 <= scale <= 1e11, way.fine_walk() + F64(plus).abs() <= scale
+  require slope.is_small(), way.is_tame(), -1e14 <= plus <= 1e14
+  require 1e-9 <= scale <= 1e15, way.fine_walk() + F64(plus).abs() <= scale
   claim is_near(F64(slope.dot(way, plus)), slope.fine_dot(way) + F64(plus), 3.2 * rounding * scale)
 
   unseal_dot(slope, way)
@@ -127,7 +133,7 @@ proof fn dot_error(slope: Vector, way: Vector, plus: F32, scale: F64) {
 
 // The way is at most `length` long, and what's added to its height is at most `more`.
 pub proof fn sum_error(slope: Vector, way: Vector, plus: F32, length: F64, more: F64) {
-  require slope.is_small(), way.is_tame(), 1e-9 <= length <= 4e10, 0.0 <= more <= 5e10
+  require slope.is_small(), way.is_tame(), 1e-9 <= length <= 5e13, 0.0 <= more <= 5e13
   require way.fine_walk() <= length, is_within(F64(plus), more)
   claim is_within(slope.fine_dot(way), 1.02 * length)
   claim is_near(
@@ -140,19 +146,31 @@ pub proof fn sum_error(slope: Vector, way: Vector, plus: F32, length: F64, more:
   walk_range(way)
   dot_size(slope, way, length)
   dot_error(slope, way, plus, 1.01 * (length + more))
-  loosen(F64(slope.dot(way, plus)), slope.fine_dot(way), F64(plus), length, more)
+  loosen(F64(slope.dot(way, plus)), slope.fine_dot(way), F64(plus), length + more)
 }
 
-proof fn loosen(total: F64, height: F64, plus: F64, length: F64, more: F64) {
-  require 1e-9 <= length <= 4e10, 0.0 <= more <= 5e10, is_scale(length + more)
-  require is_within(height, 1.02 * length), is_within(plus, more)
-  require is_near(total, height + plus, 3.2 * rounding * (1.01 * (length + more)))
-  claim is_near(total, height + plus, 3.3 * rounding * (length + more))
-  claim is_within(total, 1.03 * (length + more))
+proof fn loosen(total: F64, height: F64, plus: F64, scale: F64) {
+  require is_scale(scale), is_within(height, 1.03 * scale), is_within(plus, 1.03 * scale)
+  require is_within(height + plus, 1.025 * scale)
+  require is_near(total, height + plus, 3.2 * rounding * (1.01 * scale))
+  claim is_near(total, height + plus, 3.3 * rounding * scale) and is_within(total, 1.03 * scale)
+}
+
+pub proof fn subtraction_error(a: F32, b: F32, scale: F64) {
+  require 1e-9 <= scale <= 1e15,
+    is_within(F64(a), scale),
+    is_within(F64(b), scale),
+    is_within(F64(a) - F64(b), scale)
+  claim is_near(F64(a - b), F64(a) - F64(b), 1.01 * rounding * scale)
+    and is_within(F64(a - b), 1.01 * scale)
+
+  prove is_scale(scale)
+
+  cases a >= b
 }
 
 pub proof fn height_error(slope: Vector, way: Vector, scale: F64) {
-  require slope.is_small(), way.is_tame(), 1e-9 <= scale <= 1e11, way.fine_walk() <= scale
+  require slope.is_small(), way.is_tame(), 1e-9 <= scale <= 1e15, way.fine_walk() <= scale
   claim is_near(F64(slope.dot(way)), slope.fine_dot(way), 3.2 * rounding * scale)
 
   unseal_dot(slope, way)
@@ -239,8 +257,22 @@ proof fn difference_error_on_axis(slope: F32, a: F32, b: F32) {
   unseal(F64(slope) * F64(b))
 }
 
+pub proof fn reverse_error(slope: Vector, way: Vector, scale: F64) {
+  spec back = way.times(-1.0)
+
+  require slope.is_small(), way.is_within(5e9), 1e-9 <= scale <= 1e15, way.fine_walk() <= scale
+
+  claim back.is_tame() and back.fine_walk() <= 1.001 * scale
+  claim is_near(slope.fine_dot(back), -slope.fine_dot(way), 1.1 * rounding * scale)
+
+  unseal_walk(way)
+  unseal_walk(back)
+  unseal_dot(slope, way)
+  unseal_dot(slope, back)
+}
+
 pub proof fn abs_size(way: Vector, scale: F64) {
-  require way.is_tame(), 1e-9 <= scale <= 1e11, way.fine_walk() <= scale
+  require way.is_tame(), 1e-9 <= scale <= 1e15, way.fine_walk() <= scale
   claim way.abs().is_tame() and way.abs().fine_walk() <= 1.001 * scale
 
   unseal_walk(way)
@@ -333,9 +365,6 @@ pub spec fn Frame.way_to(self, point: Point) -> Way {
   Way { x: point.x - @center.x, y: point.y - @center.y, z: point.z - @center.z }
 }
 
-// Heights along a slope are counted in whole ticks, with this many to a unit.
-pub const ticks_per_unit = 1 << 28
-
 spec fn in_ticks(part: Int, whole: Int) -> Int {
   if whole > 0 { part * ticks_per_unit / whole } else { 0 }
 }
@@ -390,7 +419,7 @@ proof fn share_error(part: Component, whole: Component) {
 }
 
 // The fine value of so many ticks.
-pub spec fn units(ticks: Int) -> F64 { F64(ticks) * (1.0 / F64(ticks_per_unit)) }
+pub spec fn units(ticks: Int) -> F64 { F64(ticks) * tick }
 
 // This is where the rounded numbers meet the whole ones.
 pub proof fn slope_error(normal: Direction, way: Way, scale: F64) {
@@ -529,4 +558,11 @@ proof fn compare_ticks(
   require is_within(high, 1.02 * scale), is_near(high, units(up), 2.5 * rounding * scale)
   require is_within(low, 1.02 * scale), is_near(low, units(down), 2.5 * rounding * scale)
   claim low <= high + 5.2 * rounding * scale
+}
+
+pub proof fn length_error(way: Way) {
+  claim way.rounded().is_within(5e9)
+  claim is_near(way.rounded().fine_walk(), F64(way.walk()), 0.001 * F64(way.walk()) + tiny)
+
+  unseal_walk(way.rounded())
 }

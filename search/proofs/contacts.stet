@@ -42,14 +42,25 @@ pub spec fn Contacts.are_right(self, heights: [Row], walls: Walls, gem: Shape) -
   @picks.size == heights.size
     and (every row in heights { is_tame(row) })
     and every face in 0..min(heights.size * lanes, walls.planes.size) {
-      @has(face)
-        and is_contact(
-          @corner_for(face),
-          heights[face / lanes][face % lanes],
-          walls.planes[face].normal,
-          gem,
-        )
+      @is_right_at(face, heights, walls, gem)
     }
+}
+
+pub spec fn Contacts.is_right_at(
+  self,
+  face: Int,
+  heights: [Row],
+  walls: Walls,
+  gem: Shape,
+) -> Bool {
+  @has(face)
+    and face < min(heights.size * lanes, walls.planes.size)
+    and is_contact(
+      @corner_for(face),
+      heights[face / lanes][face % lanes],
+      walls.planes[face].normal,
+      gem,
+    )
 }
 
 // A spare lane needs no corner.
