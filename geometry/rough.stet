@@ -65,6 +65,8 @@ pub inline fn Vector.dot(self, other: Vector, plus: F32 = 0.0) -> F32 {
 pub inline fn Vector.abs(self) -> Vector { Vector { x: @x.abs(), y: @y.abs(), z: @z.abs() } }
 
 pub inline fn Vectors.at(self, lane: Int) -> Vector {
+  require 0 <= lane < lanes
+
   Vector { x: @x[lane], y: @y[lane], z: @z[lane] }
 }
 

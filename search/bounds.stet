@@ -103,6 +103,8 @@ pub data Bounds {
 }
 
 pub inline fn Bounds.at(self, lane: Int) -> Bound {
+  require 0 <= lane < lanes
+
   Bound { cone: @cones.at(lane), pivot: @pivots.at(lane), limit: @limits[lane] }
 }
 

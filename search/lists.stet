@@ -31,6 +31,8 @@ pub data Row {
 }
 
 pub inline fn Row.at(self, lane: Int) -> Entry {
+  require 0 <= lane < lanes
+
   Entry { x: @x[lane], y: @y[lane], z: @z[lane], link: @links[lane] }
 }
 

@@ -218,6 +218,8 @@ inline fn highest(vectors: Vectors) -> Vector {
 }
 
 pub inline fn Cones.at(self, lane: Int) -> Cone {
+  require 0 <= lane < lanes
+
   Cone { middle: @middle.at(lane), spread: @spread.at(lane) }
 }
 
