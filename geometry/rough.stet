@@ -1,7 +1,7 @@
 // Rounded arithmetic, on sixteen numbers at a time. It only ever narrows a search. Whatever it
 // leaves in doubt is settled exactly.
 
-part proofs/rough
+part proofs/rough, proofs/directions
 
 import ./space { Component, Cuboid, Direction, Point, max_coordinate }
 

@@ -7,8 +7,12 @@
 // that rises, goes on with that neighbor's list, and stops when a list runs out. It never needs to
 // know its level.
 
+part proofs/lists
+
 import masks { bitmask_x16, first_set_bit }
-import ../geometry/rough { Vector, lanes, rounding }
+import ../geometry/rough {
+  Vector, Way, fine, is_large_scale, is_near, is_within, lanes, rounding, weight,
+}
 import ../geometry/space { Direction, Point }
 import ./fan { Fan }
 import ./levels { Levels, Loss, Tip }
@@ -41,6 +45,8 @@ pub inline fn Row.set(edit self, lane: Int, entry: Entry) {
 }
 
 pub inline fn Row.vector(self, lane: Int) -> Vector {
+  require 0 <= lane < lanes
+
   Vector { x: F32(@x[lane]), y: F32(@y[lane]), z: F32(@z[lane]) }
 }
 
@@ -95,36 +101,83 @@ inline fn Lists.put(edit self, at: u32, entry: Entry) {
 }
 
 // Searches from one place in a list, for which that list's corner has to be extreme so far.
-// `along` is the direction, rounded.
-pub inline fn Lists.descend(self, start: Size, direction: Direction, along: Vector) -> Point {
+pub inline fn Lists.descend(self, start: Size, direction: Direction) -> Point {
+  // Rounding never changes the way that a search goes.
+  claim same as Lists.descend_exactly
   claim every points: List<Point> {
     if @end_among(points) { points.has(result) }
   }
 
-  // A rounded rise is off by at most 5 roundings of the sum of its terms' sizes.
-  slack = along.abs().times(-8.0 * rounding)
+  along = Vector.along(direction)
   var at = start
+  spec var steps = 0
   loop {
-    row = @rows[at / lanes]
-    var rises = [F32(0); lanes], floors = [F32(0); lanes]
-    for k in 0..lanes {
-      (rises[k], floors[k]) = (along.dot(row.vector(k)), slack.dot(row.vector(k).abs()))
-    }
+    invariant Lists.descend_exactly.after(steps).at == at
 
+    row = @rows[at / lanes]
+    (rises, floors) = row.rises(along)
     unread = u64.max_value() <<% (at % lanes)
     stops = unread & bitmask_x16(k => (rises[k] > floors[k]) | (row.links[k] < 0))
-    at -= at % lanes
-    if stops == 0 {
-      at += lanes
-      continue
+    lane = min(first_set_bit(stops), lanes)
+    spec skipped = lane - at % lanes
+    prove every k in 0..lanes { is_judged(row.at(k), direction, rises[k], floors[k]) } by {
+      rise_error(row.at(k), direction)
     }
 
-    lane = first_set_bit(stops)
+    prove every i in at..at + skipped { @entry(i).link >= 0 and @entry(i).height(direction) <= 0 }
+    prove every i in steps..steps + skipped + 1 {
+      Lists.descend_exactly.after(i).at == at + i - steps
+    }
+
+    spec steps += skipped
+    at += lane - at % lanes
+    prove Lists.descend_exactly.after(steps).at == at
+    if stops == 0 { continue }
+
     Entry { x, y, z, link } = row.at(lane)
     if link == end_of_list { return Point { x, y, z } }
     is_sure = (bitmask_x16(k => rises[k] > -floors[k]) >> lane) & 1 == 1
-    at = if is_sure and link >= 0 { link } else { @step_exactly(at + lane, direction) }
+    prove @entry(at) == row.at(lane)
+    prove Lists.descend_exactly.reaches(steps + 1)
+    prove Lists.descend_exactly.after(steps + 1).at == @step_exactly(at, direction)
+    at = if is_sure and link >= 0 { link } else { @step_exactly(at, direction) }
+    spec steps += 1
   }
+}
+
+// The same search, an entry at a time and with no rounding. Only the proof and the tests use it.
+fn Lists.descend_exactly(self, start: Size, direction: Direction) -> Point {
+  var at = start
+  loop {
+    Entry { x, y, z, link } = @entry(at)
+    if link == end_of_list { return Point { x, y, z } }
+    at = @step_exactly(at, direction)
+  }
+}
+
+// Each edge's rounded rise, and a floor. An edge that really rises is above its floor, and one that
+// is as far above 0 as its floor is below does rise.
+inline fn Row.rises(self, along: Vector) -> ([F32; lanes], [F32; lanes]) {
+  claim every k in 0..lanes {
+    identical(result.0[k], along.dot(@vector(k)))
+      and identical(result.1[k], floor_of(along, @vector(k)))
+  }
+
+  var rises = [F32(0); lanes], floors = [F32(0); lanes]
+  for k in 0..lanes {
+    invariant every j in 0..k {
+      identical(rises[j], along.dot(@vector(j)))
+        and identical(floors[j], floor_of(along, @vector(j)))
+    }
+
+    (rises[k], floors[k]) = (along.dot(@vector(k)), floor_of(along, @vector(k)))
+  }
+
+  (rises, floors)
+}
+
+inline fn floor_of(along: Vector, edge: Vector) -> F32 {
+  along.abs().times(-8.0 * rounding).dot(edge.abs())
 }
 
 fn Lists.step_exactly(self, at: Size, direction: Direction) -> Size {

@@ -6,7 +6,7 @@
 
 import masks { bitmask_x32 }
 import ../geometry/rough { Frame, Vector, greater, lanes, lesser }
-import ../geometry/space { Point }
+import ../geometry/space { Direction, Point }
 import ./lists { Entry, Lists, Row, end_of_list }
 
 // A shape has at least this many corners for each zone.
@@ -28,9 +28,22 @@ pub spec fn Zones.end_among(self, points: [Point], frame: Frame) -> Bool {
   every row in @starts { row.ends_among(points, frame.center) }
 }
 
+pub spec fn Zones.are_within(self, frame: Frame) -> Bool {
+  every row in @starts { is_start(row, frame) }
+}
+
+pub spec fn is_start(row: Row, frame: Frame) -> Bool {
+  row.links[0] != spare and every k in 0..lanes {
+    row.at(k).way().walk() <= frame.reach
+      and (row.links[k] != spare or row.at(k).way() == row.at(0).way())
+  }
+}
+
 // Each of the row's corners is measured from the shape's center, and links to where its list goes
 // on. The first of the highest is the extreme corner of some level.
-pub inline fn Zones.start_for(self, along: Vector) -> read Row { @starts[@zone_of(along)] }
+pub inline fn Zones.start_for(self, direction: Direction) -> read Row {
+  @starts[@zone_of(Vector.along(direction))]
+}
 
 // Scaled to a length of 1 along the axes, a direction has an x + y and an x - y between -1 and 1.
 inline fn Zones.zone_of(self, along: Vector) -> Size {
@@ -64,20 +77,22 @@ inline fn Zone.edges(self) -> [Vector; 4] {
 }
 
 // The corners of one level that may be extreme in a zone, coarsest first.
-data Contenders { corners: [Entry; max_contenders], count: Size = 0, level: Int }
+type Contenders { corners: [Entry; max_contenders], count: Size = 0, level: Int, frame: Frame }
+  claim every corner in @corners { corner.way().walk() <= @frame.reach }
 
 pub fn Zones.of(lists: Lists, corner_count: Int, frame: Frame) -> Zones {
+  claim result.are_within(frame)
   claim every points: List<Point> {
     if lists.end_among(points) { result.end_among(points, frame) }
   }
 
   blank = Entry { x: 0, y: 0, z: 0, link: 0 }
-  var top = Contenders { corners: [blank; max_contenders], level: lists.level_ends.size - 1 }
+  var top = Contenders { corners: [blank; max_contenders], level: lists.level_ends.size - 1, frame }
   center = frame.center
   for corner in lists.top { top.add(corner.measured_from(center)) }
 
   most_across = (corner_count / corners_per_zone / 2).isqrt()
-  if most_across < min_across { return Zones { across: 0, starts: [top.row(lists, center)] } }
+  if most_across < min_across { return Zones { across: 0, starts: [top.row(lists)] } }
 
   // Zones are made by quartering larger ones, starting from 4 or 6 across.
   splits = most_across.bit_width() - 3
@@ -85,47 +100,55 @@ pub fn Zones.of(lists: Lists, corner_count: Int, frame: Frame) -> Zones {
   across = first << splits
   var zones = Zones { across, starts: List.filled(2 * across * across, Row {}) }
   for row in 0..2 * first {
-    for column in 0..first {
-      zones.fill(Zone { row, column, across: first }, top, lists, frame)
-    }
+    for column in 0..first { zones.fill(Zone { row, column, across: first }, top, lists) }
   }
 
   zones
 }
 
 // allow(deep-input): each call halves the zone.
-simd fn Zones.fill(edit self, zone: Zone, inherited: Contenders, lists: Lists, frame: Frame) {
+simd fn Zones.fill(edit self, zone: Zone, inherited: Contenders, lists: Lists) {
   require zone.across > 0
   decreases @across - zone.across
+  spec frame = inherited.frame
+  claim if (old self).are_within(frame) { @are_within(frame) }
   claim every points: List<Point> {
     if lists.end_among(points) and (old self).end_among(points, frame) { @end_among(points, frame) }
   }
 
   edges = zone.edges()
   var kept = copy inherited
-  kept.drop_beaten(edges, frame)
+  kept.drop_beaten(edges)
   while kept.level > 0 {
     var finer = copy kept
     if not finer.refine(lists) { break }
-    if finer.count > kept.count { finer.drop_beaten(edges, frame) }
+    if finer.count > kept.count { finer.drop_beaten(edges) }
     if finer.count > lanes { break }
     kept = finer
   }
 
   if zone.across >= @across {
-    @starts[zone.row * @across + zone.column] = kept.row(lists, frame.center)
+    @starts[zone.row * @across + zone.column] = kept.row(lists)
     return
   }
 
   for quarter in 0..4 {
     (row, column) = (2 * zone.row + quarter / 2, 2 * zone.column + quarter % 2)
-    @fill(Zone { row, column, across: 2 * zone.across }, kept, lists, frame)
+    @fill(Zone { row, column, across: 2 * zone.across }, kept, lists)
   }
 }
 
 inline fn Contenders.add(edit self, corner: Entry) {
-  @corners[@count] = corner
+  @corners[@count] = checked(corner, @frame)
   @count += 1
+}
+
+// A corner is found by adding up edges, and nothing proves that those are right. But the margins
+// rest on its being within the reach, so that's checked.
+inline fn checked(corner: Entry, frame: Frame) -> Entry {
+  walk = Int(corner.x).abs() + Int(corner.y).abs() + Int(corner.z).abs()
+  if walk > frame.reach { panic("the reach covers every corner") }
+  corner
 }
 
 // Goes down one level, and adds the neighbors that the corners gain there. Returns false if there
@@ -155,7 +178,7 @@ inline fn Contenders.refine(edit self, lists: Lists) -> Bool {
 }
 
 // Drops each corner that some other is higher than throughout a zone.
-inline fn Contenders.drop_beaten(edit self, edges: [Vector; 4], frame: Frame) {
+inline fn Contenders.drop_beaten(edit self, edges: [Vector; 4]) {
   var xs = [F32(0); max_contenders], ys = [F32(0); max_contenders], zs = [F32(0); max_contenders]
   for at, corner in @corners[..@count] {
     (xs[at], ys[at], zs[at]) = (F32(corner.x), F32(corner.y), F32(corner.z))
@@ -179,7 +202,7 @@ inline fn Contenders.drop_beaten(edit self, edges: [Vector; 4], frame: Frame) {
 
   // A lead is off by at most 14 roundings of the reach. Rounding may also put a direction in a zone
   // that it's just outside of, which is worth fewer than 32 more.
-  margin = frame.margin(128.0)
+  margin = @frame.margin(128.0)
   var count = 0
   for at in 0..@count {
     @corners[count] = @corners[at]
@@ -190,17 +213,20 @@ inline fn Contenders.drop_beaten(edit self, edges: [Vector; 4], frame: Frame) {
 }
 
 // A corner whose list has run out is marked, which saves a search from reading the list.
-inline fn Contenders.row(self, lists: Lists, center: Point) -> Row {
+inline fn Contenders.row(self, lists: Lists) -> Row {
+  require @count > 0
+  claim is_start(result, @frame)
   claim every points: List<Point> {
-    if lists.end_among(points) { result.ends_among(points, center) }
+    if lists.end_among(points) { result.ends_among(points, @frame.center) }
   }
 
   var row = Row {}
   for lane, corner in @corners[..@count] {
     next = lists.entry(corner.link)
-    row.set(lane, if next.link == end_of_list { next.measured_from(center) } else { corner })
+    is_over = next.link == end_of_list
+    row.set(lane, if is_over { checked(next.measured_from(@frame.center), @frame) } else { corner })
   }
 
-  for lane in @count..lanes { row.set(lane, Entry { ..@corners[0], link: spare }) }
+  for lane in @count..lanes { row.set(lane, Entry { ..row.at(0), link: spare }) }
   row
 }

@@ -71,7 +71,7 @@ pub spec fn Vector.fine_dot(self, other: Vector) -> F64 { sealed(products(self, 
 
 pub spec fn Vector.fine_walk(self) -> F64 { sealed(sizes(self).sum()) }
 
-proof fn unseal_dot(a: Vector, b: Vector) {
+pub proof fn unseal_dot(a: Vector, b: Vector) {
   claim identical(a.fine_dot(b), F64(a.x) * F64(b.x) + F64(a.y) * F64(b.y) + F64(a.z) * F64(b.z))
 
   unseal(products(a, b).sum())
