@@ -4,9 +4,14 @@
 // directions into zones, and goes down the levels for a whole zone in advance, for as long as the
 // corners that may be extreme there fit in one row. A small shape starts from its simplest level.
 
+part proofs/zones
+
 import masks { bitmask_x32 }
-import ../geometry/rough { Frame, Vector, greater, lanes, lesser }
-import ../geometry/space { Direction, Point }
+import ../geometry/rough {
+  Frame, Reach, Span, Vector, Way, greater, in_ticks, is_near, is_scale, is_within, lanes, lesser,
+  rounding, tick, ticks_per_unit, units,
+}
+import ../geometry/space { Component, Direction, Point }
 import ./lists { Entry, Lists, Row, end_of_list }
 
 // A shape has at least this many corners for each zone.
@@ -15,6 +20,9 @@ const corners_per_zone = 4
 // With fewer zones across than this, they'd save less time than they take to make.
 const min_across = 8
 
+// No list of corners is long enough to need this many.
+const max_across = 1 << 16
+
 // The link of a lane that only repeats a row's first corner.
 pub const spare: i32 = -2
 
@@ -22,7 +30,7 @@ const max_contenders = 2 * lanes
 
 // The directions that point up are a square of zones, and so are those that point down. `across` is
 // 0 if there's only one zone.
-pub type Zones { across: Size, starts: List<Row> }
+pub type Zones { across: Size, starts: List<Row> } where across <= max_across
 
 pub spec fn Zones.end_among(self, points: [Point], frame: Frame) -> Bool {
   every row in @starts { row.ends_among(points, frame.center) }
@@ -42,39 +50,73 @@ pub spec fn is_start(row: Row, frame: Frame) -> Bool {
 // Each of the row's corners is measured from the shape's center, and links to where its list goes
 // on. The first of the highest is the extreme corner of some level.
 pub inline fn Zones.start_for(self, direction: Direction) -> read Row {
-  @starts[@zone_of(Vector.along(direction))]
+  @starts[@zone_of(direction)]
 }
 
 // Scaled to a length of 1 along the axes, a direction has an x + y and an x - y between -1 and 1.
-inline fn Zones.zone_of(self, along: Vector) -> Size {
+inline fn Zones.zone_of(self, direction: Direction) -> Size {
   if @across == 0 { return 0 }
-  half = 0.5 * F32(@across)
-  scale = half / along.walk()
-
-  // The square's far edges belong to its last zones.
-  row = (along.x + along.y).mul_add(scale, half).to_int_clamped(0, @across - 1)
-  column = (along.x - along.y).mul_add(scale, half).to_int_clamped(0, @across - 1)
-  (Int(along.z < 0.0) * @across + row) * @across + column
+  zone = Zone.of(direction, @across)
+  zone.row * @across + zone.column
 }
 
 // The rows of the square of downward directions come after those of the upward ones.
 data Zone { row: Int, column: Int, across: Int }
 
+inline fn Zone.of(direction: Direction, across: Int) -> Zone {
+  require 1 <= across <= max_across
+  claim result.across == across and result.is_on_the_map() and result.has(direction)
+
+  along = Vector.along(direction)
+  row = line_of(along.x + along.y, along.walk(), across)
+  column = line_of(along.x - along.y, along.walk(), across)
+  proof lines_are_right(direction, across)
+  Zone { row: Int(along.z < 0.0) * across + row, column, across }
+}
+
+// The square's far edges belong to its last zones.
+inline fn line_of(part: F32, walk: F32, across: Int) -> Int {
+  require 1 <= across <= max_across
+
+  place_on_line(part, walk, across).to_int_clamped(0, across - 1)
+}
+
+inline fn place_on_line(part: F32, walk: F32, across: Int) -> F32 {
+  half = 0.5 * F32(across)
+  part.mul_add(half / walk, half)
+}
+
+inline fn Zone.quarter(self, at: Int) -> Zone {
+  Zone { row: 2 * @row + at / 2, column: 2 * @column + at % 2, across: 2 * @across }
+}
+
 // Each direction of a zone is a mix of these four. That takes an even number of zones across, so
 // that the folds where x or y is 0 only run along zones' diagonals.
 inline fn Zone.edges(self) -> [Vector; 4] {
+  require @is_on_the_map()
+
+  [@edge(0, 0), @edge(0, 1), @edge(1, 0), @edge(1, 1)]
+}
+
+inline fn Zone.is_on_the_map(self) -> Bool {
+  1 <= @across <= max_across and 0 <= @row < 2 * @across and 0 <= @column < @across
+}
+
+inline fn Zone.edge(self, down: Int, right: Int) -> Vector {
+  require @is_on_the_map(), 0 <= down <= 1, 0 <= right <= 1
+
   is_down = @row >= @across
   row = if is_down { @row - @across } else { @row }
-  var edges = [Vector { x: 0.0, y: 0.0, z: 0.0 }; 4]
-  for at, edit edge in edges {
-    (sum, difference) = (2 * (row + at / 2) - @across, 2 * (@column + at % 2) - @across)
-    up = 2 * (@across - max(sum.abs(), difference.abs()))
-    (x, y, z) = (F32(sum + difference), F32(sum - difference), F32(if is_down { -up } else { up }))
-    edge = Vector { x, y, z }.times(0.5 / F32(@across))
+  (sum, difference) = (2 * (row + down) - @across, 2 * (@column + right) - @across)
+  up = 2 * (@across - max(sum.abs(), difference.abs()))
+  Vector {
+    x: scaled_down(sum + difference, @across),
+    y: scaled_down(sum - difference, @across),
+    z: scaled_down(if is_down { -up } else { up }, @across),
   }
-
-  edges
 }
+
+inline fn scaled_down(part: Int, across: Int) -> F32 { F32(part) * (0.5 / F32(across)) }
 
 // The corners of one level that may be extreme in a zone, coarsest first.
 type Contenders { corners: [Entry; max_contenders], count: Size = 0, level: Int, frame: Frame }
@@ -108,7 +150,7 @@ pub fn Zones.of(lists: Lists, corner_count: Int, frame: Frame) -> Zones {
 
 // allow(deep-input): each call halves the zone.
 simd fn Zones.fill(edit self, zone: Zone, inherited: Contenders, lists: Lists) {
-  require zone.across > 0
+  require zone.is_on_the_map(), zone.across % 2 == 0
   decreases @across - zone.across
   spec frame = inherited.frame
   claim if (old self).are_within(frame) { @are_within(frame) }
@@ -118,11 +160,11 @@ simd fn Zones.fill(edit self, zone: Zone, inherited: Contenders, lists: Lists) {
 
   edges = zone.edges()
   var kept = copy inherited
-  kept.drop_beaten(edges)
+  kept.drop_beaten(zone, edges)
   while kept.level > 0 {
     var finer = copy kept
     if not finer.refine(lists) { break }
-    if finer.count > kept.count { finer.drop_beaten(edges) }
+    if finer.count > kept.count { finer.drop_beaten(zone, edges) }
     if finer.count > lanes { break }
     kept = finer
   }
@@ -132,10 +174,7 @@ simd fn Zones.fill(edit self, zone: Zone, inherited: Contenders, lists: Lists) {
     return
   }
 
-  for quarter in 0..4 {
-    (row, column) = (2 * zone.row + quarter / 2, 2 * zone.column + quarter % 2)
-    @fill(Zone { row, column, across: 2 * zone.across }, kept, lists)
-  }
+  for at in 0..4 { @fill(zone.quarter(at), kept, lists) }
 }
 
 inline fn Contenders.add(edit self, corner: Entry) {
@@ -178,38 +217,92 @@ inline fn Contenders.refine(edit self, lists: Lists) -> Bool {
 }
 
 // Drops each corner that some other is higher than throughout a zone.
-inline fn Contenders.drop_beaten(edit self, edges: [Vector; 4]) {
-  var xs = [F32(0); max_contenders], ys = [F32(0); max_contenders], zs = [F32(0); max_contenders]
-  for at, corner in @corners[..@count] {
-    (xs[at], ys[at], zs[at]) = (F32(corner.x), F32(corner.y), F32(corner.z))
+inline fn Contenders.drop_beaten(edit self, zone: Zone, edges: [Vector; 4]) {
+  spec given = (old @corners)[..old @count]
+
+  require @count <= max_contenders
+  proved require zone.is_on_the_map() and zone.across % 2 == 0 and identical(edges, zone.edges())
+  claim @frame == old @frame and @count <= max_contenders
+
+  // Rounding never drops a corner that's the highest along any of the zone's directions.
+  claim every corner in given {
+    @corners[..@count].has(corner) or is_beaten(corner, given, zone)
   }
 
-  var heights = [[F32(0); max_contenders]; 4], leads = [F32(0); max_contenders]
-  for edge in 0..4 {
-    for k in 0..max_contenders {
-      heights[edge][k] = edges[edge].dot(Vector { x: xs[k], y: ys[k], z: zs[k] })
-    }
+  leads = leads_over(@corners, @count, edges)
+  margin = margin_of(@frame)
+  prove every at in 0..@count { leads[at] <= margin or is_beaten(given[at], given, zone) } by {
+    lead_is_enough(leads[at], given[at], given, zone, @frame)
   }
 
-  for other in 0..@count {
-    (a, b, c, d) = (heights[0][other], heights[1][other], heights[2][other], heights[3][other])
-    for k in 0..max_contenders {
-      first_two = lesser(a - heights[0][k], b - heights[1][k])
-      last_two = lesser(c - heights[2][k], d - heights[3][k])
-      leads[k] = greater(leads[k], lesser(first_two, last_two))
-    }
-  }
-
-  // A lead is off by at most 14 roundings of the reach. Rounding may also put a direction in a zone
-  // that it's just outside of, which is worth fewer than 32 more.
-  margin = @frame.margin(128.0)
   var count = 0
   for at in 0..@count {
+    invariant count <= at and every k in at..max_contenders { @corners[k] == (old @corners)[k] }
+    invariant every corner in @corners { corner.way().walk() <= @frame.reach }
+    invariant every k in 0..at {
+      not (leads[k] <= margin) or any j in 0..count { @corners[j] == given[k] }
+    }
+
     @corners[count] = @corners[at]
     count += Int(leads[at] <= margin)
   }
 
   @count = count
+}
+
+inline fn margin_of(frame: Frame) -> F32 { frame.margin(128.0) }
+
+type Heights = [F32; max_contenders]
+
+// For each corner, the most that some other leads it by, along all four edges.
+inline fn leads_over(corners: [Entry; max_contenders], count: Size, edges: [Vector; 4]) -> Heights {
+  require count <= max_contenders
+  claim every k in 0..count { is_lead(result[k], corners[k], corners[..count], edges) }
+
+  var xs = [F32(0); max_contenders], ys = [F32(0); max_contenders], zs = [F32(0); max_contenders]
+  for at, corner in corners[..count] {
+    invariant every k in 0..at {
+      identical(Vector { x: xs[k], y: ys[k], z: zs[k] }, corners[k].way().rounded())
+    }
+
+    (xs[at], ys[at], zs[at]) = (F32(corner.x), F32(corner.y), F32(corner.z))
+  }
+
+  (a, b) = (heights_along(edges[0], xs, ys, zs), heights_along(edges[1], xs, ys, zs))
+  (c, d) = (heights_along(edges[2], xs, ys, zs), heights_along(edges[3], xs, ys, zs))
+  var leads = [F32(0); max_contenders]
+  for other in 0..count {
+    invariant every k in 0..count { is_lead(leads[k], corners[k], corners[..count], edges) }
+
+    for k in 0..max_contenders {
+      invariant every j in 0..count { is_lead(leads[j], corners[j], corners[..count], edges) }
+
+      lead = least_of(a[other] - a[k], b[other] - b[k], c[other] - c[k], d[other] - d[k])
+      prove k >= count or identical(lead, lead_over(corners[other], corners[k], edges))
+      leads[k] = greater(lead, leads[k])
+    }
+  }
+
+  leads
+}
+
+inline fn least_of(a: F32, b: F32, c: F32, d: F32) -> F32 { lesser(lesser(a, b), lesser(c, d)) }
+
+inline fn heights_along(edge: Vector, xs: Heights, ys: Heights, zs: Heights) -> Heights {
+  claim every k in 0..max_contenders {
+    identical(result[k], edge.dot(Vector { x: xs[k], y: ys[k], z: zs[k] }))
+  }
+
+  var heights = [F32(0); max_contenders]
+  for k in 0..max_contenders {
+    invariant every j in 0..k {
+      identical(heights[j], edge.dot(Vector { x: xs[j], y: ys[j], z: zs[j] }))
+    }
+
+    heights[k] = edge.dot(Vector { x: xs[k], y: ys[k], z: zs[k] })
+  }
+
+  heights
 }
 
 // A corner whose list has run out is marked, which saves a search from reading the list.

@@ -51,7 +51,7 @@ pub proof fn unseal(number: F64) {
   unwrap(number, 1000)
 }
 
-spec fn product(a: F32, b: F32) -> F64 { sealed(F64(a) * F64(b)) }
+pub spec fn product(a: F32, b: F32) -> F64 { sealed(F64(a) * F64(b)) }
 
 spec fn size(a: F32) -> F64 { sealed(F64(a).abs()) }
 
@@ -365,7 +365,7 @@ pub spec fn Frame.way_to(self, point: Point) -> Way {
   Way { x: point.x - @center.x, y: point.y - @center.y, z: point.z - @center.z }
 }
 
-spec fn in_ticks(part: Int, whole: Int) -> Int {
+pub spec fn in_ticks(part: Int, whole: Int) -> Int {
   if whole > 0 { part * ticks_per_unit / whole } else { 0 }
 }
 
@@ -389,7 +389,7 @@ pub proof fn ticks_error(normal: Direction, way: Way) {
   ticks_error_on_axis(normal.z, normal.largest_part(), way.z)
 }
 
-proof fn ticks_error_on_axis(part: Int, whole: Int, length: Int) {
+pub proof fn ticks_error_on_axis(part: Int, whole: Int, length: Int) {
   require whole > 0
   claim (in_ticks(part, whole) * length * whole - ticks_per_unit * part * length).abs()
     <= length.abs() * whole
@@ -405,7 +405,7 @@ pub proof fn slope_is_small(normal: Direction) {
   share_error(normal.z, normal.largest_part())
 }
 
-proof fn share_error(part: Component, whole: Component) {
+pub proof fn share_error(part: Component, whole: Component) {
   require whole > 0, -whole <= part <= whole
   claim share(part, whole).abs() <= 1.001
   claim in_ticks(part, whole).abs() <= ticks_per_unit
@@ -489,7 +489,7 @@ proof fn add_ticks(
   claim is_near(a + b + c, units(x + y + z), 2.5 * rounding * scale)
 }
 
-proof fn rounding_error(way: Way, reach: Reach) {
+pub proof fn rounding_error(way: Way, reach: Reach) {
   require way.walk() <= reach
   claim way.rounded().is_within(5e9) and way.rounded().fine_walk() <= 1.01 * F64(reach)
 
@@ -565,4 +565,10 @@ pub proof fn length_error(way: Way) {
   claim is_near(way.rounded().fine_walk(), F64(way.walk()), 0.001 * F64(way.walk()) + tiny)
 
   unseal_walk(way.rounded())
+}
+
+pub proof fn dot_by_terms(a: Vector, b: Vector) {
+  claim identical(a.fine_dot(b), product(a.x, b.x) + product(a.y, b.y) + product(a.z, b.z))
+
+  unseal(products(a, b).sum())
 }
