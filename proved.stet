@@ -43,6 +43,15 @@ pub fn place(crystal: Shape, gem: Shape, shift: Point) -> Verdict {
     }
   }
 
+  // For a gem of up to 256 corners, that holds with no such condition.
+  claim if gem.corners.size <= 256 {
+    every at in 0..held { holds(crystal.faces[at], gem.corners, shift) }
+  }
+
+  claim if gem.corners.size <= 256 and result is :blocked(block) {
+    is_farthest(block.corner, crystal.faces[block.face], gem.corners)
+  }
+
   // A refusal names the extreme corner, unless it has found one that's farther than all the others.
   claim if result is :blocked(block) and gem.extreme(block.overshoot.along) returns extreme {
     face = crystal.faces[block.face]
@@ -52,6 +61,17 @@ pub fn place(crystal: Shape, gem: Shape, shift: Point) -> Verdict {
   }
 
   Room.new(crystal, gem).check(shift)
+}
+
+// The spec's guarantee, from the corners that a planner gives.
+pub fn place_corners(crystal: Shape, gem_corners: [Point], shift: Point) -> Verdict
+    fails ShapeError {
+  // A gem of up to 256 corners is approved just if each of them is within every face.
+  claim if succeeds and gem_corners.size <= 256 {
+    (result is :fits) == every face in crystal.faces { holds(face, gem_corners, shift) }
+  }
+
+  place(crystal, Shape.new(gem_corners), shift)
 }
 
 // This starts from points, so that the shapes that tests generate for it are real ones.

@@ -4,7 +4,8 @@
 // face's corner is found once, and a placement is tested without looking at the gem again.
 
 import ./geometry/space { Distance, Point }
-import ./search/contacts { Contacts, is_nearest }
+import ./search/contacts { Contacts, is_nearest, is_small }
+import ./search/contest { is_farthest }
 import ./search/sieve { Sieve }
 import ./search/walls { Plane }
 import ./shape { Shape }
@@ -29,7 +30,9 @@ pub type Room { planes: List<Plane>, contacts: Contacts, sieve: Sieve }
 pub fn Room.new(crystal: Shape, gem: Shape) -> Room {
   claim result.planes == crystal.walls.planes
   claim every face, plane in result.planes {
-    is_nearest(result.contacts.corner_for(face), plane.normal, gem)
+    corner = result.contacts.corner_for(face)
+    is_nearest(corner, plane.normal, gem)
+      and (not is_small(gem) or is_farthest(corner, plane.normal, gem.corners))
   }
 
   planes = copy crystal.walls.planes

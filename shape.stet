@@ -47,7 +47,7 @@ pub fn Shape.new(corners: [Point]) -> Shape fails ShapeError {
   }
 
   claim if succeeds {
-    every corner in result.corners { corners.has(corner) }
+    result.corners.size <= corners.size and every corner in result.corners { corners.has(corner) }
   }
 
   shape = Shape.hull_of(corners)
@@ -59,7 +59,7 @@ pub fn Shape.new(corners: [Point]) -> Shape fails ShapeError {
 // The smallest convex shape that holds all of these points. It fills in any dents.
 pub fn Shape.hull_of(points: [Point]) -> Shape fails ShapeError {
   claim if succeeds {
-    every corner in result.corners { points.has(corner) }
+    result.corners.size <= points.size and every corner in result.corners { points.has(corner) }
   }
 
   var corners = sorted_distinct(points)
@@ -80,7 +80,7 @@ pub fn Shape.hull_of(points: [Point]) -> Shape fails ShapeError {
 
 // Sorts by x alone, as plain numbers, and then sorts each run of points that have the same x.
 fn sorted_distinct(points: [Point]) -> List<Point> {
-  claim every point in result { points.has(point) }
+  claim result.size <= points.size and every point in result { points.has(point) }
 
   var keys = List.filled_by(points.size, at => (Int(points[at].x) << 32) + u32(at))
   sort_ints(edit keys)

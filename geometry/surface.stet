@@ -42,7 +42,7 @@ fn Creases.remove(edit self, side: u32) { @bits[side / 4] &= ~(u8(1) << (side % 
 
 // A point that's partway along an edge has at most two edges, and one in a face or inside has none.
 pub fn true_corners(hull: Hull, creases: Creases, points: [Point]) -> List<Point> {
-  claim every corner in result { points.has(corner) }
+  claim result.size <= points.size and every corner in result { points.has(corner) }
 
   var degrees = List.filled(points.size, u32(0))
   for at, triangle in hull.triangles {

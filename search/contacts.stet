@@ -10,7 +10,8 @@ import ../geometry/rough { Row, Vector, Vectors, far, lanes, max_slop }
 import ../geometry/space { Direction, Point }
 import ../shape { Shape }
 import ./contest {
-  Contenders, Contest, Shortlists, is_only_farthest, max_contenders, no_shortlists, rows_of,
+  Contenders, Contest, Shortlists, has_each_farthest, is_farthest, is_only_farthest, max_contenders,
+  no_shortlists, rows_of,
 }
 import ./walls { Walls }
 
@@ -47,7 +48,8 @@ pub simd fn Contacts.find(walls: Walls, gem: Shape) -> (Contacts, Profile) {
   profile.heights.reserve_exact(walls.tiles.size)
   profile.favorites.grow_to(walls.tile_cones.size, Vectors {})
   frame = gem.walls.frame
-  is_scanned = gem.corners.size <= max_scanned_per_face * min(walls.planes.size, patch_size)
+  is_scanned =
+    is_small(gem) or gem.corners.size <= max_scanned_per_face * min(walls.planes.size, patch_size)
   rows = if is_scanned { rows_of(gem.corners, frame) } else { [] }
   var contenders = Contenders {}, shortlists = no_shortlists()
   for patch in 0..walls.tile_cones.size {
@@ -70,6 +72,9 @@ pub simd fn Contacts.find(walls: Walls, gem: Shape) -> (Contacts, Profile) {
 
   (contacts, profile)
 }
+
+// It can never have too many contenders, so its contacts needn't rest on its hierarchy.
+pub inline fn is_small(gem: Shape) -> Bool { gem.corners.size <= max_contenders }
 
 inline fn Contacts.hold_contests(
   edit self,
@@ -158,6 +163,12 @@ inline fn hold_contest(
   }
 
   if close != 0 {
+    prove every face in tile * lanes..min((tile + 1) * lanes, walls.planes.size) {
+      has_each_farthest(contenders.corners, walls.planes[face].normal, gem.corners)
+    } by {
+      walls.face_is_held(tile, face - tile * lanes)
+    }
+
     settle(edit picks, edit row, close, contenders.corners, walls, tile, gem)
   }
 
@@ -177,6 +188,10 @@ fn settle(
     has_bit(close, lane) or is_picked(picks[lane], row[lane], run, walls, tile * lanes + lane, gem)
   }
 
+  proved require every face in tile * lanes..min((tile + 1) * lanes, walls.planes.size) {
+    has_each_farthest(run, walls.planes[face].normal, gem.corners)
+  }
+
   claim are_contacts(picks, row, run, walls, tile, gem)
 
   for lane in 0..min(lanes, walls.planes.size - tile * lanes) {
@@ -187,16 +202,31 @@ fn settle(
 
     if (close >> lane) & 1 == 0 { continue }
     (corner, height) = ask(walls, tile * lanes + lane, gem)
+    if is_small(gem)
+        and not is_confirmed(corner, walls.planes[tile * lanes + lane].normal, run, gem) {
+      panic("an extreme corner is the farthest")
+    }
+
     picks[lane] = u8(run.find(corner) else panic("an extreme corner is always a contender"))
     row[lane] = height
   }
+}
+
+// Nothing proves that the hierarchy gives the farthest corner, so this checks it exactly.
+inline fn is_confirmed(corner: Point, normal: Direction, run: [Point], gem: Shape) -> Bool {
+  proved require gem.corners.has(corner) and has_each_farthest(run, normal, gem.corners)
+  claim if result { is_farthest(corner, normal, gem.corners) }
+
+  proof contest.one_is_farthest(normal, gem.corners)
+  height = normal.height(corner)
+  run.all(other => normal.height(other) <= height)
 }
 
 fn Contacts.ask_hierarchy(edit self, walls: Walls, patch: Size, gem: Shape, edit profile: Profile) {
   proved require @are_right(profile.heights, walls, gem)
     and @starts.size == patch
     and profile.heights.size == patch * lanes
-  proved require patch < walls.tile_cones.size
+  proved require patch < walls.tile_cones.size and not is_small(gem)
   claim @are_right(profile.heights, walls, gem)
   claim @starts.size == patch + 1
     and profile.heights.size == min((patch + 1) * lanes, walls.tiles.size)
@@ -224,7 +254,7 @@ inline fn ask_about_tile(
   tile: Size,
   gem: Shape,
 ) -> (Picks, Row) {
-  proved require start <= corners.size
+  proved require start <= corners.size and not is_small(gem)
   claim (old corners).is_prefix_of(corners)
   claim are_contacts(result.0, result.1, corners[start..], walls, tile, gem)
 
@@ -246,7 +276,7 @@ inline fn ask_about_tile(
 // A face's corner, from the hierarchy, and its height.
 inline fn ask(walls: Walls, face: Size, gem: Shape) -> (Point, F32) {
   require face < walls.planes.size
-  claim is_contact(result.0, result.1, walls.planes[face].normal, gem) and -far <= result.1 <= far
+  claim is_found(result.0, result.1, walls.planes[face].normal, gem) and -far <= result.1 <= far
 
   corner = gem.extreme(walls.planes[face].normal)
   slope = walls.tiles[face / lanes].slopes.at(face % lanes)

@@ -56,6 +56,7 @@ pub inline fn Contenders.find(
 ) {
   proved require are_rows_of(rows, corners, frame) and covers_all(frame, corners)
   claim @are_among(corners, frame) and @have_the_farthest(cone, corners)
+  claim @corners.size <= corners.size
 
   @corners.clear()
   @places.clear()
@@ -69,7 +70,7 @@ pub inline fn Contenders.find(
 
   doubt = doubt_of(frame)
   for at, row in rows {
-    invariant @are_among(corners, frame)
+    invariant @are_among(corners, frame) and @corners.size <= min(at * lanes, corners.size)
     invariant every i in 0..min(at * lanes, corners.size) {
       if may_rise(frame.place(corners[i]).minus(favorite), cone, doubt) { @corners.has(corners[i]) }
     }
@@ -79,7 +80,7 @@ pub inline fn Contenders.find(
       identical(row.at(i - at * lanes), frame.place(corners[i]))
     }
 
-    @add(u64(found), row, at * lanes, corners, proof_only(frame))
+    @add(found, row, at * lanes, corners, proof_only(frame))
   }
 
   proof none_is_lost(self, cone, corners, frame, favorite_corner)
@@ -88,26 +89,31 @@ pub inline fn Contenders.find(
 // Adds the corners of one row that have a bit.
 inline fn Contenders.add(
   edit self,
-  bits: u64,
+  bits: u16,
   row: Vectors,
   first: Size,
   corners: [Point],
   frame: ProofOnly<Frame>,
 ) {
-  proved require @are_among(corners, frame)
+  proved require @are_among(corners, frame) and @corners.size <= min(first, corners.size)
   proved require every i in first..min(first + lanes, corners.size) {
     identical(row.at(i - first), frame.place(corners[i]))
   }
 
-  claim @are_among(corners, frame)
+  claim @are_among(corners, frame) and @corners.size <= min(first + lanes, corners.size)
   claim every corner in old @corners { @corners.has(corner) }
   claim every i in first..min(first + lanes, corners.size) {
     if has_bit(bits, i - first) { @corners.has(corners[i]) }
   }
 
-  var left = bits
+  var left = u64(bits)
+  spec var from = 0
   while left != 0 {
-    invariant @are_among(corners, frame)
+    invariant @are_among(corners, frame) and @corners.size <= min(first + from, corners.size)
+    invariant from <= lanes and every k in 0..64 {
+      if has_bit(left, k) { from <= k < lanes }
+    }
+
     invariant every corner in old @corners { @corners.has(corner) }
     invariant every i in first..min(first + lanes, corners.size) {
       if has_bit(bits, i - first) { has_bit(left, i - first) or @corners.has(corners[i]) }
@@ -115,6 +121,7 @@ inline fn Contenders.add(
 
     k = first_set_bit(left)
     left = clear_first_set_bit(left)
+    spec from = k + 1
     @corners.push(corners.get(first + k) else continue)
     @places.push(row.at(k))
   }

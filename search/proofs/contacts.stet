@@ -12,6 +12,11 @@ pub spec fn is_nearest(corner: Point, normal: Direction, gem: Shape) -> Bool {
 pub spec fn is_contact(corner: Point, height: F32, normal: Direction, gem: Shape) -> Bool {
   opaque
 
+  is_found(corner, height, normal, gem)
+    and (not is_small(gem) or is_farthest(corner, normal, gem.corners))
+}
+
+spec fn is_found(corner: Point, height: F32, normal: Direction, gem: Shape) -> Bool {
   is_nearest(corner, normal, gem)
     and identical(height, Vector.slope_of(normal).dot(gem.walls.frame.place(corner)))
 }

@@ -12,8 +12,14 @@ pub spec fn are_rows_of(rows: [Vectors], corners: [Point], frame: Frame) -> Bool
   }
 }
 
-spec fn is_farthest(corner: Point, normal: Direction, corners: [Point]) -> Bool {
+pub spec fn is_farthest(corner: Point, normal: Direction, corners: [Point]) -> Bool {
   every other in corners { normal.height(other) <= normal.height(corner) }
+}
+
+pub spec fn has_each_farthest(kept: [Point], normal: Direction, corners: [Point]) -> Bool {
+  every corner in corners {
+    if is_farthest(corner, normal, corners) { kept.has(corner) }
+  }
 }
 
 // Every other corner is strictly lower.
@@ -385,7 +391,7 @@ pub proof fn clear_win(
   prove is_farthest(winner, normal, corners)
 }
 
-proof fn one_is_farthest(normal: Direction, corners: [Point]) {
+pub proof fn one_is_farthest(normal: Direction, corners: [Point]) {
   require corners.size > 0
   claim any corner in corners { is_farthest(corner, normal, corners) }
 
