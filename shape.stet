@@ -1,6 +1,7 @@
 // A convex shape, and what can be asked of it alone.
 
 import sorted/numbers { sort_ints }
+import ./geometry/closure { are_closed, close_up }
 import ./geometry/hull { Hull }
 import ./geometry/rough { Frame }
 import ./geometry/skeleton { Skeleton }
@@ -23,6 +24,7 @@ pub type Shape {
   // The faces again, packed for making a Room.
   internal readonly walls: Walls,
 }
+  claim close_up(@faces) and every face in @faces { face.is_through_one_of(@corners) }
   claim @walls.are_those_of(@faces)
   // Most of the margins for rounding are shares of the reach.
   claim every corner in @corners { @walls.frame.covers(corner) }
@@ -102,10 +104,14 @@ fn sorted_distinct(points: [Point]) -> List<Point> {
 
 // This takes the hull, so that its memory is free for the walls.
 fn faces_of(take hull: Hull, creases: Creases, corners: [Point]) -> List<Face> {
-  claim every face in result { face.is_through_one_of(corners) }
+  claim close_up(result) and every face in result { face.is_through_one_of(corners) }
 
   outlines = Outlines.of(hull, creases, corners)
-  cluster(outlines.normals).map(at => outlines.face(at, hull, creases, corners))
+  order = cluster(outlines.normals)
+  twins = outlines.twins(order, hull, creases)
+  faces = order.map(at => outlines.face(at, hull, creases, corners))
+  if not are_closed(faces, twins) { panic("a hull's faces close up") }
+  faces
 }
 
 fn hierarchy_of(

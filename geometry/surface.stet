@@ -115,3 +115,26 @@ pub inline fn Outlines.face(self, at: u32, hull: Hull, creases: Creases, points:
 
   Face { normal, offset: normal.height(corners[0]), corners }
 }
+
+// The edge of a face that starts at one of its corners.
+pub data FaceEdge { face: u32, from: u32 }
+
+// For each edge of each face, the same edge of the face across it. The faces are in this order.
+pub fn Outlines.twins(self, order: [u32], hull: Hull, creases: Creases) -> List<FaceEdge> {
+  var twins = List<FaceEdge>()
+  var edges = List.filled(hull.triangles.size, [FaceEdge { face: 0, from: 0 }; 3])
+  twins.reserve_exact(3 * hull.triangles.size)
+
+  // Until every side has its edge, a twin names a side of one of the hull's triangles.
+  for face, at in order {
+    start = twins.size
+    walk_around(hull, creases, @first_sides[at], side => {
+      edges[side / 4][side % 4] = FaceEdge { face: u32(face), from: u32(twins.size - start) }
+      across = hull.triangles[side / 4].across[side % 4]
+      twins.push(FaceEdge { face: across / 4, from: across % 4 })
+    })
+  }
+
+  for edit twin in twins { twin = edges[twin.face][twin.from] }
+  twins
+}
