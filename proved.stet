@@ -1,7 +1,7 @@
-// What's claimed of a placement, from the two shapes to the verdict. This file is only here for its
-// claims.
+// What's claimed of the package, from the points that are given to the answers. This file is only
+// here for its claims.
 
-import ./geometry/space { Point }
+import ./geometry/space { Direction, Point }
 import ./geometry/surface { Face }
 import ./room { Room, Verdict }
 import ./shape { Shape, ShapeError }
@@ -99,6 +99,29 @@ pub fn place_hulls(
   (crystal, gem) = (Shape.hull_of(crystal_points), Shape.hull_of(gem_points))
   verdict = place(crystal, gem, shift)
   (crystal, gem, verdict)
+}
+
+pub fn extreme_of(points: [Point], direction: Direction) -> (Shape, Point) fails ShapeError {
+  // The extreme corner is one of the points, and so is each corner of each face.
+  claim if succeeds and result is (shape, extreme) {
+    points.has(extreme) and every face in shape.faces {
+      every corner in face.corners { points.has(corner) }
+    }
+  }
+
+  // No point is farther along the direction.
+  tested claim if succeeds and result is (_, extreme) {
+    every point in points { direction.height(point) <= direction.height(extreme) }
+  }
+
+  // Every point is within every face.
+  tested claim if succeeds and result is (shape, _) {
+    every face in shape.faces { holds(face, points, Point { x: 0, y: 0, z: 0 }) }
+  }
+
+  shape = Shape.hull_of(points)
+  extreme = shape.extreme(direction)
+  (shape, extreme)
 }
 
 spec fn holds(face: Face, points: [Point], shift: Point) -> Bool {

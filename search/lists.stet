@@ -72,12 +72,12 @@ pub inline fn Entry.height(self, direction: Direction) -> i128 {
 }
 
 // Of the entries between a hub and `after`, the fan picks the only one that could rise.
-data Hub { fan: Fan, after: Size }
+pub data Hub { fan: Fan, after: Size }
 
 // The lists of coarser corners come first, so a link is below `level_ends[i]` just if its corner is
 // in level i.
 pub type Lists {
-  rows: List<Row>,
+  pub readonly rows: List<Row>,
   hubs: List<Hub>,
   pub readonly level_ends: List<Int>,
   // The corners of the simplest level, each with a link to its list.
@@ -89,6 +89,8 @@ pub spec fn Lists.end_among(self, points: [Point]) -> Bool {
 }
 
 pub inline fn Lists.entry(self, at: Size) -> Entry { @rows[at / lanes].at(at % lanes) }
+
+pub inline fn Lists.hub_of(self, entry: Entry) -> read Hub { @hubs[first_hub - entry.link] }
 
 pub inline fn Lists.prefetch(self, link: i32) { @rows.prefetch(link / lanes) }
 
@@ -183,7 +185,7 @@ inline fn floor_of(along: Vector, edge: Vector) -> F32 {
 fn Lists.step_exactly(self, at: Size, direction: Direction) -> Size {
   var entry = @entry(at), after = at + 1
   if entry.is_hub() {
-    hub = @hubs[first_hub - entry.link]
+    hub = @hub_of(entry)
     (entry, after) = (@entry(at + 1 + hub.fan.candidate(direction)), hub.after)
   }
 

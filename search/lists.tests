@@ -1,42 +1,48 @@
-import ../geometry/hull { Hull }
-import ../geometry/skeleton { Skeleton }
-import ../geometry/surface { Creases }
-import ../tests/samples { ball, cone, prism, twisted_curve }
-
-fn lists_of(points: [Point]) -> Lists {
-  hull = Hull.of(points) else panic("flat")
-  levels = Levels.of(Skeleton.of(hull, Creases.of(hull, points), points), points.size, hull.anchors)
-  Lists.pack(levels, points)
-}
+import random { Rng }
+import ../shape { Shape }
+import ../tests/samples { ball, circle, cone, point, prism, scatter, twisted_curve }
+import ../tests/steps { lists_of, longest_search, step_limit }
+import ../tests/stones { cut_gem, scanned_crystal }
 
 // The gaps between lists are blank. Nothing links to the first list, which is in the top level.
 fn Lists.is_used(self, at: Size) -> Bool { @entry(at).link != 0 }
-
-// The most comparisons on any path through the lists, whether or not a direction takes that path.
-// A search that starts from a zone takes the end of such a path.
-fn Lists.longest_search(self) -> Int {
-  // Links only lead forward.
-  var from = List.filled(@rows.size * lanes, 0)
-  for at in reverse 0..from.size {
-    link = @entry(at).link
-    if link > 0 {
-      from[at] = 1 + max(from[at + 1], from[link])
-    } else if @entry(at).is_hub() {
-      hub = @hubs[first_hub - link]
-      choices = List.filled_by(hub.after - at - 1, choice => from[@entry(at + 1 + choice).link])
-      after = choices.max() else panic("an empty hub")
-      from[at] = u64(choices.size).bit_width() + 1 + max(from[hub.after], after)
-    }
-  }
-
-  @top.size - 1 + (@top.map(corner => from[corner.link]).max() else panic("no top level"))
-}
 
 test "no direction takes many steps, even at a tip where 2,000 edges meet" {
   set_time_limit(120s)
   points = each(ball(1, 2000, 1_000_000_000), cone(2000), prism(1000), twisted_curve(2000))
   lists = lists_of(points)
-  expect lists.longest_search() <= 128
+  expect longest_search(lists) <= 128
   is_used = List.filled_by(lists.rows.size * lanes, at => lists.is_used(at))
   expect is_used.count(used => used) <= 6 * points.size and is_used.size <= 8 * points.size
+}
+
+type Kind = round | coarse | spindle | tapered | curve | grid | gem | crystal
+
+fn points_of(kind: Kind, count: Int, edit rng: Rng) -> List<Point> {
+  seed = rng.below(1_000_000)
+  match kind {
+    :round => ball(seed, count, 1_000_000_000)
+    :coarse => ball(seed, count, 30)
+    // The tips are anywhere, so they share the rim unevenly.
+    :spindle => circle(count, 0) + scatter(seed, 1 + rng.below(6), :anywhere)
+    :tapered =>
+      circle(count / 2, 0) + circle(3 + rng.below(count), 0).map(p => point(p.x / 2, p.y / 3, 1000))
+    :curve => twisted_curve(count)
+    :grid => scatter(seed, count, :nudged)
+    :gem => cut_gem(edit rng, 3_000_000.0)
+    :crystal => scanned_crystal(edit rng, count)
+  }
+}
+
+test "a search takes few steps on a shape of any kind and size" (kind: Kind, seed: Int) {
+  var rng = random.new(seed)
+  shape = Shape.hull_of(points_of(kind, rng.between(20, 400), edit rng))
+  expect longest_search(lists_of(shape.corners)) <= step_limit(shape.corners.size)
+  expect shape.level_sizes.size <= 2 * shape.corners.size.bit_width()
+}
+
+// A tip that's just too small for a fan has all of its edges read.
+test "a search takes few steps at a tip of any small size" {
+  corners = cone(each(3..130))
+  expect longest_search(lists_of(corners)) <= step_limit(corners.size)
 }

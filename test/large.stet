@@ -1,9 +1,14 @@
 // Runs large and awkward shapes, which are too slow for an ordinary test.
 
 import gemfit { Point, Room, Shape, max_coordinate }
-import ../tests/samples { ball, circle, cone, direction, point, prism, twisted_curve }
+import random
+import ../tests/samples { ball, circle, cone, direction, point, prism, scatter, twisted_curve }
+import ../tests/steps { lists_of, longest_search, step_limit }
+import ../tests/stones { scanned_crystal }
 
 data Wrong { shape: Text, about: Text }
+
+const max_heights = 200_000_000
 
 fn main() {
   far = max_coordinate
@@ -17,6 +22,14 @@ fn main() {
   examine("two arcs", List.filled_by(50_000, i => skew_arcs(i / 2 - 12_500, i % 2 == 0)))
   examine("bowl", List.filled_by(200 * 200, i => bowl(i % 200 - 100, i / 200 - 100)))
   examine("solid block", List.filled_by(125_000, i => point(i % 50, i / 50 % 50, i / 2500)))
+  examine("nudged grid", scatter(3, 20_000, :nudged))
+  examine(
+    "thin slanted disc",
+    ball(4, 10_000, far / 2).map(p => point(p.x, p.y, p.x + p.z / 10_000_000)),
+  )
+  examine("cone with many tips", circle(20_000, 0) + scatter(5, 12, :anywhere))
+  var rng = random.new(6)
+  examine("scanned crystal", scanned_crystal(edit rng, 10_000))
 }
 
 fn skew_arcs(t: Int, is_upper: Bool) -> Point {
@@ -35,6 +48,25 @@ fn examine(name: Str, points: [Point]) {
   expect_that(shape.corners.size - edges + shape.faces.size == 2, name, "the number of faces")
   for face in shape.faces {
     expect_that(face.corners.has(shape.extreme(face.normal)), name, "a face's extreme corner")
+  }
+
+  steps = longest_search(lists_of(shape.corners))
+  expect_that(steps <= step_limit(shape.corners.size), name, "{steps} steps")
+  expect_that(
+    shape.level_sizes.size <= 2 * shape.corners.size.bit_width(),
+    name,
+    "the number of levels",
+  )
+
+  // The largest shapes only have time for some of their faces.
+  stride = (shape.faces.size * points.size).ceil_div(max_heights)
+  for at in 0..shape.faces.size.ceil_div(stride) {
+    face = shape.faces[at * stride]
+    expect_that(
+      points.all(p => face.normal.height(p) <= face.offset),
+      name,
+      "a point beyond a face",
+    )
   }
 
   for toward in ball(2, 50, max_coordinate) {
