@@ -1,4 +1,4 @@
-import ../tests/samples { Spread, ball, box, point, scatter }
+import ../tests/samples { Spread, ball, box, point, scatter, squash }
 
 // A closed surface that has every point on or behind each of its triangles is the hull.
 fn expect_wraps(hull: Hull, points: [Point]) {
@@ -33,4 +33,17 @@ test "the hull wraps scattered points" (seed: Int, count: u8, spread: Spread) {
 test "the hull wraps a ball, however coarse the grid" {
   points = ball(1, 500, each(4, 30, 1_000_000_000))
   expect_wraps(Hull.of(points) else panic("flat"), points)
+}
+
+test "a rounded rise is well within the doubt of the exact one" (seed: Int, spread: Spread) {
+  points = squash(scatter(seed, 40, spread), each(1, 1000, 500_000_000))
+  builder = Builder.start(points, [0, 1, 2, 3])
+  for at in 0..points.size - 2 {
+    normal = normal_of(points[at], points[at + 1], points[at + 2]) else continue
+    plane = Plane.through(builder.spots[at], builder.spots[at + 1], builder.spots[at + 2])
+    for other, point in points {
+      exact = F64(normal.height(point) - normal.height(points[at]))
+      expect (plane.rise(builder.spots[other]) - exact).abs() <= builder.doubt / 2.0
+    }
+  }
 }

@@ -88,6 +88,15 @@ data Neighbor {
   z: F64 = 0.0,
 }
 
+// How far it's above the triangle of three others, give or take the skeleton's `doubt`.
+inline fn Neighbor.rise_above(self, a: Neighbor, b: Neighbor, c: Neighbor) -> F64 {
+  (ux, uy, uz) = (b.x - a.x, b.y - a.y, b.z - a.z)
+  (vx, vy, vz) = (c.x - a.x, c.y - a.y, c.z - a.z)
+  (uy * vz - uz * vy) * (@x - a.x)
+    + (uz * vx - ux * vz) * (@y - a.y)
+    + (ux * vy - uy * vx) * (@z - a.z)
+}
+
 // Scratch space for `cut_off`.
 pub type Rim { neighbors: [Neighbor; max_degree] }
 
@@ -158,14 +167,10 @@ inline fn Skeleton.cover(edit self, neighbors: [Neighbor; max_degree], degree: I
 // Returns a bit for each neighbor between two others that's on the face beyond their edge.
 inline fn Skeleton.wrap(edit self, neighbors: [Neighbor; max_degree], low: Int, high: Int) -> u64 {
   (a, b) = (neighbors[low], neighbors[high])
-  (vx, vy, vz) = (b.x - a.x, b.y - a.y, b.z - a.z)
   var best = low + 1, face = u64(1) << best
   for at in low + 2..high {
     (c, d) = (neighbors[best], neighbors[at])
-    (ux, uy, uz) = (c.x - a.x, c.y - a.y, c.z - a.z)
-    var rise = (uy * vz - uz * vy) * (d.x - a.x)
-      + (uz * vx - ux * vz) * (d.y - a.y)
-      + (ux * vy - uy * vx) * (d.z - a.z)
+    var rise = d.rise_above(a, c, b)
     if rise.abs() <= @doubt {
       rise = @exact_side([a.corner, c.corner, b.corner], d.corner)
       if rise == 0.0 { (face, @has_flats) = (face | (u64(1) << at), true) }

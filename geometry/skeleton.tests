@@ -1,5 +1,5 @@
 import ../tests/plain
-import ../tests/samples { Spread, box, scatter }
+import ../tests/samples { Spread, box, scatter, squash }
 
 type Count = Int where 4 <= it <= 24
 
@@ -40,5 +40,19 @@ test "cutting off corners leaves the edges of the rest" (seed: Int, count: Count
     skeleton.cut_off(u32(at), degree, edit rim, _ => {})
     kept.retain(other => other != point)
     expect_edges(skeleton, points, kept)
+  }
+}
+
+test "a neighbor's rise is well within the doubt of the exact one" (seed: Int, spread: Spread) {
+  points = squash(scatter(seed, 40, spread), each(1, 1000, 500_000_000))
+  doubt = doubt_within(Cuboid.around(points))
+  neighbors = points.map(point => Neighbor { x: F64(point.x), y: F64(point.y), z: F64(point.z) })
+  for at in 0..points.size - 2 {
+    normal = normal_of(points[at], points[at + 1], points[at + 2]) else continue
+    for other, point in points {
+      exact = F64(normal.height(point) - normal.height(points[at]))
+      rise = neighbors[other].rise_above(neighbors[at], neighbors[at + 1], neighbors[at + 2])
+      expect (rise - exact).abs() <= doubt / 2.0
+    }
   }
 }

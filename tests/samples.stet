@@ -32,6 +32,10 @@ fn coordinate(edit rng: random.Rng, spread: Spread) -> Int {
   }
 }
 
+pub fn squash(points: [Point], by: Int) -> List<Point> {
+  points.map(p => point(p.x, p.y / by, p.z))
+}
+
 pub fn box(x: Int, y: Int, z: Int) -> List<Point> {
   List.filled_by(8, i => point(x * (i & 1), y * ((i >> 1) & 1), z * (i >> 2)))
 }
