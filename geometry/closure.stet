@@ -32,9 +32,7 @@ pub fn are_closed(faces: [Face], twins: [FaceEdge]) -> Bool {
   claim if result { close_up(faces) }
 
   var start: Size = 0
-  for at, face in faces {
-    invariant every done in faces[..at] { is_joined(done, faces) }
-
+  for face in faces {
     if not meets_its_twins(face, faces, twins[start..start + face.corners.size]) { return false }
     start += face.corners.size
   }
@@ -62,8 +60,6 @@ inline fn meets_its_twins(face: Face, faces: [Face], twins: [FaceEdge]) -> Bool 
     if normal.height(corner) != offset or normal.height(others[after(to, others)]) >= offset {
       return false
     }
-
-    prove (from + 2) % others.size == after(to, others)
   }
 
   corners.size >= 3

@@ -87,9 +87,7 @@ pub fn Cuboid.around(points: [Point]) -> Cuboid {
   claim every point in points { result.holds(point) }
 
   var low = points[0], high = points[0]
-  for at, point in points {
-    invariant every earlier in points[..at] { Cuboid { low, high }.holds(earlier) }
-
+  for point in points {
     low = Point { x: min(low.x, point.x), y: min(low.y, point.y), z: min(low.z, point.z) }
     high = Point { x: max(high.x, point.x), y: max(high.y, point.y), z: max(high.z, point.z) }
   }

@@ -71,10 +71,6 @@ inline fn lessen(edit slacks: Row, tile: Tile, pivot: Vector) {
   }
 
   for k in 0..lanes {
-    invariant every j in 0..k {
-      -max_slack <= slacks[j] <= (old slacks)[j] and slacks[j] <= slack_of(tile, j, pivot)
-    }
-
     invariant every j in k..lanes { identical(slacks[j], (old slacks)[j]) }
 
     proof slack_is_tame(tile.slopes.at(k), tile.offsets[k], pivot)

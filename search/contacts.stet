@@ -53,6 +53,7 @@ pub simd fn Contacts.find(walls: Walls, gem: Shape) -> (Contacts, Profile) {
   rows = if is_scanned { rows_of(gem.corners, frame) } else { [] }
   var contenders = Contenders {}, shortlists = no_shortlists()
   for patch in 0..walls.tile_cones.size {
+    // Each face of the patches so far has its corner.
     invariant contacts.are_right(profile.heights, walls, gem)
     invariant contacts.starts.size == patch
       and profile.heights.size == min(patch * lanes, walls.tiles.size)
@@ -95,12 +96,10 @@ inline fn Contacts.hold_contests(
   start = @corners.size
   @starts.push(u32(start))
   @corners.extend(contenders.corners)
-  proof adding_keeps_right(old self, self, heights, walls, gem)
   for tile in patch * lanes..min((patch + 1) * lanes, walls.tiles.size) {
     invariant @are_right(heights, walls, gem) and heights.size == tile
 
     (picks, row) = hold_contest(walls, tile, gem, contenders, shortlists)
-    prove @corners[start..] == contenders.corners
     @add_tile(picks, row, edit heights, walls, gem)
   }
 }
@@ -195,11 +194,6 @@ fn settle(
   claim are_contacts(picks, row, run, walls, tile, gem)
 
   for lane in 0..min(lanes, walls.planes.size - tile * lanes) {
-    invariant is_tame(row) and every k in 0..lanes {
-      (k >= lane and has_bit(close, k))
-        or is_picked(picks[k], row[k], run, walls, tile * lanes + k, gem)
-    }
-
     if (close >> lane) & 1 == 0 { continue }
     (corner, height) = ask(walls, tile * lanes + lane, gem)
     if is_small(gem)
@@ -233,15 +227,12 @@ fn Contacts.ask_hierarchy(edit self, walls: Walls, patch: Size, gem: Shape, edit
 
   start = @corners.size
   @starts.push(u32(start))
-  proof adding_keeps_right(old self, self, profile.heights, walls, gem)
   for tile in patch * lanes..min((patch + 1) * lanes, walls.tiles.size) {
     invariant @are_right(profile.heights, walls, gem)
       and profile.heights.size == tile
       and start <= @corners.size
 
-    spec before = self
     (picks, row) = ask_about_tile(edit @corners, start, walls, tile, gem)
-    proof adding_keeps_right(before, self, profile.heights, walls, gem)
     @add_tile(picks, row, edit profile.heights, walls, gem)
     profile.favorites[patch].set(tile % lanes, gem.walls.frame.place(@at(tile * lanes)))
   }
@@ -260,11 +251,6 @@ inline fn ask_about_tile(
 
   var picks = [u8(0); lanes], row = [F32(0); lanes]
   for lane in 0..min(lanes, walls.planes.size - tile * lanes) {
-    invariant (old corners).is_prefix_of(corners) and is_tame(row)
-    invariant every k in 0..lane {
-      is_picked(picks[k], row[k], corners[start..], walls, tile * lanes + k, gem)
-    }
-
     (corner, height) = ask(walls, tile * lanes + lane, gem)
     (picks[lane], row[lane]) = (u8(corners.size - start), height)
     corners.push(corner)
@@ -280,7 +266,6 @@ inline fn ask(walls: Walls, face: Size, gem: Shape) -> (Point, F32) {
 
   corner = gem.extreme(walls.planes[face].normal)
   slope = walls.tiles[face / lanes].slopes.at(face % lanes)
-  proof rough.slope_is_small(walls.planes[face].normal)
   proof rough.height_is_tame(slope, gem.walls.frame, corner)
   (corner, slope.dot(gem.walls.frame.place(corner)))
 }

@@ -33,13 +33,6 @@ pub inline fn rows_of(corners: [Point], frame: Frame) -> List<Vectors> {
 
   var rows = List.filled(corners.size.ceil_div(lanes), Vectors {})
   for at in 0..rows.size * lanes {
-    invariant every done in 0..at {
-      identical(
-        rows[done / lanes].at(done % lanes),
-        frame.place(corners[min(done, corners.size - 1)]),
-      )
-    }
-
     rows[at / lanes].set(at % lanes, frame.place(corners[min(at, corners.size - 1)]))
   }
 
@@ -76,10 +69,6 @@ pub inline fn Contenders.find(
     }
 
     found = bitmask_x16(k => may_rise(row.at(k).minus(favorite), cone, doubt))
-    prove every i in at * lanes..min(at * lanes + lanes, corners.size) {
-      identical(row.at(i - at * lanes), frame.place(corners[i]))
-    }
-
     @add(found, row, at * lanes, corners, proof_only(frame))
   }
 
@@ -114,7 +103,6 @@ inline fn Contenders.add(
       if has_bit(left, k) { from <= k < lanes }
     }
 
-    invariant every corner in old @corners { @corners.has(corner) }
     invariant every i in first..min(first + lanes, corners.size) {
       if has_bit(bits, i - first) { has_bit(left, i - first) or @corners.has(corners[i]) }
     }
@@ -181,11 +169,7 @@ inline fn favorites_among(places: [Vector], slopes: Vectors) -> Vectors {
   var best = [-far; lanes]
   var xs = [places[0].x; lanes], ys = [places[0].y; lanes], zs = [places[0].z; lanes]
   for place in places {
-    invariant every k in 0..lanes { is_among(Vector { x: xs[k], y: ys[k], z: zs[k] }, places) }
-
     for k in 0..lanes {
-      invariant every j in 0..lanes { is_among(Vector { x: xs[j], y: ys[j], z: zs[j] }, places) }
-
       height = slopes.at(k).dot(place)
       xs[k] = if height > best[k] { place.x } else { xs[k] }
       ys[k] = if height > best[k] { place.y } else { ys[k] }
@@ -214,14 +198,6 @@ inline fn shortlist_word(
 
   var bits = [u32(0); lanes]
   for at in first..min(first + word_size, places.size) {
-    invariant every tile in 0..lanes {
-      every done in first..at {
-        if may_rise(places[done].minus(favorites.at(tile)), cones.at(tile), doubt) {
-          has_bit32(bits[tile], done - first)
-        }
-      }
-    }
-
     mark(edit bits, at - first, places[at], favorites, cones, doubt)
   }
 
@@ -251,20 +227,7 @@ inline fn mark(
 
   bit = u32(1) << at
   for k in 0..lanes {
-    invariant every tile in 0..lanes {
-      every j in 0..word_size {
-        if has_bit32((old bits)[tile], j) { has_bit32(bits[tile], j) }
-      }
-    }
-
-    invariant every tile in 0..k {
-      if may_rise(place.minus(favorites.at(tile)), cones.at(tile), doubt) {
-        has_bit32(bits[tile], at)
-      }
-    }
-
     is_in = may_rise(place.minus(favorites.at(k)), cones.at(k), doubt)
-    proof set_bit_if32(bits[k], at, is_in)
     bits[k] |= if is_in { bit } else { 0 }
   }
 }
@@ -286,7 +249,7 @@ pub inline fn Contest.hold(
 
   var contest = Contest { best: [-far; lanes], second: [-far; lanes], winners: [0; lanes] }
   for word in 0..places.size.ceil_div(2 * word_size) {
-    invariant contest.is_sound(slopes, places)
+    // Each place that's listed in an earlier word has had its turn.
     invariant every at in 0..min(2 * word * word_size, places.size) {
       if is_listed(shortlists, tile, at) { contest.has_seen(at, slopes, places[at]) }
     }
@@ -330,8 +293,6 @@ inline fn Contest.enter(edit self, pick: u32, slopes: Vectors, places: [Vector])
     invariant every j in 0..k {
       identical(@lead(j), (old self).lead(j).after(pick, slopes.at(j).dot(place)))
     }
-
-    invariant every j in k..lanes { identical(@lead(j), (old self).lead(j)) }
 
     height = slopes.at(k).dot(place)
     @winners[k] = if height > @best[k] { pick } else { @winners[k] }

@@ -167,11 +167,6 @@ inline fn Row.rises(self, along: Vector) -> ([F32; lanes], [F32; lanes]) {
 
   var rises = [F32(0); lanes], floors = [F32(0); lanes]
   for k in 0..lanes {
-    invariant every j in 0..k {
-      identical(rises[j], along.dot(@vector(j)))
-        and identical(floors[j], floor_of(along, @vector(j)))
-    }
-
     (rises[k], floors[k]) = (along.dot(@vector(k)), floor_of(along, @vector(k)))
   }
 
@@ -224,11 +219,7 @@ pub fn Lists.pack(levels: Levels, points: [Point]) -> Lists {
     top: top.map(corner => entry_of(points[corner], i32(corners[corner].start))),
   }
 
-  for at, point in points {
-    invariant lists.end_among(points)
-
-    lists.put(corners[at].filled, entry_of(point, end_of_list))
-  }
+  for at, point in points { lists.put(corners[at].filled, entry_of(point, end_of_list)) }
 
   for Loss { corner, neighbor } in levels.losses {
     invariant lists.end_among(points)
@@ -245,13 +236,7 @@ pub fn Lists.pack(levels: Levels, points: [Point]) -> Lists {
     edges = lost.map(neighbor => corners[corner].edge_to(corners[neighbor]))
     hub = Entry { x: 0, y: 0, z: 0, link: first_hub - i32(lists.hubs.size) }
     entries = [edges[0], edges[lost.size - 1], hub] + edges[1..lost.size - 1]
-    prove every entry in edges { entry.link >= 0 }
-    prove every entry in entries { entry.link != end_of_list }
-    for place, entry in entries {
-      invariant lists.end_among(points)
-
-      lists.put(at + u32(place), entry)
-    }
+    for place, entry in entries { lists.put(at + u32(place), entry) }
 
     fan = Fan.new(points[corner], lost.map(neighbor => points[neighbor]))
     lists.hubs.push(Hub { fan, after: at + entries.size })

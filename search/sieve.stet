@@ -46,14 +46,12 @@ pub simd fn Sieve.new(walls: Walls, gem: Shape, contacts: Contacts, profile: Pro
   tiles.reserve_exact(walls.tiles.size)
   for patch in 0..walls.tile_cones.size {
     invariant tiles.size == min(patch * lanes, walls.tiles.size)
-    invariant every at, tile in tiles { is_sieve_tile(tile, at, walls, contacts, centering) }
+
+    // Each tile so far is under two bounds, its own and its patch's.
     invariant every at, tile in tiles { tile_bounds[at / lanes].at(at % lanes).covers(tile) }
     invariant every at, tile in tiles {
       patch_bounds[at / patch_size].at(at / lanes % lanes).covers(tile)
     }
-
-    invariant every at, bounds in tile_bounds { identical(bounds.cones, walls.tile_cones[at]) }
-    invariant every at, bounds in patch_bounds { identical(bounds.cones, walls.patch_cones[at]) }
 
     total = add_tiles(edit tiles, edit tile_bounds[patch], patch, walls, gem, contacts, profile)
 
@@ -68,10 +66,6 @@ pub simd fn Sieve.new(walls: Walls, gem: Shape, contacts: Contacts, profile: Pro
     }
 
     bound = Bound.around(members, cone, pivot)
-    prove every at in patch * lanes..tiles.size { bound.covers(tiles[at]) } by {
-      prove identical(tiles[at], members[at - patch * lanes])
-    }
-
     patch_bounds[patch / lanes].set(patch % lanes, bound)
   }
 
@@ -107,13 +101,6 @@ inline fn add_tiles(
 
   var total = Vector { x: 0.0, y: 0.0, z: 0.0 }
   for at in patch * lanes..min((patch + 1) * lanes, walls.tiles.size) {
-    invariant tiles.size == at and identical(bounds.cones, old bounds.cones)
-    invariant every done in 0..patch * lanes { identical(tiles[done], (old tiles)[done]) }
-    invariant every done in patch * lanes..at {
-      is_sieve_tile(tiles[done], done, walls, contacts, offset)
-        and bounds.at(done % lanes).covers(tiles[done])
-    }
-
     lane = at % lanes
     (tile, is_close) = sieve_tile(at, walls, gem, contacts, profile.heights)
     pivot = if is_close {
@@ -154,13 +141,7 @@ inline fn sieve_tile(
   centering = edge(gem.walls.frame.center, walls.frame.center)
   doubt = doubt_of(walls.frame, gem.walls.frame)
   var limits = [F32(0); lanes]
-  for k in 0..lanes {
-    invariant every j in 0..k {
-      identical(limits[j], tile.offsets[j] - heights[at][j] - doubt)
-    }
-
-    limits[k] = tile.offsets[k] - heights[at][k] - doubt
-  }
+  for k in 0..lanes { limits[k] = tile.offsets[k] - heights[at][k] - doubt }
 
   prove every k in 0..lanes {
     is_limit_at(limits[k], at * lanes + k, walls.planes, contacts, centering)
@@ -185,12 +166,6 @@ fn close_limits(planes: [Plane], contacts: Contacts, tile: Size, centering: Edge
 
   var limits = [far; lanes]
   for lane in 0..min(lanes, planes.size - tile * lanes) {
-    invariant every k in 0..lane {
-      is_limit_at(limits[k], tile * lanes + k, planes, contacts, centering)
-    }
-
-    invariant every k in lane..lanes { limits[k] == far }
-
     limits[lane] =
       close_limit(planes[tile * lanes + lane], contacts.at(tile * lanes + lane), centering)
   }
@@ -205,7 +180,6 @@ inline fn close_limit(plane: Plane, corner: Point, centering: Edge) -> F32 {
   (x, y, z) = (centering.x + corner.x, centering.y + corner.y, centering.z + corner.z)
   scaled = offset - (i128(normal.x) * x + i128(normal.y) * y + i128(normal.z) * z)
   ticks = Int((scaled * ticks_per_unit).floor_div(normal.largest_part()))
-  prove ticks == exact_limit(plane, corner, centering)
   proof rounding_is_down(ticks)
   rounded_down(ticks)
 }

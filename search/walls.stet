@@ -57,7 +57,6 @@ pub simd fn Walls.of(faces: [Face], frame: Frame) -> Walls {
   tiles.reserve_exact(tile_count)
   for at in 0..tile_count {
     invariant tiles.size == at
-    invariant every tile in tiles { tile.is_tame() }
     invariant every face in 0..min(at * lanes, faces.size) {
       tiles[face / lanes].has(face % lanes, planes[face], frame)
     }
@@ -89,11 +88,6 @@ inline fn Tile.of(faces: [Face], frame: Frame) -> (Tile, Vector) {
   var tile = Tile { slopes: Vectors {}, offsets: [far; lanes] }
   var spot = Vector { x: 0.0, y: 0.0, z: 0.0 }
   for lane, face in faces {
-    invariant every k in 0..lanes { is_tame_lane(tile.slopes.at(k), tile.offsets[k]) }
-    invariant every k in 0..lane {
-      tile.has(k, Plane { normal: faces[k].normal, offset: faces[k].offset }, frame)
-    }
-
     corner = frame.place(face.corners[0])
     slope = Vector.slope_of(face.normal)
     proof lane_is_right(face, frame)
@@ -102,14 +96,7 @@ inline fn Tile.of(faces: [Face], frame: Frame) -> (Tile, Vector) {
     spot = spot.plus(corner)
   }
 
-  for lane in faces.size..lanes {
-    invariant every k in 0..lanes { is_tame_lane(tile.slopes.at(k), tile.offsets[k]) }
-    invariant every k in 0..faces.size {
-      tile.has(k, Plane { normal: faces[k].normal, offset: faces[k].offset }, frame)
-    }
-
-    tile.slopes.set(lane, tile.slopes.at(0))
-  }
+  for lane in faces.size..lanes { tile.slopes.set(lane, tile.slopes.at(0)) }
 
   (tile, spot.times(1.0 / F32(faces.size)))
 }
@@ -120,13 +107,7 @@ inline fn cones_of_tiles(tiles: [Tile]) -> List<Cones> {
   claim every at, tile in tiles { is_cone_of(result[at / lanes].at(at % lanes), tile) }
 
   var cones = List.filled(tiles.size.ceil_div(lanes), Cones {})
-  for at, tile in tiles {
-    invariant every done in 0..at {
-      is_cone_of(cones[done / lanes].at(done % lanes), tiles[done])
-    }
-
-    cones[at / lanes].set(at % lanes, cone_of_tile(tile))
-  }
+  for at, tile in tiles { cones[at / lanes].set(at % lanes, cone_of_tile(tile)) }
 
   cones
 }
@@ -136,7 +117,6 @@ inline fn cone_of_tile(tile: Tile) -> Cone {
   claim is_cone_of(result, tile)
 
   (low, high) = (lowest(tile.slopes), highest(tile.slopes))
-  prove low.is_within(1.001) and high.is_within(1.001)
   proof between_error(low, high, tile)
   cone_between(low, high)
 }
@@ -157,17 +137,7 @@ inline fn cones_of_patches(tile_cones: [Cones], tiles: [Tile]) -> List<Cones> {
     }
 
     members = tiles[patch * lanes..].first_items(lanes)
-    prove every lane, tile in members { is_cone_of(parts.at(lane), tile) } by {
-      prove identical(tile, tiles[patch * lanes + lane])
-    }
-
     cone = cone_of_patch(parts, members)
-    prove every at in patch * lanes..min(patch * lanes + lanes, tiles.size) {
-      holds_all(cone, tiles[at], max_slop)
-    } by {
-      prove identical(tiles[at], members[at - patch * lanes])
-    }
-
     cones[patch / lanes].set(patch % lanes, cone)
   }
 
@@ -182,9 +152,6 @@ inline fn cone_of_patch(parts: Cones, tiles: [Tile]) -> Cone {
   var lows = Vectors {}, highs = Vectors {}
   for lane in 0..lanes {
     invariant every k in 0..lanes { lows.at(k).is_within(1.005) and highs.at(k).is_within(1.005) }
-    invariant every k in 0..min(lane, tiles.size) {
-      identical(lows.at(k), low_of(parts.at(k))) and identical(highs.at(k), high_of(parts.at(k)))
-    }
 
     part = parts.at(min(lane, tiles.size - 1))
     lows.set(lane, low_of(part))

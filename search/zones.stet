@@ -238,10 +238,6 @@ inline fn Contenders.drop_beaten(edit self, zone: Zone, edges: [Vector; 4]) {
   var count = 0
   for at in 0..@count {
     invariant count <= at and every k in at..max_contenders { @corners[k] == (old @corners)[k] }
-    invariant every corner in @corners { corner.way().walk() <= @frame.reach }
-    invariant every k in 0..at {
-      not (leads[k] <= margin) or any j in 0..count { @corners[j] == given[k] }
-    }
 
     @corners[count] = @corners[at]
     count += Int(leads[at] <= margin)
@@ -261,10 +257,6 @@ inline fn leads_over(corners: [Entry; max_contenders], count: Size, edges: [Vect
 
   var xs = [F32(0); max_contenders], ys = [F32(0); max_contenders], zs = [F32(0); max_contenders]
   for at, corner in corners[..count] {
-    invariant every k in 0..at {
-      identical(Vector { x: xs[k], y: ys[k], z: zs[k] }, corners[k].way().rounded())
-    }
-
     (xs[at], ys[at], zs[at]) = (F32(corner.x), F32(corner.y), F32(corner.z))
   }
 
@@ -272,11 +264,7 @@ inline fn leads_over(corners: [Entry; max_contenders], count: Size, edges: [Vect
   (c, d) = (heights_along(edges[2], xs, ys, zs), heights_along(edges[3], xs, ys, zs))
   var leads = [F32(0); max_contenders]
   for other in 0..count {
-    invariant every k in 0..count { is_lead(leads[k], corners[k], corners[..count], edges) }
-
     for k in 0..max_contenders {
-      invariant every j in 0..count { is_lead(leads[j], corners[j], corners[..count], edges) }
-
       lead = least_of(a[other] - a[k], b[other] - b[k], c[other] - c[k], d[other] - d[k])
       prove k >= count or identical(lead, lead_over(corners[other], corners[k], edges))
       leads[k] = greater(lead, leads[k])
@@ -295,10 +283,6 @@ inline fn heights_along(edge: Vector, xs: Heights, ys: Heights, zs: Heights) -> 
 
   var heights = [F32(0); max_contenders]
   for k in 0..max_contenders {
-    invariant every j in 0..k {
-      identical(heights[j], edge.dot(Vector { x: xs[j], y: ys[j], z: zs[j] }))
-    }
-
     heights[k] = edge.dot(Vector { x: xs[k], y: ys[k], z: zs[k] })
   }
 

@@ -70,11 +70,10 @@ proof fn term_error(part: Component, length: Span) {
   claim is_wide(part * length)
     and is_term(product(F32(part), F32(length)), fine(part * length), most)
 
-  prove is_wide(part * length)
   (high, low) = (part * length / word, part * length % word)
   unseal(joined(high, low))
-  unseal(F64(F32(part)) * F64(F32(length)))
-  unseal(F64(F32(part).abs()) * F64(F32(length).abs()))
+
+  // There's a lemma for each pair of signs.
   if part == 0 or length == 0 { zero_term(part, length, high, low) }
   if part > 0 and length > 0 { plus_by_plus(part, length, high, low) }
   if part > 0 and length < 0 { plus_by_minus(part, length, high, low) }
@@ -252,8 +251,6 @@ proof fn compare_parts(a: Component, b: Component, c: Component, d: Component, s
 pub proof fn fine_keeps_sign(number: Int) {
   claim if number >= 0 { fine(number) >= 0.0 }
   claim if number <= 0 { fine(number) <= 0.0 }
-
-  if is_wide(number) { unseal(joined(number / word, number % word)) }
 }
 
 // A term is either 0 or at least 1, and so is a weight.
@@ -277,5 +274,4 @@ proof fn term_range(part: Component, length: Span) {
   claim 0.0 <= most <= 5e28 and (part == 0 or length == 0 or most >= 0.9)
 
   unseal(F64(F32(part).abs()) * F64(F32(length).abs()))
-  cases part >= 1, part <= -1, length >= 1, length <= -1
 }

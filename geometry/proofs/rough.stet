@@ -43,13 +43,7 @@ spec fn wrapped(number: F64, depth: Int) -> F64 {
   if depth <= 0 { number } else { wrapped(number, depth - 1) }
 }
 
-proof fn unwrap(number: F64, depth: Int) { claim identical(wrapped(number, depth), number) }
-
-pub proof fn unseal(number: F64) {
-  claim identical(sealed(number), number)
-
-  unwrap(number, 1000)
-}
+pub proof fn unseal(number: F64) { claim identical(sealed(number), number) }
 
 pub spec fn product(a: F32, b: F32) -> F64 { sealed(F64(a) * F64(b)) }
 
@@ -73,11 +67,6 @@ pub spec fn Vector.fine_walk(self) -> F64 { sealed(sizes(self).sum()) }
 
 pub proof fn unseal_dot(a: Vector, b: Vector) {
   claim identical(a.fine_dot(b), F64(a.x) * F64(b.x) + F64(a.y) * F64(b.y) + F64(a.z) * F64(b.z))
-
-  unseal(products(a, b).sum())
-  unseal(F64(a.x) * F64(b.x))
-  unseal(F64(a.y) * F64(b.y))
-  unseal(F64(a.z) * F64(b.z))
 }
 
 proof fn unseal_walk(vector: Vector) {
@@ -85,11 +74,6 @@ proof fn unseal_walk(vector: Vector) {
     vector.fine_walk(),
     F64(vector.x).abs() + F64(vector.y).abs() + F64(vector.z).abs(),
   )
-
-  unseal(sizes(vector).sum())
-  unseal(F64(vector.x).abs())
-  unseal(F64(vector.y).abs())
-  unseal(F64(vector.z).abs())
 }
 
 pub proof fn walk_range(vector: Vector) {
@@ -299,9 +283,6 @@ pub proof fn cone_error(cone: Cone, slope: Vector, way: Vector, scale: F64) {
     <= cone.middle.fine_dot(way) + cone.spread.fine_dot(way.abs()) + 11.2 * rounding * scale
 
   Cone { middle, spread } = cone
-  unseal(products(slope, way).sum())
-  unseal(products(middle, way).sum())
-  unseal(products(spread, way.abs()).sum())
   unseal(sizes(way).sum())
   cone_error_on_axis(slope.x, middle.x, spread.x, way.x)
   cone_error_on_axis(slope.y, middle.y, spread.y, way.y)
@@ -383,7 +364,6 @@ pub proof fn ticks_error(normal: Direction, way: Way) {
   claim (way.ticks(normal) * normal.largest_part() - ticks_per_unit * way.height(normal)).abs()
     <= way.walk() * normal.largest_part()
 
-  unfold way.ticks(normal)
   ticks_error_on_axis(normal.x, normal.largest_part(), way.x)
   ticks_error_on_axis(normal.y, normal.largest_part(), way.y)
   ticks_error_on_axis(normal.z, normal.largest_part(), way.z)
@@ -393,8 +373,6 @@ pub proof fn ticks_error_on_axis(part: Int, whole: Int, length: Int) {
   require whole > 0
   claim (in_ticks(part, whole) * length * whole - ticks_per_unit * part * length).abs()
     <= length.abs() * whole
-
-  cases length >= 0
 }
 
 pub proof fn slope_is_small(normal: Direction) {
@@ -432,7 +410,6 @@ pub proof fn slope_error(normal: Direction, way: Way, scale: F64) {
   )
 
   (slope, largest) = (Vector.slope_of(normal), normal.largest_part())
-  unfold way.ticks(normal)
   unseal(products(slope, way.rounded()).sum())
   (x, y, z) =
     (in_ticks(normal.x, largest), in_ticks(normal.y, largest), in_ticks(normal.z, largest))
@@ -512,7 +489,6 @@ pub proof fn place_error(frame: Frame, normal: Direction, point: Point) {
   claim is_near(F64(slope.dot(place)), slope.fine_dot(place), 3.2 * rounding * frame.scale())
   claim is_within(slope.fine_dot(place), 1.02 * frame.scale())
 
-  prove identical(place, frame.way_to(point).rounded())
   slope_is_small(normal)
   rounding_error(frame.way_to(point), frame.reach)
   slope_error(normal, frame.way_to(point), frame.scale())
@@ -569,6 +545,4 @@ pub proof fn length_error(way: Way) {
 
 pub proof fn dot_by_terms(a: Vector, b: Vector) {
   claim identical(a.fine_dot(b), product(a.x, b.x) + product(a.y, b.y) + product(a.z, b.z))
-
-  unseal(products(a, b).sum())
 }

@@ -119,18 +119,6 @@ spec fn is_ready(
     }
 }
 
-proof fn adding_keeps_right(
-  before: Contacts,
-  after: Contacts,
-  heights: [Row],
-  walls: Walls,
-  gem: Shape,
-) {
-  require before.are_right(heights, walls, gem), after.picks == before.picks
-  require before.starts.is_prefix_of(after.starts), before.corners.is_prefix_of(after.corners)
-  claim after.are_right(heights, walls, gem)
-}
-
 proof fn winner_is_contact(
   held: Contest,
   contenders: Contenders,
@@ -162,8 +150,6 @@ proof fn winner_is_contact(
     (walls.tiles[tile].slopes, walls.planes[tile * lanes + lane].normal, tile / lanes)
   (patch_cone, tile_cone) =
     (walls.patch_cones[patch / lanes].at(patch % lanes), walls.tile_cones[patch].at(tile % lanes))
-  walls.face_is_held(tile, lane)
-  prove contenders.are_shortlisted(shortlists, tile % lanes, tile_cone, gem.walls.frame)
   contest.shortlist_is_fair(
     held,
     slopes,

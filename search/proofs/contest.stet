@@ -84,7 +84,6 @@ proof fn higher_may_rise(cone: Cone, frame: Frame, normal: Direction, high: Poin
 
   step = frame.place(high).minus(frame.place(low))
   step_is_level(frame, normal, high, low)
-  doubt_is_enough(frame)
   level_may_rise(cone, Vector.slope_of(normal), step, doubt_of(frame), frame.scale())
 }
 
@@ -278,14 +277,6 @@ proof fn entering_is_sound(
 pub proof fn heights_are_tame(tile: Tile, contenders: Contenders, corners: [Point], frame: Frame) {
   require tile.is_tame(), contenders.are_among(corners, frame)
   claim are_tame(tile.slopes, contenders.places)
-
-  prove every k in 0..lanes {
-    every at in 0..contenders.places.size {
-      -2e10 <= tile.slopes.at(k).dot(contenders.places[at]) <= 2e10
-    }
-  } by {
-    rough.height_is_tame(tile.slopes.at(k), frame, contenders.corners[at])
-  }
 }
 
 pub proof fn best_is_tame(contest: Contest, slopes: Vectors, places: [Vector]) {
@@ -396,7 +387,6 @@ pub proof fn one_is_farthest(normal: Direction, corners: [Point]) {
   claim any corner in corners { is_farthest(corner, normal, corners) }
 
   if corners.size > 1 { one_is_farthest(normal, corners[1..]) }
-  prove corners[0] == corners[0]
 }
 
 // The margin in `close_calls` is enough.

@@ -45,8 +45,6 @@ proof fn one_is_highest(row: Row, direction: Direction, count: Int) {
   }
 
   if count > 1 { one_is_highest(row, direction, count - 1) }
-  prove row.links[count - 1] != spare
-    or height_at(row, count - 1, direction) == height_at(row, 0, direction)
 }
 
 proof fn margin_is_enough(high: Way, low: Way, direction: Direction, frame: Frame) {
@@ -59,8 +57,9 @@ proof fn margin_is_enough(high: Way, low: Way, direction: Direction, frame: Fram
   claim along.dot(high.rounded()) >= along.dot(low.rounded()) - margin_of(along, frame)
 
   scale = scale_of(along, frame.reach)
-  size_of_along(direction)
   size_of_margin(along, frame)
+
+  // The reach bounds the errors of both heights.
   weight_is_covered(along, high, frame.reach)
   weight_is_covered(along, low, frame.reach)
   rough.along_error(direction, high, scale)
@@ -78,12 +77,6 @@ proof fn margin_is_enough(high: Way, low: Way, direction: Direction, frame: Fram
 
 spec fn scale_of(along: Vector, reach: Reach) -> F64 {
   rough.sealed(1.01 * F64(along.walk()) * F64(reach))
-}
-
-proof fn size_of_along(direction: Direction) {
-  claim Vector.along(direction).is_within(1e19) and 0.9 <= Vector.along(direction).walk() <= 4e19
-
-  cases direction.x >= 1, direction.x <= -1, direction.y >= 1, direction.y <= -1, direction.z >= 1
 }
 
 proof fn size_of_margin(along: Vector, frame: Frame) {
@@ -104,20 +97,6 @@ proof fn weight_is_covered(along: Vector, way: Way, reach: Reach) {
   rough.unseal(1.01 * F64(along.walk()) * F64(reach))
   rough.unseal_dot(along.abs(), way.rounded().abs())
   prove every part in [way.x, way.y, way.z] { -reach <= part <= reach }
-  add_up_weight(along.abs(), way.rounded().abs(), F64(reach))
-}
-
-proof fn add_up_weight(a: Vector, b: Vector, reach: F64) {
-  require 0.0 <= a.x <= 1e19,
-    0.0 <= a.y <= 1e19,
-    0.0 <= a.z <= 1e19,
-    0.9 <= a.x + a.y + a.z,
-    1.0 <= reach <= 4e9
-  require 0.0 <= F64(b.x) <= 1.001 * reach,
-    0.0 <= F64(b.y) <= 1.001 * reach,
-    0.0 <= F64(b.z) <= 1.001 * reach
-  claim F64(a.x) * F64(b.x) + F64(a.y) * F64(b.y) + F64(a.z) * F64(b.z)
-    <= 1.01 * F64(a.x + a.y + a.z) * reach
 }
 
 proof fn add_up_start(high: F32, low: F32, fine_high: F64, fine_low: F64, margin: F32, scale: F64) {

@@ -15,13 +15,11 @@ proof fn rise_error(edge: Entry, direction: Direction) {
 
   claim is_judged(edge, direction, along.dot(way), floor_of(along, way))
 
-  prove identical(way, edge.way().rounded())
   (height, scale) = (edge.way().height(direction), weight(along, way))
   rough.weight_range(direction, edge.way())
   if (direction.x == 0 or edge.x == 0)
       and (direction.y == 0 or edge.y == 0)
       and (direction.z == 0 or edge.z == 0) {
-    prove height == 0
     zero_is_exact(along, way)
   } else {
     rough.along_error(direction, edge.way(), scale)

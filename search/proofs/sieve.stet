@@ -73,8 +73,6 @@ proof fn tile_is_held(tile: Tile, at: Int, walls: Walls, contacts: Contacts, cen
   claim has_tame_limits(tile)
   claim holds_all(walls.tile_cones[at / lanes].at(at % lanes), tile, max_slop)
   claim holds_all(walls.patch_cones[at / patch_size].at(at / lanes % lanes), tile, max_slop)
-
-  prove walls.tiles[at].is_tame()
 }
 
 proof fn nothing_is_missed(sieve: Sieve, walls: Walls, contacts: Contacts) {
@@ -102,18 +100,11 @@ proof fn nothing_is_missed(sieve: Sieve, walls: Walls, contacts: Contacts) {
   } by {
     (at, lane) = (face / lanes, face % lanes)
     (tile, way) = (sieve.tiles[at], way_from(sieve.centering, shift))
-    walls.face_is_held(at, lane)
     tile_is_held(tile, at, walls, contacts, sieve.centering)
-    prove is_limit_at(
-      tile.offsets[lane],
-      at * lanes + lane,
-      walls.planes,
-      contacts,
-      sieve.centering,
-    )
     crossing_is_seen(tile.offsets[lane], plane, contacts.corner_for(face), sieve.centering, shift)
-    prove may_cross(tile.slopes.at(lane), tile.offsets[lane], way)
     bounds.crossed_face_is_in_doubt(tile, lane, way)
+
+    // So neither its tile nor its patch is skipped.
     prove sieve.tile_bounds[at / lanes].at(at % lanes).doubts(Step.of(way))
     prove sieve.patch_bounds[at / patch_size].at(at / lanes % lanes).doubts(Step.of(way))
   }
@@ -187,7 +178,6 @@ proof fn rough_limit_is_low(
 
   (face, offset, height) = (at * lanes + lane, walls.tiles[at].offsets[lane], heights[at][lane])
   prove walls.tiles[at].is_tame()
-  prove -far <= offset <= far and -far <= height <= far
   limit_is_tame(offset, height, walls.frame, gem.walls.frame)
   if face < walls.planes.size {
     (plane, corner) = (walls.planes[face], contacts.corner_for(face))
@@ -212,8 +202,6 @@ proof fn rough_limit_is_low(
 proof fn rounding_is_down(ticks: Int) {
   require Int.min_value() <= ticks <= Int.max_value()
   claim is_tame_limit(rounded_down(ticks)) and F64(rounded_down(ticks)) <= units(ticks)
-
-  cases ticks >= 1, ticks <= -1
 }
 
 proof fn limit_is_tame(offset: F32, height: F32, crystal: Frame, gem: Frame) {

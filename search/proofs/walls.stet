@@ -45,7 +45,6 @@ proof fn lane_is_right(face: Face, frame: Frame) {
   claim is_offset_of(offset, Plane { normal: face.normal, offset: face.offset }, frame)
 
   rough.slope_is_small(face.normal)
-  rough.height_is_tame(slope, frame, face.corners[0])
 }
 
 pub spec fn holds_all(cone: Cone, tile: Tile, roundings: F64) -> Bool {

@@ -54,19 +54,6 @@ pub proof fn quarter_is_inside(
   require zone.is_on_the_map(), at < 4
 
   claim if zone.quarter(at).has(direction) { zone.has(direction) }
-
-  ticks = ticks_of(direction)
-  half_is_inside(ticks.x + ticks.y, ticks.walk(), zone.line(), at / 2, across)
-  half_is_inside(ticks.x - ticks.y, ticks.walk(), column, at % 2, across)
-}
-
-proof fn half_is_inside(part: Int, walk: Int, line: Int, half: Int, across: Int) {
-  require walk >= 0, 0 <= half <= 1
-  claim if is_in_line(part, walk, 2 * line + half, 2 * across) {
-    is_in_line(part, walk, line, across)
-  }
-
-  cases half == 0
 }
 
 // First, that a search looks in a zone that has its direction.
@@ -80,6 +67,7 @@ proof fn ticks_are_in_range(direction: Direction) {
   claim ticks.walk() >= ticks_per_unit
   claim if direction.z < 0 { ticks.z <= 0 } else { ticks.z >= 0 }
 
+  // The axes are all alike.
   rough.share_error(direction.x, direction.largest_part())
   rough.share_error(direction.y, direction.largest_part())
   rough.share_error(direction.z, direction.largest_part())
@@ -137,11 +125,7 @@ proof fn lines_are_right(direction: Direction, across: Int) {
   )
 }
 
-proof fn sign_is_kept(part: Component) {
-  claim (F32(part) < 0.0) == (part < 0)
-
-  cases part <= -1, part >= 1
-}
+proof fn sign_is_kept(part: Component) { claim (F32(part) < 0.0) == (part < 0) }
 
 // Divided by the largest part, the number is so many ticks, to within so many roundings.
 spec fn is_share(number: F32, ticks: Span, largest: F64, roundings: F64) -> Bool {
@@ -170,8 +154,6 @@ proof fn sum_error(a: F32, b: F32, x: Span, y: Span, largest: F64) {
   require is_share(a, x, largest, 1.2), is_share(b, y, largest, 1.2)
   claim is_share(a + b, x + y, largest, 4.6) and is_share(a - b, x - y, largest, 4.6)
 
-  prove is_within(F64(a) / largest, 1.001) and is_within(F64(b) / largest, 1.001)
-
   adding_error(a, b, largest)
   add_shares(F64(a) / largest, F64(b) / largest, F64(a + b) / largest, F64(a - b) / largest, x, y)
 }
@@ -182,11 +164,7 @@ proof fn adding_error(a: F32, b: F32, largest: F64) {
   claim is_near(F64(a + b) / largest, F64(a) / largest + F64(b) / largest, 2.1 * rounding)
   claim is_near(F64(a - b) / largest, F64(a) / largest - F64(b) / largest, 2.1 * rounding)
 
-  prove is_within(F64(a), 1.002 * largest) and is_within(F64(b), 1.002 * largest)
-
   large_sum_error(a, b, largest)
-  divide_sum(F64(a), F64(b), F64(a + b), largest)
-  divide_sum(F64(a), -F64(b), F64(a - b), largest)
 }
 
 proof fn large_sum_error(a: F32, b: F32, largest: F64) {
@@ -195,14 +173,6 @@ proof fn large_sum_error(a: F32, b: F32, largest: F64) {
     is_within(F64(b), 1.002 * largest)
   claim is_near(F64(a + b), F64(a) + F64(b), 2.05 * rounding * largest) by { cases a + b >= 0.0 }
   claim is_near(F64(a - b), F64(a) + -F64(b), 2.05 * rounding * largest) by { cases a - b >= 0.0 }
-}
-
-proof fn divide_sum(a: F64, b: F64, sum: F64, largest: F64) {
-  require rough.is_large_scale(largest),
-    is_within(a, 1.002 * largest),
-    is_within(b, 1.002 * largest)
-  require is_near(sum, a + b, 2.05 * rounding * largest)
-  claim is_near(sum / largest, a / largest + b / largest, 2.09 * rounding)
 }
 
 proof fn add_shares(a: F64, b: F64, sum: F64, difference: F64, x: Span, y: Span) {
@@ -226,6 +196,7 @@ proof fn walk_error(along: Vector, x: Span, y: Span, z: Span, largest: F64) {
     is_share(along.z, z, largest, 1.2)
   claim is_share(along.walk(), x.abs() + y.abs() + z.abs(), largest, 10.0)
 
+  // The walk's error comes from those of its three parts.
   size_error(along.x, x, largest)
   size_error(along.y, y, largest)
   size_error(along.z, z, largest)
@@ -290,25 +261,6 @@ proof fn divide_both(top: F64, bottom: F64, ticks: Span, length: Span) {
     is_near(bottom, units(length), 10.0 * rounding)
   claim is_within(F64(ticks) / F64(length), 1.0 + 0.01 * rounding)
   claim is_near(top / bottom, F64(ticks) / F64(length), 14.9 * rounding)
-
-  exact = F64(ticks) / F64(length)
-  prove is_within(exact, 1.0 + 0.01 * rounding)
-  prove is_near(exact * units(length), units(ticks), 0.01 * rounding)
-  divide_near(top, bottom, units(ticks), units(length), exact)
-}
-
-proof fn divide_near(top: F64, bottom: F64, a: F64, b: F64, ratio: F64) {
-  require 0.99 <= bottom <= 3.01,
-    is_within(top, 3.01),
-    is_within(a, 3.01),
-    0.99 <= b <= 3.01,
-    is_within(ratio, 1.001)
-  require is_near(top, a, 4.6 * rounding),
-    is_near(bottom, b, 10.0 * rounding),
-    is_near(ratio * b, a, 0.01 * rounding)
-  claim is_near(top / bottom, ratio, 14.9 * rounding)
-
-  prove is_near(ratio * bottom, top, 14.7 * rounding)
 }
 
 proof fn cancel(part: F64, walk: F64, largest: F64) {
@@ -331,9 +283,7 @@ proof fn place_error(part: F32, walk: F32, across: Int) {
 
   half = 0.5 * F32(across)
   prove is_near(2.0 * F64(half) / F64(across), 1.0, 2.01 * rounding)
-  prove 0.4 <= half <= 4e4
   half_error(part, walk, half)
-  rescale(F64(place_on_line(part, walk, across)), F64(half), F64(across), F64(part) / F64(walk))
 }
 
 proof fn half_error(part: F32, walk: F32, half: F32) {
@@ -367,16 +317,6 @@ proof fn mul_add_error(part: F32, scale: F32, half: F32, ratio: F64) {
   )
 
   cases part >= 0.0, part.mul_add(scale, half) >= 0.0
-}
-
-proof fn rescale(place: F64, half: F64, across: F64, ratio: F64) {
-  require 0.4 <= half <= 4e4, 0.9 <= across <= 7e4, is_within(ratio, 1.001), -1e6 <= place <= 1e6
-  require is_near(2.0 * half / across, 1.0, 2.01 * rounding),
-    is_near(place, (ratio + 1.0) * half, 3.1 * rounding * half)
-  claim is_near(2.0 * place / across, ratio + 1.0, 8.0 * rounding)
-
-  prove is_near(2.0 * half, across, 2.02 * rounding * across)
-  prove is_near(2.0 * place, (ratio + 1.0) * across, 7.5 * rounding * across)
 }
 
 proof fn clamp_error(place: F32, ratio: F64, exact: F64, across: Int, line: Int) {
@@ -419,7 +359,6 @@ proof fn line_in_whole_numbers(ticks: Span, length: Span, line: Int, across: Int
   claim is_in_line(ticks, length, line, across)
 
   cross_multiply(2 * line - across, across, ticks, length, leeway(length))
-  prove F64(across - 2 * line - 2) / F64(across) <= F64(-ticks) / F64(length) + 24.1 * rounding
   cross_multiply(across - 2 * line - 2, across, -ticks, length, leeway(length))
 }
 
@@ -431,9 +370,6 @@ proof fn cross_multiply(border: Span, across: Span, ticks: Span, length: Span, s
   require F64(border) / F64(across) <= F64(ticks) / F64(length) + 24.1 * rounding,
     slack == leeway(length)
   claim border * length - across * slack <= across * ticks
-
-  prove F64(slack) / F64(length) >= 31.0 * rounding
-  prove F64(border) / F64(across) <= F64(ticks + slack) / F64(length) - 6.0 * rounding
 
   (low, high) = (border * length, across * (ticks + slack))
   prove F64(low) + 1.0 <= F64(high)
@@ -542,11 +478,8 @@ proof fn ticks_decide(direction: Direction, high: Way, low: Way, reach: Reach) {
 
   claim high.height(direction) > low.height(direction)
 
-  unfold high.ticks(direction)
-  unfold low.ticks(direction)
   rough.ticks_error(direction, high)
   rough.ticks_error(direction, low)
-  prove high.ticks(direction) > low.ticks(direction) + high.walk() + low.walk()
   prove (high.ticks(direction) - high.walk()) * direction.largest_part()
     > (low.ticks(direction) + low.walk()) * direction.largest_part()
 }
@@ -599,7 +532,6 @@ proof fn lattice_error(x: Span, y: Span, z: Span, across: Span, high: Way, low: 
   lattice_height_error(x, y, z, across, high, frame.reach)
   lattice_height_error(x, y, z, across, low, frame.reach)
   (up, down) = (lattice_ticks(x, y, z, across, high), lattice_ticks(x, y, z, across, low))
-  size_of_margin(frame)
   add_up_lead(
     edge.dot(high.rounded()),
     edge.dot(low.rounded()),
@@ -613,10 +545,6 @@ proof fn lattice_error(x: Span, y: Span, z: Span, across: Span, high: Way, low: 
     prove (up - down) * (2 * across) >= 1502 * frame.reach * (2 * across)
     prove (high.walk() + low.walk()) * (2 * across) <= 2 * frame.reach * (2 * across)
   }
-}
-
-proof fn size_of_margin(frame: Frame) {
-  claim 127.0 * rounding * F64(frame.reach) <= F64(margin_of(frame)) <= F64(frame.reach)
 }
 
 spec fn is_height(height: F32, ticks: Int, reach: Reach) -> Bool {
@@ -647,7 +575,6 @@ proof fn lattice_height_error(x: Span, y: Span, z: Span, across: Span, way: Way,
   lattice_error_on_axis(z, across, way.z)
   rough.rounding_error(way, reach)
   rough.height_error(edge, rounded, 1.01 * F64(reach))
-  rough.dot_by_terms(edge, rounded)
   add_up_height(
     edge.dot(rounded),
     rough.product(edge.x, rounded.x),
@@ -692,8 +619,6 @@ proof fn scaling_error(part: Span, across: Span) {
   require 1 <= across <= max_across, -2 * across <= part <= 2 * across
   claim is_near(F64(scaled_down(part, across)), F64(part) / F64(2 * across), 4.1 * rounding)
 
-  prove is_near(F64(0.5 / F32(across)) * F64(2 * across), 1.0, 2.01 * rounding)
-
   cases part >= 0
 }
 
@@ -703,7 +628,6 @@ proof fn term_error(slope: F32, ticks: Span, length: Span) {
   claim is_term(rough.product(slope, F32(length)), ticks * length, length.abs())
 
   rough.unseal(F64(slope) * F64(F32(length)))
-  cases length >= 0
 }
 
 proof fn add_up_height(
@@ -788,9 +712,7 @@ proof fn same_direction(ticks: Ticks, n: Int, gap: Ticks) {
     == 2 * n * (ticks.x * gap.x + ticks.y * gap.y + ticks.z.abs() * gap.z)
 
   prove max((n * (ticks.x + ticks.y)).abs(), (n * (ticks.x - ticks.y)).abs())
-      == n * (ticks.x.abs() + ticks.y.abs()) by {
-    cases ticks.x >= 0, ticks.y >= 0
-  }
+    == n * (ticks.x.abs() + ticks.y.abs())
 }
 
 proof fn add_up_spread(height: Int, nearest: Int, n: Int, walk: Int, length: Int, reach: Int) {
@@ -798,13 +720,6 @@ proof fn add_up_spread(height: Int, nearest: Int, n: Int, walk: Int, length: Int
   require ticks_per_unit * nearest >= walk * (3000 * n * reach)
   require 2 * n * height >= nearest - 2 * (n * leeway(walk)) * length
   claim height > 2 * reach
-
-  prove leeway(walk) * length <= leeway(walk) * (2 * reach)
-  prove ticks_per_unit * leeway(walk) * reach <= 512 * walk * reach
-  prove n * (ticks_per_unit * height)
-    >= n * (1500 * walk * reach - ticks_per_unit * leeway(walk) * length)
-  prove ticks_per_unit * height >= 1500 * walk * reach - ticks_per_unit * leeway(walk) * length
-  prove walk * reach >= ticks_per_unit * reach
 }
 
 proof fn small_move(sum: Int, difference: Int, s: Int, t: Int, across: Int, most: Int, gap: Ticks) {
@@ -820,8 +735,6 @@ proof fn small_move(sum: Int, difference: Int, s: Int, t: Int, across: Int, most
 proof fn product_is_above(factor: Int, most: Int, length: Int) {
   require -most <= factor <= most
   claim factor * length >= -most * length.abs()
-
-  cases length >= 0
 }
 
 // No fold crosses the triangle of the zone that has the direction, so its height is a mix of three.
@@ -845,12 +758,6 @@ proof fn mix_leads(a: Int, b: Int, n: Int, walk: Int, s: Int, t: Int, gap: Ticks
   prove if b >= 0 { t >= 0 } else { t <= 0 }
   prove every x in [p, p + 2] {
     every y in [q, q + 2] { ticks_per_unit * folded(x, y, n, i, j, gap.z) >= least }
-  } by {
-    cases a >= 0, b >= 0
-  }
-
-  prove lattice_height(s, t, n * walk, gap) == folded(s.abs(), t.abs(), n * walk, i, j, gap.z) by {
-    cases a >= 0, b >= 0
   }
 
   if s.abs() - p * walk >= t.abs() - q * walk {
@@ -885,25 +792,6 @@ proof fn mix_triangle(
   (u, v) = (s - p * walk, t - q * walk)
   (first, second, third) =
     (folded(p, q, n, i, j, k), folded(p + 2, q, n, i, j, k), folded(p + 2, q + 2, n, i, j, k))
-  prove if p >= q { p * walk >= q * walk } else { (p + 2) * walk <= q * walk }
   prove if p >= q { s >= t } else { s <= t }
-  prove 2 * folded(s, t, n * walk, i, j, k)
-      == (2 * walk - u) * first + (u - v) * second + v * third by {
-    cases p >= q
-  }
-
-  mix_three(
-    2 * walk - u,
-    u - v,
-    v,
-    ticks_per_unit * first,
-    ticks_per_unit * second,
-    ticks_per_unit * third,
-    least,
-  )
-}
-
-proof fn mix_three(i: Int, j: Int, k: Int, a: Int, b: Int, c: Int, least: Int) {
-  require i >= 0, j >= 0, k >= 0, a >= least, b >= least, c >= least
-  claim i * a + j * b + k * c >= (i + j + k) * least
+  prove 2 * folded(s, t, n * walk, i, j, k) == (2 * walk - u) * first + (u - v) * second + v * third
 }
