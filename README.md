@@ -65,25 +65,60 @@ bench/main.stet times a round stone of any size.
 
 The largest run peaks at 710 MB. `extreme` takes about log n steps, or log² n where very many edges meet at a tip. `check` skips groups of faces that the gem is well clear of, so it's slowest when the gem nearly touches most of them. A room takes about 60 bytes for each of the crystal's faces.
 
+These tables date from before the margins were proved and the checks at run time were added. Side by side, building a shape and making a room now take about a tenth longer, and the whole batch about a twentieth. The other calls and the peak memory are the same.
+
 The searches compare rounded numbers, sixteen at a time, with a margin for the rounding. Whatever is within the margin is settled in exact integers, so a tie takes longer but gets the same answer.
 
 ## What's proved
-- A placement is refused only if the corner that's named is beyond the face that's named, by exactly the overshoot that's given (proved.stet).
-- A point's height along a direction is exact, and can't overflow.
-- A width is exactly the gap between the extreme corners in two opposite directions.
+proved.stet has the main claims. Each is about the calls that return: it's only tested that no call panics or runs forever. "Every face" means each of the crystal's `faces`. That those are the right faces is partly checked at run time, and partly only tested.
+
+**Placements**
+- A gem of up to 256 corners is approved just if all of its corners are within every face. If it was made by `Shape.new`, those are the points that you gave.
+- For a gem of any size, approval means that every face holds the gem's extreme corner toward it. So every face holds the whole gem, if those corners really are the farthest.
+- A gem that fits is never refused. The corner that a refusal names is the gem's own, and is beyond the face that's named by exactly the overshoot that's given.
+- A refusal names the first face that's crossed, and a corner that's as far beyond it as any. Past 256 corners, that too is given that the extreme corners are the farthest.
+- The corner that's named is the gem's `extreme` toward that face, unless that one isn't the farthest and the named one is.
+
+These cover all of the rounding in `Room.new` and `check`.
+
+**Shapes**
+- The extreme corner is one of the shape's `corners`. Each of those, and each corner of a face, is one of the points that you gave.
 - If `Shape.new` succeeds, every point that you gave is in the shape's `corners`.
+- A width is exactly the gap between the extreme corners in two opposite directions.
+- A point's height along a direction is exact, and can't overflow.
+- A shape's `reach`, which most of the margins are shares of, covers all of its corners.
+
+**The rounding in a search**
+- A direction is sent to a zone that it's in, give or take a small leeway. A zone only drops a corner if another is higher throughout the zone and its leeway.
+- A search starts from the first of the highest corners in its zone's row, just as exact arithmetic would.
+- From there it ends at the corner that an exact search of the same lists ends at, if that one ends.
+
+These stop short of the extreme corner's being the farthest. That also takes the levels, the lists, the fans and the zones' rows to hold the right corners.
+
+## What's checked at run time
+If one of these failed, the call would panic, and give no answer.
+
+- **The faces close up.** Each edge of a face is also an edge of another face, where it runs the other way, and the surface bends inward there. Each corner of a face is in its plane. This is checked exactly whenever a shape is built, and it's proved that the check means all of that.
+- Where two corners of a gem of up to 256 are nearly level toward a face, `Room.new` asks the hierarchy, and checks its answer exactly. The proofs for such gems rest on that check.
+- Each corner that's put in a zone is within the reach. The proofs about zones and starts rest on that.
+- Where an index or a sum isn't proved to fit, it's checked, so nothing wraps.
 
 ## What's only tested
-**That an approved gem is within every face, that the extreme corner really is the farthest, and that a shape's corners and faces are the right ones, is only tested.** So is that a refusal names the first face that's crossed, and the gem's extreme corner toward it. All of these rest on the margins for rounding, which comments in the code account for, but which aren't proved.
+- **That the extreme corner really is the farthest.** Widths rest on this, and so does the approval of a gem of more than 256 corners.
+- **That every point that you gave is within every face of its shape,** and that `Shape.hull_of` keeps just the true corners. So a gem that's made by `hull_of` is only proved to fit by the corners that it kept.
+- That `Shape.new` accepts the corners of any convex shape, and refuses a dent.
+- The margin for rounding in the hull and in the levels (`doubt_within`). Tests compare the rounded rises with exact ones, and fail if it's made 0.
+- That a level never drops two neighbors.
+- That a search takes few steps. No way down the levels takes more than 40 + b² comparisons, where the number of corners has b bits. That's counted on eight kinds of generated shape, on cones of 3 to 129 sides, and on 14 awkward shapes of up to 100,000 corners.
 
-The tests compare the package with tests/plain.tests, which tries every corner and every plane through three points, and with tests/model, a plain version in exact integers whose every answer it has to match. They include ties, points that are in line or in one plane, and coordinates at the limits. test/same.stet compares it with the model on stones of up to 45,000 points, and test/large.stet makes cheaper checks on awkward shapes of up to 100,000 corners.
+The tests compare the package with tests/plain.tests, which tries every corner and every plane through three points, and with tests/model, a plain version in exact integers whose every answer it has to match. They include ties, points that are in line or in one plane, and coordinates at the limits. test/same.stet compares it with the model on stones of up to 45,000 points, and test/large.stet makes cheaper checks on the 14 awkward shapes.
 
-It's also only tested that a level never drops two neighbors, and that no way down the levels takes more than 128 comparisons on four shapes of 2,000 corners. Where an index or a sum isn't proved to fit, it's checked at run time, so nothing wraps.
+Some margins matter so rarely that no test notices if they're made 0, but a proof then fails. So run `stet prove` as well as `stet test` after a change.
 
 ## Where things are
-geometry/ has the exact and the rounded arithmetic, the hull, and its faces and edges. search/ has the rest, which shape.stet and room.stet put together.
+geometry/ has the exact and the rounded arithmetic, the hull, its faces and edges, and the check that they close up. search/ has the rest, which shape.stet and room.stet put together. Each has a folder proofs/ for its lemmas, and geometry/proofs/rough.stet says how a rounding error is bounded.
 
 | For | Files in search/ |
 |-|-|
 | Extreme corners | levels.stet simplifies a shape, and lists.stet packs the levels, with fan.stet for tips. zones.stet says in which level a search starts, and hierarchy.stet runs it. |
-| Placements | cluster.stet orders the faces, and walls.stet packs them. contacts.stet finds the gem's corner toward each, and sieve.stet finds the face that blocks it. |
+| Placements | cluster.stet orders the faces, and walls.stet packs them. contacts.stet finds the gem's corner toward each, with contest.stet. sieve.stet finds the face that blocks it, and skips the groups that bounds.stet rules out. |
