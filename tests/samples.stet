@@ -66,6 +66,21 @@ pub fn cone(sides: Int) -> List<Point> {
 
 pub fn prism(sides: Int) -> List<Point> { circle(sides, -1000) + circle(sides, 1000) }
 
+// One turn of a screw, from the lowest z to the highest.
+pub fn spiral(count: Int) -> List<Point> {
+  rim = circle(count, 0)
+  List.filled_by(count, i => {
+    point(rim[i].x, rim[i].y, 2 * max_coordinate * i / count - max_coordinate)
+  })
+}
+
+// A small round face, at the highest z.
+pub fn facet(sides: Int, radius: Int) -> List<Point> {
+  circle(sides, max_coordinate).map(p => {
+    point(radius * p.x / max_coordinate, radius * p.y / max_coordinate, p.z)
+  })
+}
+
 // Whichever corners are dropped, the two at the ends are neighbors of all the rest.
 pub fn twisted_curve(count: Int) -> List<Point> {
   List.filled_by(count, i => {
