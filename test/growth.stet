@@ -2,6 +2,7 @@
 
 import gemfit { Point, Shape, max_coordinate }
 import ../tests/samples { ball, facet, spiral }
+import ../tests/tops { Rim, Top, topped }
 
 data TooSlow { shape: Text, times_as_long: Int }
 
@@ -13,6 +14,15 @@ const max_times_as_long = 40
 fn main() {
   usual = time_to_build(ball(1, count, max_coordinate))
   examine("a spiral under a small facet", spiral(count / 2) + facet(count / 2, 1_000_000), usual)
+
+  // Each point of a small top can see much of a fine rim, which is what makes a hull hard.
+  for rim in Rim.all {
+    for top in Top.all {
+      for size in [300, 10_000, 300_000] {
+        examine("a {rim} under a {top} of {size}", topped(rim, top, count, size), usual)
+      }
+    }
+  }
 }
 
 // A shape that's too slow is timed again, since the machine may have been busy for a moment.
