@@ -10,7 +10,7 @@ import ./space { Cuboid, Direction, Point, edge, normal_of }
 pub inline fn side_of(triangle: u32, index: u32) -> u32 { 4 * triangle + index }
 
 // Which of its triangle's corners a side ends at.
-inline fn following(side: u32) -> u32 { (u32(0b00_10_01) >> (2 * (side % 4))) & 3 }
+pub inline fn following(side: u32) -> u32 { (u32(0b00_10_01) >> (2 * (side % 4))) & 3 }
 
 pub inline fn next_side(side: u32) -> u32 { (side & ~u32(3)) | following(side) }
 
@@ -63,6 +63,16 @@ fn find_tetrahedron(points: [Point]) -> [u32; 4]? {
   height = normal.height(points[d])
   if height == base { return none }
   if height < base { [u32(a), u32(b), u32(c), u32(d)] } else { [u32(b), u32(a), u32(c), u32(d)] }
+}
+
+pub fn tetrahedron_of(anchors: [u32; 4]) -> [Triangle; 4] {
+  [a, b, c, d] = anchors
+  [
+    Triangle { corners: [a, b, c], across: [side_of(1, 0), side_of(2, 0), side_of(3, 0)] },
+    Triangle { corners: [b, a, d], across: [side_of(0, 0), side_of(3, 2), side_of(2, 1)] },
+    Triangle { corners: [c, b, d], across: [side_of(0, 1), side_of(1, 2), side_of(3, 1)] },
+    Triangle { corners: [a, c, d], across: [side_of(0, 2), side_of(2, 2), side_of(1, 1)] },
+  ]
 }
 
 pub fn Triangle.normal(self, points: [Point]) -> Direction {
@@ -157,7 +167,7 @@ type Builder {
 }
 
 // Every point starts in one chain, and the tetrahedron is the hole's new triangles.
-fn Builder.start(points: [Point], tetrahedron: [u32; 4]) -> Builder {
+fn Builder.start(points: [Point], anchors: [u32; 4]) -> Builder {
   box = Cuboid.around(points)
   var spots = List<Spot>()
   spots.reserve_exact(points.size + 64)
@@ -167,13 +177,7 @@ fn Builder.start(points: [Point], tetrahedron: [u32; 4]) -> Builder {
   }
 
   spots[points.size - 1].next = end_of_chain
-  [a, b, c, d] = tetrahedron
-  var slots = [
-    Triangle { corners: [a, b, c], across: [side_of(1, 0), side_of(2, 0), side_of(3, 0)] },
-    Triangle { corners: [b, a, d], across: [side_of(0, 0), side_of(3, 2), side_of(2, 1)] },
-    Triangle { corners: [c, b, d], across: [side_of(0, 1), side_of(1, 2), side_of(3, 1)] },
-    Triangle { corners: [a, c, d], across: [side_of(0, 2), side_of(2, 2), side_of(1, 1)] },
-  ].map(triangle => {
+  var slots = tetrahedron_of(anchors).map(triangle => {
     [p, q, r] = triangle.corners
     Slot { plane: Plane.through(spots[p], spots[q], spots[r]), triangle }
   })

@@ -1,4 +1,5 @@
-import ../tests/samples { Spread, ball, box, point, scatter, squash }
+import ../tests/samples { Spread, ball, box, cone, point, prism, scatter, spiral, squash }
+import ./shuffled { shuffled_hull }
 
 // A closed surface that has every point on or behind each of its triangles is the hull.
 fn expect_wraps(hull: Hull, points: [Point]) {
@@ -33,6 +34,21 @@ test "the hull wraps scattered points" (seed: Int, count: u8, spread: Spread) {
 test "the hull wraps a ball, however coarse the grid" {
   points = ball(1, 500, each(4, 30, 1_000_000_000))
   expect_wraps(Hull.of(points) else panic("flat"), points)
+}
+
+fn expect_shuffled_wraps(points: [Point]) {
+  anchors = find_tetrahedron(points) else panic("flat")
+  expect_wraps(shuffled_hull(points, anchors), points)
+}
+
+test "the shuffled hull wraps scattered points" (seed: Int, count: u8, spread: Spread) {
+  expect_shuffled_wraps(scatter(seed, Int(count) + 12, spread))
+}
+
+test "the shuffled hull wraps round shapes, tips and flat faces" {
+  expect_shuffled_wraps(
+    each(ball(1, 300, 4), ball(2, 300, 1_000_000_000), cone(200), prism(100), spiral(200))
+  )
 }
 
 test "a rounded rise is well within the doubt of the exact one" (seed: Int, spread: Spread) {
