@@ -14,6 +14,7 @@
 5. A width is exactly the gap between the two planes that hold my shape along that direction.
 6. Finding an extreme corner takes a few steps, even on a huge shape, or one where thousands of edges meet at a tip.
 7. A dent among the corners that I give is never filled in without my asking.
+8. No shape takes far longer to build than a round stone of as many points.
 
 ## Other rules
 - A corner may be given more than once.

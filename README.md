@@ -63,7 +63,7 @@ bench/main.stet times a round stone of any size.
 | 10,000 | 24 ms | 120 ns | 42 µs | 0.3 ms | 85 ns | 73 µs |
 | 1,000,000 | 7 s | 530 ns | 4.6 ms | 48 ms | 3.4 µs | 15 ms |
 
-The largest run peaks at 710 MB. `extreme` takes about log n steps, or log² n where very many edges meet at a tip. `check` skips groups of faces that the gem is well clear of, so it's slowest when the gem nearly touches most of them. A room takes about 60 bytes for each of the crystal's faces.
+The largest run peaks at 710 MB. Building a shape takes about n log n steps. An awkward one, such as a fine rim under a tiny table, can take several times as long as a round stone of as many points. `extreme` takes about log n steps, or log² n where very many edges meet at a tip. `check` skips groups of faces that the gem is well clear of, so it's slowest when the gem nearly touches most of them. A room takes about 60 bytes for each of the crystal's faces.
 
 These tables date from before the margins were proved and the checks at run time were added. Side by side, building a shape and making a room now take about a tenth longer, and the whole batch about a twentieth. The other calls and the peak memory are the same.
 
@@ -109,14 +109,15 @@ If one of these failed, the call would panic, and give no answer.
 - That `Shape.new` accepts the corners of any convex shape, and refuses a dent.
 - The margin for rounding in the hull and in the levels (`doubt_within`). Tests compare the rounded rises with exact ones, and fail if it's made 0.
 - That a level never drops two neighbors.
-- That a search takes few steps. No way down the levels takes more than 40 + b² comparisons, where the number of corners has b bits. That's counted on eight kinds of generated shape, on cones of 3 to 129 sides, and on 14 awkward shapes of up to 100,000 corners.
+- That no shape takes far longer to build than a ball of as many points. test/growth.stet times 25 awkward ones.
+- That a search takes few steps. No way down the levels takes more than 40 + b² comparisons, where the number of corners has b bits. That's counted on eight kinds of generated shape, on cones of 3 to 129 sides, and on 16 awkward shapes of up to 100,000 corners.
 
-The tests compare the package with tests/plain.tests, which tries every corner and every plane through three points, and with tests/model, a plain version in exact integers whose every answer it has to match. They include ties, points that are in line or in one plane, and coordinates at the limits. test/same.stet compares it with the model on stones of up to 45,000 points, and test/large.stet makes cheaper checks on the 14 awkward shapes.
+The tests compare the package with tests/plain.tests, which tries every corner and every plane through three points, and with tests/model, a plain version in exact integers whose every answer it has to match. They include ties, points that are in line or in one plane, and coordinates at the limits. test/same.stet compares it with the model on stones of up to 45,000 points, and test/large.stet makes cheaper checks on the 16 awkward shapes. Where the quick way to a hull would take too long, the package uses a shuffled one, whose faces and ties are in another order than the model's. So those shapes get just the cheaper checks.
 
 Some margins matter so rarely that no test notices if they're made 0, but a proof then fails. So run `stet prove` as well as `stet test` after a change.
 
 ## Where things are
-geometry/ has the exact and the rounded arithmetic, the hull, its faces and edges, and the check that they close up. search/ has the rest, which shape.stet and room.stet put together. Each has a folder proofs/ for its lemmas, and geometry/proofs/rough.stet says how a rounding error is bounded.
+geometry/ has the exact and the rounded arithmetic, the quick hull and the shuffled one, their faces and edges, and the check that they close up. search/ has the rest, which shape.stet and room.stet put together. Each has a folder proofs/ for its lemmas, and geometry/proofs/rough.stet says how a rounding error is bounded.
 
 | For | Files in search/ |
 |-|-|

@@ -3,7 +3,11 @@
 //
 // The order of a shape's faces comes from the order of these triangles, and callers can see it. So
 // the order in which points are added and slots are reused has to stay that of tests/model.
+//
+// Quickhull can take n² steps, as where a fine rim is joined to a tiny table. So it counts its
+// work, and gives way to the shuffled hull if that gets out of hand. The model never does.
 
+import ./shuffled { shuffled_hull }
 import ./space { Cuboid, Direction, Point, edge, normal_of }
 
 // Side i of triangle t goes from corner i to the next, and is numbered 4 * t + i.
@@ -33,13 +37,27 @@ pub inline fn Hull.turned(self, side: u32) -> u32 {
 }
 
 // Returns none if the points all lie in one plane.
-pub simd fn Hull.of(points: [Point]) -> Hull? {
+pub fn Hull.of(points: [Point]) -> Hull? {
   anchors = try find_tetrahedron(points)
+  quick_hull(points, anchors, work_limit(points.size)) else shuffled_hull(points, anchors)
+}
+
+// A unit of work is to test a point against a row of planes. Making a triangle takes longer, and so
+// does a close look at one point and one plane.
+const work_per_triangle = 8
+const work_per_close_look = 2
+
+// About as long as the shuffled hull takes. The benchmark's stones need at most an eighth of this.
+fn work_limit(point_count: Size) -> Int { 64 * point_count * point_count.bit_width() }
+
+// Returns none if it's too much work.
+simd fn quick_hull(points: [Point], anchors: [u32; 4], max_work: Size) -> Hull? {
   var builder = Builder.start(points, anchors)
+  builder.work_left = max_work
   builder.share_orphans(4, 0)
 
   // Oldest first, so that the hull grows evenly and no new corner has a great many edges.
-  while builder.waiting_start < builder.waiting_end {
+  while builder.waiting_start < builder.waiting_end and builder.work_left >= 0 {
     slot = builder.waiting[builder.waiting_start]
     builder.waiting_start += 1
 
@@ -47,6 +65,7 @@ pub simd fn Hull.of(points: [Point]) -> Hull? {
     if slot < builder.slot_count and builder.slots[slot].last < points.size { builder.grow(slot) }
   }
 
+  if builder.work_left < 0 { return none }
   triangles = builder.slots[..builder.slot_count].map(slot => slot.triangle)
   Hull { triangles, anchors, may_have_flats: builder.has_met_tie }
 }
@@ -152,6 +171,8 @@ type Builder {
   spots: List<Spot>,
   doubt: F64,
   has_met_tie: Bool = false,
+  // Once this is negative, points may have been lost, and the builder is of no more use.
+  work_left: Int = 0,
   slots: List<Slot>,
   slot_count: Int = 4,
   waiting: List<u32> = [],
@@ -214,6 +235,7 @@ inline fn Builder.grow(edit self, slot: u32) {
   apex = @highest(slot)
   (hole_size, rim_size, orphans) = @open_hole(slot, apex)
   @close_hole(apex, hole_size, rim_size)
+  @work_left -= work_per_triangle * rim_size
 
   // The apex is an orphan too. This keeps it from being level with every new triangle.
   x = replace(edit @spots[apex].x, F64.nan())
@@ -354,12 +376,12 @@ inline fn Builder.share_orphans(edit self, count: Int, first: u32) {
   if @waiting_end + count >= @waiting.size { @make_waiting_room(count) }
   head = u32(@points.size)
   doubt = @doubt
-  var orphan = first, waiting_end = @waiting_end
+  var orphan = first, waiting_end = @waiting_end, work_left = @work_left
 
   // The points that are inside go in a chain of their own, after those of the last row.
   inside = count.round_up(row_size)
   @tails[inside] = head + u32(inside)
-  while orphan != end_of_chain {
+  while orphan != end_of_chain and work_left >= 0 {
     spot = copy @spots[orphan]
     var row = 0, maybe = @rows[0].below(spot, -doubt), surely = @rows[0].below(spot, doubt)
     while (row + 1) * row_size < count and maybe == 0 {
@@ -368,7 +390,13 @@ inline fn Builder.share_orphans(edit self, count: Int, first: u32) {
     }
 
     var home = row * row_size + (maybe | (1 << row_size)).trailing_zeros()
-    if maybe != surely { home = @exact_home(orphan, home, count) else inside }
+    work_left -= row + 1
+    if maybe != surely {
+      from = home
+      home = @exact_home(orphan, from, count) else inside
+      work_left -= work_per_close_look * (home - from + 1)
+    }
+
     tail = replace(edit @tails[home], orphan)
     @spots[tail].next = orphan
     @waiting[waiting_end] = @hole[home]
@@ -376,7 +404,7 @@ inline fn Builder.share_orphans(edit self, count: Int, first: u32) {
     orphan = spot.next
   }
 
-  @waiting_end = waiting_end
+  (@waiting_end, @work_left) = (waiting_end, work_left)
   for at, slot in @hole[..count] {
     (@slots[slot].first, @slots[slot].last) = (@spots[head + at].next, @tails[at])
   }

@@ -51,6 +51,15 @@ test "the shuffled hull wraps round shapes, tips and flat faces" {
   )
 }
 
+test "Quickhull gives no hull if it's stopped partway" (seed: Int, spread: Spread) {
+  points = scatter(seed, 60, spread)
+  anchors = find_tetrahedron(points) else panic("flat")
+  whole = quick_hull(points, anchors, work_limit(points.size)) else panic("it's an easy shape")
+  var max_work = 1
+  while quick_hull(points, anchors, max_work) is none { max_work += 1 + max_work / 4 }
+  expect max_work > points.size and quick_hull(points, anchors, max_work) == whole
+}
+
 test "a rounded rise is well within the doubt of the exact one" (seed: Int, spread: Spread) {
   points = squash(scatter(seed, 40, spread), each(1, 1000, 500_000_000))
   builder = Builder.start(points, [0, 1, 2, 3])

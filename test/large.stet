@@ -2,7 +2,9 @@
 
 import gemfit { Point, Room, Shape, max_coordinate }
 import random
-import ../tests/samples { ball, circle, cone, direction, point, prism, scatter, twisted_curve }
+import ../tests/samples {
+  ball, circle, cone, direction, facet, point, prism, scatter, spiral, twisted_curve,
+}
 import ../tests/steps { lists_of, longest_search, step_limit }
 import ../tests/stones { scanned_crystal }
 
@@ -28,6 +30,10 @@ fn main() {
     ball(4, 10_000, far / 2).map(p => point(p.x, p.y, p.x + p.z / 10_000_000)),
   )
   examine("cone with many tips", circle(20_000, 0) + scatter(5, 12, :anywhere))
+
+  // Quickhull gives way on both of these.
+  examine("spiral under a small facet", spiral(5000) + facet(5000, 1_000_000))
+  examine("cone with a tiny facet", circle(10_000, 0) + facet(10_000, 10_000))
   var rng = random.new(6)
   examine("scanned crystal", scanned_crystal(edit rng, 10_000))
 }
