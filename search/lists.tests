@@ -1,6 +1,6 @@
 import random { Rng }
 import ../shape { Shape }
-import ../tests/samples { ball, circle, cone, point, prism, scatter, twisted_curve }
+import ../tests/samples { ball, circle, cone, facet, point, prism, scatter, twisted_curve }
 import ../tests/steps { lists_of, longest_search, step_limit }
 import ../tests/stones { cut_gem, scanned_crystal }
 
@@ -45,4 +45,9 @@ test "a search takes few steps on a shape of any kind and size" (kind: Kind, see
 test "a search takes few steps at a tip of any small size" {
   corners = cone(each(3..130))
   expect longest_search(lists_of(corners)) <= step_limit(corners.size)
+}
+
+test "a search takes few steps on a gem with a girdle, a small table and a point" {
+  shape = Shape.hull_of(circle(226, 0) + facet(226, 30_000_000) + [point(0, 0, -1_000_000_000)])
+  expect longest_search(lists_of(shape.corners)) <= step_limit(shape.corners.size)
 }
