@@ -110,7 +110,7 @@ If one of these failed, the call would panic, and give no answer.
 - The margin for rounding in the hull and in the levels (`doubt_within`). Tests compare the rounded rises with exact ones, and fail if it's made 0.
 - That a level never drops two neighbors.
 - That no shape takes far longer to build than a ball of as many points. test/growth.stet times 25 awkward ones.
-- That a search takes few steps. No way down the levels takes more than 40 + b² comparisons, where the number of corners has b bits. That's counted on eight kinds of generated shape, on cones of 3 to 129 sides, and on 16 awkward shapes of up to 100,000 corners.
+- That a search takes few steps. On the shapes that were tried, no way down the levels takes more than 40 + b² comparisons, where the number of corners has b bits. That's counted on eight kinds of generated shape, on cones of 3 to 129 sides, on 944 gems with small tops, and on 16 awkward shapes of up to 100,000 corners.
 
 The tests compare the package with tests/plain.tests, which tries every corner and every plane through three points, and with tests/model, a plain version in exact integers whose every answer it has to match. They include ties, points that are in line or in one plane, and coordinates at the limits. test/same.stet compares it with the model on stones of up to 45,000 points, and test/large.stet makes cheaper checks on the 16 awkward shapes. Where the quick way to a hull would take too long, the package uses a shuffled one, whose faces and ties are in another order than the model's. So those shapes get just the cheaper checks.
 

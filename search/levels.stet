@@ -9,8 +9,10 @@ import ../geometry/skeleton { Rim, Skeleton, max_degree }
 // A shape this small is quicker to scan than to simplify.
 const max_top_size = 16
 
-// A corner that loses more neighbors than this in one level is a tip.
-const max_scanned = 24
+// A corner that loses more neighbors than this in one level is a tip. A search may have to read
+// this many edges in every level, so it has to be small for searches to keep within their limit of
+// steps.
+const max_scanned = 12
 
 // Corners are given by their positions in the whole shape's list.
 pub data Loss { corner: u32, neighbor: u32 }
