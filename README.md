@@ -47,25 +47,23 @@ Coordinates and shifts run from -10⁹ to 10⁹, which lets every face's normal 
 demo/main.stet places a round gem in a grown crystal. Build it with `stet build demo/main.stet -o tmp/demo`, and run `tmp/demo`.
 
 ## Speed
-All of these are on one core of a shared Xeon with AVX-512. Runs differ by up to a factor of two, and AVX2 is about a tenth slower.
+All of these are on one core of a shared EPYC with AVX-512. Runs differ by up to a factor of two.
 
-bench/batch.stet is a planner's batch. Each of 40 crystals has up to 20,000 points, and is asked for 50,000 extreme corners and 50,000 widths. Then 100 gems are each tried in it at 5,000 shifts. That takes 4.5 s in the package, and peaks at 13.5 MB.
+bench/batch.stet is a planner's batch. Each of 40 crystals has up to 20,000 points, and is asked for 50,000 extreme corners and 50,000 widths. Then 100 gems are each tried in it at 5,000 shifts. That takes 2.7 s in the package, and peaks at under 14 MB.
 
 | Building a crystal | `extreme` | `width` | Building a gem | `Room.new` | `check` |
 |-:|-:|-:|-:|-:|-:|
-| 17 ms | 90 ns | 125 ns | 175 µs | 170 µs | 100 ns |
+| 12 ms | 60 ns | 85 ns | 110 µs | 70 µs | 60 ns |
 
 bench/main.stet times a round stone of any size.
 
 | Corners | Building the shape | `extreme` | A scan of the corners | `Room.new` | `check` | A scan of the faces |
 |-:|-:|-:|-:|-:|-:|-:|
-| 100 | 0.3 ms | 100 ns | 410 ns | 16 µs | 56 ns | 690 ns |
-| 10,000 | 24 ms | 120 ns | 42 µs | 0.3 ms | 85 ns | 73 µs |
-| 1,000,000 | 7 s | 530 ns | 4.6 ms | 48 ms | 3.4 µs | 15 ms |
+| 100 | 0.2 ms | 76 ns | 340 ns | 16 µs | 36 ns | 420 ns |
+| 10,000 | 15 ms | 70 ns | 28 µs | 0.14 ms | 68 ns | 43 µs |
+| 1,000,000 | 5 s | 460 ns | 2.8 ms | 62 ms | 2.8 µs | 4.6 ms |
 
 The largest run peaks at 710 MB. Building a shape takes about n log n steps. An awkward one, such as a fine rim under a tiny table, can take several times as long as a round stone of as many points. `extreme` takes about log n steps, or log² n where very many edges meet at a tip. `check` skips groups of faces that the gem is well clear of, so it's slowest when the gem nearly touches most of them. A room takes about 60 bytes for each of the crystal's faces.
-
-These tables date from before the margins were proved and the checks at run time were added. Side by side, building a shape and making a room now take about a tenth longer, and the whole batch about a twentieth. The other calls and the peak memory are the same.
 
 The searches compare rounded numbers, sixteen at a time, with a margin for the rounding. Whatever is within the margin is settled in exact integers, so a tie takes longer but gets the same answer.
 
