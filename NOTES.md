@@ -1,10 +1,12 @@
 # Notes
 
 ## Open questions about the spec
+- Can a crystal have a groove that runs between two of its outer corners? We take the spec's word that it's convex. Its corners alone can't show such a groove, so it's filled in, and a gem that's in it is approved. To refuse it, we'd have to be given the faces too.
 - Does a gem that touches a face stay within it? We say yes. A planner who needs an allowance for the saw gives a gem that's larger by that much.
 - Which face "blocks" a gem that crosses several? We name the first in the crystal's list of faces, which needn't be the one that's crossed farthest.
 - "Widths" is read as the width along a direction that the caller gives, and not the least width over all directions.
 - A placement is read as a shift by whole units. A gem that's turned or scaled is another shape.
+- Is a shift of up to 10⁹ along each axis enough? A gem at one end of the range can't be shifted into a crystal at the other, so we expect gems to be given near the origin.
 
 ## Rules that must always hold
 1. No corner of my shape is farther along a direction than the extreme corner that I'm given, and that corner is one of mine.

@@ -42,6 +42,8 @@ fn main() {
 | `Room.new(crystal, gem)` | Finds the gem's extreme corner toward each face of the crystal. |
 | `room.check(shift)` | Returns `:fits`, or `:blocked` with the `face`, the gem's `corner` and its `overshoot`. Touching a face counts as fitting. |
 
+`Shape.new` only sees points, so it can't tell that a stone has a groove between two of its outer corners. It fills that in, and a gem may then be approved there.
+
 Coordinates and shifts run from -10⁹ to 10⁹, which lets every face's normal fit in 64 bits. A direction is any three Ints that can be negated and aren't all 0. For numbers from outside, use `Point.of(x, y, z)` and `Direction.of(x, y, z)`, which return none for what's out of range.
 
 demo/main.stet places a round gem in a grown crystal. Build it with `stet build demo/main.stet -o tmp/demo`, and run `tmp/demo`.
