@@ -1,12 +1,7 @@
 # Notes
 
 ## Open questions about the spec
-- Can a crystal have a groove that runs between two of its outer corners? We take the spec's word that it's convex. Its corners alone can't show such a groove, so it's filled in, and a gem that's in it is approved. To refuse it, we'd have to be given the faces too.
-- Does a gem that touches a face stay within it? We say yes. A planner who needs an allowance for the saw gives a gem that's larger by that much.
-- Which face "blocks" a gem that crosses several? We name the first in the crystal's list of faces, which needn't be the one that's crossed farthest.
-- "Widths" is read as the width along a direction that the caller gives, and not the least width over all directions.
-- A placement is read as a shift by whole units. A gem that's turned or scaled is another shape.
-- Is a shift of up to 10⁹ along each axis enough? A gem at one end of the range can't be shifted into a crystal at the other, so we expect gems to be given near the origin.
+- Should a gem that could slide be centered? The ticket allows any shift, so we push it as far as it goes toward +x, then +y, then +z. It then has just over the allowance on those sides, and all of the spare stone on the others.
 
 ## Rules that must always hold
 1. No corner of my shape is farther along a direction than the extreme corner that I'm given, and that corner is one of mine.
@@ -17,10 +12,19 @@
 6. Finding an extreme corner takes a few steps, even on a huge shape, or one where thousands of edges meet at a tip.
 7. A dent among the corners that I give is never filled in without my asking.
 8. No shape takes far longer to build than a round stone of as many points.
+9. A placement that's planned, or said to keep an allowance, has no part of the gem nearer to any face than that allowance, or beyond it.
+10. No gem of the same cut and turn that's larger than my plan's would keep the allowance plus one unit, at any shift, even a fractional one. If I'm told "no room", no size would.
+11. At my plan's own shift, one billionth more doesn't keep the allowance.
+12. Gaps and volumes are compared exactly, however large my numbers are, and a tie goes to the first face or gem. Only the decimals that I'm shown are rounded.
+13. The best of several gems gets the plan that it would get alone.
 
 ## Other rules
 - A corner may be given more than once.
-- The order of the given points changes nothing: not the order of `corners` or `faces`, nor which of several tied corners is the extreme one.
+- The order of the given points changes nothing: not the order of `corners` or `faces`, nor which of several tied corners is the extreme one, nor a plan.
 - A gem needs a volume, as a crystal does, so a flat outline is refused.
 - A blocked gem's `corner` is given as it is in the gem, before the shift.
 - A Shape or a Room can be a `const`, and a Room can outlive the shapes that it was made from.
+- A turned gem is another shape.
+- A plan needs a gem that holds the origin, inside it or on its surface. A clearance doesn't.
+- A list with a gem that doesn't hold the origin is refused for that, even if no gem has room.
+- If some size keeps the allowance, but none keeps one unit more, the answer may be a plan or "no room". It's the same each time.
