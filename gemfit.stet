@@ -3,6 +3,7 @@
 
 pub module
 
+import ./geometry/gap
 import ./geometry/space
 import ./geometry/surface
 import ./room
@@ -26,3 +27,11 @@ pub type Face = surface.Face
 pub type Room = room.Room
 pub type Verdict = room.Verdict
 pub type Block = room.Block
+
+pub const full_size = gap.full_size
+pub const max_size = gap.max_size
+
+pub type GemSize = gap.GemSize
+pub type Allowance = gap.Allowance
+pub type Gap = gap.Gap
+pub type Clearance = room.Clearance

@@ -1,8 +1,9 @@
-// Whether a shifted gem fits in a crystal.
+// Whether a shifted gem fits in a crystal, and how much it has to spare.
 //
-// Shifting a gem doesn't change which of its corners is nearest to a face of the crystal. So each
-// face's corner is found once, and a placement is tested without looking at the gem again.
+// Shifting or sizing a gem doesn't change which of its corners is nearest to a face of the crystal.
+// So each face's corner is found once, and a placement is tested without looking at the gem again.
 
+import ./geometry/gap { Allowance, Gap, GemSize }
 import ./geometry/space { Distance, Point }
 import ./search/contacts { Contacts, is_nearest, is_small }
 import ./search/contest { is_farthest }
@@ -20,6 +21,17 @@ pub data Block {
   // How far beyond the face it ends up, which is more than 0.
   overshoot: Distance,
 }
+
+pub data Clearance {
+  // The first of the crystal's `faces` that has the least gap.
+  face: Int,
+  // The gem's extreme corner toward that face, before it's sized or shifted.
+  corner: Point,
+  gap: Gap,
+}
+
+// Whether every face's gap is at least the allowance.
+pub fn Clearance.keeps(self, allowance: Allowance) -> Bool { @gap.keeps(allowance) }
 
 // The room that one gem has to move in one crystal. It has its own copy of the crystal's faces.
 // Sharing them as a Frozen is quicker, but then a caller couldn't make a Shape or a Room a `const`.
@@ -64,6 +76,23 @@ inline fn Room.block_at(self, face: Size, shift: Point) -> Block? {
   scaled = i128(normal.x) * x + i128(normal.y) * y + i128(normal.z) * z - offset
   if scaled <= 0 { return none }
   Block { face, corner, overshoot: Distance { scaled, along: normal } }
+}
+
+// Finds the tightest face, once each of the gem's corners is multiplied by the size and shifted.
+pub fn Room.clearance(self, size: GemSize, shift: Point) -> Clearance {
+  var tightest = @clearance_at(0, size, shift)
+  for face in 1..@planes.size {
+    clearance = @clearance_at(face, size, shift)
+    if clearance.gap.compare(tightest.gap) < 0 { tightest = clearance }
+  }
+
+  tightest
+}
+
+fn Room.clearance_at(self, face: Size, size: GemSize, shift: Point) -> Clearance {
+  Plane { normal, offset } = @planes[face]
+  corner = @contacts.at(face)
+  Clearance { face, corner, gap: Gap.of(normal, offset, corner, size, shift) }
 }
 
 spec fn Room.is_right(self, verdict: Verdict, shift: Point) -> Bool {

@@ -40,6 +40,15 @@ pub fn box(x: Int, y: Int, z: Int) -> List<Point> {
   List.filled_by(8, i => point(x * (i & 1), y * ((i >> 1) & 1), z * (i >> 2)))
 }
 
+pub fn cube(low: Int, high: Int) -> List<Point> {
+  ends = [low, high]
+  box(1, 1, 1).map(p => point(ends[p.x], ends[p.y], ends[p.z]))
+}
+
+pub fn pyramid(side: Int) -> List<Point> {
+  [point(0, 0, 0), point(side, 0, 0), point(0, side, 0), point(0, 0, side)]
+}
+
 // Points near a sphere. If it's large, they're all corners.
 pub fn ball(seed: Int, count: Int, radius: Int) -> List<Point> {
   var rng = random.new(seed)
