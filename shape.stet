@@ -5,7 +5,7 @@ import ./geometry/closure { are_closed, close_up }
 import ./geometry/hull { Hull }
 import ./geometry/rough { Frame }
 import ./geometry/skeleton { Skeleton }
-import ./geometry/space { Direction, Distance, Point }
+import ./geometry/space { Direction, Distance, Point, normal_of }
 import ./geometry/surface { Creases, Face, Outlines, true_corners }
 import ./search/hierarchy { Hierarchy }
 import ./search/levels { Levels }
@@ -140,4 +140,23 @@ pub fn Shape.width(self, direction: Direction) -> Distance {
 
   (front, back) = @hierarchy.extremes(direction)
   Distance { scaled: direction.height(front) - direction.height(back), along: direction }
+}
+
+// Whether the origin is inside the shape or on its surface.
+pub fn Shape.holds_origin(self) -> Bool { @walls.planes.all(plane => plane.offset >= 0) }
+
+// Six times the volume, which is a whole number. Each triangle of a face makes a tetrahedron with
+// the first corner.
+internal fn Shape.six_volumes(self) -> i128 {
+  var total: i128 = 0
+  for face in @faces {
+    corners = face.corners
+    for at in 2..corners.size {
+      normal = normal_of(corners[0], corners[at - 1], corners[at])
+        else panic("no three corners of a face are in line")
+      total += normal.height(corners[0]) - normal.height(@corners[0])
+    }
+  }
+
+  total
 }
