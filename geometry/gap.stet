@@ -11,7 +11,12 @@ pub const max_size = 2 * max_coordinate * full_size
 
 pub type GemSize = Int where 1 <= it <= max_size
 
-pub type Allowance = Int where 0 <= it <= 1_000_000_000
+const max_allowance = 1_000_000_000
+
+pub type Allowance = Int where 0 <= it <= max_allowance
+
+// An allowance, or one unit more.
+pub type Berth = Int where 0 <= it <= max_allowance + 1
 
 // How far within a plane a corner is, which is negative if it's beyond. That's usually irrational,
 // so what's kept is `scaled`, the gap in billionths times the length of the plane's normal.
@@ -25,9 +30,13 @@ pub fn Gap.of(
   size: GemSize,
   shift: Point,
 ) -> Gap {
-  headroom = (offset - normal.height(shift)) * full_size
   reach = Integer.from_i128(normal.height(corner)).mul_int(size)
-  Gap { scaled: Integer.from_i128(headroom).sub(reach), along: normal }
+  Gap { scaled: Integer.from_i128(headroom(normal, offset, shift)).sub(reach), along: normal }
+}
+
+// The `scaled` of the gap to the gem's origin.
+pub fn headroom(normal: Direction, offset: Height, shift: Point) -> i128 {
+  (offset - normal.height(shift)) * full_size
 }
 
 // The gap in the units of the coordinates, rounded.
@@ -45,6 +54,21 @@ pub fn Gap.compare(self, other: Gap) -> Int {
 // Whether the gap is at least the allowance.
 pub fn Gap.keeps(self, allowance: Allowance) -> Bool {
   signed_square(@scaled).compare(squared_scaled(allowance * full_size, @along)) >= 0
+}
+
+// The least `scaled` of a gap that's at least so many units.
+pub fn threshold(units: Berth, along: Direction) -> i128 {
+  square = squared_scaled(units * full_size, along)
+  var root = square.magnitude.sqrt().to_integer()
+  if signed_square(root).compare(square) < 0 { root = root.add_int(1) }
+
+  // Nothing proves big's square root, so this checks it.
+  if signed_square(root).compare(square) < 0
+      or signed_square(root.sub_int(1)).compare(square) >= 0 {
+    panic("a square root is right")
+  }
+
+  root.to_i128() else panic("a threshold takes at most 124 bits")
 }
 
 // Unlike a plain square, this keeps negative numbers in order.

@@ -30,3 +30,13 @@ test "the deepest gap is exact" {
     == Integer.from_int(most).mul_int(-3 * far).mul_int(max_size + 2 * full_size)
   expect (deepest.to_float() / 1e18).to_fixed(6) == "-3.464102"
 }
+
+test "a threshold is where a gap starts to keep an allowance" (units: Allowance, along: Direction) {
+  least = threshold(units, along)
+  expect gap(least, along).keeps(units) and not gap(least - 1, along).keeps(units)
+}
+
+test "the greatest threshold fits" {
+  most = Int.max_value()
+  expect threshold(max_allowance + 1, direction(most, most, most)) < i128(1) << 124
+}
