@@ -1,0 +1,105 @@
+// Finds where a gem can be largest, if its size and its shift may be fractions.
+//
+// That's a linear program in the size and the three parts of the shift, all in billionths, with a
+// constraint for each face. It always has an answer, since the size may be negative. Floats only
+// choose which faces to look at exactly, so they change the way there, and never where it ends.
+
+import arrays
+import big { Integer }
+import ../geometry/gap { Berth, full_size, threshold }
+import ../geometry/space { Point }
+import ./limit { Limit }
+import ./simplex { Constraint, Quad, Vertex }
+
+pub data Peak {
+  // The nearest whole shift. It can only be out of range if the size is negative.
+  shift: Point?,
+  // The faces that stop the gem from growing, and the share that each has in that.
+  faces: [Int; 4],
+  weights: Quad,
+}
+
+// The gem stays `berth` units from each face.
+pub fn Peak.find(limits: [Limit], berth: Berth) -> Peak {
+  vertex = solve(limits, berth)
+  Peak {
+    shift: nearest_shift(vertex),
+    faces: arrays.map(vertex.ids, id => id else panic("a crystal has faces on every side")),
+    weights: vertex.weights(),
+  }
+}
+
+fn nearest_shift(vertex: Vertex) -> Point? {
+  unit = vertex.divisor.mul_int(full_size)
+  [_, x, y, z] = arrays.map(vertex.point, part => part.div_rounded(unit, :half_even)?.to_int())
+  Point.of(try x, try y, try z)
+}
+
+fn solve(limits: [Limit], berth: Berth) -> Vertex {
+  program = Program { limits, berth, estimates: limits.map(limit => Estimate.of(limit)) }
+  var vertex = Vertex.far()
+  while program.most_broken(vertex) is some((face, constraint)) { vertex.step(face, constraint) }
+  vertex
+}
+
+type Program { limits: [Limit], berth: Berth, estimates: List<Estimate> }
+
+// This asks for a hair less than the berth, so that it allows every placement that keeps the berth.
+fn Program.constraint(self, face: Int) -> Constraint {
+  limit = @limits[face]
+  Constraint {
+    factors: [limit.reach(), limit.normal.x, limit.normal.y, limit.normal.z],
+    bound: limit.offset * full_size - (threshold(@berth, limit.normal) - 1),
+  }
+}
+
+// A constraint that the vertex breaks by about the most, or none if it breaks none at all.
+fn Program.most_broken(self, vertex: Vertex) -> (Int, Constraint)? {
+  point = arrays.map(vertex.point, part => quotient(part, vertex.divisor))
+  nearest = @estimates.find_min_by(estimate => estimate.gap(point)) else panic("there are faces")
+  constraint = @constraint(nearest)
+  if vertex.excess(constraint).sign() > 0 { return (nearest, constraint) }
+
+  var worst: (Int, Constraint)? = none, most = 0.0
+  for face, estimate in @estimates {
+    if estimate.gap(point) - estimate.doubt(point) > F64(@berth * full_size) { continue }
+    close = @constraint(face)
+    excess = vertex.excess(close)
+    if excess.sign() <= 0 { continue }
+    depth = quotient(excess, vertex.divisor) / @limits[face].normal.length()
+    if depth >= most { (worst, most) = ((face, close), depth) }
+  }
+
+  worst
+}
+
+// No part of a vertex is over 2^750, and no excess is over 2^850.
+fn quotient(number: Integer, divisor: Integer) -> F64 {
+  number.divide_to_float(divisor) else panic("a vertex is within the range of a float")
+}
+
+// A limit that's been divided by the length of its normal, and rounded.
+data Estimate { factors: [F64; 4], offset: F64 }
+
+fn Estimate.of(limit: Limit) -> Estimate {
+  (normal, scale) = (limit.normal, 1.0 / limit.normal.length())
+  factors = [F64(limit.reach()), F64(normal.x), F64(normal.y), F64(normal.z)]
+  Estimate {
+    factors: arrays.map(factors, factor => factor * scale),
+    offset: F64(limit.offset) * scale * F64(full_size),
+  }
+}
+
+// In billionths.
+fn Estimate.gap(self, point: [F64; 4]) -> F64 {
+  var left = @offset
+  for part in 0..4 { left -= @factors[part] * point[part] }
+  left
+}
+
+// How far off `gap` may be. No term goes through more than 16 roundings, and this allows for 64.
+fn Estimate.doubt(self, point: [F64; 4]) -> F64 {
+  var terms = @offset.abs()
+  for part in 0..4 { terms += (@factors[part] * point[part]).abs() }
+  32.0 * F64.epsilon() * terms
+}
