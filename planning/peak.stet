@@ -6,7 +6,7 @@
 
 import arrays
 import big { Integer }
-import ../geometry/gap { Berth, full_size, threshold }
+import ../geometry/gap { Berth, full_size }
 import ../geometry/space { Point }
 import ./limit { Limit }
 import ./simplex { Constraint, Quad, Vertex }
@@ -44,12 +44,11 @@ fn solve(limits: [Limit], berth: Berth) -> Vertex {
 
 type Program { limits: [Limit], berth: Berth, estimates: List<Estimate> }
 
-// This asks for a hair less than the berth, so that it allows every placement that keeps the berth.
 fn Program.constraint(self, face: Int) -> Constraint {
   limit = @limits[face]
   Constraint {
     factors: [limit.reach(), limit.normal.x, limit.normal.y, limit.normal.z],
-    bound: limit.offset * full_size - (threshold(@berth, limit.normal) - 1),
+    bound: limit.bound(@berth),
   }
 }
 
