@@ -6,6 +6,7 @@ pub module
 import ./geometry/gap
 import ./geometry/space
 import ./geometry/surface
+import ./plan
 import ./room
 import ./shape
 
@@ -35,3 +36,6 @@ pub type GemSize = gap.GemSize
 pub type Allowance = gap.Allowance
 pub type Gap = gap.Gap
 pub type Clearance = room.Clearance
+
+pub type Plan = plan.Plan
+pub type PlanError = plan.PlanError

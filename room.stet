@@ -5,6 +5,7 @@
 
 import ./geometry/gap { Allowance, Gap, GemSize }
 import ./geometry/space { Distance, Point }
+import ./planning/limit { Limit }
 import ./search/contacts { Contacts, is_nearest, is_small }
 import ./search/contest { is_farthest }
 import ./search/sieve { Sieve }
@@ -93,6 +94,13 @@ fn Room.clearance_at(self, face: Size, size: GemSize, shift: Point) -> Clearance
   Plane { normal, offset } = @planes[face]
   corner = @contacts.at(face)
   Clearance { face, corner, gap: Gap.of(normal, offset, corner, size, shift) }
+}
+
+// One for each face. The gem has to hold the origin.
+internal fn Room.limits(self) -> List<Limit> {
+  List.filled_by(@planes.size, face => {
+    Limit { normal: @planes[face].normal, offset: @planes[face].offset, corner: @contacts.at(face) }
+  })
 }
 
 spec fn Room.is_right(self, verdict: Verdict, shift: Point) -> Bool {

@@ -1,0 +1,88 @@
+// The largest gem that a crystal holds with room for the saw, and where it goes.
+//
+// This finds the best fractional placement with one more unit to spare. Rounding its shift moves
+// the gem by at most √3/2, which is less than that unit, so it still keeps the allowance. The gem
+// then grows as far as it can at that shift.
+
+import big { Integer }
+import ./geometry/gap { Allowance, GemSize, full_size, max_size }
+import ./geometry/space { Point }
+import ./planning/ceiling { rules_out }
+import ./planning/limit { Limit }
+import ./planning/peak { Peak }
+import ./room { Clearance, Room }
+import ./shape { Shape }
+
+pub data Plan {
+  size: GemSize,
+  shift: Point,
+  clearance: Clearance,
+  // The sized gem's volume, and its share of the crystal's. Both are rounded.
+  volume: F64,
+  share: F64,
+}
+
+pub type PlanError = no_room | origin_outside
+
+PlanError is Shown {
+  fn text(self) -> Text {
+    match self {
+      :no_room => "no room"
+      :origin_outside => "the gem doesn't hold the origin"
+    }
+  }
+}
+
+// No larger size than the plan's would keep the allowance plus one unit, at any shift.
+pub fn Plan.new(crystal: Shape, gem: Shape, allowance: Allowance) -> Plan fails PlanError {
+  if not gem.holds_origin() { fail :origin_outside }
+  Plan.find(crystal, gem, allowance) else fail :no_room
+}
+
+fn Plan.find(crystal: Shape, gem: Shape, allowance: Allowance) -> Plan? {
+  Placement { size, shift, clearance } = try place_largest(Room.new(crystal, gem), allowance)
+  volume = exact_volume(gem.six_volumes(), size)
+  Plan {
+    size,
+    shift,
+    clearance,
+    volume: ratio(volume, exact_volume(6, full_size)),
+    share: ratio(volume, exact_volume(crystal.six_volumes(), full_size)),
+  }
+}
+
+data Placement { size: GemSize, shift: Point, clearance: Clearance }
+
+fn place_largest(room: Room, allowance: Allowance) -> Placement? {
+  limits = room.limits()
+  peak = Peak.find(limits, allowance + 1)
+  placement = grow(room, limits, peak, allowance)
+  too_large = if placement is some(found) { found.size + 1 } else { 1 }
+  if not rules_out(peak, limits, allowance + 1, too_large) { panic("no larger gem fits") }
+  placement
+}
+
+// The largest size at the peak's shift. One of the peak's own faces usually decides it. If another
+// is too near, the size drops to what the tightest face allows, which is Newton's method.
+fn grow(room: Room, limits: [Limit], peak: Peak, allowance: Allowance) -> Placement? {
+  shift = try peak.shift
+  var size: GemSize = max_size
+  for face in peak.faces {
+    size = min(size, try limits[face].largest_size(shift, allowance))
+  }
+
+  loop {
+    clearance = room.clearance(size, shift)
+    if clearance.keeps(allowance) { return Placement { size, shift, clearance } }
+    size = try limits[clearance.face].largest_size(shift, allowance)
+  }
+}
+
+// In sixths of a cubic billionth.
+fn exact_volume(six_volumes: i128, size: GemSize) -> Integer {
+  Integer.from_i128(six_volumes).mul_int(size).mul_int(size).mul_int(size)
+}
+
+fn ratio(volume: Integer, whole: Integer) -> F64 {
+  volume.divide_to_float(whole) else panic("a shape has a volume")
+}
