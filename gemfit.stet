@@ -3,6 +3,7 @@
 
 pub module
 
+import ./choice
 import ./geometry/gap
 import ./geometry/space
 import ./geometry/surface
@@ -39,3 +40,5 @@ pub type Clearance = room.Clearance
 
 pub type Plan = plan.Plan
 pub type PlanError = plan.PlanError
+pub type Choice = choice.Choice
+pub type ChoiceError = choice.ChoiceError

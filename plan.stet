@@ -39,7 +39,8 @@ pub fn Plan.new(crystal: Shape, gem: Shape, allowance: Allowance) -> Plan fails 
   Plan.find(crystal, gem, allowance) else fail :no_room
 }
 
-fn Plan.find(crystal: Shape, gem: Shape, allowance: Allowance) -> Plan? {
+// The gem has to hold the origin. Returns none if there's no room.
+internal fn Plan.find(crystal: Shape, gem: Shape, allowance: Allowance) -> Plan? {
   Placement { size, shift, clearance } = try place_largest(Room.new(crystal, gem), allowance)
   volume = exact_volume(gem.six_volumes(), size)
   Plan {
@@ -79,7 +80,7 @@ fn grow(room: Room, limits: [Limit], peak: Peak, allowance: Allowance) -> Placem
 }
 
 // In sixths of a cubic billionth.
-fn exact_volume(six_volumes: i128, size: GemSize) -> Integer {
+internal fn exact_volume(six_volumes: i128, size: GemSize) -> Integer {
   Integer.from_i128(six_volumes).mul_int(size).mul_int(size).mul_int(size)
 }
 
