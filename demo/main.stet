@@ -1,10 +1,12 @@
-// Tries thousands of placements of ever smaller round gems in a grown crystal, until one fits.
-// Lengths are in micrometers.
+// Plans the largest round gem in a grown crystal, with and without room for the saw. Lengths are in
+// micrometers.
 
-import gemfit { Direction, Point, Room, Shape }
+import gemfit { Allowance, Direction, Plan, Point, Shape, full_size }
 import math { tau }
 
 data OutOfRange {}
+
+const full_diameter = 8000
 
 fn point(x: Int, y: Int, z: Int) -> Point { Point.of(x, y, z) else fail OutOfRange {} }
 
@@ -38,16 +40,17 @@ fn ring(count: Int, radius: Int, z: Int) -> List<Point> {
 
 fn rounded(x: F64) -> Int { x.round().to_int() else fail OutOfRange {} }
 
-fn find_placement(room: Room) -> Point? {
-  for z in 0..=1000 by 50 {
-    for y in -500..=500 by 50 {
-      for x in -500..=500 by 50 {
-        if room.check(point(x, y, z)) is :fits { return point(x, y, z) }
-      }
-    }
-  }
-
-  none
+fn show_plan(crystal: Shape, gem: Shape, allowance: Allowance) {
+  Plan { size, shift, clearance, share, .. } = Plan.new(crystal, gem, allowance)
+  Direction { x, y, z } = crystal.faces[clearance.face].normal
+  Console.print(
+    "With {allowance} for the saw, a gem of {full_diameter * size / full_size} fits "
+      + "with its tip at ({shift.x}, {shift.y}, {shift.z})."
+  )
+  Console.print(
+    "  It's {(100.0 * share).to_fixed(1)}% of the crystal, "
+      + "and {clearance.gap.to_float().to_fixed(1)} from the face toward ({x}, {y}, {z})."
+  )
 }
 
 fn main() {
@@ -57,20 +60,8 @@ fn main() {
     "The crystal is {crystal.width(diagonal).to_float().to_fixed(0)} wide on its diagonal."
   )
 
-  for diameter in [8200, 8000, 7800] {
-    gem = round_gem(diameter)
-    room = Room.new(crystal, gem)
-    if find_placement(room) is some(shift) {
-      Console.print("A gem of {diameter} fits with its tip at ({shift.x}, {shift.y}, {shift.z}).")
-      Console.print("Its levels have {gem.level_sizes} corners.")
-      return
-    }
-
-    if room.check(point(0, 0, 0)) is :blocked(block) {
-      Direction { x, y, z } = crystal.faces[block.face].normal
-      Console.print(
-        "A gem of {diameter} wasn't placed. At the origin it's {block.overshoot.to_float().to_fixed(0)} beyond the face toward ({x}, {y}, {z})."
-      )
-    }
-  }
+  gem = round_gem(full_diameter)
+  Console.print("The gem's levels have {gem.level_sizes} corners.")
+  show_plan(crystal, gem, 0)
+  show_plan(crystal, gem, 50)
 }
