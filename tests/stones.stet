@@ -67,6 +67,10 @@ pub fn cut_gem(edit rng: Rng, radius: F64) -> List<Point> {
     else => step_cut(count / 8, between(edit rng, 0.55, 0.75))
   }
 
+  turned(edit rng, corners, radius)
+}
+
+pub fn turned(edit rng: Rng, corners: [Vector], radius: F64) -> List<Point> {
   up = on_sphere(edit rng)
   east = unit(cross(up, on_sphere(edit rng)))
   north = cross(up, east)
@@ -75,7 +79,7 @@ pub fn cut_gem(edit rng: Rng, radius: F64) -> List<Point> {
   })
 }
 
-fn brilliant(count: Int, breadth: F64) -> List<Vector> {
+pub fn brilliant(count: Int, breadth: F64) -> List<Vector> {
   girdle = (count - 25) / 2
   var corners: List<Vector> = [Vector { x: 0.0, y: 0.0, z: -0.7 }]
   for (sides, turn, radius, z) in [
