@@ -1,9 +1,16 @@
 // What's claimed of the package, from the points that are given to the answers. This file is only
 // here for its claims.
 
+part proofs/proved
+
+import ./geometry/gap {
+  Allowance, GemSize, greater_is_at_least, is_at_least, is_less, less_is_transitive,
+  more_is_not_less,
+}
 import ./geometry/space { Direction, Point }
 import ./geometry/surface { Face }
-import ./room { Room, Verdict }
+import ./room { Clearance, Room, Verdict }
+import ./search/contacts { is_nearest }
 import ./shape { Shape, ShapeError }
 
 // How far beyond a face a shifted corner is, times the length of the face's normal.
@@ -130,4 +137,86 @@ spec fn holds(face: Face, points: [Point], shift: Point) -> Bool {
 
 spec fn is_farthest(corner: Point, face: Face, corners: [Point]) -> Bool {
   every other in corners { face.normal.height(other) <= face.normal.height(corner) }
+}
+
+const billion = 1_000_000_000
+
+// How far within a face a sized and shifted corner is, in billionths, times the length of the
+// face's normal.
+spec fn inside(face: Face, corner: Point, size: Int, shift: Point) -> Int {
+  normal = face.normal
+  face.offset * billion
+    - normal.x * (corner.x * size + shift.x * billion)
+    - normal.y * (corner.y * size + shift.y * billion)
+    - normal.z * (corner.z * size + shift.z * billion)
+}
+
+// Every corner is at least the allowance within every face.
+spec fn keeps(crystal: Shape, gem: Shape, size: Int, shift: Point, allowance: Int) -> Bool {
+  every face in crystal.faces {
+    every corner in gem.corners {
+      is_at_least(inside(face, corner, size, shift), face.normal, allowance * billion)
+    }
+  }
+}
+
+// Past 256 corners, it's only tested that a gem's extreme corners are the farthest.
+spec fn is_trusted(gem: Shape, crystal: Shape) -> Bool {
+  gem.corners.size <= 256
+    or every face in crystal.faces { is_farthest(gem.extreme(face.normal), face, gem.corners) }
+}
+
+// The corner is the gem's own, and the gap is exactly that from it to the face.
+spec fn is_real(clearance: Clearance, crystal: Shape, gem: Shape, size: Int, shift: Point) -> Bool {
+  0 <= clearance.face < crystal.faces.size
+    and gem.corners.has(clearance.corner)
+    and clearance.gap.along == crystal.faces[clearance.face].normal
+    and clearance.gap.scaled.value()
+      == inside(crystal.faces[clearance.face], clearance.corner, size, shift)
+}
+
+// No corner has less of a gap to any face, and each has more to every face before this one.
+spec fn is_least(
+  clearance: Clearance,
+  crystal: Shape,
+  gem: Shape,
+  size: Int,
+  shift: Point,
+) -> Bool {
+  (least, along) = (clearance.gap.scaled.value(), clearance.gap.along)
+  every at, face in crystal.faces {
+    every corner in gem.corners {
+      other = inside(face, corner, size, shift)
+      not is_less(other, face.normal, least, along)
+        and (at >= clearance.face or is_less(least, along, other, face.normal))
+    }
+  }
+}
+
+pub fn measure(
+  crystal: Shape,
+  gem: Shape,
+  size: GemSize,
+  shift: Point,
+  allowance: Allowance,
+) -> (Clearance, Bool, Verdict) {
+  spec found = result.0
+  spec is_kept = result.1
+  spec verdict = result.2
+
+  claim is_real(found, crystal, gem, size, shift)
+  claim if is_trusted(gem, crystal) { is_least(found, crystal, gem, size, shift) }
+
+  // A placement is said to keep an allowance just if all of the gem does.
+  claim if keeps(crystal, gem, size, shift, allowance) { is_kept }
+  claim if is_kept and is_trusted(gem, crystal) { keeps(crystal, gem, size, shift, allowance) }
+
+  // At full size, the gap is negative just when the quick check refuses.
+  claim if size == billion { (found.gap.scaled.value() < 0) == (verdict is :blocked(_)) }
+
+  fitted = Room.new(crystal, gem)
+  clearance = fitted.clearance(size, shift)
+  proof tightest_is_right(clearance, fitted, crystal, gem, size, shift, allowance)
+  proof negative_if_crossed(clearance, fitted, size, shift)
+  (clearance, clearance.keeps(allowance), fitted.check(shift))
 }

@@ -3,7 +3,7 @@
 // Shifting or sizing a gem doesn't change which of its corners is nearest to a face of the crystal.
 // So each face's corner is found once, and a placement is tested without looking at the gem again.
 
-import ./geometry/gap { Allowance, Gap, GemSize }
+import ./geometry/gap { Allowance, Gap, GemSize, is_less, scaled_gap }
 import ./geometry/space { Distance, Point }
 import ./planning/limit { Limit }
 import ./search/contacts { Contacts, is_nearest, is_small }
@@ -36,7 +36,11 @@ pub fn Clearance.keeps(self, allowance: Allowance) -> Bool { @gap.keeps(allowanc
 
 // The room that one gem has to move in one crystal. It has its own copy of the crystal's faces.
 // Sharing them as a Frozen is quicker, but then a caller couldn't make a Shape or a Room a `const`.
-pub type Room { planes: List<Plane>, contacts: Contacts, sieve: Sieve }
+pub type Room {
+  internal readonly planes: List<Plane>,
+  internal readonly contacts: Contacts,
+  sieve: Sieve,
+}
   claim every face in 0..@planes.size { @contacts.has(face) }
   claim @sieve.misses_nothing(@planes, @contacts)
 
@@ -81,16 +85,34 @@ inline fn Room.block_at(self, face: Size, shift: Point) -> Block? {
 
 // Finds the tightest face, once each of the gem's corners is multiplied by the size and shifted.
 pub fn Room.clearance(self, size: GemSize, shift: Point) -> Clearance {
+  claim @is_tightest(result, @planes.size, size, shift)
+
   var tightest = @clearance_at(0, size, shift)
   for face in 1..@planes.size {
+    invariant @is_tightest(tightest, face, size, shift)
+
     clearance = @clearance_at(face, size, shift)
-    if clearance.gap.compare(tightest.gap) < 0 { tightest = clearance }
+    if clearance.gap.compare(tightest.gap) >= 0 { continue }
+    prove every other in 0..face { @is_tighter(face, other, size, shift) } by {
+      gap.less_is_transitive(
+        @gap_at(face, size, shift),
+        @planes[face].normal,
+        @gap_at(tightest.face, size, shift),
+        @planes[tightest.face].normal,
+        @gap_at(other, size, shift),
+        @planes[other].normal,
+      )
+    }
+
+    tightest = clearance
   }
 
   tightest
 }
 
 fn Room.clearance_at(self, face: Size, size: GemSize, shift: Point) -> Clearance {
+  claim result.face == face and @measures(result, size, shift)
+
   Plane { normal, offset } = @planes[face]
   corner = @contacts.at(face)
   Clearance { face, corner, gap: Gap.of(normal, offset, corner, size, shift) }
@@ -124,4 +146,39 @@ spec fn Room.explains(self, block: Block, shift: Point) -> Bool {
     and block.overshoot.along == @planes[block.face].normal
     and block.overshoot.scaled == @planes[block.face].beyond(block.corner, shift)
     and block.overshoot.scaled > 0
+}
+
+// The `scaled` of a face's gap.
+internal spec fn Room.gap_at(self, face: Int, size: Int, shift: Point) -> Int {
+  require 0 <= face < @planes.size
+
+  scaled_gap(@planes[face].normal, @planes[face].offset, @contacts.corner_for(face), size, shift)
+}
+
+spec fn Room.is_tighter(self, a: Int, b: Int, size: Int, shift: Point) -> Bool {
+  require 0 <= a < @planes.size, 0 <= b < @planes.size
+
+  is_less(@gap_at(a, size, shift), @planes[a].normal, @gap_at(b, size, shift), @planes[b].normal)
+}
+
+// Whether the clearance has the right corner and gap for its face.
+spec fn Room.measures(self, clearance: Clearance, size: Int, shift: Point) -> Bool {
+  0 <= clearance.face < @planes.size
+    and clearance.corner == @contacts.corner_for(clearance.face)
+    and clearance.gap.along == @planes[clearance.face].normal
+    and clearance.gap.scaled.value() == @gap_at(clearance.face, size, shift)
+}
+
+// Whether its face is the first with the least gap, among the first so many.
+internal spec fn Room.is_tightest(
+  self,
+  clearance: Clearance,
+  count: Int,
+  size: Int,
+  shift: Point,
+) -> Bool {
+  @measures(clearance, size, shift)
+    and clearance.face < count <= @planes.size
+    and every face in 0..count { not @is_tighter(face, clearance.face, size, shift) }
+    and every face in 0..clearance.face { @is_tighter(clearance.face, face, size, shift) }
 }

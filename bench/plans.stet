@@ -21,6 +21,9 @@ fn main() {
   room = Room.new(crystal, gems[gem])
   start = Clock.monotonic()
   var kept = 0
-  for more in 0..100 { kept += Int(room.clearance(plan.size + more, plan.shift).keeps(allowance)) }
+  for more in 0..100 {
+    kept += Int(room.clearance(plan.size + more, plan.shift).keeps(allowance))
+  }
+
   Console.print("a clearance: {(Clock.monotonic() - start) / 100}, {kept} of 100 kept")
 }

@@ -1,5 +1,7 @@
 // The gap between a plane and a corner of a sized gem, in exact arithmetic.
 
+part proofs/gap
+
 import big { Integer }
 import ./space { Direction, Height, Point, max_coordinate }
 
@@ -30,6 +32,9 @@ pub fn Gap.of(
   size: GemSize,
   shift: Point,
 ) -> Gap {
+  claim result.along == normal
+  claim result.scaled.value() == scaled_gap(normal, offset, corner, size, shift)
+
   reach = Integer.from_i128(normal.height(corner)).mul_int(size)
   Gap { scaled: Integer.from_i128(headroom(normal, offset, shift)).sub(reach), along: normal }
 }
@@ -47,12 +52,17 @@ pub fn Gap.to_float(self) -> F64 {
 
 // Returns -1, 0 or 1, as this gap is less than, equal to or greater than the other.
 pub fn Gap.compare(self, other: Gap) -> Int {
+  claim (result < 0) == is_less(@scaled.value(), @along, other.scaled.value(), other.along)
+  claim (result > 0) == is_less(other.scaled.value(), other.along, @scaled.value(), @along)
+
   own = signed_square(@scaled).mul(squared_length(other.along))
   own.compare(signed_square(other.scaled).mul(squared_length(@along)))
 }
 
 // Whether the gap is at least the allowance.
 pub fn Gap.keeps(self, allowance: Allowance) -> Bool {
+  claim result == is_at_least(@scaled.value(), @along, allowance * full_size)
+
   signed_square(@scaled).compare(squared_scaled(allowance * full_size, @along)) >= 0
 }
 
@@ -72,14 +82,49 @@ pub fn threshold(units: Berth, along: Direction) -> i128 {
 }
 
 // Unlike a plain square, this keeps negative numbers in order.
-fn signed_square(number: Integer) -> Integer { number.mul(number.abs()) }
+fn signed_square(number: Integer) -> Integer {
+  claim result.value() == number.value() * number.value().abs()
+
+  number.mul(number.abs())
+}
 
 // The square of the `scaled` of a gap of so many billionths.
 fn squared_scaled(billionths: Int, along: Direction) -> Integer {
+  claim result.value() == norm(along) * billionths * billionths and result.value() >= 0
+
   squared_length(along).mul_int(billionths).mul_int(billionths)
 }
 
 fn squared_length(along: Direction) -> Integer {
+  claim result.value() == norm(along)
+
   Direction { x, y, z } = along
   Integer.from_i128(i128(x) * x + i128(y) * y).add(Integer.from_i128(i128(z) * z))
+}
+
+pub spec fn scaled_gap(
+  normal: Direction,
+  offset: Int,
+  corner: Point,
+  size: Int,
+  shift: Point,
+) -> Int {
+  (offset - normal.height(shift)) * full_size - normal.height(corner) * size
+}
+
+// The square of the direction's length.
+pub spec fn norm(along: Direction) -> Int {
+  claim result > 0
+
+  along.x * along.x + along.y * along.y + along.z * along.z
+}
+
+// Whether `scaled`, divided by the direction's length, is at least `least`, which isn't negative.
+pub spec fn is_at_least(scaled: Int, along: Direction, least: Int) -> Bool {
+  scaled >= 0 and scaled * scaled >= norm(along) * least * least
+}
+
+// Whether a is less than b, once each is divided by its direction's length.
+pub spec fn is_less(a: Int, a_along: Direction, b: Int, b_along: Direction) -> Bool {
+  a * a.abs() * norm(b_along) < b * b.abs() * norm(a_along)
 }

@@ -1,0 +1,45 @@
+// Gaps are compared by their squares. These show that they're still ordered as numbers are.
+
+part of gap
+
+// If a < b and b <= c, then a < c.
+pub proof fn less_is_transitive(a: Int, p: Direction, b: Int, q: Direction, c: Int, r: Direction) {
+  claim if is_less(a, p, b, q) and not is_less(c, r, b, q) { is_less(a, p, c, r) }
+
+  fractions_in_order(a * a.abs(), norm(p), b * b.abs(), norm(q), c * c.abs(), norm(r))
+}
+
+// If a <= b, then b is at least anything that a is.
+pub proof fn greater_is_at_least(a: Int, p: Direction, b: Int, q: Direction, least: Int) {
+  claim if is_at_least(a, p, least) and not is_less(b, q, a, p) { is_at_least(b, q, least) }
+
+  fractions_in_order(b * b.abs(), norm(q), least * least, 1, a * a.abs(), norm(p))
+  at_least_by_square(a, p, least)
+  at_least_by_square(b, q, least)
+}
+
+pub proof fn more_is_not_less(a: Int, b: Int, along: Direction) {
+  claim if a <= b { not is_less(b, along, a, along) }
+
+  product_grows(a, a, b, b)
+  product_grows(-b, -b, -a, -a)
+  if a <= b { mul_monotonic(a * a.abs(), b * b.abs(), norm(along)) }
+}
+
+proof fn at_least_by_square(scaled: Int, along: Direction, least: Int) {
+  claim is_at_least(scaled, along, least) == (scaled * scaled.abs() >= norm(along) * least * least)
+
+  mul_nonnegative(norm(along), least * least)
+}
+
+// If a/p < b/q and b/q <= c/r, then a/p < c/r.
+proof fn fractions_in_order(a: Int, p: Int, b: Int, q: Int, c: Int, r: Int) {
+  require p > 0, q > 0, r > 0
+  claim if a * q < b * p and b * r <= c * q { a * r < c * p }
+
+  if a * q < b * p and b * r <= c * q and a * r >= c * p {
+    mul_monotonic(a * q + 1, b * p, r)
+    mul_monotonic(b * r, c * q, p)
+    mul_monotonic(c * p, a * r, q)
+  }
+}

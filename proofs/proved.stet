@@ -1,0 +1,107 @@
+// These lemmas go from the one corner that a room keeps for each face to all of the gem's corners.
+
+part of proved
+
+spec fn is_room_for(fitted: Room, crystal: Shape, gem: Shape) -> Bool {
+  fitted.planes == crystal.walls.planes and every at, face in crystal.faces {
+    corner = fitted.contacts.corner_for(at)
+    gem.corners.has(corner)
+      and (not is_trusted(gem, crystal) or is_farthest(corner, face, gem.corners))
+  }
+}
+
+proof fn tightest_is_right(
+  found: Clearance,
+  fitted: Room,
+  crystal: Shape,
+  gem: Shape,
+  size: Int,
+  shift: Point,
+  allowance: Int,
+) {
+  spec least = found.gap.scaled.value()
+  spec is_kept = is_at_least(least, found.gap.along, allowance * billion)
+
+  require size >= 0, is_room_for(fitted, crystal, gem)
+  require fitted.is_tightest(found, fitted.planes.size, size, shift)
+
+  claim is_real(found, crystal, gem, size, shift)
+  claim if is_trusted(gem, crystal) { is_least(found, crystal, gem, size, shift) }
+  claim if is_kept and is_trusted(gem, crystal) { keeps(crystal, gem, size, shift, allowance) }
+
+  along = found.gap.along
+  if is_trusted(gem, crystal) {
+    prove every at, face in crystal.faces {
+      every corner in gem.corners {
+        other = inside(face, corner, size, shift)
+        not is_less(other, face.normal, least, along)
+          and (at >= found.face or is_less(least, along, other, face.normal))
+          and (not is_kept or is_at_least(other, face.normal, allowance * billion))
+      }
+    } by {
+      prove not is_less(fitted.gap_at(at, size, shift), face.normal, least, along)
+      prove at >= found.face or is_less(least, along, fitted.gap_at(at, size, shift), face.normal)
+      farthest_is_nearest(face, fitted.contacts.corner_for(at), corner, size, shift)
+      more_is_not_less(
+        fitted.gap_at(at, size, shift),
+        inside(face, corner, size, shift),
+        face.normal,
+      )
+      less_is_transitive(
+        inside(face, corner, size, shift),
+        face.normal,
+        least,
+        along,
+        fitted.gap_at(at, size, shift),
+        face.normal,
+      )
+      less_is_transitive(
+        least,
+        along,
+        fitted.gap_at(at, size, shift),
+        face.normal,
+        inside(face, corner, size, shift),
+        face.normal,
+      )
+      greater_is_at_least(
+        least,
+        along,
+        inside(face, corner, size, shift),
+        face.normal,
+        allowance * billion,
+      )
+    }
+  }
+}
+
+proof fn farthest_is_nearest(face: Face, farthest: Point, other: Point, size: Int, shift: Point) {
+  require size >= 0, face.normal.height(other) <= face.normal.height(farthest)
+  claim gap.scaled_gap(face.normal, face.offset, farthest, size, shift)
+    <= inside(face, other, size, shift)
+
+  mul_monotonic(face.normal.height(other), face.normal.height(farthest), size)
+}
+
+proof fn negative_if_crossed(found: Clearance, fitted: Room, size: Int, shift: Point) {
+  spec least = found.gap.scaled.value()
+
+  require fitted.is_tightest(found, fitted.planes.size, size, shift)
+
+  claim if size == billion and least < 0 {
+    fitted.planes[found.face].beyond(found.corner, shift) > 0
+  }
+
+  claim if size == billion and least >= 0 {
+    every at, plane in fitted.planes { plane.beyond(fitted.contacts.corner_for(at), shift) <= 0 }
+  }
+
+  if size == billion and least >= 0 {
+    prove every at, plane in fitted.planes {
+      plane.beyond(fitted.contacts.corner_for(at), shift) <= 0
+    } by {
+      prove not is_less(fitted.gap_at(at, size, shift), plane.normal, least, found.gap.along)
+      greater_is_at_least(least, found.gap.along, fitted.gap_at(at, size, shift), plane.normal, 0)
+      prove fitted.gap_at(at, billion, shift) >= 0
+    }
+  }
+}
