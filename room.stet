@@ -120,6 +120,8 @@ fn Room.clearance_at(self, face: Size, size: GemSize, shift: Point) -> Clearance
 
 // One for each face. The gem has to hold the origin.
 internal fn Room.limits(self) -> List<Limit> {
+  claim @has_limits(result)
+
   List.filled_by(@planes.size, face => {
     Limit { normal: @planes[face].normal, offset: @planes[face].offset, corner: @contacts.at(face) }
   })
@@ -181,4 +183,12 @@ internal spec fn Room.is_tightest(
     and clearance.face < count <= @planes.size
     and every face in 0..count { not @is_tighter(face, clearance.face, size, shift) }
     and every face in 0..clearance.face { @is_tighter(clearance.face, face, size, shift) }
+}
+
+internal spec fn Room.has_limits(self, limits: [Limit]) -> Bool {
+  limits.size == @planes.size and every face, limit in limits {
+    limit.normal == @planes[face].normal
+      and limit.offset == @planes[face].offset
+      and limit.corner == @contacts.corner_for(face)
+  }
 }

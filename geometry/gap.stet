@@ -68,6 +68,9 @@ pub fn Gap.keeps(self, allowance: Allowance) -> Bool {
 
 // The least `scaled` of a gap that's at least so many units.
 pub fn threshold(units: Berth, along: Direction) -> i128 {
+  claim is_at_least(result, along, units * full_size)
+  claim not is_at_least(result - 1, along, units * full_size)
+
   square = squared_scaled(units * full_size, along)
   var root = square.magnitude.sqrt().to_integer()
   if signed_square(root).compare(square) < 0 { root = root.add_int(1) }

@@ -5,38 +5,94 @@
 
 import big { Integer }
 import ../geometry/gap { Berth }
-import ./limit { Limit }
+import ./limit { Limit, Rival, is_too_large }
 import ./peak { Peak }
 
 // Whether the peak shows that neither this size nor a larger one keeps the berth, at any shift.
 pub fn rules_out(peak: Peak, limits: [Limit], berth: Berth, size: Int) -> Bool {
+  claim if result { is_too_large(size, limits, berth) }
+
   var blend = Blend.zero()
   for slot, weight in peak.weights {
+    invariant every rival: Rival {
+      if every limit in limits { limit.allows(rival, berth) } { blend.allows(rival) }
+    }
+
     if weight.negative { return false }
     blend = blend.plus(limits[peak.faces[slot]], berth, weight)
   }
 
-  blend.x.is_zero()
-    and blend.y.is_zero()
-    and blend.z.is_zero()
-    and blend.reach.sign() > 0
-    and blend.reach.mul_int(size).compare(blend.bound) > 0
+  blend.rules_out(size)
 }
 
 // A sum of limits, each times a weight.
 data Blend { reach: Integer, x: Integer, y: Integer, z: Integer, bound: Integer }
 
 fn Blend.zero() -> Blend {
+  claim every rival: Rival { result.allows(rival) }
+
   zero = Integer.from_int(0)
   Blend { reach: zero, x: zero, y: zero, z: zero, bound: zero }
 }
 
 fn Blend.plus(self, limit: Limit, berth: Berth, weight: Integer) -> Blend {
-  Blend {
+  require not weight.negative
+  claim every rival: Rival {
+    if @allows(rival) and limit.allows(rival, berth) { result.allows(rival) }
+  }
+
+  bound = limit.bound(berth)
+  sum = Blend {
     reach: @reach.add(weight.mul(Integer.from_i128(limit.reach()))),
     x: @x.add(weight.mul_int(limit.normal.x)),
     y: @y.add(weight.mul_int(limit.normal.y)),
     z: @z.add(weight.mul_int(limit.normal.z)),
-    bound: @bound.add(weight.mul(Integer.from_i128(limit.bound(berth)))),
+    bound: @bound.add(weight.mul(Integer.from_i128(bound))),
   }
+
+  prove every rival: Rival {
+    if @allows(rival) and limit.allows(rival, berth) { sum.allows(rival) }
+  } by {
+    sum_allows(rival, self, limit, bound, weight.value(), sum)
+  }
+
+  sum
+}
+
+fn Blend.rules_out(self, size: Int) -> Bool {
+  claim if result {
+    every rival: Rival {
+      if rival.parts > 0 and @allows(rival) { rival.size < size }
+    }
+  }
+
+  @x.is_zero()
+    and @y.is_zero()
+    and @z.is_zero()
+    and @reach.sign() > 0
+    and @reach.mul_int(size).compare(@bound) > 0
+}
+
+spec fn Blend.height(self, rival: Rival) -> Int {
+  rival.height(@reach.value(), @x.value(), @y.value(), @z.value())
+}
+
+spec fn Blend.allows(self, rival: Rival) -> Bool { @height(rival) <= rival.parts * @bound.value() }
+
+proof fn sum_allows(rival: Rival, blend: Blend, limit: Limit, bound: Int, weight: Int, sum: Blend) {
+  spec height = rival.height(limit.reach(), limit.normal.x, limit.normal.y, limit.normal.z)
+
+  require sum.reach.value() == blend.reach.value() + weight * limit.reach()
+  require sum.x.value() == blend.x.value() + weight * limit.normal.x
+  require sum.y.value() == blend.y.value() + weight * limit.normal.y
+  require sum.z.value() == blend.z.value() + weight * limit.normal.z
+  require sum.bound.value() == blend.bound.value() + weight * bound
+  require weight >= 0, blend.allows(rival), height <= rival.parts * bound
+
+  claim sum.allows(rival)
+
+  mul_monotonic(height, rival.parts * bound, weight)
+  prove sum.height(rival) == blend.height(rival) + height * weight
+  prove rival.parts * sum.bound.value()
+    == rival.parts * blend.bound.value() + rival.parts * bound * weight
 }

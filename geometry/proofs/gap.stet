@@ -26,6 +26,21 @@ pub proof fn more_is_not_less(a: Int, b: Int, along: Direction) {
   if a <= b { mul_monotonic(a * a.abs(), b * b.abs(), norm(along)) }
 }
 
+// If `short` isn't enough, and `scaled / parts` is, then that's the greater.
+pub proof fn enough_is_greater(short: Int, scaled: Int, parts: Int, along: Direction, least: Int) {
+  claim if parts > 0
+      and not is_at_least(short, along, least)
+      and is_at_least(scaled, along, parts * least) {
+    scaled > parts * short
+  }
+
+  if parts > 0 and not is_at_least(short, along, least) and 0 <= scaled <= parts * short {
+    prove short >= 0
+    product_grows(scaled, scaled, parts * short, parts * short)
+    mul_monotonic(short * short + 1, norm(along) * least * least, parts * parts)
+  }
+}
+
 proof fn at_least_by_square(scaled: Int, along: Direction, least: Int) {
   claim is_at_least(scaled, along, least) == (scaled * scaled.abs() >= norm(along) * least * least)
 
