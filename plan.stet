@@ -5,10 +5,10 @@
 // then grows as far as it can at that shift.
 
 import big { Integer }
-import ./geometry/gap { Allowance, GemSize, full_size, max_size }
+import ./geometry/gap { Allowance, GemSize, full_size, is_at_least, max_size }
 import ./geometry/space { Point }
 import ./planning/ceiling { rules_out }
-import ./planning/limit { Limit }
+import ./planning/limit { Limit, Rival }
 import ./planning/peak { Peak }
 import ./room { Clearance, Room }
 import ./shape { Shape }
@@ -35,12 +35,22 @@ PlanError is Shown {
 
 // No larger size than the plan's would keep the allowance plus one unit, at any shift.
 pub fn Plan.new(crystal: Shape, gem: Shape, allowance: Allowance) -> Plan fails PlanError {
+  claim (fails :origin_outside) == not gem.holds_origin()
+  claim if succeeds { identical(Plan.find(crystal, gem, allowance), some(result)) }
+  claim if fails :no_room { Plan.find(crystal, gem, allowance) is none }
+
   if not gem.holds_origin() { fail :origin_outside }
   Plan.find(crystal, gem, allowance) else fail :no_room
 }
 
 // The gem has to hold the origin. Returns none if there's no room.
 internal fn Plan.find(crystal: Shape, gem: Shape, allowance: Allowance) -> Plan? {
+  claim if result is some(plan) {
+    is_snug(plan.size, plan.shift, plan.clearance, Room.new(crystal, gem), allowance)
+  }
+
+  claim is_unbeaten(result?.size else 0, Room.new(crystal, gem), allowance + 1)
+
   Placement { size, shift, clearance } = try place_largest(Room.new(crystal, gem), allowance)
   volume = exact_volume(gem.six_volumes(), size)
   Plan {
@@ -55,6 +65,12 @@ internal fn Plan.find(crystal: Shape, gem: Shape, allowance: Allowance) -> Plan?
 data Placement { size: GemSize, shift: Point, clearance: Clearance }
 
 fn place_largest(room: Room, allowance: Allowance) -> Placement? {
+  claim if result is some(found) {
+    is_snug(found.size, found.shift, found.clearance, room, allowance)
+  }
+
+  claim is_unbeaten(result?.size else 0, room, allowance + 1)
+
   limits = room.limits()
   peak = Peak.find(limits, allowance + 1)
   placement = grow(room, limits, peak, allowance)
@@ -66,13 +82,22 @@ fn place_largest(room: Room, allowance: Allowance) -> Placement? {
 // The largest size at the peak's shift. One of the peak's own faces usually decides it. If another
 // is too near, the size drops to what the tightest face allows, which is Newton's method.
 fn grow(room: Room, limits: [Limit], peak: Peak, allowance: Allowance) -> Placement? {
+  proved require room.has_limits(limits)
+  claim if result is some(found) {
+    is_snug(found.size, found.shift, found.clearance, room, allowance)
+  }
+
   shift = try peak.shift
   var size: GemSize = max_size
   for face in peak.faces {
+    invariant is_stopped(size, shift, room, allowance)
+
     size = min(size, try limits[face].largest_size(shift, allowance))
   }
 
   loop {
+    invariant is_stopped(size, shift, room, allowance)
+
     clearance = room.clearance(size, shift)
     if clearance.keeps(allowance) { return Placement { size, shift, clearance } }
     size = try limits[clearance.face].largest_size(shift, allowance)
@@ -86,4 +111,40 @@ internal fn exact_volume(six_volumes: i128, size: GemSize) -> Integer {
 
 fn ratio(volume: Integer, whole: Integer) -> F64 {
   volume.divide_to_float(whole) else panic("a shape has a volume")
+}
+
+// The placement has this clearance and keeps the allowance, and one billionth more wouldn't.
+internal spec fn is_snug(
+  size: Int,
+  shift: Point,
+  clearance: Clearance,
+  room: Room,
+  allowance: Int,
+) -> Bool {
+  room.is_tightest(clearance, room.planes.size, size, shift)
+    and is_at_least(clearance.gap.scaled.value(), clearance.gap.along, allowance * full_size)
+    and is_stopped(size, shift, room, allowance)
+}
+
+spec fn is_stopped(size: Int, shift: Point, room: Room, allowance: Int) -> Bool {
+  size == max_size or any face in 0..room.planes.size {
+    not is_at_least(
+      room.gap_at(face, size + 1, shift),
+      room.planes[face].normal,
+      allowance * full_size,
+    )
+  }
+}
+
+// No larger size keeps the berth, at any shift.
+internal spec fn is_unbeaten(size: Int, room: Room, berth: Int) -> Bool {
+  every rival: Rival {
+    if is_allowed(rival, room, berth) { rival.size <= size }
+  }
+}
+
+internal spec fn is_allowed(rival: Rival, room: Room, berth: Int) -> Bool {
+  every face, plane in room.planes {
+    rival.keeps(plane.normal, plane.offset, room.contacts.corner_for(face), berth)
+  }
 }

@@ -9,6 +9,8 @@ import ./geometry/gap {
 }
 import ./geometry/space { Direction, Point }
 import ./geometry/surface { Face }
+import ./plan { Plan, PlanError, is_allowed, is_snug, is_unbeaten }
+import ./planning/limit { Rival }
 import ./room { Clearance, Room, Verdict }
 import ./search/contacts { is_nearest }
 import ./shape { Shape, ShapeError }
@@ -219,4 +221,66 @@ pub fn measure(
   proof tightest_is_right(clearance, fitted, crystal, gem, size, shift, allowance)
   proof negative_if_crossed(clearance, fitted, size, shift)
   (clearance, clearance.keeps(allowance), fitted.check(shift))
+}
+
+// Like `inside`, for a shift of (x, y, z) divided by `parts`, and multiplied by `parts`.
+spec fn rival_inside(face: Face, corner: Point, rival: Rival) -> Int {
+  normal = face.normal
+  face.offset * billion * rival.parts
+    - normal.x * (corner.x * rival.size * rival.parts + rival.x * billion)
+    - normal.y * (corner.y * rival.size * rival.parts + rival.y * billion)
+    - normal.z * (corner.z * rival.size * rival.parts + rival.z * billion)
+}
+
+spec fn rival_keeps(crystal: Shape, gem: Shape, rival: Rival, allowance: Int) -> Bool {
+  rival.parts > 0 and every face in crystal.faces {
+    every corner in gem.corners {
+      is_at_least(
+        rival_inside(face, corner, rival),
+        face.normal,
+        rival.parts * (allowance * billion),
+      )
+    }
+  }
+}
+
+spec fn none_larger_keeps(crystal: Shape, gem: Shape, size: Int, allowance: Int) -> Bool {
+  every rival: Rival {
+    if rival_keeps(crystal, gem, rival, allowance) { rival.size <= size }
+  }
+}
+
+pub fn plan_for(crystal: Shape, gem: Shape, allowance: Allowance) -> Plan fails PlanError {
+  // A gem is refused just if the origin is beyond one of its faces.
+  claim (fails :origin_outside) == any face in gem.faces { face.offset < 0 }
+
+  // A plan keeps the allowance, and has its own clearance.
+  claim if succeeds {
+    is_real(result.clearance, crystal, gem, result.size, result.shift)
+  }
+
+  claim if succeeds and is_trusted(gem, crystal) {
+    keeps(crystal, gem, result.size, result.shift, allowance)
+      and is_least(result.clearance, crystal, gem, result.size, result.shift)
+  }
+
+  // At its shift, the next size doesn't, if there is one.
+  claim if succeeds and result.size < 2 * billion * billion {
+    not keeps(crystal, gem, result.size + 1, result.shift, allowance)
+  }
+
+  // No larger gem has one more unit to spare. If there's no room, no gem has.
+  claim if succeeds { none_larger_keeps(crystal, gem, result.size, allowance + 1) }
+  claim if fails :no_room { none_larger_keeps(crystal, gem, 0, allowance + 1) }
+
+  fitted = Room.new(crystal, gem)
+  found = Plan.new(crystal, gem, allowance) catch :no_room {
+    proof no_rival_wins(0, fitted, crystal, gem, allowance + 1)
+    fail :no_room
+  }
+
+  proof tightest_is_right(found.clearance, fitted, crystal, gem, found.size, found.shift, allowance)
+  proof next_size_is_too_near(found, fitted, crystal, gem, allowance)
+  proof no_rival_wins(found.size, fitted, crystal, gem, allowance + 1)
+  found
 }

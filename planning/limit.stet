@@ -23,9 +23,15 @@ pub fn Limit.bound(self, berth: Berth) -> i128 {
 
   short = threshold(berth, @normal) - 1
   prove every rival: Rival {
-    if @allows(rival, berth) { @gap_for(rival) > rival.parts * short }
+    if @allows(rival, berth) { rival.gap(@normal, @offset, @corner) > rival.parts * short }
   } by {
-    gap.enough_is_greater(short, @gap_for(rival), rival.parts, @normal, berth * full_size)
+    gap.enough_is_greater(
+      short,
+      rival.gap(@normal, @offset, @corner),
+      rival.parts,
+      @normal,
+      berth * full_size,
+    )
   }
 
   @offset * full_size - short
@@ -63,12 +69,17 @@ pub spec fn Rival.height(self, reach: Int, x: Int, y: Int, z: Int) -> Int {
   @parts * @size * reach + (x * @x + y * @y + z * @z) * full_size
 }
 
-spec fn Limit.gap_for(self, rival: Rival) -> Int {
-  rival.parts * @offset * full_size - rival.height(@reach(), @normal.x, @normal.y, @normal.z)
+// The `scaled` of the corner's gap, times `parts`.
+pub spec fn Rival.gap(self, normal: Direction, offset: Int, corner: Point) -> Int {
+  @parts * offset * full_size - @height(normal.height(corner), normal.x, normal.y, normal.z)
+}
+
+pub spec fn Rival.keeps(self, normal: Direction, offset: Int, corner: Point, berth: Int) -> Bool {
+  @parts > 0 and is_at_least(@gap(normal, offset, corner), normal, @parts * (berth * full_size))
 }
 
 pub spec fn Limit.allows(self, rival: Rival, berth: Int) -> Bool {
-  rival.parts > 0 and is_at_least(@gap_for(rival), @normal, rival.parts * (berth * full_size))
+  rival.keeps(@normal, @offset, @corner, berth)
 }
 
 // Every placement that keeps the berth from all of the faces is smaller than this size.

@@ -105,3 +105,37 @@ proof fn negative_if_crossed(found: Clearance, fitted: Room, size: Int, shift: P
     }
   }
 }
+
+proof fn next_size_is_too_near(
+  found: Plan,
+  fitted: Room,
+  crystal: Shape,
+  gem: Shape,
+  allowance: Int,
+) {
+  require is_room_for(fitted, crystal, gem)
+  require is_snug(found.size, found.shift, found.clearance, fitted, allowance)
+  claim found.size == gap.max_size
+    or not keeps(crystal, gem, found.size + 1, found.shift, allowance)
+
+  prove every at, face in crystal.faces {
+    fitted.gap_at(at, found.size + 1, found.shift)
+      == inside(face, fitted.contacts.corner_for(at), found.size + 1, found.shift)
+  }
+}
+
+proof fn no_rival_wins(size: Int, fitted: Room, crystal: Shape, gem: Shape, berth: Int) {
+  require is_room_for(fitted, crystal, gem), is_unbeaten(size, fitted, berth)
+  claim none_larger_keeps(crystal, gem, size, berth)
+
+  prove every rival: Rival {
+    if rival_keeps(crystal, gem, rival, berth) { is_allowed(rival, fitted, berth) }
+  } by {
+    prove every at, plane in fitted.planes {
+      rival.keeps(plane.normal, plane.offset, fitted.contacts.corner_for(at), berth)
+    } by {
+      prove rival.gap(plane.normal, plane.offset, fitted.contacts.corner_for(at))
+        == rival_inside(crystal.faces[at], fitted.contacts.corner_for(at), rival)
+    }
+  }
+}
