@@ -106,6 +106,8 @@ fn grow(room: Room, limits: [Limit], peak: Peak, allowance: Allowance) -> Placem
 
 // In sixths of a cubic billionth.
 internal fn exact_volume(six_volumes: i128, size: GemSize) -> Integer {
+  claim result.value() == six_volumes * size * size * size
+
   Integer.from_i128(six_volumes).mul_int(size).mul_int(size).mul_int(size)
 }
 
