@@ -1,9 +1,10 @@
 // Runs large and awkward shapes, which are too slow for an ordinary test.
 
-import gemfit { Point, Room, Shape, max_coordinate }
+import gemfit { Plan, Point, Room, Shape, max_coordinate }
 import random
+import ../tests/model/gaps { keeps }
 import ../tests/samples {
-  ball, circle, cone, direction, facet, point, prism, scatter, spiral, twisted_curve,
+  ball, circle, cone, direction, facet, point, prism, pyramid, scatter, spiral, twisted_curve,
 }
 import ../tests/steps { lists_of, longest_search, step_limit }
 import ../tests/stones { scanned_crystal }
@@ -84,6 +85,19 @@ fn examine(name: Str, points: [Point]) {
   room = Room.new(shape, shape)
   expect_that(room.check(point(0, 0, 0)) == :fits, name, "fitting in itself")
   expect_that(room.check(point(0, 0, 1)) != :fits, name, "a shift of one unit")
+  examine_plan(name, shape)
+}
+
+// Planning itself checks that no larger gem fits.
+fn examine_plan(name: Str, crystal: Shape) {
+  gem = Shape.new(pyramid(1))
+  Plan { size, shift, .. } = Plan.new(crystal, gem, 1) catch :no_room {
+    expect_that(crystal.width(direction(0, 0, 1)).scaled <= 4, name, "no room")
+    return
+  }
+
+  expect_that(keeps(crystal.faces, gem.corners, size, shift, 1), name, "a plan's allowance")
+  expect_that(not keeps(crystal.faces, gem.corners, size + 1, shift, 1), name, "a plan's size")
 }
 
 fn expect_that(holds: Bool, shape: Str, about: Str) {
