@@ -23,3 +23,11 @@ test "the claims are tried on shapes with tips and flat faces" {
     direction(3, -1, each(-2, 2)),
   ) succeeds
 }
+
+test "the claims about clearances and plans are about calls that return" {
+  crystal = Shape.hull_of(ball(1, 12, 1000))
+  gem = Shape.hull_of(each(ball(2, 20, 300), cone(300)))
+  found = plan_for(crystal, gem, 5)
+  expect measure(crystal, gem, found.size, found.shift, 5).1
+  expect plan_for(crystal, gem, 1000) fails :no_room
+}

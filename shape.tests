@@ -1,5 +1,5 @@
 import ./geometry/space { max_coordinate }
-import ./tests/samples { Spread, box, cube, point, pyramid, scatter }
+import ./tests/samples { Spread, box, circle, cone, cube, point, prism, pyramid, scatter }
 
 test "a volume is exact, from the least to the greatest" {
   expect Shape.new(pyramid(1)).six_volumes() == 1
@@ -7,6 +7,19 @@ test "a volume is exact, from the least to the greatest" {
   expect Shape.new(cube(10, 20)).six_volumes() == 6 * 1000
   side: i128 = 2 * max_coordinate
   expect Shape.new(cube(-max_coordinate, max_coordinate)).six_volumes() == 6 * side * side * side
+}
+
+test "a prism's volume is its base times its height, and a cone's is a third of that" {
+  sides = each(3, 7, 100)
+  rim = circle(sides, 0)
+  var two_bases: i128 = 0
+  for at, a in rim {
+    b = rim[(at + 1) % sides]
+    two_bases += i128(a.x) * b.y - i128(a.y) * b.x
+  }
+
+  expect Shape.new(prism(sides)).six_volumes() == 3 * two_bases * 2000
+  expect Shape.new(cone(sides)).six_volumes() == two_bases * 2 * max_coordinate
 }
 
 // That changes the first corner, and how each face is cut into triangles.
