@@ -90,12 +90,11 @@ fn grow(room: Room, limits: [Limit], peak: Peak, allowance: Allowance) -> Placem
   shift = try peak.shift
   var size: GemSize = max_size
   for face in peak.faces {
-    invariant is_stopped(size, shift, room, allowance)
-
     size = min(size, try limits[face].largest_size(shift, allowance))
   }
 
   loop {
+    // The face that set the size still refuses one billionth more.
     invariant is_stopped(size, shift, room, allowance)
 
     clearance = room.clearance(size, shift)

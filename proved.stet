@@ -281,6 +281,8 @@ pub fn plan_for(crystal: Shape, gem: Shape, allowance: Allowance) -> Plan fails 
 
   proof tightest_is_right(found.clearance, fitted, crystal, gem, found.size, found.shift, allowance)
   proof next_size_is_too_near(found, fitted, crystal, gem, allowance)
+
+  // A rival that keeps its whole gem clear keeps the room's corners clear, as it does above.
   proof no_rival_wins(found.size, fitted, crystal, gem, allowance + 1)
   found
 }

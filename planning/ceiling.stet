@@ -92,7 +92,4 @@ proof fn sum_allows(rival: Rival, blend: Blend, limit: Limit, bound: Int, weight
   claim sum.allows(rival)
 
   mul_monotonic(height, rival.parts * bound, weight)
-  prove sum.height(rival) == blend.height(rival) + height * weight
-  prove rival.parts * sum.bound.value()
-    == rival.parts * blend.bound.value() + rival.parts * bound * weight
 }

@@ -47,7 +47,6 @@ pub fn Limit.largest_size(self, shift: Point, allowance: Allowance) -> GemSize? 
   if @reach() == 0 { return max_size }
   size = spare / @reach()
   spec next = scaled_gap(@normal, @offset, @corner, size + 1, shift)
-  prove next < least
   proof gap.enough_is_greater(least - 1, next, 1, @normal, allowance * full_size)
   Int(min(size, max_size))
 }

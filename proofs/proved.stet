@@ -39,8 +39,6 @@ proof fn tightest_is_right(
           and (not is_kept or is_at_least(other, face.normal, allowance * billion))
       }
     } by {
-      prove not is_less(fitted.gap_at(at, size, shift), face.normal, least, along)
-      prove at >= found.face or is_less(least, along, fitted.gap_at(at, size, shift), face.normal)
       farthest_is_nearest(face, fitted.contacts.corner_for(at), corner, size, shift)
       more_is_not_less(
         fitted.gap_at(at, size, shift),
@@ -78,8 +76,6 @@ proof fn farthest_is_nearest(face: Face, farthest: Point, other: Point, size: In
   require size >= 0, face.normal.height(other) <= face.normal.height(farthest)
   claim gap.scaled_gap(face.normal, face.offset, farthest, size, shift)
     <= inside(face, other, size, shift)
-
-  mul_monotonic(face.normal.height(other), face.normal.height(farthest), size)
 }
 
 proof fn negative_if_crossed(found: Clearance, fitted: Room, size: Int, shift: Point) {
@@ -99,9 +95,7 @@ proof fn negative_if_crossed(found: Clearance, fitted: Room, size: Int, shift: P
     prove every at, plane in fitted.planes {
       plane.beyond(fitted.contacts.corner_for(at), shift) <= 0
     } by {
-      prove not is_less(fitted.gap_at(at, size, shift), plane.normal, least, found.gap.along)
       greater_is_at_least(least, found.gap.along, fitted.gap_at(at, size, shift), plane.normal, 0)
-      prove fitted.gap_at(at, billion, shift) >= 0
     }
   }
 }

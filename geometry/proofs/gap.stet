@@ -14,16 +14,10 @@ pub proof fn greater_is_at_least(a: Int, p: Direction, b: Int, q: Direction, lea
   claim if is_at_least(a, p, least) and not is_less(b, q, a, p) { is_at_least(b, q, least) }
 
   fractions_in_order(b * b.abs(), norm(q), least * least, 1, a * a.abs(), norm(p))
-  at_least_by_square(a, p, least)
-  at_least_by_square(b, q, least)
 }
 
 pub proof fn more_is_not_less(a: Int, b: Int, along: Direction) {
   claim if a <= b { not is_less(b, along, a, along) }
-
-  product_grows(a, a, b, b)
-  product_grows(-b, -b, -a, -a)
-  if a <= b { mul_monotonic(a * a.abs(), b * b.abs(), norm(along)) }
 }
 
 // If `short` isn't enough, and `scaled / parts` is, then that's the greater.
@@ -35,26 +29,12 @@ pub proof fn enough_is_greater(short: Int, scaled: Int, parts: Int, along: Direc
   }
 
   if parts > 0 and not is_at_least(short, along, least) and 0 <= scaled <= parts * short {
-    prove short >= 0
     product_grows(scaled, scaled, parts * short, parts * short)
-    mul_monotonic(short * short + 1, norm(along) * least * least, parts * parts)
   }
-}
-
-proof fn at_least_by_square(scaled: Int, along: Direction, least: Int) {
-  claim is_at_least(scaled, along, least) == (scaled * scaled.abs() >= norm(along) * least * least)
-
-  mul_nonnegative(norm(along), least * least)
 }
 
 // If a/p < b/q and b/q <= c/r, then a/p < c/r.
 proof fn fractions_in_order(a: Int, p: Int, b: Int, q: Int, c: Int, r: Int) {
   require p > 0, q > 0, r > 0
   claim if a * q < b * p and b * r <= c * q { a * r < c * p }
-
-  if a * q < b * p and b * r <= c * q and a * r >= c * p {
-    mul_monotonic(a * q + 1, b * p, r)
-    mul_monotonic(b * r, c * q, p)
-    mul_monotonic(c * p, a * r, q)
-  }
 }
