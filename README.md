@@ -1,5 +1,5 @@
 # gemfit
-A Stet package for planning cuts in a convex stone. Given a shape's integer corners, it builds a Dobkin-Kirkpatrick hierarchy, and uses that to find the farthest corner in any direction in a few steps. It measures widths, tests whether a shifted gem fits in a crystal, and names the face that blocks it. No verdict depends on rounding.
+A Stet package for planning cuts in a convex stone. Given a shape's integer corners, it builds a Dobkin-Kirkpatrick hierarchy, and uses that to find the farthest corner in any direction in a few steps. It measures widths, tests whether a shifted gem fits in a crystal, and names the face that blocks it. It also plans the largest gem that a crystal holds, with room for the saw. No verdict depends on rounding.
 
 ## Using it
 Add it to your project with `stet add PATH/TO/gemfit stones/gemfit`.
@@ -46,7 +46,38 @@ fn main() {
 
 Coordinates and shifts run from -10⁹ to 10⁹, which lets every face's normal fit in 64 bits. A direction is any three Ints that can be negated and aren't all 0. For numbers from outside, use `Point.of(x, y, z)` and `Direction.of(x, y, z)`, which return none for what's out of range.
 
-demo/main.stet places a round gem in a grown crystal. Build it with `stet build demo/main.stet -o tmp/demo`, and run `tmp/demo`.
+## Planning
+A *size* is a whole number of billionths, from 1 to 2 × 10¹⁸, so `full_size` is 1,000,000,000. The gem's corners are multiplied by it, without rounding, and then shifted by whole units. An *allowance* is the room to leave for the saw, from 0 to 10⁹ units. For numbers from outside, use `GemSize.of(n)` and `Allowance.of(n)`.
+
+```stet
+import stones/gemfit { Choice, Plan, Point, Room, Shape, full_size }
+
+// This uses `pyramid` from above.
+fn main() {
+  (crystal, gem) = (pyramid(100), pyramid(40))
+  clearance = Room.new(crystal, gem).clearance(full_size, Point { x: 15, y: 16, z: 17 })
+  Console.print(clearance.gap.to_float().to_fixed(3))  // 6.928, to the slanted face
+  Console.print("{clearance.keeps(6)}, {clearance.keeps(7)}")  // true, false
+
+  plan = Plan.new(crystal, gem, allowance: 5)
+  Console.print("{plan.size} at {plan.shift}")  // 1833493649 at (6, 6, 6)
+
+  upside_down = Shape.new(gem.corners.map(p => Point { x: p.x, y: -p.y, z: -p.z }))
+  best = Choice.best_of(crystal, [upside_down, gem], allowance: 5)
+  Console.print("Gem {best.gem} takes {best.plan.share.to_fixed(2)}")  // Gem 1 takes 0.39
+}
+```
+
+| Call | What it does |
+|-|-|
+| `room.clearance(size, shift)` | Returns the first `face` that has the least `gap`, and the gem's `corner` toward it, as it is in the gem. The gap is negative beyond the face. Its `to_float()` is in your units, and its `scaled` is a `big.Integer`: the exact gap in billionths, times the length of the face's normal. |
+| `clearance.keeps(allowance)` | Says whether every gap is at least the allowance. |
+| `Plan.new(crystal, gem, allowance)` | Returns a `size` and a `shift` that keep the allowance, their `clearance`, and as decimals the sized gem's `volume` and its `share` of the crystal. It fails with `:no_room`, or with `:origin_outside` unless `gem.holds_origin()`. |
+| `Choice.best_of(crystal, gems, allowance)` | Returns the `plan` with the greatest volume, and its `gem`'s index, from 0. A tie goes to the first, and gems with no room are skipped. It fails with `:no_room` if none is left, or with `:origin_outside(index)` for the first gem that doesn't hold the origin. |
+
+Whole shifts may cost a little, but no size that's larger than a plan's keeps the allowance plus one unit, even at a fractional shift. Likewise, `:no_room` means that no size keeps the allowance plus one unit. So use units that are fine enough for one not to matter. A gem that could slide is put as far as it goes toward +x, then +y, then +z.
+
+demo/main.stet plans a round gem in a grown crystal. Build it with `stet build demo/main.stet -o tmp/demo`, and run `tmp/demo`.
 
 ## Speed
 All of these are on one core of a shared EPYC with AVX-512. Runs differ by up to a factor of two.
@@ -69,6 +100,8 @@ The largest run peaks at 710 MB. Building a shape takes about n log n steps. An 
 
 The searches compare rounded numbers, sixteen at a time, with a margin for the rounding. Whatever is within the margin is settled in exact integers, so a tie takes longer but gets the same answer.
 
+bench/plans.stet chooses among 500 turns of a 151-corner gem in a scan of about 5,000 corners, which takes 1 s. Most of that is each plan's `clearance`, which measures every face in big integers, and takes 1.3 ms there. So `check` is still the call for trying many shifts. One plan in a round stone of 1,000,000 corners takes 0.4 s, or 0.9 s if the gem has as many.
+
 ## What's proved
 proved.stet has the main claims. Each is about the calls that return: it's only tested that no call panics or runs forever. "Every face" means each of the crystal's `faces`. That those are the right faces is partly checked at run time, and partly only tested.
 
@@ -80,6 +113,18 @@ proved.stet has the main claims. Each is about the calls that return: it's only 
 - The corner that's named is the gem's `extreme` toward that face, unless that one isn't the farthest and the named one is.
 
 These cover all of the rounding in `Room.new` and `check`.
+
+**Clearances and plans**
+
+Past 256 corners, the lines with a * are given that the gem's extreme corners are the farthest.
+- A clearance's corner is the gem's own, and its exact gap is that from the corner to the face that's named.
+- No corner has less of a gap to any face, and each has more to every earlier face. *
+- A placement that's planned, or said to keep an allowance, has every corner at least that far within every face. * A placement that does keep it is always said to.
+- At full size, the least gap is negative just when `check` refuses.
+- A plan's clearance is that of its own size and shift. *
+- At a plan's shift, one billionth more doesn't keep the allowance, unless the size is already 2 × 10¹⁸, which has no next.
+- A gem is refused just if the origin is beyond one of its faces, and a list just if it has such a gem, of which the first is named.
+- The best of several has the plan that its gem would get alone. No other gem's plan has more volume, and no earlier one's has as much. That takes each gem's volume at full size as given, and measuring that is only tested. A list has no room only if none of its gems has.
 
 **Shapes**
 - The extreme corner is one of the shape's `corners`. Each of those, and each corner of a face, is one of the points that you gave.
@@ -99,13 +144,18 @@ These stop short of the extreme corner's being the farthest. That also takes the
 If one of these failed, the call would panic, and give no answer.
 
 - **The faces close up.** Each edge of a face is also an edge of another face, where it runs the other way, and the surface bends inward there. Each corner of a face is in its plane. This is checked exactly whenever a shape is built, and it's proved that the check means all of that.
+- **No larger gem fits with one more unit to spare,** and none at all if the answer is "no room". The search for a plan isn't proved. It ends with four faces and a weight for each, which are checked exactly on every call. It's proved that the check rules out every larger size, at every whole or fractional shift, for a gem of any number of corners.
+- Each square root that a plan takes is right.
 - Where two corners of a gem of up to 256 are nearly level toward a face, `Room.new` asks the hierarchy, and checks its answer exactly. The proofs for such gems rest on that check.
 - Each corner that's put in a zone is within the reach. The proofs about zones and starts rest on that.
 - Where an index or a sum isn't proved to fit, it's checked, so nothing wraps.
 
 ## What's only tested
-- **That the extreme corner really is the farthest.** Widths rest on this, and so does the approval of a gem of more than 256 corners.
+- **That the extreme corner really is the farthest.** Widths rest on this, and so do the approval, the clearance and the planned allowance of a gem of more than 256 corners.
 - **That every point that you gave is within every face of its shape,** and that `Shape.hull_of` keeps just the true corners. So a gem that's made by `hull_of` is only proved to fit by the corners that it kept.
+- That the search for a plan ends, and passes its check. Its floats only choose which faces to look at exactly, with a margin, and tests fail if that's made 0.
+- That a plan doesn't depend on the order of the points, and which way a gem slides.
+- A shape's exact volume, and the decimals for a gap, a volume and a share.
 - That `Shape.new` accepts the corners of any convex shape, and refuses a dent.
 - The margin for rounding in the hull and in the levels (`doubt_within`). Tests compare the rounded rises with exact ones, and fail if it's made 0.
 - That a level never drops two neighbors.
@@ -114,12 +164,16 @@ If one of these failed, the call would panic, and give no answer.
 
 The tests compare the package with tests/plain.tests, which tries every corner and every plane through three points, and with tests/model, a plain version in exact integers whose every answer it has to match. They include ties, points that are in line or in one plane, and coordinates at the limits. test/same.stet compares it with the model on stones of up to 45,000 points, and test/large.stet makes cheaper checks on the 16 awkward shapes. Where the quick way to a hull would take too long, the package uses a shuffled one, whose faces and ties are in another order than the model's. So those shapes get just the cheaper checks.
 
+Clearances and plans are compared with tests/model/gaps.stet, which measures every corner to every face, and with tests/model/shifts.stet, which looks for a larger gem wherever three planes meet. test/large.stet plans a gem in each awkward shape, and test/turns.stet plans 500 turns in a scan.
+
 Some margins matter so rarely that no test notices if they're made 0, but a proof then fails. So run `stet prove` as well as `stet test` after a change.
 
 ## Where things are
-geometry/ has the exact and the rounded arithmetic, the quick hull and the shuffled one, their faces and edges, and the check that they close up. search/ has the rest, which shape.stet and room.stet put together. Each has a folder proofs/ for its lemmas, and geometry/proofs/rough.stet says how a rounding error is bounded.
+geometry/ has the exact and the rounded arithmetic, the quick hull and the shuffled one, their faces and edges, and the check that they close up. search/ has the searches, which shape.stet and room.stet put together. Each has a folder proofs/ for its lemmas, and geometry/proofs/rough.stet says how a rounding error is bounded.
 
 | For | Files in search/ |
 |-|-|
 | Extreme corners | levels.stet simplifies a shape, and lists.stet packs the levels, with fan.stet for tips. zones.stet says in which level a search starts, and hierarchy.stet runs it. |
 | Placements | cluster.stet orders the faces, and walls.stet packs them. contacts.stet finds the gem's corner toward each, with contest.stet. sieve.stet finds the face that blocks it, and skips the groups that bounds.stet rules out. |
+
+plan.stet makes a plan, and choice.stet picks among several. In planning/, limit.stet says what one face allows, peak.stet finds the best fractional placement with the steps in simplex.stet, and ceiling.stet checks that nothing beats it. Exact gaps are in geometry/gap.stet, and proofs/proved.stet has the lemmas for proved.stet.

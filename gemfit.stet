@@ -1,5 +1,5 @@
-// Finds a convex stone's farthest corner in any direction, and tests whether a gem fits in a
-// crystal.
+// Finds a convex stone's farthest corner in any direction, tests whether a gem fits in a crystal,
+// and plans the largest that does.
 
 pub module
 
