@@ -1,6 +1,6 @@
-import arrays
 import ../tests/samples { cube, pyramid }
 import ./peak { limits_of }
+import ./simplex { quad }
 
 test "a peak rules out just the sizes that are past it" {
   limits = limits_of(cube(0, 1000), cube(-50, 50))
@@ -23,7 +23,7 @@ test "weights that don't balance, or aren't positive, rule out nothing" {
   peak = Peak {
     shift: none,
     faces: [0, 1, 2, 3],
-    weights: arrays.map(weights, weight => Integer.from_int(weight)),
+    weights: quad(slot => Integer.from_int(weights[slot])),
   }
 
   expect rules_out(peak, limits_of(pyramid(100), pyramid(40)), 1, 9_000_000_000) == is_valid

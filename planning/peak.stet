@@ -4,12 +4,11 @@
 // constraint for each face. It always has an answer, since the size may be negative. Floats only
 // choose which faces to look at exactly, so they change the way there, and never where it ends.
 
-import arrays
 import big { Integer }
 import ../geometry/gap { Berth, full_size }
 import ../geometry/space { Point }
 import ./limit { Limit }
-import ./simplex { Constraint, Quad, Vertex }
+import ./simplex { Constraint, Quad, Vertex, quad }
 
 pub data Peak {
   // The nearest whole shift. It can only be out of range if the size is negative.
@@ -24,14 +23,14 @@ pub fn Peak.find(limits: [Limit], berth: Berth) -> Peak {
   vertex = solve(limits, berth)
   Peak {
     shift: nearest_shift(vertex),
-    faces: arrays.map(vertex.ids, id => id else panic("a crystal has faces on every side")),
+    faces: quad(slot => vertex.ids[slot] else panic("a crystal has faces on every side")),
     weights: vertex.weights(),
   }
 }
 
 fn nearest_shift(vertex: Vertex) -> Point? {
   unit = vertex.divisor.mul_int(full_size)
-  [_, x, y, z] = arrays.map(vertex.point, part => part.div_rounded(unit, :half_even)?.to_int())
+  [_, x, y, z] = quad(part => vertex.point[part].div_rounded(unit, :half_even)?.to_int())
   Point.of(try x, try y, try z)
 }
 
@@ -54,7 +53,7 @@ fn Program.constraint(self, face: Int) -> Constraint {
 
 // A constraint that the vertex breaks by about the most, or none if it breaks none at all.
 fn Program.most_broken(self, vertex: Vertex) -> (Int, Constraint)? {
-  point = arrays.map(vertex.point, part => quotient(part, vertex.divisor))
+  point = quad(part => quotient(vertex.point[part], vertex.divisor))
   nearest = @estimates.find_min_by(estimate => estimate.gap(point)) else panic("there are faces")
   constraint = @constraint(nearest)
   if vertex.excess(constraint).sign() > 0 { return (nearest, constraint) }
@@ -84,7 +83,7 @@ fn Estimate.of(limit: Limit) -> Estimate {
   (normal, scale) = (limit.normal, 1.0 / limit.normal.length())
   factors = [F64(limit.reach()), F64(normal.x), F64(normal.y), F64(normal.z)]
   Estimate {
-    factors: arrays.map(factors, factor => factor * scale),
+    factors: quad(part => factors[part] * scale),
     offset: F64(limit.offset) * scale * F64(full_size),
   }
 }

@@ -5,7 +5,6 @@
 // breaks, which lowers it in that order. So the steps never cycle, and whichever constraints they
 // take, they end at the same point: the greatest that breaks none.
 
-import arrays
 import big { Integer }
 
 pub type Quad = [Integer; 4]
@@ -32,7 +31,7 @@ pub fn Vertex.far() -> Vertex {
     ids: [none; 4],
     point: quad(_ => Integer.from_int(1).shl(far_bits)),
     divisor: Integer.from_int(1),
-    edges: arrays.filled_by(slot => quad(part => Integer.from_int(Int(part == slot)))),
+    edges: quad(slot => quad(part => Integer.from_int(Int(part == slot)))),
   }
 }
 
@@ -97,4 +96,4 @@ fn dot(factors: [i128; 4], parts: Quad) -> Integer {
   total
 }
 
-fn quad(part_at: fn(Int) -> Integer) -> Quad { arrays.filled_by(at => part_at(at)) }
+pub fn quad<T: Owned>(part: fn(Int) -> T) -> [T; 4] { [part(0), part(1), part(2), part(3)] }

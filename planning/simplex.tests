@@ -28,12 +28,12 @@ test "each part is as great as the earlier ones leave room for" {
 // The origin meets them all, and a box keeps the point from running off.
 fn scattered(edit rng: random.Rng, most: Int, scale: i128) -> List<Constraint> {
   box = List.filled_by(8, side => {
-    factors: [i128; 4] = arrays.filled_by(part => Int(part == side / 2) * (side % 2 * 2 - 1))
+    factors = quad(part => i128(Int(part == side / 2) * (side % 2 * 2 - 1)))
     Constraint { factors, bound: 5 * scale }
   })
 
   box + List.filled_by(12, _ => {
-    factors: [i128; 4] = arrays.filled_by(_ => scale * (rng.below(2 * most + 1) - most))
+    factors = quad(_ => scale * (rng.below(2 * most + 1) - most))
     Constraint { factors, bound: scale * rng.below(most + 1) }
   })
 }
@@ -47,7 +47,7 @@ test "any order of steps ends at one point, which its weights show is the greate
   expect held.all(constraint => vertex.excess(constraint).is_zero())
   expect vertex.weights().all(weight => not weight.negative)
   for part in 0..4 {
-    total = dot(arrays.filled_by(slot => held[slot].factors[part]), vertex.weights())
+    total = dot(quad(slot => held[slot].factors[part]), vertex.weights())
     expect total == if part == 0 { vertex.divisor } else { Integer.from_int(0) }
   }
 
