@@ -1,10 +1,13 @@
 // The whole points of a crystal that keep an allowance, and the search for one near a place.
 //
-// A plan's corners only just keep the allowance, so the nearest whole point often doesn't.
+// A plan's corners only just keep the allowance, so the nearest whole point often doesn't. Another
+// one beside it usually does, but a sharp tip or edge of the crystal may have none for a long way.
 
 import ../geometry/gap { Allowance, full_size, threshold }
-import ../geometry/space { Direction, Point }
+import ../geometry/space { Direction, Point, edge }
 import ../geometry/surface { Face }
+import ./limit { Limit }
+import ./peak { Peak }
 import ./place { Place }
 
 pub type Core { borders: List<Border> }
@@ -25,8 +28,49 @@ fn Border.cuts(self, center: Point, radius: Int) -> Bool {
   @normal.height(center) + slope * radius > @top
 }
 
+// What the border allows of a cube around the origin.
+fn Border.cube_limit(self) -> Limit {
+  corner = Point { x: i32(@normal.x.sign()), y: i32(@normal.y.sign()), z: i32(@normal.z.sign()) }
+  Limit { normal: @normal, offset: @top, corner }
+}
+
 pub fn Core.new(faces: [Face], allowance: Allowance) -> Core {
   Core { borders: faces.map(face => Border.of(face, allowance)) }
+}
+
+// The core's nearest point, if it has one within 2 units. Otherwise this tries the roomiest spot in
+// ever larger boxes, until one reaches the refuge, which has to be a point of the core.
+pub fn Core.point_near(self, place: Place, refuge: Point) -> Point {
+  start = place.rounded()
+  if @nearest_around(start, place) is some(point) { return point }
+
+  way = edge(start, refuge)
+  var radius = 2 * block_radius
+  while radius < max(max(way.x.abs(), way.y.abs()), way.z.abs()) {
+    if @roomiest(start, radius) is some(spot) and @nearest_around(spot, place) is some(point) {
+      return point
+    }
+
+    radius *= 2
+  }
+
+  @nearest_around(refuge, place) else panic("the refuge is in the core")
+}
+
+// The rounded middle of the largest cube that's in both the core and the box. If that cube is a
+// unit wide, it holds this point.
+fn Core.roomiest(self, center: Point, radius: Int) -> Point? {
+  var borders = @cutting(center, radius)
+  for (x, y, z) in [(1, 0, 0), (-1, 0, 0), (0, 1, 0), (0, -1, 0), (0, 0, 1), (0, 0, -1)] {
+    normal = Direction { x, y, z }
+    borders.push(Border { normal, top: normal.height(center) + radius })
+  }
+
+  Peak.find(borders.map(border => border.cube_limit()), 0).shift
+}
+
+fn Core.cutting(self, center: Point, radius: Int) -> List<Border> {
+  @borders.filter(border => border.cuts(center, radius))
 }
 
 // A block of this radius around a rounded place has every whole point within 2 units of the place.
@@ -34,7 +78,7 @@ const block_radius = 2
 
 // Of the core's points in the block around the center, the first that's nearest to the place.
 fn Core.nearest_around(self, center: Point, place: Place) -> Point? {
-  borders = @borders.filter(border => border.cuts(center, block_radius))
+  borders = @cutting(center, block_radius)
   block_around(center)
     .filter(point => borders.all(border => border.holds(point)))
     .min_by(point => place.squared_move(point))

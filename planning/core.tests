@@ -2,6 +2,7 @@ import ../geometry/gap { Gap }
 import ../geometry/space { max_coordinate }
 import ../shape { Shape }
 import ../tests/samples { cube, point, pyramid }
+import ./place { move_in_units }
 
 fn core_of(corners: [Point], allowance: Allowance) -> Core {
   Core.new(Shape.new(corners).faces, allowance)
@@ -44,4 +45,27 @@ test "a block may run past the range of coordinates" {
   far = each(-max_coordinate, max_coordinate)
   (core, corner) = (core_of(cube(-max_coordinate, max_coordinate), 0), point(far, far, far))
   expect core.nearest_around(corner, Place.of(corner, full_size, point(0, 0, 0))) == corner
+}
+
+// The allowance moves the edge to x = 10.06, and the first whole points are at x = 14.
+test "a point is found a little way up a sharp edge, though the refuge is far along it" {
+  wedge = [(0, 0), (1000, 100), (1000, -100)].flat_map(((x, z)) => [
+    point(x, -1_000_000, x / 20 + z),
+    point(x, 1_000_000, x / 20 + z),
+  ])
+
+  place = tenths(101, 0, 5)
+  (core, refuge) = (core_of(wedge, 1), point(100, 900_000, 5))
+  expect core.nearest_around(place.rounded(), place) is none
+  found = core.point_near(place, refuge)
+  expect core.borders.all(border => border.holds(found))
+  expect move_in_units(place.squared_move(found)) < 7.0
+}
+
+// The only whole points in this sliver are its corners.
+test "the search falls back on the refuge" {
+  far = 1_000_000
+  sliver = [point(0, 0, 0), point(0, 1, 0), point(far, 0, 1), point(far + 1, 0, 1)]
+  place = Place { x: 400_000 * full_size, y: full_size / 4, z: 400_000_000 }
+  expect core_of(sliver, 0).point_near(place, point(0, 0, 0)) == point(0, 0, 0)
 }
