@@ -1,9 +1,10 @@
 // Finds a convex stone's farthest corner in any direction, tests whether a gem fits in a crystal,
-// and plans the largest that does.
+// and plans the largest that does, down to the corners for the saw.
 
 pub module
 
 import ./choice
+import ./cutting
 import ./geometry/gap
 import ./geometry/space
 import ./geometry/surface
@@ -42,3 +43,4 @@ pub type Plan = plan.Plan
 pub type PlanError = plan.PlanError
 pub type Choice = choice.Choice
 pub type ChoiceError = choice.ChoiceError
+pub type CuttingList = cutting.CuttingList
