@@ -1,5 +1,7 @@
-import gemfit { Choice, CuttingList, Plan, Point, Shape, max_coordinate }
-import ./samples { box, cube, point, pyramid }
+import gemfit { Allowance, Choice, CuttingList, Plan, Point, Shape, max_coordinate }
+import random
+import ./model/cuts { exact_place, nearest_keeping, point_keeps, squared_distance }
+import ./samples { Spread, ball, box, cone, cube, point, pyramid, scatter }
 
 fn around_origin(x: Int, y: Int, z: Int) -> Shape {
   Shape.new(cube(-1, 1).map(p => point(x * p.x, y * p.y, z * p.z)))
@@ -56,4 +58,95 @@ test "there's no list without a plan" {
   crystal = Shape.new(cube(0, 1000))
   expect CuttingList.new(crystal, Shape.new(cube(-50, 50)), 500) fails :no_room
   expect CuttingList.new(crystal, Shape.new(cube(10, 20)), each(10, 500)) fails :origin_outside
+}
+
+// Checks a list, or "no room", against the plain version.
+fn checked_list(
+  crystal_points: [Point],
+  gem_points: [Point],
+  allowance: Allowance,
+) -> CuttingList? {
+  (crystal, gem) = (Shape.hull_of(crystal_points), Shape.hull_of(gem_points))
+  list = CuttingList.new(crystal, gem, allowance) catch :no_room {
+    expect Plan.new(crystal, gem, allowance) fails :no_room
+    return none
+  }
+
+  expect list.plan == Plan.new(crystal, gem, allowance) and list.points.size == gem.corners.size
+  var greatest: i128 = 0
+  for at, listed in list.points {
+    place = exact_place(gem.corners[at], list.plan.size, list.plan.shift)
+    expect point_keeps(crystal.faces, listed, allowance)
+    if nearest_keeping(crystal.faces, place, allowance) is some(near) { expect listed == near }
+    greatest = max(greatest, squared_distance(place, listed))
+  }
+
+  move = F64(greatest).sqrt() / 1e9
+  expect move <= list.greatest_move <= move * (1.0 + 1e-15)
+  list
+}
+
+// The exact place is (10.7, 39.8, 49.5), and the slanted face is at x + y + z = 100.
+test "a corner isn't rounded out of the crystal" {
+  expect checked_list(pyramid(100), box(1, 4, 5), 0)?.points.last() == point(11, 40, 49)
+}
+
+// The exact place is about (20.67, 20.67, 50.00), and (21, 21, 50) is 4.62 from the slanted face.
+test "a corner isn't rounded into the allowance" {
+  expect checked_list(pyramid(100), box(1, 1, 3), 5)?.points.last() == point(20, 21, 50)
+}
+
+// The edge is at x = 0, and the back is at x = length, where z runs from low to high.
+fn wedge(length: Int, low: Int, high: Int) -> List<Point> {
+  [-length, length].flat_map(y => [point(0, y, 0), point(length, y, low), point(length, y, high)])
+}
+
+// The exact place is (18, 901, 0.4), and no whole point with an x under 23 keeps the allowance.
+test "a corner in a sharp edge moves over 2 units to keep the allowance, and the list says so" {
+  gem = [point(-100, 0, -2), point(0, 10, 0), point(0, -10, 0), point(0, 0, 1)]
+  list = checked_list(wedge(1000, -45, 85), gem, 1) else panic("no room")
+  expect list.points[0].x == 23 and 5.0 < list.greatest_move < 5.5
+}
+
+test "a corner in any edge moves no more than a few times as far as it must" (seed: Int) {
+  var rng = random.new(seed)
+  (length, allowance) = (10.pow(3 + rng.below(7)), 1 + rng.below(3))
+  (middle, half) = (rng.below(20), 20 + rng.below(80))
+  gem = [point(-length, 0, -rng.below(20)), point(0, 10, 0), point(0, -10, 0), point(0, 0, 1)]
+  crystal = wedge(length, middle - half, middle + half)
+  list = checked_list(crystal, gem, allowance) else panic("no room")
+
+  // From the first x to the second, the room within the allowance grows from nothing to 2 high.
+  (tip, roomy) = (allowance * length / half, (allowance + 1) * length / half)
+  expect list.greatest_move <= F64(4 * (roomy - tip))
+}
+
+test "a gem that's too large for a contest is listed" {
+  expect checked_list(ball(1, 8, 1_000_000), cone(300), 50) is not none
+}
+
+test "any shapes get the right list" (seed: Int, a: Spread, b: Spread) {
+  scale = if a == :tight { 9 } else { 1 }
+  crystal =
+    (scatter(seed, 8, a) + pyramid(1)).map(p => point(scale * p.x, scale * p.y, scale * p.z))
+  _ = checked_list(crystal, scatter(seed +% 1, 8, b) + pyramid(1), seed.floor_mod(12))
+}
+
+// A gem of the crystal's own shape reaches into all of its tips.
+test "a thin, slanted crystal gets the right list" (seed: Int, is_needle: Bool, thinness: u8) {
+  by = 10.pow(thinness % 9)
+  crystal = (ball(seed, 6, max_coordinate / 2) + pyramid(200_000_000)).map(p => {
+    point(p.x, if is_needle { p.x / 3 + p.y / by } else { p.y }, p.x + p.z / by)
+  })
+
+  _ = checked_list(crystal, crystal, seed.floor_mod(4))
+}
+
+test "the order of the points doesn't change a list" (seed: Int) {
+  var crystal = each(box(900, 51, 400), ball(seed, 9, 1000).map(p => point(p.x, p.y / 50, p.z)))
+  var gem = cube(-3, 4) + ball(seed, 4, 50), rng = random.new(seed)
+  list = CuttingList.new(Shape.hull_of(crystal), Shape.hull_of(gem), 0)
+  rng.shuffle(edit crystal)
+  rng.shuffle(edit gem)
+  expect CuttingList.new(Shape.hull_of(crystal), Shape.hull_of(gem), 0) == list
 }
