@@ -1,7 +1,7 @@
-// Times the planning of 500 turns of one gem in a scan. The one argument is how many points the
-// scan has, of which some aren't corners.
+// Times the planning of 500 turns of one gem in a scan, and the best one's cutting list. The one
+// argument is how many points the scan has, of which some aren't corners.
 
-import gemfit { Choice, Plan, Room, Shape }
+import gemfit { Choice, CuttingList, Plan, Room, Shape }
 import random
 import ../tests/stones { brilliant, scanned_crystal, turned }
 
@@ -26,4 +26,8 @@ fn main() {
   }
 
   Console.print("a clearance: {(Clock.monotonic() - start) / 100}, {kept} of 100 kept")
+
+  start = Clock.monotonic()
+  list = CuttingList.new(crystal, gems[gem], allowance)
+  Console.print("a cutting list: {Clock.monotonic() - start}, moved by {list.greatest_move}")
 }

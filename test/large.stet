@@ -1,6 +1,6 @@
 // Runs large and awkward shapes, which are too slow for an ordinary test.
 
-import gemfit { Plan, Point, Room, Shape, max_coordinate }
+import gemfit { CuttingList, Plan, Point, Room, Shape, full_size, max_coordinate }
 import random
 import ../tests/model/gaps { keeps }
 import ../tests/samples {
@@ -98,6 +98,8 @@ fn examine_plan(name: Str, crystal: Shape) {
 
   expect_that(keeps(crystal.faces, gem.corners, size, shift, 1), name, "a plan's allowance")
   expect_that(not keeps(crystal.faces, gem.corners, size + 1, shift, 1), name, "a plan's size")
+  points = CuttingList.new(crystal, gem, 1).points
+  expect_that(keeps(crystal.faces, points, full_size, point(0, 0, 0), 1), name, "a cutting list")
 }
 
 fn expect_that(holds: Bool, shape: Str, about: Str) {
