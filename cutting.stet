@@ -1,10 +1,11 @@
 // A planned gem's corners as the whole points that a saw is set by.
 
-import ./geometry/gap { Allowance }
+import ./geometry/gap { Allowance, full_size }
 import ./geometry/space { Point }
+import ./geometry/surface { Face }
 import ./plan { Plan, PlanError }
-import ./planning/core { Core }
-import ./planning/place { Place, move_in_units }
+import ./planning/core { Core, is_clear }
+import ./planning/place { Place, exact_squared_move, move_in_units }
 import ./shape { Shape }
 
 pub data CuttingList {
@@ -18,17 +19,74 @@ pub data CuttingList {
 // The list for the plan that `Plan.new` gives, which is also the one that a chosen gem gets.
 pub fn CuttingList.new(crystal: Shape, gem: Shape, allowance: Allowance) -> CuttingList
     fails PlanError {
-  plan = Plan.new(crystal, gem, allowance)
-  core = Core.new(crystal.faces, allowance)
-  var points = List<Point>(), greatest: i128 = 0
-  for corner in gem.corners {
-    place = Place.of(corner, plan.size, plan.shift)
+  claim (fails :origin_outside) == not gem.holds_origin()
+  claim if fails :no_room { Plan.find(crystal, gem, allowance) is none }
+  claim if succeeds { identical(Plan.new(crystal, gem, allowance), result.plan) }
+  claim if succeeds { result.is_right(gem.corners, crystal.faces, allowance) }
 
-    // The gem holds the origin, so the shift is a whole point that keeps the allowance.
-    point = core.point_near(place, refuge: plan.shift)
-    points.push(point)
-    greatest = max(greatest, place.squared_move(point))
+  round_corners(Plan.new(crystal, gem, allowance), gem.corners, crystal.faces, allowance)
+}
+
+fn round_corners(
+  take plan: Plan,
+  corners: [Point],
+  faces: [Face],
+  allowance: Allowance,
+) -> CuttingList {
+  claim identical(result.plan, plan) and result.is_right(corners, faces, allowance)
+
+  core = Core.new(faces, allowance)
+  places = corners.map(corner => Place.of(corner, plan.size, plan.shift))
+
+  // The gem holds the origin, so the shift is a whole point that keeps the allowance.
+  points = places.map(place => core.point_near(place, refuge: plan.shift))
+  moves = List.filled_by(places.size, at => places[at].squared_move(points[at]))
+  greatest = moves.max() else panic("a gem has corners")
+  list = CuttingList { plan, points, greatest_move: move_in_units(greatest) }
+  prove every at, corner in corners { moves[at] == list.moved(corner, list.points[at]) }
+  prove list.tells(greatest, corners)
+  list
+}
+
+internal spec fn CuttingList.is_right(
+  self,
+  corners: [Point],
+  faces: [Face],
+  allowance: Int,
+) -> Bool {
+  @points.size == corners.size
+    and every point in @points { is_safe(point, faces, allowance) }
+    and @is_nearest(corners, faces, allowance)
+    and any greatest: i128 { @tells(greatest, corners) }
+}
+
+// The saw isn't sent into the allowance, or out of the crystal.
+internal spec fn is_safe(point: Point, faces: [Face], allowance: Int) -> Bool {
+  every face in faces { is_clear(point, face, allowance) }
+}
+
+// No safe point within 2 units of a corner's exact place is nearer than the one that's listed.
+spec fn CuttingList.is_nearest(self, corners: [Point], faces: [Face], allowance: Int) -> Bool {
+  require @points.size == corners.size
+
+  every at, corner in corners {
+    every other: Point {
+      if is_safe(other, faces, allowance) and @moved(corner, other) <= 4 * full_size * full_size {
+        @moved(corner, @points[at]) <= @moved(corner, other)
+      }
+    }
   }
+}
 
-  CuttingList { plan, points, greatest_move: move_in_units(greatest) }
+// The move that's told is that of a corner which moved as far as any.
+spec fn CuttingList.tells(self, greatest: i128, corners: [Point]) -> Bool {
+  require @points.size == corners.size
+
+  identical(@greatest_move, move_in_units(greatest))
+    and every at, corner in corners { @moved(corner, @points[at]) <= greatest }
+    and any at, corner in corners { @moved(corner, @points[at]) == greatest }
+}
+
+internal spec fn CuttingList.moved(self, corner: Point, to: Point) -> Int {
+  exact_squared_move(corner, @plan.size, @plan.shift, to)
 }

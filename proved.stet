@@ -3,6 +3,7 @@
 
 part proofs/proved
 
+import ./cutting { CuttingList, is_safe }
 import ./geometry/gap {
   Allowance, GemSize, greater_is_at_least, is_at_least, is_less, less_is_transitive,
   more_is_not_less,
@@ -285,4 +286,43 @@ pub fn plan_for(crystal: Shape, gem: Shape, allowance: Allowance) -> Plan fails 
   // A rival that keeps its whole gem clear keeps the room's corners clear, as it does above.
   proof no_rival_wins(found.size, fitted, crystal, gem, allowance + 1)
   found
+}
+
+// The sized and shifted corner is exactly this point.
+spec fn lands_on(point: Point, corner: Point, found: Plan) -> Bool {
+  corner.x * found.size + found.shift.x * billion == point.x * billion
+    and corner.y * found.size + found.shift.y * billion == point.y * billion
+    and corner.z * found.size + found.shift.z * billion == point.z * billion
+}
+
+pub fn list_for(crystal: Shape, gem: Shape, allowance: Allowance) -> CuttingList fails PlanError {
+  claim if succeeds { result.points.size == gem.corners.size }
+
+  // The saw is never sent into the allowance, or out of the crystal.
+  claim if succeeds {
+    every face in crystal.faces {
+      every point in result.points {
+        is_at_least(
+          (face.offset - face.normal.height(point)) * billion,
+          face.normal,
+          allowance * billion,
+        )
+      }
+    }
+  }
+
+  // A corner whose exact place is a whole point is given as it is.
+  claim if succeeds and is_trusted(gem, crystal) {
+    every at, corner in gem.corners {
+      every point: Point {
+        if lands_on(point, corner, result.plan) { result.points[at] == point }
+      }
+    }
+  }
+
+  found = plan_for(crystal, gem, allowance)
+  list = CuttingList.new(crystal, gem, allowance)
+  prove identical(list.plan, found)
+  proof whole_corners_stay(list, crystal, gem, allowance)
+  list
 }

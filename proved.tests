@@ -29,5 +29,6 @@ test "the claims about clearances and plans are about calls that return" {
   gem = Shape.hull_of(each(ball(2, 20, 300), cone(300)))
   found = plan_for(crystal, gem, 5)
   expect measure(crystal, gem, found.size, found.shift, 5).1
+  expect list_for(crystal, gem, 5).plan == found
   expect plan_for(crystal, gem, 1000) fails :no_room
 }

@@ -3,7 +3,9 @@
 // A plan's corners only just keep the allowance, so the nearest whole point often doesn't. Another
 // one beside it usually does, but a sharp tip or edge of the crystal may have none for a long way.
 
-import ../geometry/gap { Allowance, full_size, threshold }
+part proofs/core
+
+import ../geometry/gap { Allowance, full_size, headroom, is_at_least, threshold }
 import ../geometry/space { Direction, Point, edge }
 import ../geometry/surface { Face }
 import ./limit { Limit }
@@ -16,7 +18,18 @@ pub type Core { borders: List<Border> }
 data Border { normal: Direction, top: i128 }
 
 fn Border.of(face: Face, allowance: Allowance) -> Border {
-  top = (face.offset * full_size - threshold(allowance, face.normal)).floor_div(full_size)
+  claim every point: Point { result.holds(point) == is_clear(point, face, allowance) }
+
+  least = threshold(allowance, face.normal)
+  top = (face.offset * full_size - least).floor_div(full_size)
+  prove every point: Point {
+    (face.normal.height(point) <= top) == is_clear(point, face, allowance)
+  } by {
+    spec scaled = headroom(face.normal, face.offset, point)
+    gap.enough_is_greater(least - 1, scaled, 1, face.normal, allowance * full_size)
+    gap.enough_is_greater(scaled, least, 1, face.normal, allowance * full_size)
+  }
+
   Border { normal: face.normal, top }
 }
 
@@ -24,6 +37,21 @@ fn Border.holds(self, point: Point) -> Bool { @normal.height(point) <= @top }
 
 // Whether it cuts into the box that runs `radius` from the center along each axis.
 fn Border.cuts(self, center: Point, radius: Int) -> Bool {
+  claim every point: Point {
+    if is_in_box(point, center, radius) { result or @holds(point) }
+  }
+
+  prove every point: Point {
+    if is_in_box(point, center, radius) {
+      @normal.height(point)
+        <= @normal.height(center) + (@normal.x.abs() + @normal.y.abs() + @normal.z.abs()) * radius
+    }
+  } by {
+    rise_is_bounded(@normal.x, point.x - center.x, radius)
+    rise_is_bounded(@normal.y, point.y - center.y, radius)
+    rise_is_bounded(@normal.z, point.z - center.z, radius)
+  }
+
   slope = i128(@normal.x.abs()) + @normal.y.abs() + @normal.z.abs()
   @normal.height(center) + slope * radius > @top
 }
@@ -35,13 +63,25 @@ fn Border.cube_limit(self) -> Limit {
 }
 
 pub fn Core.new(faces: [Face], allowance: Allowance) -> Core {
+  claim every point: Point {
+    result.holds(point) == every face in faces { is_clear(point, face, allowance) }
+  }
+
   Core { borders: faces.map(face => Border.of(face, allowance)) }
 }
 
 // The core's nearest point, if it has one within 2 units. Otherwise this tries the roomiest spot in
 // ever larger boxes, until one reaches the refuge, which has to be a point of the core.
 pub fn Core.point_near(self, place: Place, refuge: Point) -> Point {
+  claim @is_fair(result, place)
+
   start = place.rounded()
+  prove every other: Point {
+    if place.is_close_to(other) { is_in_box(other, start, block_radius) }
+  } by {
+    close_is_in_block(place, other)
+  }
+
   if @nearest_around(start, place) is some(point) { return point }
 
   way = edge(start, refuge)
@@ -78,6 +118,13 @@ const block_radius = 2
 
 // Of the core's points in the block around the center, the first that's nearest to the place.
 fn Core.nearest_around(self, center: Point, place: Place) -> Point? {
+  claim if result is some(point) { @holds(point) }
+  claim every other: Point {
+    if @holds(other) and is_in_box(other, center, block_radius) {
+      result is some(point) and place.squared_move(point) <= place.squared_move(other)
+    }
+  }
+
   borders = @cutting(center, block_radius)
   block_around(center)
     .filter(point => borders.all(border => border.holds(point)))
@@ -86,14 +133,55 @@ fn Core.nearest_around(self, center: Point, place: Place) -> Point? {
 
 // In order of x, then y, then z.
 fn block_around(center: Point) -> List<Point> {
+  claim every point: Point { is_in_box(point, center, block_radius) == result.has(point) }
+
   var block = List<Point>()
   for x in center.x - block_radius..center.x + block_radius + 1 {
+    invariant is_block_before(block, center, x, center.y - block_radius, center.z - block_radius)
+
     for y in center.y - block_radius..center.y + block_radius + 1 {
+      invariant is_block_before(block, center, x, y, center.z - block_radius)
+
       for z in center.z - block_radius..center.z + block_radius + 1 {
+        invariant is_block_before(block, center, x, y, z)
+
         if Point.of(x, y, z) is some(point) { block.push(point) }
       }
     }
   }
 
   block
+}
+
+// The point is at least the allowance within the face.
+pub spec fn is_clear(point: Point, face: Face, allowance: Int) -> Bool {
+  is_at_least(headroom(face.normal, face.offset, point), face.normal, allowance * full_size)
+}
+
+pub spec fn Core.holds(self, point: Point) -> Bool {
+  every border in @borders { border.holds(point) }
+}
+
+// The point is in the core, and no point of the core within 2 units of the place is nearer.
+pub spec fn Core.is_fair(self, point: Point, place: Place) -> Bool {
+  @holds(point) and every other: Point {
+    if @holds(other) and place.is_close_to(other) {
+      place.squared_move(point) <= place.squared_move(other)
+    }
+  }
+}
+
+spec fn is_in_box(point: Point, center: Point, radius: Int) -> Bool {
+  (point.x - center.x).abs() <= radius
+    and (point.y - center.y).abs() <= radius
+    and (point.z - center.z).abs() <= radius
+}
+
+// The block has just those of its points that come before (x, y, z).
+spec fn is_block_before(block: [Point], center: Point, x: Int, y: Int, z: Int) -> Bool {
+  every point: Point {
+    block.has(point)
+      == (is_in_box(point, center, block_radius)
+        and (point.x < x or (point.x == x and (point.y < y or (point.y == y and point.z < z)))))
+  }
 }

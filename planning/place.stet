@@ -13,6 +13,10 @@ pub data Place { x: Billionths, y: Billionths, z: Billionths }
 // The corner is multiplied by the size, and then shifted. It has to end up in the range of
 // coordinates, as it does in any crystal.
 pub fn Place.of(corner: Point, size: GemSize, shift: Point) -> Place {
+  claim every to: Point {
+    result.squared_move(to) == exact_squared_move(corner, size, shift, to)
+  }
+
   Place {
     x: placed(corner.x, size, shift.x),
     y: placed(corner.y, size, shift.y),
@@ -36,6 +40,11 @@ pub fn Place.squared_move(self, to: Point) -> i128 {
     + square(@z - Int(to.z) * full_size)
 }
 
+// The point is within 2 units.
+pub spec fn Place.is_close_to(self, point: Point) -> Bool {
+  @squared_move(point) <= 4 * full_size * full_size
+}
+
 fn square(length: Int) -> i128 { i128(length) * length }
 
 // The move in the units of the coordinates. It's rounded up, so that it's never understated.
@@ -52,4 +61,12 @@ fn covers(units: F64, squared_move: i128) -> Bool {
   scaled = Integer.from_float(units.ldexp(fraction_bits)) else panic("a move is finite")
   exact = Integer.from_i128(squared_move).shl(2 * fraction_bits)
   scaled.mul_int(full_size).pow(2).compare(exact) >= 0
+}
+
+// The square of the distance from a sized and shifted corner to a point, in billionths.
+pub spec fn exact_squared_move(corner: Point, size: Int, shift: Point, to: Point) -> Int {
+  x = corner.x * size + (shift.x - to.x) * full_size
+  y = corner.y * size + (shift.y - to.y) * full_size
+  z = corner.z * size + (shift.z - to.z) * full_size
+  x * x + y * y + z * z
 }

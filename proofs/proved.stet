@@ -133,3 +133,52 @@ proof fn no_rival_wins(size: Int, fitted: Room, crystal: Shape, gem: Shape, bert
     }
   }
 }
+
+proof fn whole_corners_stay(list: CuttingList, crystal: Shape, gem: Shape, allowance: Int) {
+  spec is_kept = keeps(crystal, gem, list.plan.size, list.plan.shift, allowance)
+
+  require list.is_right(gem.corners, crystal.faces, allowance)
+
+  claim if is_kept {
+    every at, corner in gem.corners {
+      every point: Point {
+        if lands_on(point, corner, list.plan) { list.points[at] == point }
+      }
+    }
+  }
+
+  if is_kept {
+    prove every at, corner in gem.corners {
+      every point: Point {
+        if lands_on(point, corner, list.plan) { list.points[at] == point }
+      }
+    } by {
+      prove every face in crystal.faces {
+        inside(face, corner, list.plan.size, list.plan.shift)
+          == gap.headroom(face.normal, face.offset, point)
+      }
+
+      prove is_safe(point, crystal.faces, allowance)
+      prove list.moved(corner, point) == 0
+      prove list.moved(corner, list.points[at]) <= 0
+      unmoved_lands_on(list, corner, list.points[at])
+    }
+  }
+}
+
+proof fn unmoved_lands_on(list: CuttingList, corner: Point, point: Point) {
+  require list.moved(corner, point) <= 0
+  claim lands_on(point, corner, list.plan)
+
+  Plan { size, shift, .. } = list.plan
+  only_zero_has_no_length(
+    corner.x * size + (shift.x - point.x) * billion,
+    corner.y * size + (shift.y - point.y) * billion,
+    corner.z * size + (shift.z - point.z) * billion,
+  )
+}
+
+proof fn only_zero_has_no_length(x: Int, y: Int, z: Int) {
+  require x * x + y * y + z * z <= 0
+  claim x == 0 and y == 0 and z == 0
+}
