@@ -47,6 +47,7 @@ fn Border.cuts(self, center: Point, radius: Int) -> Bool {
         <= @normal.height(center) + (@normal.x.abs() + @normal.y.abs() + @normal.z.abs()) * radius
     }
   } by {
+    // Each axis adds at most its own share.
     rise_is_bounded(@normal.x, point.x - center.x, radius)
     rise_is_bounded(@normal.y, point.y - center.y, radius)
     rise_is_bounded(@normal.z, point.z - center.z, radius)
@@ -137,11 +138,7 @@ fn block_around(center: Point) -> List<Point> {
 
   var block = List<Point>()
   for x in center.x - block_radius..center.x + block_radius + 1 {
-    invariant is_block_before(block, center, x, center.y - block_radius, center.z - block_radius)
-
     for y in center.y - block_radius..center.y + block_radius + 1 {
-      invariant is_block_before(block, center, x, y, center.z - block_radius)
-
       for z in center.z - block_radius..center.z + block_radius + 1 {
         invariant is_block_before(block, center, x, y, z)
 

@@ -153,14 +153,8 @@ proof fn whole_corners_stay(list: CuttingList, crystal: Shape, gem: Shape, allow
         if lands_on(point, corner, list.plan) { list.points[at] == point }
       }
     } by {
-      prove every face in crystal.faces {
-        inside(face, corner, list.plan.size, list.plan.shift)
-          == gap.headroom(face.normal, face.offset, point)
-      }
-
       prove is_safe(point, crystal.faces, allowance)
       prove list.moved(corner, point) == 0
-      prove list.moved(corner, list.points[at]) <= 0
       unmoved_lands_on(list, corner, list.points[at])
     }
   }

@@ -22,8 +22,4 @@ proof fn close_is_in_block(place: Place, point: Point) {
 proof fn part_is_bounded(a: Int, b: Int, c: Int) {
   require a * a + b * b + c * c <= 4 * full_size * full_size
   claim a.abs() <= 2 * full_size
-
-  if a.abs() > 2 * full_size {
-    product_grows(2 * full_size + 1, 2 * full_size + 1, a.abs(), a.abs())
-  }
 }
