@@ -31,4 +31,4 @@
 - A list with a gem that doesn't hold the origin is refused for that, even if no gem has room.
 - If some size keeps the allowance, but none keeps one unit more, the answer may be a plan or "no room". It's the same each time.
 - A gem that could slide isn't centered, so that the spare stone stays together for a second gem.
-- If several whole points are equally near a corner's exact place, the cutting list has the first by x, then y, then z.
+- If several whole points within 2 units of a corner's exact place keep the allowance and are equally near, the cutting list has the first by x, then y, then z.

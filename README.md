@@ -1,5 +1,5 @@
 # gemfit
-A Stet package for planning cuts in a convex stone. Given a shape's integer corners, it builds a Dobkin-Kirkpatrick hierarchy, and uses that to find the farthest corner in any direction in a few steps. It measures widths, tests whether a shifted gem fits in a crystal, and names the face that blocks it. It also plans the largest gem that a crystal holds, with room for the saw. No verdict depends on rounding.
+A Stet package for planning cuts in a convex stone. Given a shape's integer corners, it builds a Dobkin-Kirkpatrick hierarchy, and uses that to find the farthest corner in any direction in a few steps. It measures widths, tests whether a shifted gem fits in a crystal, and names the face that blocks it. It also plans the largest gem that a crystal holds, with room for the saw, and lists its corners as whole points. No verdict depends on rounding.
 
 ## Using it
 Add it to your project with `stet add PATH/TO/gemfit stones/gemfit`.
@@ -79,6 +79,31 @@ Whole shifts may cost a little, but no size that's larger than a plan's keeps th
 
 demo/main.stet plans a round gem in a grown crystal. Build it with `stet build demo/main.stet -o tmp/demo`, and run `tmp/demo`.
 
+## Cutting lists
+A saw takes only whole units. A *cutting list* gives the planned gem's corners as whole points, in the crystal's coordinates.
+
+```stet
+import stones/gemfit { CuttingList, Point, Shape }
+
+// This uses `pyramid` from above.
+fn main() {
+  list = CuttingList.new(pyramid(100), pyramid(40), allowance: 5)
+  for point in list.points {
+    // (6, 6, 6), (6, 6, 79), (6, 79, 6) and (79, 6, 6)
+    Console.print("({point.x}, {point.y}, {point.z})")
+  }
+
+  Console.print("{list.greatest_move}")  // 0.33974596
+}
+```
+
+| Call | What it does |
+|-|-|
+| `CuttingList.new(crystal, gem, allowance)` | Returns the `plan` that `Plan.new` gives, or fails as that does. Its `points` has one for each of `gem.corners`, in that order, even if some are the same. Its `greatest_move` is the longest distance from a corner's exact place to its point, in your units, rounded up. |
+| `CuttingList.new(crystal, gems[best.gem], allowance)` | Returns the list for `best.plan`, the best of several. |
+
+Every point keeps the allowance, so the gem that's cut to the list does too. A corner goes to the nearest whole point that keeps it, if there's one within 2 units. There nearly always is, but a sharp tip or edge of the crystal may have none. The corner then goes to one that's farther in, which may not be the nearest. That's a few units in an edge of 7°, and can be millions in a sliver, so look at `greatest_move`.
+
 ## Speed
 All of these are on one core of a shared EPYC with AVX-512. Runs differ by up to a factor of two.
 
@@ -101,6 +126,8 @@ The largest run peaks at 710 MB. Building a shape takes about n log n steps. An 
 The searches compare rounded numbers, sixteen at a time, with a margin for the rounding. Whatever is within the margin is settled in exact integers, so a tie takes longer but gets the same answer.
 
 bench/plans.stet chooses among 500 turns of a 151-corner gem in a scan of about 5,000 corners, which takes 1 s. Most of that is each plan's `clearance`, which measures every face in big integers, and takes 1.3 ms there. So `check` is still the call for trying many shifts. One plan in a round stone of 1,000,000 corners takes 0.4 s, or 0.9 s if the gem has as many.
+
+The best turn's cutting list takes 15 ms. A list compares every corner of the gem with every face, so it takes 7 s for 150 corners in a stone of 1,000,000, and 6 s for 100,000 in one of 5,000.
 
 ## What's proved
 proved.stet has the main claims. Each is about the calls that return: it's only tested that no call panics or runs forever. "Every face" means each of the crystal's `faces`. That those are the right faces is partly checked at run time, and partly only tested.
@@ -126,6 +153,13 @@ Past 256 corners, the lines with a * are given that the gem's extreme corners ar
 - A gem is refused just if the origin is beyond one of its faces, and a list just if it has such a gem, of which the first is named.
 - The best of several has the plan that its gem would get alone. No other gem's plan has more volume, and no earlier one's has as much. That takes each gem's volume at full size as given, and measuring that is only tested. A list has no room only if none of its gems has.
 
+**Cutting lists**
+- A list has the gem's own plan. There's no list just if there's no plan, and the reason is the same.
+- It has one point for each corner, and each point is at least the allowance within every face, for a gem of any number of corners.
+- If any whole point within 2 units of a corner's exact place keeps the allowance, the corner's point is as near as any of those.
+- A corner whose exact place is a whole point is given as it is. Past 256 corners, that's given that the gem's extreme corners are the farthest.
+- The greatest move is worked out from the exact square of the longest move. Turning that into a decimal isn't proved.
+
 **Shapes**
 - The extreme corner is one of the shape's `corners`. Each of those, and each corner of a face, is one of the points that you gave.
 - If `Shape.new` succeeds, every point that you gave is in the shape's `corners`.
@@ -145,7 +179,7 @@ If one of these failed, the call would panic, and give no answer.
 
 - **The faces close up.** Each edge of a face is also an edge of another face, where it runs the other way, and the surface bends inward there. Each corner of a face is in its plane. This is checked exactly whenever a shape is built, and it's proved that the check means all of that.
 - **No larger gem fits with one more unit to spare,** and none at all if the answer is "no room". The search for a plan isn't proved. It ends with four faces and a weight for each, which are checked exactly on every call. It's proved that the check rules out every larger size, at every whole or fractional shift, for a gem of any number of corners.
-- Each square root that a plan takes is right.
+- Each square root that a plan or a cutting list takes is right.
 - Where two corners of a gem of up to 256 are nearly level toward a face, `Room.new` asks the hierarchy, and checks its answer exactly. The proofs for such gems rest on that check.
 - Each corner that's put in a zone is within the reach. The proofs about zones and starts rest on that.
 - Where an index or a sum isn't proved to fit, it's checked, so nothing wraps.
@@ -155,6 +189,9 @@ If one of these failed, the call would panic, and give no answer.
 - **That every point that you gave is within every face of its shape,** and that `Shape.hull_of` keeps just the true corners. So a gem that's made by `hull_of` is only proved to fit by the corners that it kept.
 - That the search for a plan ends, and passes its check. Its floats only choose which faces to look at exactly, with a margin, and tests fail if that's made 0.
 - That a plan doesn't depend on the order of the points, and which way a gem slides.
+- That a list's `greatest_move` is never less than the true one, and only a hair more. It's raised until an exact comparison says that it's enough.
+- How far a corner moves when no point within 2 units keeps the allowance, and that the search for one ends.
+- That a list doesn't depend on the order of the points, and which of several equally near points it has.
 - A shape's exact volume, and the decimals for a gap, a volume and a share.
 - That `Shape.new` accepts the corners of any convex shape, and refuses a dent.
 - The margin for rounding in the hull and in the levels (`doubt_within`). Tests compare the rounded rises with exact ones, and fail if it's made 0.
@@ -164,7 +201,7 @@ If one of these failed, the call would panic, and give no answer.
 
 The tests compare the package with tests/plain.tests, which tries every corner and every plane through three points, and with tests/model, a plain version in exact integers whose every answer it has to match. They include ties, points that are in line or in one plane, and coordinates at the limits. test/same.stet compares it with the model on stones of up to 45,000 points, and test/large.stet makes cheaper checks on the 16 awkward shapes. Where the quick way to a hull would take too long, the package uses a shuffled one, whose faces and ties are in another order than the model's. So those shapes get just the cheaper checks.
 
-Clearances and plans are compared with tests/model/gaps.stet, which measures every corner to every face, and with tests/model/shifts.stet, which looks for a larger gem wherever three planes meet. test/large.stet plans a gem in each awkward shape, and test/turns.stet plans 500 turns in a scan.
+Clearances and plans are compared with tests/model/gaps.stet, which measures every corner to every face, and with tests/model/shifts.stet, which looks for a larger gem wherever three planes meet. Cutting lists are compared with tests/model/cuts.stet, which tries every whole point near each corner. test/large.stet plans and lists a gem in each awkward shape, and test/turns.stet plans 500 turns in a scan, and lists the best.
 
 Some margins matter so rarely that no test notices if they're made 0, but a proof then fails. So run `stet prove` as well as `stet test` after a change.
 
@@ -176,4 +213,4 @@ geometry/ has the exact and the rounded arithmetic, the quick hull and the shuff
 | Extreme corners | levels.stet simplifies a shape, and lists.stet packs the levels, with fan.stet for tips. zones.stet says in which level a search starts, and hierarchy.stet runs it. |
 | Placements | cluster.stet orders the faces, and walls.stet packs them. contacts.stet finds the gem's corner toward each, with contest.stet. sieve.stet finds the face that blocks it, and skips the groups that bounds.stet rules out. |
 
-plan.stet makes a plan, and choice.stet picks among several. In planning/, limit.stet says what one face allows, peak.stet finds the best fractional placement with the steps in simplex.stet, and ceiling.stet checks that nothing beats it. Exact gaps are in geometry/gap.stet, and proofs/proved.stet has the lemmas for proved.stet.
+plan.stet makes a plan, and choice.stet picks among several. In planning/, limit.stet says what one face allows, peak.stet finds the best fractional placement with the steps in simplex.stet, and ceiling.stet checks that nothing beats it. cutting.stet makes a cutting list, for which planning/place.stet has a corner's exact place, and planning/core.stet finds a whole point that keeps the allowance. Exact gaps are in geometry/gap.stet, and proofs/proved.stet has the lemmas for proved.stet.
