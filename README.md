@@ -130,58 +130,52 @@ bench/plans.stet chooses among 500 turns of a 151-corner gem in a scan of about 
 The best turn's cutting list takes 15 ms. A list compares every corner of the gem with every face, so it takes 7 s for 150 corners in a stone of 1,000,000, and 6 s for 100,000 in one of 5,000.
 
 ## What's proved
-proved.stet has the main claims. Each is about the calls that return: it's only tested that no call panics or runs forever. "Every face" means each of the crystal's `faces`. That those are the right faces is partly checked at run time, and partly only tested.
+proved.stet has the main claims. These things that they rest on aren't proved:
+- **That an extreme corner is the farthest** is only tested. So the lines with a * are proved for a gem of up to 256 corners. For a larger gem, they hold if its extreme corners are right.
+- **That a shape has the right `faces`** is only tested, apart from a check that they close up. So is that `Shape.hull_of` keeps the right `corners`. Below, "face" and "corner" mean those that the shape lists.
+- **That a call returns,** and doesn't panic or run forever, is only tested. Some lines rest on the checks in the next section, which panic if they fail.
+- **The decimals** are only tested. What's proved of a width, an overshoot or a gap is its exact `scaled`.
 
 **Placements**
-- A gem of up to 256 corners is approved just if all of its corners are within every face. If it was made by `Shape.new`, those are the points that you gave.
-- For a gem of any size, approval means that every face holds the gem's extreme corner toward it. So every face holds the whole gem, if those corners really are the farthest.
-- A gem that fits is never refused. The corner that a refusal names is the gem's own, and is beyond the face that's named by exactly the overshoot that's given.
-- A refusal names the first face that's crossed, and a corner that's as far beyond it as any. Past 256 corners, that too is given that the extreme corners are the farthest.
-- The corner that's named is the gem's `extreme` toward that face, unless that one isn't the farthest and the named one is.
+- An approved gem has every corner within every face. *
+- A gem that fits is never refused. A refusal names one of the gem's corners, and a face that it's beyond by exactly the overshoot.
+- That face is the first that's crossed, and no corner is farther beyond it. *
 
-These cover all of the rounding in `Room.new` and `check`.
+**Clearances**
+- A clearance names one of the gem's corners and a face, and has the exact gap between them.
+- That's the least gap of any corner to any face, and a tie goes to the first face. *
+- A placement that keeps an allowance is always said to.
+- A placement that's said to keep an allowance has every corner at least that far within every face. *
+- At full size, the gap is negative exactly when `check` refuses.
 
-**Clearances and plans**
-
-Past 256 corners, the lines with a * are given that the gem's extreme corners are the farthest.
-- A clearance's corner is the gem's own, and its exact gap is that from the corner to the face that's named.
-- No corner has less of a gap to any face, and each has more to every earlier face. *
-- A placement that's planned, or said to keep an allowance, has every corner at least that far within every face. * A placement that does keep it is always said to.
-- At full size, the least gap is negative just when `check` refuses.
-- A plan's clearance is that of its own size and shift. *
-- At a plan's shift, one billionth more doesn't keep the allowance, unless the size is already 2 × 10¹⁸, which has no next.
-- A gem is refused just if the origin is beyond one of its faces, and a list just if it has such a gem, of which the first is named.
-- The best of several has the plan that its gem would get alone. No other gem's plan has more volume, and no earlier one's has as much. That takes each gem's volume at full size as given, and measuring that is only tested. A list has no room only if none of its gems has.
+**Plans**
+- A plan has every corner at least the allowance within every face, and its clearance is that of its own size and shift. *
+- At a plan's shift, one billionth more doesn't keep the allowance, unless the size is already the greatest, 2 × 10¹⁸. That no other shift does much better is checked on every call, as the next section says.
+- A gem is refused with `:origin_outside` exactly when the origin is beyond one of its faces. `Choice.best_of` refuses exactly when it's given such a gem, and names the first.
+- The best of several has the plan that its gem would get alone. It's "no room" only if every gem would get that.
+- No other gem's plan has more volume, and a tie goes to the first. Measuring each gem's volume at full size is only tested.
 
 **Cutting lists**
-- A list has the gem's own plan. There's no list just if there's no plan, and the reason is the same.
-- It has one point for each corner, and each point is at least the allowance within every face, for a gem of any number of corners.
-- If any whole point within 2 units of a corner's exact place keeps the allowance, the corner's point is as near as any of those.
-- A corner whose exact place is a whole point is given as it is. Past 256 corners, that's given that the gem's extreme corners are the farthest.
-- The greatest move is worked out from the exact square of the longest move. Turning that into a decimal isn't proved.
+- A list has the plan that `Plan.new` gives. There's no list exactly when there's no plan, and the reason is the same.
+- It has one point for each corner, and each point is at least the allowance within every face.
+- If a whole point within 2 units of a corner's exact place keeps the allowance, the corner goes to the nearest such point. If none does, nothing is proved about how far it moves.
+- A corner whose exact place is a whole point is given as it is. *
+- The longest move is found exactly. That `greatest_move`, its decimal, is never less is only tested.
 
 **Shapes**
-- The extreme corner is one of the shape's `corners`. Each of those, and each corner of a face, is one of the points that you gave.
-- If `Shape.new` succeeds, every point that you gave is in the shape's `corners`.
-- A width is exactly the gap between the extreme corners in two opposite directions.
-- A point's height along a direction is exact, and can't overflow.
-- A shape's `reach`, which most of the margins are shares of, covers all of its corners.
-
-**The rounding in a search**
-- A direction is sent to a zone that it's in, give or take a small leeway. A zone only drops a corner if another is higher throughout the zone and its leeway.
-- A search starts from the first of the highest corners in its zone's row, just as exact arithmetic would.
-- From there it ends at the corner that an exact search of the same lists ends at, if that one ends.
-
-These stop short of the extreme corner's being the farthest. That also takes the levels, the lists, the fans and the zones' rows to hold the right corners.
+- The extreme corner is one of the shape's corners. Each of those, and each corner of a face, is one of the points that you gave.
+- If `Shape.new` succeeds, its corners are exactly the points that you gave.
+- A width is exactly the gap between the extreme corners in two opposite directions, however large the numbers are. It's the true width only if those are the farthest.
+- Where the search for an extreme corner compares rounded numbers, the rounding never makes it pass over a farther corner. That the hierarchy gives it the right corners to compare is only tested.
 
 ## What's checked at run time
 If one of these failed, the call would panic, and give no answer.
 
 - **The faces close up.** Each edge of a face is also an edge of another face, where it runs the other way, and the surface bends inward there. Each corner of a face is in its plane. This is checked exactly whenever a shape is built, and it's proved that the check means all of that.
 - **No larger gem fits with one more unit to spare,** and none at all if the answer is "no room". The search for a plan isn't proved. It ends with four faces and a weight for each, which are checked exactly on every call. It's proved that the check rules out every larger size, at every whole or fractional shift, for a gem of any number of corners.
-- Each square root that a plan or a cutting list takes is right.
+- The whole-number square root that sets a face's allowance, in a plan or a cutting list, is right.
 - Where two corners of a gem of up to 256 are nearly level toward a face, `Room.new` asks the hierarchy, and checks its answer exactly. The proofs for such gems rest on that check.
-- Each corner that's put in a zone is within the reach. The proofs about zones and starts rest on that.
+- Each corner that a search may start from is within the shape's bounds, which the margins for rounding rest on.
 - Where an index or a sum isn't proved to fit, it's checked, so nothing wraps.
 
 ## What's only tested
@@ -190,7 +184,7 @@ If one of these failed, the call would panic, and give no answer.
 - That the search for a plan ends, and passes its check. Its floats only choose which faces to look at exactly, with a margin, and tests fail if that's made 0.
 - That a plan doesn't depend on the order of the points, and which way a gem slides.
 - That a list's `greatest_move` is never less than the true one, and only a hair more. It's raised until an exact comparison says that it's enough.
-- How far a corner moves when no point within 2 units keeps the allowance, and that the search for one ends.
+- That a point is found when none within 2 units keeps the allowance. That it's within a few times the least possible move is tested only for an edge that runs along an axis, and isn't so for a slanted one (see REVIEWS.md).
 - That a list doesn't depend on the order of the points, and which of several equally near points it has.
 - A shape's exact volume, and the decimals for a gap, a volume and a share.
 - That `Shape.new` accepts the corners of any convex shape, and refuses a dent.
