@@ -19,6 +19,7 @@
 13. The best of several gems gets the plan that it would get alone.
 14. Every corner of the gem has its point in the cutting list, and none has moved farther than I'm told.
 15. The same shapes and allowance always get the same cutting list, whatever order their points came in.
+16. A program that imports the package as README.md says can be released.
 
 ## Other rules
 - A corner may be given more than once.

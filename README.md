@@ -2,7 +2,7 @@
 A Stet package for planning cuts in a convex stone. Given a shape's integer corners, it builds a Dobkin-Kirkpatrick hierarchy, and uses that to find the farthest corner in any direction in a few steps. It measures widths, tests whether a shifted gem fits in a crystal, and names the face that blocks it. It also plans the largest gem that a crystal holds, with room for the saw, and lists its corners as whole points. No verdict depends on rounding.
 
 ## Using it
-Add it to your project with `stet add PATH/TO/gemfit stones/gemfit`.
+Add it to your project with `stet add PATH/TO/gemfit stones/gemfit`. Your `stet release` then proves for itself the package's claims that your program relies on. That needs no extra steps, but the first release takes about 70 seconds on four cores, or four minutes on one. Later ones reuse the proofs, and take a few seconds.
 
 ```stet
 import stones/gemfit { Direction, Point, Room, Shape }
@@ -197,7 +197,7 @@ The tests compare the package with tests/plain.tests, which tries every corner a
 
 Clearances and plans are compared with tests/model/gaps.stet, which measures every corner to every face, and with tests/model/shifts.stet, which looks for a larger gem wherever three planes meet. Cutting lists are compared with tests/model/cuts.stet, which tries every whole point near each corner. test/large.stet plans and lists a gem in each awkward shape, and test/turns.stet plans 500 turns in a scan, and lists the best.
 
-Some margins matter so rarely that no test notices if they're made 0, but a proof then fails. So run `stet prove` as well as `stet test` after a change.
+Some margins matter so rarely that no test notices if they're made 0, but a proof then fails. So run `stet prove` as well as `stet test` after a change. A proof that needs a long search can pass here and fail in an importer, so run slow/importers.sh too. It releases the examples above, and a program for each call in the tables.
 
 ## Where things are
 geometry/ has the exact and the rounded arithmetic, the quick hull and the shuffled one, their faces and edges, and the check that they close up. search/ has the searches, which shape.stet and room.stet put together. Each has a folder proofs/ for its lemmas, and geometry/proofs/rough.stet says how a rounding error is bounded.

@@ -144,6 +144,9 @@ proof fn level_may_rise(cone: Cone, slope: Vector, step: Vector, doubt: F32, sca
   rough.abs_size(step, 2.1 * scale)
   rough.cone_error(cone, slope, step, 2.1 * scale)
   rough.sum_error(spread, step.abs(), doubt, 1.001 * (2.1 * scale), 0.001 * scale)
+
+  // Without this, the search is long, and fails in a program that imports the package.
+  looseness_is_bounded(looseness, scale)
   rough.sum_error(middle, step, looseness, 2.1 * scale, 2.2 * scale)
   add_up_rise(
     slope.fine_dot(step),
@@ -154,6 +157,12 @@ proof fn level_may_rise(cone: Cone, slope: Vector, step: Vector, doubt: F32, sca
     middle.dot(step, looseness),
     scale,
   )
+}
+
+proof fn looseness_is_bounded(looseness: F32, scale: F64) {
+  require 1.0 <= scale <= 4e9
+  require is_within(F64(looseness), 1.03 * (1.001 * (2.1 * scale) + 0.001 * scale))
+  claim is_within(F64(looseness), 2.2 * scale)
 }
 
 proof fn add_up_rise(
