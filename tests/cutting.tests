@@ -101,18 +101,67 @@ fn wedge(length: Int, low: Int, high: Int) -> List<Point> {
   [-length, length].flat_map(y => [point(0, y, 0), point(length, y, low), point(length, y, high)])
 }
 
+// Its first corner goes into the edge of a wedge.
+fn chisel(length: Int, drop: Int) -> List<Point> {
+  [point(-length, 0, -drop), point(0, 10, 0), point(0, -10, 0), point(0, 0, 1)]
+}
+
 // The exact place is (18, 901, 0.4), and no whole point with an x under 23 keeps the allowance.
 test "a corner in a sharp edge moves over 2 units to keep the allowance, and the list says so" {
-  gem = [point(-100, 0, -2), point(0, 10, 0), point(0, -10, 0), point(0, 0, 1)]
-  list = checked_list(wedge(1000, -45, 85), gem, 1) else panic("no room")
+  list = checked_list(wedge(1000, -45, 85), chisel(100, 2), 1) else panic("no room")
   expect list.points[0].x == 23 and 5.0 < list.greatest_move < 5.5
+}
+
+test "a corner in a slanted edge keeps its tip" {
+  crystal = [
+    point(0, -1000, -900),
+    point(0, 1000, 900),
+    point(1000, -1000, -910),
+    point(1000, -1000, -888),
+    point(1000, 1000, 890),
+    point(1000, 1000, 912),
+  ]
+  gem = [point(-1000, 0, -1), point(0, -10, -9), point(0, 0, 1), point(0, 10, 9)]
+  list = checked_list(crystal, gem, 1) else panic("no room")
+  expect list.plan.size == 875_507_643 and list.plan.shift == point(998, 990, 892)
+  expect list.points
+    == [point(125, 991, 892), point(998, 981, 884), point(998, 990, 893), point(998, 999, 900)]
+  expect list.greatest_move.to_fixed(3) == "2.838"
+}
+
+test "a corner in a slanted sliver keeps its tip" {
+  crystal = [
+    point(35428455, 89009618, -28672503),
+    point(-35428455, -89009618, 28672503),
+    point(128942045, 55228023, -17994849),
+    point(128942044, 55227987, -17994959),
+    point(58085135, -122791214, 39350157),
+    point(58085135, -122791249, 39350046),
+  ]
+  gem = [point(-93513590, 33781613, -10677600), point(4, 9, -3), point(-4, -9, 3), point(0, 0, -1)]
+  list = checked_list(crystal, gem, 0) else panic("no room")
+  expect list.points[0] == point(-34202957, -85962502, 27690917)
+  expect list.greatest_move.to_fixed(3) == "3.489"
+}
+
+// The exact place is (298, 992, 0.3).
+test "a corner goes to the nearest point that's 36 units away" {
+  list = checked_list(wedge(1000, -3, 6), chisel(1000, 1), 1) else panic("no room")
+  expect list.points[0] == point(334, 992, 0) and list.greatest_move.to_fixed(3) == "36.001"
+}
+
+// The exact place is about (1248.75, 990, 0.625).
+test "a corner with no point within 50 units is still listed" {
+  crystal = wedge(10_000, -3, 15).map(p => point(p.x, p.y / 10, p.z))
+  list = checked_list(crystal, chisel(10_000, 5), 1) else panic("no room")
+  expect list.points[0] == point(1375, 997, 1) and list.greatest_move.to_fixed(3) == "126.444"
 }
 
 test "a corner in any edge moves no more than a few times as far as it must" (seed: Int) {
   var rng = random.new(seed)
   (length, allowance) = (10.pow(3 + rng.below(7)), 1 + rng.below(3))
   (middle, half) = (rng.below(20), 20 + rng.below(80))
-  gem = [point(-length, 0, -rng.below(20)), point(0, 10, 0), point(0, -10, 0), point(0, 0, 1)]
+  gem = chisel(length, rng.below(20))
   crystal = wedge(length, middle - half, middle + half)
   list = checked_list(crystal, gem, allowance) else panic("no room")
 
