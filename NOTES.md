@@ -20,6 +20,7 @@
 14. Every corner of the gem has its point in the cutting list, and none has moved farther than I'm told.
 15. The same shapes and allowance always get the same cutting list, whatever order their points came in.
 16. A program that imports the package as README.md says can be released.
+17. A corner goes to the nearest whole point that keeps the allowance, whenever there's one within 50 units of its exact place.
 
 ## Other rules
 - A corner may be given more than once.
@@ -32,4 +33,3 @@
 - A list with a gem that doesn't hold the origin is refused for that, even if no gem has room.
 - If some size keeps the allowance, but none keeps one unit more, the answer may be a plan or "no room". It's the same each time.
 - A gem that could slide isn't centered, so that the spare stone stays together for a second gem.
-- If several whole points within 2 units of a corner's exact place keep the allowance and are equally near, the cutting list has the first by x, then y, then z.

@@ -5,7 +5,7 @@ import ./geometry/space { Point }
 import ./geometry/surface { Face }
 import ./plan { Plan, PlanError }
 import ./planning/core { Core, is_clear }
-import ./planning/place { Place, exact_squared_move, move_in_units }
+import ./planning/place { Place, exact_squared_move, is_before, move_in_units }
 import ./shape { Shape }
 
 pub data CuttingList {
@@ -65,14 +65,16 @@ internal spec fn is_safe(point: Point, faces: [Face], allowance: Int) -> Bool {
   every face in faces { is_clear(point, face, allowance) }
 }
 
-// No safe point within 2 units of a corner's exact place is nearer than the one that's listed.
+// No safe point within 50 units of a corner's exact place is nearer than the one that's listed, or
+// is as near and comes before it.
 spec fn CuttingList.is_nearest(self, corners: [Point], faces: [Face], allowance: Int) -> Bool {
   require @points.size == corners.size
 
   every at, corner in corners {
     every other: Point {
-      if is_safe(other, faces, allowance) and @moved(corner, other) <= 4 * full_size * full_size {
-        @moved(corner, @points[at]) <= @moved(corner, other)
+      (listed, rival) = (@moved(corner, @points[at]), @moved(corner, other))
+      if is_safe(other, faces, allowance) and rival <= 50 * 50 * full_size * full_size {
+        listed < rival or (listed == rival and not is_before(other, @points[at]))
       }
     }
   }

@@ -70,3 +70,8 @@ pub spec fn exact_squared_move(corner: Point, size: Int, shift: Point, to: Point
   z = corner.z * size + (shift.z - to.z) * full_size
   x * x + y * y + z * z
 }
+
+// In order of x, then y, then z.
+pub spec fn is_before(a: Point, b: Point) -> Bool {
+  a.x < b.x or (a.x == b.x and (a.y < b.y or (a.y == b.y and a.z < b.z)))
+}

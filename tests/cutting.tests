@@ -170,6 +170,23 @@ test "a corner in any edge moves no more than a few times as far as it must" (se
   expect list.greatest_move <= F64(4 * (roomy - tip))
 }
 
+// A shear takes whole points to whole points, so it slants the edge and leaves it as sharp.
+test "a corner in a slanted edge gets the right point" (seed: Int) {
+  var rng = random.new(seed)
+  (length, middle, half) = (200 + rng.below(800), rng.below(20), 5 + rng.below(10))
+  shears = List.filled_by(3, _ => rng.below(5) - 2)
+  crystal = sheared(wedge(length, middle - half, middle + half), shears)
+  gem = sheared(chisel(length, middle + rng.below(3)), shears)
+  _ = checked_list(crystal, gem, rng.below(3))
+}
+
+fn sheared(points: [Point], shears: [Int]) -> List<Point> {
+  points.map(p => {
+    z = p.z + shears[0] * p.x + shears[1] * p.y
+    point(p.x + shears[2] * z, p.y, z)
+  })
+}
+
 test "a gem that's too large for a contest is listed" {
   expect checked_list(ball(1, 8, 1_000_000), cone(300), 50) is not none
 }

@@ -1,5 +1,6 @@
 // A slow, obvious version of a cutting list, which tries every whole point near each corner.
 
+import big { Integer }
 import ../../geometry/space { Point }
 import ../../geometry/surface { Face }
 import ./gaps { billion, keeps }
@@ -27,13 +28,38 @@ pub fn squared_distance(place: [i128; 3], point: Point) -> i128 {
   total
 }
 
-// The first of the nearest points that keep the allowance, if one is less than 2 units away.
+// The first of the nearest points that keep the allowance, if one is within 50 units.
 pub fn nearest_keeping(faces: [Face], place: [i128; 3], allowance: Int) -> Point? {
-  low = place.map(part => Int(part.floor_div(billion)) - 1)
-  List
-    .filled_by(64, at => at)
-    .filter_map(at => Point.of(low[0] + at / 16, low[1] + at / 4 % 4, low[2] + at % 4))
-    .filter(point => squared_distance(place, point) < 4 * billion * billion)
-    .sorted_by(point => squared_distance(place, point))
-    .first_where(point => point_keeps(faces, point, allowance))
+  for units in [2, 10, 50] {
+    if nearest_within(faces, place, allowance, units) is some(point) { return point }
+  }
+
+  none
 }
+
+fn nearest_within(faces: [Face], place: [i128; 3], allowance: Int, units: Int) -> Point? {
+  // The exact test is slow, so it's skipped for a point that's plainly too near a face.
+  limits = faces.map(face => {
+    least = (0.999_999 * F64(allowance) * face.normal.length()).floor()
+    (face.normal, face.offset - whole(least))
+  })
+
+  [x, y, z] = [0, 1, 2].map(axis => Int(place[axis].floor_div(billion))) else panic("three axes")
+  var nearest: Point? = none, least = i128(units * billion) * (units * billion) + 1
+  for i in -units..=units {
+    for j in -units..=units {
+      for k in -units..=units {
+        point = Point.of(x + i, y + j, z + k) else continue
+        if limits.any(((normal, most)) => normal.height(point) > most) { continue }
+        distance = squared_distance(place, point)
+        if distance < least and point_keeps(faces, point, allowance) {
+          (nearest, least) = (point, distance)
+        }
+      }
+    }
+  }
+
+  nearest
+}
+
+fn whole(number: F64) -> i128 { Integer.from_float(number)?.to_i128() else panic("too large") }
