@@ -4,7 +4,8 @@ import ./geometry/gap { Allowance, full_size }
 import ./geometry/space { Point }
 import ./geometry/surface { Face }
 import ./plan { Plan, PlanError }
-import ./planning/core { Core, is_clear }
+import ./planning/border { is_clear }
+import ./planning/core { Core }
 import ./planning/place { Place, exact_squared_move, is_before, move_in_units }
 import ./shape { Shape }
 

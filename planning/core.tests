@@ -1,4 +1,3 @@
-import ../geometry/gap { Gap }
 import ../geometry/space { max_coordinate }
 import ../shape { Shape }
 import ../tests/samples { cube, point, pyramid }
@@ -10,17 +9,6 @@ fn core_of(corners: [Point], allowance: Allowance) -> Core {
 
 fn tenths(x: Int, y: Int, z: Int) -> Place {
   Place.of(point(x, y, z), full_size / 10, point(0, 0, 0))
-}
-
-test "a border holds just the whole points that keep the allowance" (
-  normal: Direction,
-  on_face: Point,
-  other: Point,
-  allowance: Allowance,
-) {
-  face = Face { normal, offset: normal.height(on_face), corners: [] }
-  expect Border.of(face, allowance).holds(other)
-    == Gap.of(normal, face.offset, other, full_size, point(0, 0, 0)).keeps(allowance)
 }
 
 // With an allowance of 5, the slanted face needs x + y + z to be at most 91.34.

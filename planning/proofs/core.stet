@@ -1,11 +1,6 @@
-// These lemmas show that the search around a place overlooks no border and no point.
+// These lemmas show that the search around a place overlooks no point.
 
 part of core
-
-proof fn rise_is_bounded(slope: Int, run: Int, most: Int) {
-  require run.abs() <= most
-  claim slope * run <= slope.abs() * most
-}
 
 proof fn close_is_in_block(place: Place, point: Point) {
   require place.is_close_to(point)

@@ -1,0 +1,71 @@
+// What one face of the crystal allows of a whole point.
+
+import ../geometry/gap { Allowance, full_size, headroom, is_at_least, threshold }
+import ../geometry/space { Direction, Point }
+import ../geometry/surface { Face }
+import ./limit { Limit }
+
+// The greatest height along a face's normal at which a whole point keeps the allowance.
+pub data Border { normal: Direction, top: i128 }
+
+pub fn Border.of(face: Face, allowance: Allowance) -> Border {
+  claim every point: Point { result.holds(point) == is_clear(point, face, allowance) }
+
+  least = threshold(allowance, face.normal)
+  top = (face.offset * full_size - least).floor_div(full_size)
+  prove every point: Point {
+    (face.normal.height(point) <= top) == is_clear(point, face, allowance)
+  } by {
+    spec scaled = headroom(face.normal, face.offset, point)
+    gap.enough_is_greater(least - 1, scaled, 1, face.normal, allowance * full_size)
+    gap.enough_is_greater(scaled, least, 1, face.normal, allowance * full_size)
+  }
+
+  Border { normal: face.normal, top }
+}
+
+pub fn Border.holds(self, point: Point) -> Bool { @normal.height(point) <= @top }
+
+// Whether it cuts into the box that runs `radius` from the center along each axis.
+pub fn Border.cuts(self, center: Point, radius: Int) -> Bool {
+  claim every point: Point {
+    if is_in_box(point, center, radius) { result or @holds(point) }
+  }
+
+  prove every point: Point {
+    if is_in_box(point, center, radius) {
+      @normal.height(point)
+        <= @normal.height(center) + (@normal.x.abs() + @normal.y.abs() + @normal.z.abs()) * radius
+    }
+  } by {
+    // Each axis adds at most its own share.
+    rise_is_bounded(@normal.x, point.x - center.x, radius)
+    rise_is_bounded(@normal.y, point.y - center.y, radius)
+    rise_is_bounded(@normal.z, point.z - center.z, radius)
+  }
+
+  slope = i128(@normal.x.abs()) + @normal.y.abs() + @normal.z.abs()
+  @normal.height(center) + slope * radius > @top
+}
+
+// What the border allows of a cube around the origin.
+pub fn Border.cube_limit(self) -> Limit {
+  corner = Point { x: i32(@normal.x.sign()), y: i32(@normal.y.sign()), z: i32(@normal.z.sign()) }
+  Limit { normal: @normal, offset: @top, corner }
+}
+
+// The point is at least the allowance within the face.
+pub spec fn is_clear(point: Point, face: Face, allowance: Int) -> Bool {
+  is_at_least(headroom(face.normal, face.offset, point), face.normal, allowance * full_size)
+}
+
+pub spec fn is_in_box(point: Point, center: Point, radius: Int) -> Bool {
+  (point.x - center.x).abs() <= radius
+    and (point.y - center.y).abs() <= radius
+    and (point.z - center.z).abs() <= radius
+}
+
+proof fn rise_is_bounded(slope: Int, run: Int, most: Int) {
+  require run.abs() <= most
+  claim slope * run <= slope.abs() * most
+}
