@@ -1,7 +1,7 @@
 // What one face of the crystal allows of a whole point.
 
 import ../geometry/gap { Allowance, full_size, headroom, is_at_least, threshold }
-import ../geometry/space { Direction, Point }
+import ../geometry/space { Direction, Point, max_coordinate }
 import ../geometry/surface { Face }
 import ./limit { Limit }
 
@@ -26,8 +26,16 @@ pub fn Border.of(face: Face, allowance: Allowance) -> Border {
 
 pub fn Border.holds(self, point: Point) -> Bool { @normal.height(point) <= @top }
 
-// Whether it cuts into the box that runs `radius` from the center along each axis.
-pub fn Border.cuts(self, center: Point, radius: Int) -> Bool {
+// How far beyond the border a point is, rounded.
+pub fn Border.depth(self, point: Point) -> F64 {
+  F64(@normal.height(point) - @top) / @normal.length()
+}
+
+// How far a box runs from its center along each axis.
+pub type Radius = Int where 0 <= it <= 2 * max_coordinate
+
+// Whether it cuts into the box.
+pub fn Border.cuts(self, center: Point, radius: Radius) -> Bool {
   claim every point: Point {
     if is_in_box(point, center, radius) { result or @holds(point) }
   }

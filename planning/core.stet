@@ -8,7 +8,8 @@ part proofs/core
 import ../geometry/gap { Allowance, full_size }
 import ../geometry/space { Direction, Point, edge }
 import ../geometry/surface { Face }
-import ./border { Border, is_clear, is_in_box }
+import ./border { Border, Radius, is_clear, is_in_box }
+import ./column { columns_around, is_among }
 import ./peak { Peak }
 import ./place { Place }
 
@@ -22,36 +23,38 @@ pub fn Core.new(faces: [Face], allowance: Allowance) -> Core {
   Core { borders: faces.map(face => Border.of(face, allowance)) }
 }
 
-// The core's nearest point, if it has one within 2 units. Otherwise this tries the roomiest spot in
-// ever larger boxes, until one reaches the refuge, which has to be a point of the core.
+// A corner gets the core's nearest point, if there's one within this many units.
+const max_nearest = 50
+
+// There's nearly always one within this many.
+const block_radius = 2
+
+// Where there's none, this tries the roomiest spot in ever larger boxes, until one reaches the
+// refuge, which has to be a point of the core.
 pub fn Core.point_near(self, place: Place, refuge: Point) -> Point {
   claim @is_fair(result, place)
 
+  if @nearest_within(block_radius, place) is some(point) { return point }
+  if @nearest_within(max_nearest, place) is some(point) { return point }
+
   start = place.rounded()
-  prove every other: Point {
-    if place.is_close_to(other) { is_in_box(other, start, block_radius) }
-  } by {
-    close_is_in_block(place, other)
-  }
-
-  if @nearest_around(start, place) is some(point) { return point }
-
   way = edge(start, refuge)
   var radius = 2 * block_radius
   while radius < max(max(way.x.abs(), way.y.abs()), way.z.abs()) {
-    if @roomiest(start, radius) is some(spot) and @nearest_around(spot, place) is some(point) {
+    if @roomiest(start, radius) is some(spot)
+        and @nearest_around(spot, block_radius, place) is some(point) {
       return point
     }
 
     radius *= 2
   }
 
-  @nearest_around(refuge, place) else panic("the refuge is in the core")
+  @nearest_around(refuge, block_radius, place) else panic("the refuge is in the core")
 }
 
 // The rounded middle of the largest cube that's in both the core and the box. If that cube is a
 // unit wide, it holds this point.
-fn Core.roomiest(self, center: Point, radius: Int) -> Point? {
+fn Core.roomiest(self, center: Point, radius: Radius) -> Point? {
   var borders = @cutting(center, radius)
   for (x, y, z) in [(1, 0, 0), (-1, 0, 0), (0, 1, 0), (0, -1, 0), (0, 0, 1), (0, 0, -1)] {
     normal = Direction { x, y, z }
@@ -61,64 +64,65 @@ fn Core.roomiest(self, center: Point, radius: Int) -> Point? {
   Peak.find(borders.map(border => border.cube_limit()), 0).shift
 }
 
-fn Core.cutting(self, center: Point, radius: Int) -> List<Border> {
+fn Core.cutting(self, center: Point, radius: Radius) -> List<Border> {
   @borders.filter(border => border.cuts(center, radius))
 }
 
-// A block of this radius around a rounded place has every whole point within 2 units of the place.
-const block_radius = 2
-
-// Of the core's points in the block around the center, the first that's nearest to the place.
-fn Core.nearest_around(self, center: Point, place: Place) -> Point? {
-  claim if result is some(point) { @holds(point) }
+fn Core.nearest_within(self, units: Radius, place: Place) -> Point? {
+  claim if result is some(point) { @holds(point) and place.is_within(units, point) }
   claim every other: Point {
-    if @holds(other) and is_in_box(other, center, block_radius) {
-      result is some(point) and place.squared_move(point) <= place.squared_move(other)
+    if @holds(other) and place.is_within(units, other) {
+      result is some(point) and place.prefers(point, other)
     }
   }
 
-  borders = @cutting(center, block_radius)
-  block_around(center)
-    .filter(point => borders.all(border => border.holds(point)))
-    .min_by(point => place.squared_move(point))
+  start = place.rounded()
+  prove every other: Point {
+    if place.is_within(units, other) { is_in_box(other, start, units) }
+  } by {
+    close_is_in_box(place, other, units)
+  }
+
+  point = try @nearest_around(start, units, place)
+  if place.is_within(units, point) { point } else { none }
 }
 
-// In order of x, then y, then z.
-fn block_around(center: Point) -> List<Point> {
-  claim every point: Point { is_in_box(point, center, block_radius) == result.has(point) }
-
-  var block = List<Point>()
-  for x in center.x - block_radius..center.x + block_radius + 1 {
-    for y in center.y - block_radius..center.y + block_radius + 1 {
-      for z in center.z - block_radius..center.z + block_radius + 1 {
-        invariant is_block_before(block, center, x, y, z)
-
-        if Point.of(x, y, z) is some(point) { block.push(point) }
-      }
+// Of the core's points in the box, the first that's nearest to the place. Thousands of borders may
+// cut the box, so it's only trimmed by those that its nearest point turns out to be farthest
+// beyond.
+fn Core.nearest_around(self, center: Point, radius: Radius, place: Place) -> Point? {
+  claim if result is some(point) { @holds(point) }
+  claim every other: Point {
+    if @holds(other) and is_in_box(other, center, radius) {
+      result is some(point) and place.prefers(point, other)
     }
   }
 
-  block
+  borders = @cutting(center, radius)
+  var columns = columns_around(center, radius)
+  loop {
+    invariant every point: Point {
+      if is_among(point, columns) { is_in_box(point, center, radius) }
+    }
+
+    invariant every point: Point {
+      if @holds(point) and is_in_box(point, center, radius) { is_among(point, columns) }
+    }
+
+    nearest = try columns.map(column => column.nearest(place)).min_by(point => place.rank(point))
+    broken = borders.filter(border => not border.holds(nearest))
+    worst = broken.max_by(border => border.depth(nearest)) else return nearest
+    columns = columns.filter_map(column => column.within(worst))
+  }
 }
 
 pub spec fn Core.holds(self, point: Point) -> Bool {
   every border in @borders { border.holds(point) }
 }
 
-// The point is in the core, and no point of the core within 2 units of the place is nearer.
+// The point is in the core, and is preferred to each of the core's that's close to the place.
 pub spec fn Core.is_fair(self, point: Point, place: Place) -> Bool {
   @holds(point) and every other: Point {
-    if @holds(other) and place.is_close_to(other) {
-      place.squared_move(point) <= place.squared_move(other)
-    }
-  }
-}
-
-// The block has just those of its points that come before (x, y, z).
-spec fn is_block_before(block: [Point], center: Point, x: Int, y: Int, z: Int) -> Bool {
-  every point: Point {
-    block.has(point)
-      == (is_in_box(point, center, block_radius)
-        and (point.x < x or (point.x == x and (point.y < y or (point.y == y and point.z < z)))))
+    if @holds(other) and place.is_within(max_nearest, other) { place.prefers(point, other) }
   }
 }

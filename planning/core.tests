@@ -15,24 +15,32 @@ fn tenths(x: Int, y: Int, z: Int) -> Place {
 test "a place is rounded away from a face that its nearest point is too near" {
   place = tenths(306, 307, 297)
   expect place.rounded() == point(31, 31, 30)
-  expect core_of(pyramid(100), 5).nearest_around(place.rounded(), place) == point(30, 31, 30)
+  expect core_of(pyramid(100), 5).nearest_around(place.rounded(), 2, place) == point(30, 31, 30)
 }
 
 test "a tie goes to the first point by x, then y, then z" {
   place = tenths(105, 105, 105)
-  expect core_of(pyramid(100), 5).nearest_around(place.rounded(), place) == point(10, 10, 10)
+  expect core_of(pyramid(100), 5).nearest_around(place.rounded(), 2, place) == point(10, 10, 10)
+}
+
+test "a point that's exactly 50 units away is within them" {
+  core = core_of(cube(100, 200), 0)
+  (x, y, z) = each((500, 1000, 1000), (1000, 1000, 500), (700, 600, 1000), (820, 760, 600))
+  expect core.nearest_within(max_nearest, tenths(x, y, z)) == point(100, 100, 100)
+  expect core.nearest_within(max_nearest, Place { ..tenths(x, y, z), x: x * 100_000_000 - 1 })
+    is none
 }
 
 test "a block may have no point of the core" {
   core = core_of(cube(0, 100), 10)
-  expect core.nearest_around(point(7, 50, 50), tenths(70, 500, 500)) is none
-  expect core.nearest_around(point(8, 50, 50), tenths(70, 500, 500)) == point(10, 50, 50)
+  expect core.nearest_around(point(7, 50, 50), 2, tenths(70, 500, 500)) is none
+  expect core.nearest_around(point(8, 50, 50), 2, tenths(70, 500, 500)) == point(10, 50, 50)
 }
 
 test "a block may run past the range of coordinates" {
   far = each(-max_coordinate, max_coordinate)
   (core, corner) = (core_of(cube(-max_coordinate, max_coordinate), 0), point(far, far, far))
-  expect core.nearest_around(corner, Place.of(corner, full_size, point(0, 0, 0))) == corner
+  expect core.nearest_around(corner, 2, Place.of(corner, full_size, point(0, 0, 0))) == corner
 }
 
 // The allowance moves the edge to x = 10.06, and the first whole points are at x = 14.
@@ -44,7 +52,7 @@ test "a point is found a little way up a sharp edge, though the refuge is far al
 
   place = tenths(101, 0, 5)
   (core, refuge) = (core_of(wedge, 1), point(100, 900_000, 5))
-  expect core.nearest_around(place.rounded(), place) is none
+  expect core.nearest_around(place.rounded(), 2, place) is none
   found = core.point_near(place, refuge)
   expect core.borders.all(border => border.holds(found))
   expect move_in_units(place.squared_move(found)) < 7.0

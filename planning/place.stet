@@ -33,6 +33,9 @@ pub fn Place.rounded(self) -> Point { Point { x: whole(@x), y: whole(@y), z: who
 
 fn whole(length: Billionths) -> Coordinate { i32((length + full_size / 2).floor_div(full_size)) }
 
+// The lower one, if two are as near.
+pub fn Place.nearest_z(self) -> Coordinate { -whole(-@z) }
+
 // The square of the distance to a point, in billionths.
 pub fn Place.squared_move(self, to: Point) -> i128 {
   square(@x - Int(to.x) * full_size)
@@ -40,9 +43,18 @@ pub fn Place.squared_move(self, to: Point) -> i128 {
     + square(@z - Int(to.z) * full_size)
 }
 
-// The point is within 2 units.
-pub spec fn Place.is_close_to(self, point: Point) -> Bool {
-  @squared_move(point) <= 4 * full_size * full_size
+pub fn Place.is_within(self, units: Int, point: Point) -> Bool {
+  @squared_move(point) <= square(units * full_size)
+}
+
+// Nearer points come first, and ties go by x, then y, then z.
+pub fn Place.rank(self, point: Point) -> (i128, Coordinate, Coordinate, Coordinate) {
+  (@squared_move(point), point.x, point.y, point.z)
+}
+
+pub spec fn Place.prefers(self, point: Point, other: Point) -> Bool {
+  (move, other_move) = (@squared_move(point), @squared_move(other))
+  move < other_move or (move == other_move and not is_before(other, point))
 }
 
 fn square(length: Int) -> i128 { i128(length) * length }

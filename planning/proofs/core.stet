@@ -2,19 +2,19 @@
 
 part of core
 
-proof fn close_is_in_block(place: Place, point: Point) {
-  require place.is_close_to(point)
-  claim is_in_box(point, place.rounded(), block_radius)
+proof fn close_is_in_box(place: Place, point: Point, units: Radius) {
+  require place.is_within(units, point)
+  claim is_in_box(point, place.rounded(), units)
 
   x = place.x - point.x * full_size
   y = place.y - point.y * full_size
   z = place.z - point.z * full_size
-  part_is_bounded(x, y, z)
-  part_is_bounded(y, z, x)
-  part_is_bounded(z, x, y)
+  part_is_bounded(x, y, z, units * full_size)
+  part_is_bounded(y, z, x, units * full_size)
+  part_is_bounded(z, x, y, units * full_size)
 }
 
-proof fn part_is_bounded(a: Int, b: Int, c: Int) {
-  require a * a + b * b + c * c <= 4 * full_size * full_size
-  claim a.abs() <= 2 * full_size
+proof fn part_is_bounded(a: Int, b: Int, c: Int, most: Int) {
+  require most >= 0, a * a + b * b + c * c <= most * most
+  claim a.abs() <= most
 }

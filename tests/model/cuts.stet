@@ -62,4 +62,6 @@ fn nearest_within(faces: [Face], place: [i128; 3], allowance: Int, units: Int) -
   nearest
 }
 
-fn whole(number: F64) -> i128 { Integer.from_float(number)?.to_i128() else panic("too large") }
+fn whole(number: F64) -> i128 {
+  Integer.from_float(number)?.to_i128() else panic("too large")
+}
