@@ -59,6 +59,15 @@ pub fn ball(seed: Int, count: Int, radius: Int) -> List<Point> {
   })
 }
 
+// Points that are spread evenly over a sphere, each a golden angle on from the last.
+pub fn globe(count: Int, radius: Int) -> List<Point> {
+  List.filled_by(count, i => {
+    z = 1.0 - F64(2 * i + 1) / F64(count)
+    (across, angle) = (F64(radius) * (1.0 - z * z).sqrt(), 2.399963229728653 * F64(i))
+    point(rounded(across * angle.cos()), rounded(across * angle.sin()), rounded(F64(radius) * z))
+  })
+}
+
 // A regular polygon that's as large as the coordinates allow.
 pub fn circle(sides: Int, z: Int) -> List<Point> {
   List.filled_by(sides, i => {

@@ -1,0 +1,57 @@
+// Checks that a list for a fine gem takes under a tenth as long as comparing every corner with
+// every face does.
+
+import gemfit { Allowance, CuttingList, Point, Shape, max_coordinate }
+import ../planning/border { Border }
+import ../tests/samples { globe }
+
+data TooSlow { shapes: Text, percent: Int }
+data WrongPoints { shapes: Text, checksum: Int }
+
+fn main() {
+  stone = Shape.new(globe(40_000, max_coordinate))
+  finer = Shape.new(globe(100_000, max_coordinate))
+  for (name, crystal, gem, expected) in [
+    ("40,000 in 40,000", stone, Shape.new(globe(40_000, 100_000_000)), 3607820785853493059),
+    ("10,000 in 100,000", finer, Shape.new(globe(10_000, 100_000_000)), 6946826512441861705),
+    ("a stone in itself", stone, stone, 2688290983674311541),
+  ] {
+    checksum = checksum_of(timed_list(name, crystal, gem, 1000).points)
+    if checksum != expected { fail WrongPoints { shapes: name, checksum } }
+  }
+}
+
+fn checksum_of(points: [Point]) -> Int {
+  var sum = 0
+  for point in points {
+    for part in [point.x, point.y, point.z] { sum = sum *% 31 +% Int(part) }
+  }
+
+  sum
+}
+
+// A list that's too slow is timed again, since the machine may have been busy for a moment.
+fn timed_list(name: Str, crystal: Shape, gem: Shape, allowance: Allowance) -> CuttingList {
+  var percent = 0
+  for _ in 0..2 {
+    start = Clock.monotonic()
+    list = CuttingList.new(crystal, gem, allowance)
+    time = Clock.monotonic() - start
+    percent = 100 * time.micros() / time_to_compare(crystal, list.points, allowance).micros()
+    Console.print("{name}: {time}, which is {percent}%")
+    if percent < 10 { return list }
+  }
+
+  fail TooSlow { shapes: name, percent }
+}
+
+// This is estimated from one point in a hundred.
+fn time_to_compare(crystal: Shape, points: [Point], allowance: Allowance) -> Duration {
+  borders = crystal.faces.map(face => Border.of(face, allowance))
+  start = Clock.monotonic()
+  for at in 0..points.size by 100 {
+    if borders.count(border => border.cuts(points[at], 0)) > 0 { panic("a listed point is safe") }
+  }
+
+  (Clock.monotonic() - start) * 100
+}
