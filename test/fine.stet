@@ -2,8 +2,10 @@
 // every face does.
 
 import gemfit { Allowance, CuttingList, Point, Shape, max_coordinate }
+import random
 import ../planning/border { Border }
-import ../tests/samples { globe }
+import ../tests/samples { ball, cone, globe }
+import ../tests/stones { scanned_crystal }
 
 data TooSlow { shapes: Text, percent: Int }
 data WrongPoints { shapes: Text, checksum: Int }
@@ -18,6 +20,19 @@ fn main() {
   ] {
     checksum = checksum_of(timed_list(name, crystal, gem, 1000).points)
     if checksum != expected { fail WrongPoints { shapes: name, checksum } }
+  }
+
+  // Nor may it depend on how evenly the corners are spread, on the units or on the allowance.
+  var rng = random.new(1)
+  gem = Shape.hull_of(ball(1, 20_000, max_coordinate))
+  for (name, points, allowance) in [
+    ("an uneven ball", ball(2, 20_000, max_coordinate), 0),
+    ("a small ball", globe(20_000, 10_000), 10),
+    ("a ball that's mostly allowance", globe(20_000, max_coordinate), 600_000_000),
+    ("a scan", scanned_crystal(edit rng, 20_000), 50_000),
+    ("a cone", cone(20_000), 1000),
+  ] {
+    _ = timed_list(name, Shape.hull_of(points), gem, Allowance(allowance))
   }
 }
 
