@@ -1,7 +1,7 @@
 // What one face of the crystal allows of a whole point.
 
 import ../geometry/gap { Allowance, full_size, headroom, is_at_least, threshold }
-import ../geometry/space { Direction, Point, max_coordinate }
+import ../geometry/space { Coordinate, Direction, Point, max_coordinate }
 import ../geometry/surface { Face }
 import ./limit { Limit }
 
@@ -30,6 +30,18 @@ pub fn Border.holds(self, point: Point) -> Bool { @normal.height(point) <= @top 
 pub fn Border.depth(self, point: Point) -> F64 {
   F64(@normal.height(point) - @top) / @normal.length()
 }
+
+// Roughly the nearest point on the border, or as near to that as the coordinates go.
+pub fn Border.spot_near(self, point: Point) -> Point {
+  share = @depth(point) / @normal.length()
+  Point {
+    x: clamped(F64(point.x) - share * F64(@normal.x)),
+    y: clamped(F64(point.y) - share * F64(@normal.y)),
+    z: clamped(F64(point.z) - share * F64(@normal.z)),
+  }
+}
+
+fn clamped(part: F64) -> Coordinate { i32(part.to_int_clamped(-max_coordinate, max_coordinate)) }
 
 // How far a box runs from its center along each axis.
 pub type Radius = Int where 0 <= it <= 2 * max_coordinate

@@ -6,21 +6,45 @@
 part proofs/core
 
 import ../geometry/gap { Allowance, full_size }
-import ../geometry/space { Direction, Point, edge }
+import ../geometry/space { Cuboid, Direction, Point, edge }
 import ../geometry/surface { Face }
 import ./border { Border, Radius, is_clear, is_in_box }
+import ./bundle { Bundle }
 import ./column { columns_around, is_among }
 import ./peak { Peak }
 import ./place { Place }
 
-pub type Core { borders: List<Border> }
+// A shape's faces are in an order that keeps those that face the same way together.
+const tile_size = 16
+const patch_size = 256
+
+pub type Core { borders: List<Border>, tiles: List<Bundle>, patches: List<Bundle> }
+  claim are_bundles_of(@tiles, @borders, tile_size)
+  claim are_bundles_of(@patches, @borders, patch_size)
 
 pub fn Core.new(faces: [Face], allowance: Allowance) -> Core {
   claim every point: Point {
     result.holds(point) == every face in faces { is_clear(point, face, allowance) }
   }
 
-  Core { borders: faces.map(face => Border.of(face, allowance)) }
+  borders = faces.map(face => Border.of(face, allowance))
+  spots = List.filled_by(faces.size, at => borders[at].spot_near(faces[at].corners[0]))
+  Core {
+    tiles: bundles_of(borders, spots, tile_size),
+    patches: bundles_of(borders, spots, patch_size),
+    borders,
+  }
+}
+
+// Each border has a spot on it, beside its face.
+fn bundles_of(borders: [Border], spots: [Point], size: Int) -> List<Bundle> {
+  require size > 0
+  claim are_bundles_of(result, borders, size)
+
+  List.filled_by(borders.size.ceil_div(size), at => {
+    pivot = Cuboid.around(spots[at * size..].first_items(size)).center()
+    Bundle.of(borders[at * size..].first_items(size), pivot)
+  })
 }
 
 // A corner gets the core's nearest point, if there's one within this many units.
@@ -65,7 +89,23 @@ fn Core.roomiest(self, center: Point, radius: Radius) -> Point? {
 }
 
 fn Core.cutting(self, center: Point, radius: Radius) -> List<Border> {
-  @borders.filter(border => border.cuts(center, radius))
+  claim every border: Border {
+    result.has(border) == (@borders.has(border) and border.cuts(center, radius))
+  }
+
+  var near = List<Border>(), at = 0
+  while at < @borders.size {
+    if at % patch_size == 0 and not @patches[at / patch_size].may_cut(center, radius) {
+      at += patch_size
+    } else if at % tile_size == 0 and not @tiles[at / tile_size].may_cut(center, radius) {
+      at += tile_size
+    } else {
+      if @borders[at].cuts(center, radius) { near.push(@borders[at]) }
+      at += 1
+    }
+  }
+
+  near
 }
 
 fn Core.nearest_within(self, units: Radius, place: Place) -> Point? {
@@ -114,6 +154,13 @@ fn Core.nearest_around(self, center: Point, radius: Radius, place: Place) -> Poi
     worst = broken.max_by(border => border.depth(nearest)) else return nearest
     columns = columns.filter_map(column => column.within(worst))
   }
+}
+
+spec fn are_bundles_of(bundles: [Bundle], borders: [Border], size: Int) -> Bool {
+  require size > 0
+
+  bundles.size == borders.size.ceil_div(size)
+    and every at, border in borders { bundles[at / size].covers(border) }
 }
 
 pub spec fn Core.holds(self, point: Point) -> Bool {

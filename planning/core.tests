@@ -1,6 +1,6 @@
 import ../geometry/space { max_coordinate }
 import ../shape { Shape }
-import ../tests/samples { cube, point, pyramid }
+import ../tests/samples { ball, cube, point, pyramid }
 import ./place { move_in_units }
 
 fn core_of(corners: [Point], allowance: Allowance) -> Core {
@@ -9,6 +9,16 @@ fn core_of(corners: [Point], allowance: Allowance) -> Core {
 
 fn tenths(x: Int, y: Int, z: Int) -> Place {
   Place.of(point(x, y, z), full_size / 10, point(0, 0, 0))
+}
+
+test "no border that cuts a box is skipped" (seed: Int, scale: u8) {
+  size = 10.pow(3 + scale % 7)
+  (corners, radius) = (ball(seed, 300, size), seed.floor_mod(size / 10))
+  core = Core.new(Shape.hull_of(corners).faces, size / 100)
+  for center in corners[..10] {
+    expect core.cutting(center, radius)
+      == core.borders.filter(border => border.cuts(center, radius))
+  }
 }
 
 // With an allowance of 5, the slanted face needs x + y + z to be at most 91.34.
