@@ -1,0 +1,41 @@
+// Times lists for 150 corners that have far to go, in sharp crystals of 5,000. A script isn't
+// optimized, so each is measured against its own plan, which takes about 7 ms when it is.
+
+import gemfit { Allowance, CuttingList, Plan, Point, Shape }
+import ../tests/samples { circle, point, rounded }
+
+data TooSlow { shape: Text, times_as_long: Int }
+
+const max_times_as_long = 70
+
+fn main() {
+  for height in [3, 200, 50_000] {
+    examine("a lens {height} high", lens(5000, 500_000_000, height), lens(148, 377_000_000, 1), 1)
+  }
+}
+
+// Its rim is exactly in a slanted plane.
+fn lens(sides: Int, radius: Int, height: Int) -> List<Point> {
+  [point(0, 0, height), point(0, 0, -height)] + circle(sides, 0).map(p => {
+    z = p.x * radius / 1_000_000_000_000
+    y = rounded((F64(radius).powi(2) - F64(1000 * z).powi(2)).sqrt())
+    point(1000 * z, if p.y < 0 { -y } else { y }, z)
+  })
+}
+
+// A list that's too slow is timed again, since the machine may have been busy for a moment.
+fn examine(name: Str, crystal_points: [Point], gem_points: [Point], allowance: Allowance) {
+  (crystal, gem) = (Shape.hull_of(crystal_points), Shape.hull_of(gem_points))
+  var times_as_long = 0
+  for _ in 0..2 {
+    start = Clock.monotonic()
+    _ = Plan.new(crystal, gem, allowance)
+    planned = Clock.monotonic()
+    list = CuttingList.new(crystal, gem, allowance)
+    times_as_long = (Clock.monotonic() - planned).micros() / (planned - start).micros()
+    Console.print("{name}: {times_as_long} times as long, to move by {list.greatest_move}")
+    if times_as_long <= max_times_as_long { return }
+  }
+
+  fail TooSlow { shape: name, times_as_long }
+}
