@@ -3,7 +3,6 @@
 import ../geometry/gap { Allowance, full_size, headroom, is_at_least, threshold }
 import ../geometry/space { Coordinate, Direction, Point, max_coordinate }
 import ../geometry/surface { Face }
-import ./limit { Limit }
 
 // The greatest height along a face's normal at which a whole point keeps the allowance.
 pub data Border { normal: Direction, top: i128 }
@@ -66,12 +65,6 @@ pub fn Border.cuts(self, center: Point, radius: Radius) -> Bool {
 
   slope = i128(@normal.x.abs()) + @normal.y.abs() + @normal.z.abs()
   @normal.height(center) + slope * radius > @top
-}
-
-// What the border allows of a cube around the origin.
-pub fn Border.cube_limit(self) -> Limit {
-  corner = Point { x: i32(@normal.x.sign()), y: i32(@normal.y.sign()), z: i32(@normal.z.sign()) }
-  Limit { normal: @normal, offset: @top, corner }
 }
 
 // The point is at least the allowance within the face.

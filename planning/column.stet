@@ -33,6 +33,16 @@ fn span(middle: Coordinate, radius: Radius) -> (Coordinate, Coordinate) {
   (i32(max(middle - radius, -max_coordinate)), i32(min(middle + radius, max_coordinate)))
 }
 
+// Whether the borders hold any point of the box.
+pub fn has_room(center: Point, radius: Radius, borders: [Border]) -> Bool {
+  var columns = columns_around(center, radius)
+  for border in borders {
+    columns = columns.filter_map(column => column.within(border))
+  }
+
+  not columns.is_empty()
+}
+
 // The part that the border holds, if there is any.
 pub fn Column.within(self, border: Border) -> Column? {
   claim every point: Point {

@@ -6,12 +6,12 @@
 part proofs/core
 
 import ../geometry/gap { Allowance, full_size }
-import ../geometry/space { Cuboid, Direction, Point, edge }
+import ../geometry/space { Cuboid, Point, edge }
 import ../geometry/surface { Face }
 import ./border { Border, Radius, is_clear, is_in_box }
 import ./bundle { Bundle }
-import ./column { columns_around, is_among }
-import ./peak { Peak }
+import ./column { columns_around, has_room, is_among }
+import ./cube { Cube }
 import ./place { Place }
 
 // A shape's faces are in an order that keeps those that face the same way together.
@@ -63,9 +63,11 @@ pub fn Core.point_near(self, place: Place, refuge: Point) -> Point {
 
   start = place.rounded()
   way = edge(start, refuge)
-  var radius = 2 * block_radius
+  var cube = Cube.new(start, @borders), radius = 2 * block_radius
   while radius < max(max(way.x.abs(), way.y.abs()), way.z.abs()) {
-    if @roomiest(start, radius) is some(spot)
+    // The few borders that stop the cube usually show that there's no point around it.
+    if cube.grow_box(radius) is (some(spot), tightest)
+        and has_room(spot, block_radius, tightest)
         and @nearest_around(spot, block_radius, place) is some(point) {
       return point
     }
@@ -74,18 +76,6 @@ pub fn Core.point_near(self, place: Place, refuge: Point) -> Point {
   }
 
   @nearest_around(refuge, block_radius, place) else panic("the refuge is in the core")
-}
-
-// The rounded middle of the largest cube that's in both the core and the box. If that cube is a
-// unit wide, it holds this point.
-fn Core.roomiest(self, center: Point, radius: Radius) -> Point? {
-  var borders = @cutting(center, radius)
-  for (x, y, z) in [(1, 0, 0), (-1, 0, 0), (0, 1, 0), (0, -1, 0), (0, 0, 1), (0, 0, -1)] {
-    normal = Direction { x, y, z }
-    borders.push(Border { normal, top: normal.height(center) + radius })
-  }
-
-  Peak.find(borders.map(border => border.cube_limit()), 0).shift
 }
 
 fn Core.cutting(self, center: Point, radius: Radius) -> List<Border> {

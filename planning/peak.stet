@@ -20,28 +20,72 @@ pub data Peak {
 
 // The gem stays `berth` units from each face.
 pub fn Peak.find(limits: [Limit], berth: Berth) -> Peak {
-  vertex = solve(limits, berth)
+  Peak.at(solve(limits, berth), Point { x: 0, y: 0, z: 0 })
+}
+
+// The vertex is measured from the origin.
+fn Peak.at(vertex: Vertex, origin: Point) -> Peak {
   Peak {
-    shift: nearest_shift(vertex),
+    shift: nearest_shift(vertex, origin),
     faces: quad(slot => vertex.ids[slot] else panic("a crystal has faces on every side")),
     weights: vertex.weights(),
   }
 }
 
-fn nearest_shift(vertex: Vertex) -> Point? {
-  unit = vertex.divisor.mul_int(full_size)
-  [_, x, y, z] = quad(part => vertex.point[part].div_rounded(unit, :half_even)?.to_int())
+fn nearest_shift(vertex: Vertex, origin: Point) -> Point? {
+  (unit, start) = (vertex.divisor.mul_int(full_size), [0, origin.x, origin.y, origin.z])
+  [_, x, y, z] = quad(part => {
+    vertex.point[part].add(unit.mul_int(start[part])).div_rounded(unit, :half_even)?.to_int()
+  })
+
   Point.of(try x, try y, try z)
 }
 
 fn solve(limits: [Limit], berth: Berth) -> Vertex {
-  program = Program { limits, berth, estimates: limits.map(limit => Estimate.of(limit)) }
+  estimates = limits.map(limit => Estimate.of(limit))
   var vertex = Vertex.far()
-  while program.most_broken(vertex) is some((face, constraint)) { vertex.step(face, constraint) }
+  Program { limits, berth, estimates }.settle(edit vertex)
   vertex
 }
 
-type Program { limits: [Limit], berth: Berth, estimates: List<Estimate> }
+// The search for a peak with no berth, which goes on from where it was when its limits change. That
+// takes a step or two, where a new search takes a dozen.
+pub type Climb {
+  // The limits are measured from here, so that the floats leave few in doubt near this point.
+  origin: Point,
+  limits: List<Limit>,
+  estimates: List<Estimate>,
+  vertex: Vertex,
+}
+
+pub fn Climb.new(origin: Point) -> Climb {
+  Climb { origin, limits: [], estimates: [], vertex: Vertex.far() }
+}
+
+pub fn Climb.add(edit self, limit: Limit) {
+  near = Limit { ..limit, offset: limit.offset - limit.normal.height(@origin) }
+  @limits.push(near)
+  @estimates.push(Estimate.of(near))
+}
+
+// Adds to the offset of a limit. They're numbered from 0, as they were added.
+pub fn Climb.ease(edit self, face: Size, more: Int) {
+  @limits[face].offset += more
+  @estimates[face] = Estimate.of(@limits[face])
+  @vertex.raise(face, more * full_size)
+}
+
+// It has the shift that `Peak.find` would give for the limits as they are now.
+pub fn Climb.peak(edit self) -> Peak {
+  Program { limits: @limits, berth: 0, estimates: @estimates }.settle(edit @vertex)
+  Peak.at(@vertex, @origin)
+}
+
+type Program { limits: [Limit], berth: Berth, estimates: [Estimate] }
+
+fn Program.settle(self, edit vertex: Vertex) {
+  while @most_broken(vertex) is some((face, constraint)) { vertex.step(face, constraint) }
+}
 
 fn Program.constraint(self, face: Int) -> Constraint {
   limit = @limits[face]

@@ -56,6 +56,13 @@ pub fn Vertex.step(edit self, id: Int, constraint: Constraint) {
   @ids[leaving] = id
 }
 
+// Follows a constraint whose bound is raised, if the point is on it. The point is then still the
+// greatest that meets its four.
+pub fn Vertex.raise(edit self, id: Int, more: Int) {
+  slot = @ids.find(id) else return
+  @point = quad(part => @point[part].add(@edges[slot][part].mul_int(more)))
+}
+
 // Multiplied by these, the four constraints add up to a bound on the first unknown alone.
 pub fn Vertex.weights(self) -> Quad { quad(slot => @edges[slot][0]) }
 
