@@ -3,7 +3,9 @@
 // Each border is scaled so that their normals are about as long, and measured from a pivot that's
 // near all of them. Any pivot gives right answers, but a far one rules out less.
 
-import ../geometry/space { Component, Direction, Point, edge }
+part proofs/bundle
+
+import ../geometry/space { Component, Direction, Point, edge, max_coordinate }
 import ./border { Border, Radius }
 
 // `slack` is the least that any of the borders has to spare at the pivot.
@@ -17,26 +19,37 @@ pub fn Bundle.of(borders: [Border], pivot: Point) -> Bundle {
   claim every border in borders { result.covers(border) }
 
   parts = borders.map(border => scaled(border))
-  Bundle {
+  slacks = parts.map(part => part.top - part.normal.height(pivot))
+  bundle = Bundle {
     pivot,
     x: Range.of(parts.map(part => part.normal.x)),
     y: Range.of(parts.map(part => part.normal.y)),
     z: Range.of(parts.map(part => part.normal.z)),
-    slack: parts.map(part => part.top - part.normal.height(pivot)).min() else panic("no borders"),
+    slack: slacks.min() else panic("no borders"),
   }
+
+  prove every at, border in borders { bundle.covers(border) } by {
+    part_is_covered(bundle, parts[at], border)
+  }
+
+  bundle
 }
 
 fn scaled(border: Border) -> Border {
-  claim every center: Point {
-    every radius: Radius { result.cuts(center, radius) == border.cuts(center, radius) }
-  }
+  claim is_multiple(result, border)
 
-  factor = Int.max_value() / border.normal.largest_part()
+  factor = factor_of(border)
   Direction { x, y, z } = border.normal
   Border {
     normal: Direction { x: x * factor, y: y * factor, z: z * factor },
     top: border.top * factor,
   }
+}
+
+fn factor_of(border: Border) -> Int {
+  claim result > 0
+
+  Int.max_value() / border.normal.largest_part()
 }
 
 fn Range.of(parts: [Component]) -> Range {
@@ -51,14 +64,16 @@ pub fn Bundle.may_cut(self, center: Point, radius: Radius) -> Bool {
   @x.rise(way.x, radius) + @y.rise(way.y, radius) + @z.rise(way.z, radius) > @slack
 }
 
-// The most that one axis adds to the height of a box.
-fn Range.rise(self, run: Int, radius: Radius) -> i128 {
-  claim every part in @low..=@high { part * run + part.abs() * radius <= result }
+type Run = Int where -2 * max_coordinate <= it <= 2 * max_coordinate
 
+// The most that one axis adds to the height of a box.
+fn Range.rise(self, run: Run, radius: Radius) -> i128 {
   i128(if run > 0 { @high } else { @low }) * run + i128(max(@high, -@low)) * radius
 }
 
 pub spec fn Bundle.covers(self, border: Border) -> Bool {
+  opaque
+
   every center: Point {
     every radius: Radius {
       if border.cuts(center, radius) { @may_cut(center, radius) }

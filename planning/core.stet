@@ -10,7 +10,7 @@ import ../geometry/space { Cuboid, Point, edge }
 import ../geometry/surface { Face }
 import ./border { Border, Radius, is_clear, is_in_box }
 import ./bundle { Bundle }
-import ./column { columns_around, has_room, is_among }
+import ./column { columns_around, has_room, is_among, nearest_among, trimmed }
 import ./cube { Cube }
 import ./place { Place }
 
@@ -85,6 +85,11 @@ fn Core.cutting(self, center: Point, radius: Radius) -> List<Border> {
 
   var near = List<Border>(), at = 0
   while at < @borders.size {
+    invariant every border in near { @borders.has(border) and border.cuts(center, radius) }
+    invariant every done in 0..min(at, @borders.size) {
+      if @borders[done].cuts(center, radius) { near.has(@borders[done]) }
+    }
+
     if at % patch_size == 0 and not @patches[at / patch_size].may_cut(center, radius) {
       at += patch_size
     } else if at % tile_size == 0 and not @tiles[at / tile_size].may_cut(center, radius) {
@@ -139,10 +144,10 @@ fn Core.nearest_around(self, center: Point, radius: Radius, place: Place) -> Poi
       if @holds(point) and is_in_box(point, center, radius) { is_among(point, columns) }
     }
 
-    nearest = try columns.map(column => column.nearest(place)).min_by(point => place.rank(point))
+    nearest = try nearest_among(columns, place)
     broken = borders.filter(border => not border.holds(nearest))
     worst = broken.max_by(border => border.depth(nearest)) else return nearest
-    columns = columns.filter_map(column => column.within(worst))
+    columns = trimmed(columns, worst)
   }
 }
 

@@ -34,7 +34,11 @@ pub fn Place.rounded(self) -> Point { Point { x: whole(@x), y: whole(@y), z: who
 fn whole(length: Billionths) -> Coordinate { i32((length + full_size / 2).floor_div(full_size)) }
 
 // The lower one, if two are as near.
-pub fn Place.nearest_z(self) -> Coordinate { -whole(-@z) }
+pub fn Place.nearest_z(self) -> Coordinate {
+  claim -full_size / 2 < @z - result * full_size <= full_size / 2
+
+  -whole(-@z)
+}
 
 // The square of the distance to a point, in billionths.
 pub fn Place.squared_move(self, to: Point) -> i128 {
