@@ -21,6 +21,7 @@
 15. The same shapes and allowance always get the same cutting list, whatever order their points came in.
 16. A program that imports the package as README.md says can be released.
 17. A corner goes to the nearest whole point that keeps the allowance, whenever there's one within 50 units of its exact place.
+18. If the largest gem that keeps the allowance, at any shift, holds a ball of radius r units, my plan's size falls short of its size by at most one part in r, plus one billionth. "No room" counts as the size 0.
 
 ## Other rules
 - A corner may be given more than once.

@@ -75,7 +75,11 @@ fn main() {
 | `Plan.new(crystal, gem, allowance)` | Returns a `size` and a `shift` that keep the allowance, their `clearance`, and as decimals the sized gem's `volume` and its `share` of the crystal. It fails with `:no_room`, or with `:origin_outside` unless `gem.holds_origin()`. |
 | `Choice.best_of(crystal, gems, allowance)` | Returns the `plan` with the greatest volume, and its `gem`'s index, from 0. A tie goes to the first, and gems with no room are skipped. It fails with `:no_room` if none is left, or with `:origin_outside(index)` for the first gem that doesn't hold the origin. |
 
-Whole shifts may cost a little, but no size that's larger than a plan's keeps the allowance plus one unit, even at a fractional shift. Likewise, `:no_room` means that no size keeps the allowance plus one unit. So use units that are fine enough for one not to matter. A gem that could slide is put as far as it goes toward +x, then +y, then +z.
+No size that's larger than a plan's keeps the allowance plus one unit, even at a fractional shift. Likewise, `:no_room` means that no size keeps the allowance plus one unit. A gem that could slide is put as far as it goes toward +x, then +y, then +z.
+
+**Whole shifts cost up to one part in r.** Take the largest gem that keeps the allowance at any shift, even a fractional one. If it holds a ball of radius r units, the plan's size falls short of its size by at most one part in r, plus one billionth. "No room" counts as the size 0. So a gem that's only a few units thick may be lost altogether, however wide it is. Your units are too coarse if you can't spare one part in r: to lose at most 0.1%, choose them so that the gem holds a ball of radius 1,000.
+
+For example, take the gem (0, 0, 0), (1000, 0, 0), (0, 1000, 0) and (0, 0, 1), and the allowance 10. The size 980,000,000 keeps that in a box of 1000 × 1000 × 22, but the plan has the size 1,000,000, and in a box 21 high there's "no room". In units 1,000 times as fine, both plans have the size 979,999,000.
 
 demo/main.stet plans a round gem in a grown crystal. Build it with `stet build demo/main.stet -o tmp/demo`, and run `tmp/demo`.
 
@@ -151,6 +155,7 @@ proved.stet has the main claims. These things that they rest on aren't proved:
 **Plans**
 - A plan has every corner at least the allowance within every face, and its clearance is that of its own size and shift. *
 - At a plan's shift, one billionth more doesn't keep the allowance, unless the size is already the greatest, 2 × 10¹⁸. That no other shift does much better is checked on every call, as the next section says.
+- A plan falls short of any size that keeps the allowance, at any shift, by at most one part in r plus one billionth, if the gem holds a ball of radius r at that size. So does "no room", as the size 0. This rests on that same check.
 - A gem is refused with `:origin_outside` exactly when the origin is beyond one of its faces. `Choice.best_of` refuses exactly when it's given such a gem, and names the first.
 - The best of several has the plan that its gem would get alone. It's "no room" only if every gem would get that.
 - No other gem's plan has more volume, and a tie goes to the first. Measuring each gem's volume at full size is only tested.

@@ -251,6 +251,37 @@ spec fn none_larger_keeps(crystal: Shape, gem: Shape, size: Int, allowance: Int)
   }
 }
 
+// Its center and its radius are divided by a rival's `parts`.
+spec data Ball { x: Int, y: Int, z: Int, radius: Int }
+
+// How far past the ball's center a corner is along a direction, in the measure of `rival_inside`.
+spec fn past_center(along: Direction, corner: Point, rival: Rival, ball: Ball) -> Int {
+  along.x * (corner.x * rival.size * rival.parts + (rival.x - ball.x) * billion)
+    + along.y * (corner.y * rival.size * rival.parts + (rival.y - ball.y) * billion)
+    + along.z * (corner.z * rival.size * rival.parts + (rival.z - ball.z) * billion)
+}
+
+// The placed gem reaches at least as far as the ball in every direction.
+spec fn holds_ball(gem: Shape, rival: Rival, ball: Ball) -> Bool {
+  rival.size > 0 and ball.radius > 0 and every along: Direction {
+    any corner in gem.corners {
+      is_at_least(past_center(along, corner, rival, ball), along, ball.radius * billion)
+    }
+  }
+}
+
+// If a gem keeps the allowance and holds a ball of radius r, then this size falls short of that
+// gem's by at most one part in r, plus one billionth.
+spec fn loses_little(crystal: Shape, gem: Shape, size: Int, allowance: Int) -> Bool {
+  every rival: Rival {
+    every ball: Ball {
+      if rival_keeps(crystal, gem, rival, allowance) and holds_ball(gem, rival, ball) {
+        (rival.size - size - 1) * ball.radius <= rival.size * rival.parts
+      }
+    }
+  }
+}
+
 pub fn plan_for(crystal: Shape, gem: Shape, allowance: Allowance) -> Plan fails PlanError {
   // A gem is refused just if the origin is beyond one of its faces.
   claim (fails :origin_outside) == any face in gem.faces { face.offset < 0 }
@@ -274,9 +305,14 @@ pub fn plan_for(crystal: Shape, gem: Shape, allowance: Allowance) -> Plan fails 
   claim if succeeds { none_larger_keeps(crystal, gem, result.size, allowance + 1) }
   claim if fails :no_room { none_larger_keeps(crystal, gem, 0, allowance + 1) }
 
+  // So only a gem that's thin, for its units, loses much to whole shifts.
+  claim if succeeds { loses_little(crystal, gem, result.size, allowance) }
+  claim if fails :no_room { loses_little(crystal, gem, 0, allowance) }
+
   fitted = Room.new(crystal, gem)
   found = Plan.new(crystal, gem, allowance) catch :no_room {
     proof no_rival_wins(0, fitted, crystal, gem, allowance + 1)
+    proof spare_unit_costs_little(crystal, gem, 0, allowance)
     fail :no_room
   }
 
@@ -285,6 +321,7 @@ pub fn plan_for(crystal: Shape, gem: Shape, allowance: Allowance) -> Plan fails 
 
   // A rival that keeps its whole gem clear keeps the room's corners clear, as it does above.
   proof no_rival_wins(found.size, fitted, crystal, gem, allowance + 1)
+  proof spare_unit_costs_little(crystal, gem, found.size, allowance)
   found
 }
 

@@ -134,6 +134,114 @@ proof fn no_rival_wins(size: Int, fitted: Room, crystal: Shape, gem: Shape, bert
   }
 }
 
+// A gem that's shrunk by one part in r, toward the center of its ball, has one more unit to spare.
+proof fn spare_unit_costs_little(crystal: Shape, gem: Shape, size: Int, allowance: Int) {
+  require size >= 0, allowance >= 0, none_larger_keeps(crystal, gem, size, allowance + 1)
+  claim loses_little(crystal, gem, size, allowance)
+
+  prove every rival: Rival {
+    every ball: Ball {
+      if rival_keeps(crystal, gem, rival, allowance) and holds_ball(gem, rival, ball) {
+        (rival.size - size - 1) * ball.radius <= rival.size * rival.parts
+      }
+    }
+  } by {
+    if (rival.size - size - 1) * ball.radius > rival.size * rival.parts {
+      shrunk_gem_keeps_more(crystal, gem, rival, ball, size + 1, allowance)
+    }
+  }
+}
+
+spec fn shrunk(rival: Rival, ball: Ball, size: Int) -> Rival {
+  lost = rival.size - size
+  Rival {
+    size,
+    x: size * rival.x + lost * ball.x,
+    y: size * rival.y + lost * ball.y,
+    z: size * rival.z + lost * ball.z,
+    parts: rival.size * rival.parts,
+  }
+}
+
+proof fn shrunk_gem_keeps_more(
+  crystal: Shape,
+  gem: Shape,
+  rival: Rival,
+  ball: Ball,
+  size: Int,
+  allowance: Int,
+) {
+  spec smaller = shrunk(rival, ball, size)
+
+  require rival_keeps(crystal, gem, rival, allowance), holds_ball(gem, rival, ball)
+  require size > 0, allowance >= 0, (rival.size - size) * ball.radius > rival.size * rival.parts
+
+  claim rival_keeps(crystal, gem, smaller, allowance + 1)
+
+  prove every face in crystal.faces {
+    every corner in gem.corners {
+      every far in gem.corners {
+        if is_at_least(
+          past_center(face.normal, far, rival, ball),
+          face.normal,
+          ball.radius * billion,
+        ) {
+          is_at_least(
+            rival_inside(face, corner, smaller),
+            face.normal,
+            smaller.parts * ((allowance + 1) * billion),
+          )
+        }
+      }
+    }
+  } by {
+    shrunk_corner_keeps_more(face, corner, far, rival, ball, size, allowance)
+  }
+}
+
+// The far corner shows that the ball's center has the radius to spare.
+proof fn shrunk_corner_keeps_more(
+  face: Face,
+  corner: Point,
+  far: Point,
+  rival: Rival,
+  ball: Ball,
+  size: Int,
+  allowance: Int,
+) {
+  spec smaller = shrunk(rival, ball, size)
+  spec lost = rival.size - size
+  spec least = rival.parts * (allowance * billion)
+  spec reach = ball.radius * billion
+  spec past = past_center(face.normal, far, rival, ball)
+
+  require size > 0, allowance >= 0, rival.size > 0, rival.parts > 0, ball.radius > 0
+  require lost * ball.radius > rival.size * rival.parts
+  require is_at_least(rival_inside(face, corner, rival), face.normal, least)
+  require is_at_least(rival_inside(face, far, rival), face.normal, least)
+  require is_at_least(past, face.normal, reach)
+
+  claim is_at_least(
+    rival_inside(face, corner, smaller),
+    face.normal,
+    smaller.parts * ((allowance + 1) * billion),
+  )
+
+  (own, center) = (rival_inside(face, corner, rival), rival_inside(face, far, rival) + past)
+  prove lost > 0
+  prove rival_inside(face, corner, smaller) == size * own + lost * center
+  gap.gaps_add_up(rival_inside(face, far, rival), least, past, reach, face.normal)
+  gap.gap_scales(own, least, size, face.normal)
+  gap.gap_scales(center, least + reach, lost, face.normal)
+  gap.gaps_add_up(size * own, size * least, lost * center, lost * (least + reach), face.normal)
+  gap.less_is_kept(
+    size * own + lost * center,
+    size * least + lost * (least + reach),
+    smaller.parts * ((allowance + 1) * billion),
+    face.normal,
+  )
+}
+
 proof fn whole_corners_stay(list: CuttingList, crystal: Shape, gem: Shape, allowance: Int) {
   spec is_kept = keeps(crystal, gem, list.plan.size, list.plan.shift, allowance)
 

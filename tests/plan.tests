@@ -1,8 +1,10 @@
-import gemfit { Allowance, Plan, PlanError, Point, Room, Shape, max_coordinate, max_size }
+import gemfit {
+  Allowance, Plan, PlanError, Point, Room, Shape, full_size, max_coordinate, max_size,
+}
 import random
 import ./model/gaps
 import ./model/shifts { fits_somewhere }
-import ./samples { Spread, ball, box, cone, cube, point, pyramid, scatter }
+import ./samples { Spread, ball, box, cone, cube, point, pyramid, scatter, squash }
 
 // Checks all that the ticket asks of a plan, or of "no room", against the plain versions.
 fn checked_plan(crystal_points: [Point], gem_points: [Point], allowance: Allowance) -> Plan? {
@@ -71,6 +73,35 @@ test "the largest crystal has room for all but the largest allowance" {
   crystal = cube(-max_coordinate, max_coordinate)
   expect checked_plan(crystal, cube(-1, 1), 999_999_998)?.volume == 64.0
   expect checked_plan(crystal, cube(-1, 1), 1_000_000_000) is none
+}
+
+fn flake(scale: Int) -> List<Point> { pyramid(1000 * scale).map(p => point(p.x, p.y, p.z / 1000)) }
+
+test "a gem that's under a unit thick may be lost to whole shifts" {
+  expect checked_plan(box(1000, 1000, 22), flake(1), 10) is some(plan)
+    and plan.size == 1_000_000
+    and plan.shift == point(989, 989, 11)
+  expect checked_plan(box(1000, 1000, 21), flake(1), 10) is none
+  faces = Shape.new(box(1000, 1000, each(21, 22))).faces
+  expect gaps.keeps(faces, flake(1), 980_000_000, point(10, 10, 10), 10)
+}
+
+test "finer units win that gem back" {
+  crystal = box(1_000_000, 1_000_000, each(21_000, 22_000))
+  expect checked_plan(crystal, flake(1000), 10_000)?.size == 979_999_000
+}
+
+// The gem is a plate, so whatever its size, one part in that radius is the size that's 2 units
+// thick.
+test "a plan loses at most one part in the radius of a ball that the best gem holds" (seed: Int) {
+  var rng = random.new(seed)
+  (thickness, allowance) = (1 + rng.below(100), rng.below(4))
+  gem = box(100, 100, thickness)
+  crystal = Shape.hull_of(squash(ball(seed, 6, 300), 1 + rng.below(30)) + pyramid(9))
+  size = Plan.new(crystal, Shape.new(gem), allowance).size catch :no_room { 0 }
+
+  most_lost = 2 * full_size / thickness + 1
+  expect not fits_somewhere(crystal.faces, gem, size + most_lost + 1, allowance)
 }
 
 test "a gem that's too large for a contest is planned" {

@@ -33,6 +33,41 @@ pub proof fn enough_is_greater(short: Int, scaled: Int, parts: Int, along: Direc
   }
 }
 
+pub proof fn gaps_add_up(a: Int, a_least: Int, b: Int, b_least: Int, along: Direction) {
+  require a_least >= 0, b_least >= 0, is_at_least(a, along, a_least), is_at_least(b, along, b_least)
+  claim is_at_least(a + b, along, a_least + b_least)
+
+  product_is_enough(a, a_least, b, b_least, norm(along))
+}
+
+proof fn product_is_enough(a: Int, p: Int, b: Int, q: Int, n: Int) {
+  require a >= 0, b >= 0, p >= 0, q >= 0, n > 0, a * a >= n * p * p, b * b >= n * q * q
+  claim a * b >= n * p * q
+
+  product_grows(n * p * p, n * q * q, a * a, b * b)
+  root_is_ordered(n * p * q, a * b)
+}
+
+proof fn root_is_ordered(a: Int, b: Int) {
+  require b >= 0, a * a <= b * b
+  claim a <= b
+}
+
+pub proof fn gap_scales(scaled: Int, least: Int, factor: Int, along: Direction) {
+  require factor >= 0, is_at_least(scaled, along, least)
+  claim is_at_least(factor * scaled, along, factor * least)
+
+  mul_monotonic(norm(along) * least * least, scaled * scaled, factor * factor)
+}
+
+pub proof fn less_is_kept(scaled: Int, least: Int, less: Int, along: Direction) {
+  require 0 <= less <= least, is_at_least(scaled, along, least)
+  claim is_at_least(scaled, along, less)
+
+  product_grows(less, less, least, least)
+  mul_monotonic(less * less, least * least, norm(along))
+}
+
 // If a/p < b/q and b/q <= c/r, then a/p < c/r.
 proof fn fractions_in_order(a: Int, p: Int, b: Int, q: Int, c: Int, r: Int) {
   require p > 0, q > 0, r > 0
