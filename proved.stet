@@ -321,6 +321,8 @@ pub fn plan_for(crystal: Shape, gem: Shape, allowance: Allowance) -> Plan fails 
 
   // A rival that keeps its whole gem clear keeps the room's corners clear, as it does above.
   proof no_rival_wins(found.size, fitted, crystal, gem, allowance + 1)
+
+  // A much larger gem could be shrunk into a rival that does win.
   proof spare_unit_costs_little(crystal, gem, found.size, allowance)
   found
 }

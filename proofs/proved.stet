@@ -228,11 +228,14 @@ proof fn shrunk_corner_keeps_more(
   )
 
   (own, center) = (rival_inside(face, corner, rival), rival_inside(face, far, rival) + past)
-  prove lost > 0
+
+  // The shrunk corner's gap is a blend of its own and the center's.
   prove rival_inside(face, corner, smaller) == size * own + lost * center
   gap.gaps_add_up(rival_inside(face, far, rival), least, past, reach, face.normal)
   gap.gap_scales(own, least, size, face.normal)
   gap.gap_scales(center, least + reach, lost, face.normal)
+
+  // So it's at least the same blend of what they keep.
   gap.gaps_add_up(size * own, size * least, lost * center, lost * (least + reach), face.normal)
   gap.less_is_kept(
     size * own + lost * center,

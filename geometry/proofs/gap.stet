@@ -56,16 +56,11 @@ proof fn root_is_ordered(a: Int, b: Int) {
 pub proof fn gap_scales(scaled: Int, least: Int, factor: Int, along: Direction) {
   require factor >= 0, is_at_least(scaled, along, least)
   claim is_at_least(factor * scaled, along, factor * least)
-
-  mul_monotonic(norm(along) * least * least, scaled * scaled, factor * factor)
 }
 
 pub proof fn less_is_kept(scaled: Int, least: Int, less: Int, along: Direction) {
   require 0 <= less <= least, is_at_least(scaled, along, least)
   claim is_at_least(scaled, along, less)
-
-  product_grows(less, less, least, least)
-  mul_monotonic(less * less, least * least, norm(along))
 }
 
 // If a/p < b/q and b/q <= c/r, then a/p < c/r.

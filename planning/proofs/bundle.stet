@@ -35,6 +35,7 @@ proof fn multiple_cuts(part: Border, border: Border, center: Point, radius: Radi
   require is_multiple(part, border), border.cuts(center, radius)
   claim part.cuts(center, radius)
 
+  // Both sides of the test are multiplied by the factor.
   (normal, factor) = (border.normal, factor_of(border))
   prove part.normal.x.abs() == normal.x.abs() * factor
   prove part.normal.y.abs() == normal.y.abs() * factor
