@@ -1,7 +1,7 @@
 # Notes
 
 ## Open questions about the spec
-- Must a cutting list keep the allowance? The ticket lets a corner be rounded either way, but the nearest whole point can be too near a face, or beyond it. We take it that rule 9 covers the list, since the saw is set by it. So in a sharp tip or edge of the crystal, a corner may move 2 units or more, and much more if that's very thin. The greatest move says so. Should such a list be refused instead?
+None.
 
 ## Rules that must always hold
 1. No corner of my shape is farther along a direction than the extreme corner that I'm given, and that corner is one of mine.

@@ -2,7 +2,7 @@
 A Stet package for planning cuts in a convex stone. Given a shape's integer corners, it builds a Dobkin-Kirkpatrick hierarchy, and uses that to find the farthest corner in any direction in a few steps. It measures widths, tests whether a shifted gem fits in a crystal, and names the face that blocks it. It also plans the largest gem that a crystal holds, with room for the saw, and lists its corners as whole points. No verdict depends on rounding.
 
 ## Using it
-Add it to your project with `stet add PATH/TO/gemfit stones/gemfit`. Your `stet release` then proves for itself the package's claims that your program relies on. That needs no extra steps, but the first release takes about 70 seconds on four cores, or four minutes on one. Later ones reuse the proofs, and take a few seconds.
+Add it to your project with `stet add PATH/TO/gemfit stones/gemfit`. Your `stet release` then proves for itself the package's claims that your program relies on. That needs no extra steps, but the first release takes about 80 seconds on four cores, which is five minutes of processor time. Later ones reuse the proofs, and take a few seconds.
 
 ```stet
 import stones/gemfit { Direction, Point, Room, Shape }
@@ -42,7 +42,7 @@ fn main() {
 | `Room.new(crystal, gem)` | Finds the gem's extreme corner toward each face of the crystal. |
 | `room.check(shift)` | Returns `:fits`, or `:blocked` with the `face`, the gem's `corner` and its `overshoot`. Touching a face counts as fitting. |
 
-`Shape.new` only sees points, so it can't tell that a stone has a groove between two of its outer corners. It fills that in, and a gem may then be approved there.
+The package is for convex stones alone. `Shape.new` only sees points, so it can't tell that a stone has a groove between two of its outer corners. It fills that in, and a gem may then be approved there.
 
 Coordinates and shifts run from -10⁹ to 10⁹, which lets every face's normal fit in 64 bits. A direction is any three Ints that can be negated and aren't all 0. For numbers from outside, use `Point.of(x, y, z)` and `Direction.of(x, y, z)`, which return none for what's out of range.
 
@@ -106,7 +106,7 @@ fn main() {
 | `CuttingList.new(crystal, gem, allowance)` | Returns the `plan` that `Plan.new` gives, or fails as that does. Its `points` has one for each of `gem.corners`, in that order, even if some are the same. Its `greatest_move` is the longest distance from a corner's exact place to its point, in your units, rounded up. |
 | `CuttingList.new(crystal, gems[best.gem], allowance)` | Returns the list for `best.plan`, the best of several. |
 
-Every point keeps the allowance, so the gem that's cut to the list does too. A corner goes to the nearest whole point that keeps it, if there's one within 2 units. There nearly always is, but a sharp tip or edge of the crystal may have none. The corner then goes to one that's farther in, which may not be the nearest. That's a few units in an edge of 7°, and can be millions in a sliver, so look at `greatest_move`.
+Every point keeps the allowance, so the gem that's cut to the list does too. A corner goes to the nearest whole point that keeps it, if there's one within 50 units of its exact place. Exactly 50 counts as within, and a tie goes to the first by x, then y, then z. There's nearly always one within 2 units, but a very sharp tip or edge of the crystal may have none within 50. The corner then goes to one that's farther in, which may be far from the nearest, and can be millions of units away in a sliver. Such a list isn't refused, so look at `greatest_move`.
 
 ## Speed
 All of these are on one core of a shared EPYC with AVX-512. Runs differ by up to a factor of two.
@@ -131,7 +131,7 @@ The searches compare rounded numbers, sixteen at a time, with a margin for the r
 
 bench/plans.stet chooses among 500 turns of a 151-corner gem in a scan of about 5,000 corners, which takes 1 s. Most of that is each plan's `clearance`, which measures every face in big integers, and takes 1.3 ms there. So `check` is still the call for trying many shifts. One plan in a round stone of 1,000,000 corners takes 0.4 s, or 0.9 s if the gem has as many.
 
-The best turn's cutting list takes 15 ms. A list compares every corner of the gem with every face, so it takes 7 s for 150 corners in a stone of 1,000,000, and 6 s for 100,000 in one of 5,000.
+The best turn's cutting list takes 7 ms. A list skips groups of faces that a corner is well clear of. With its plan, it takes 0.2 s for a round gem of 40,000 corners in a round stone of as many, and 1.5 s for 10,000 in 1,000,000. A corner with no point within 50 units is compared with every face, so the slowest that were found for 150 corners in 5,000 take 0.3 s, in a thin lens.
 
 ## What's proved
 proved.stet has the main claims. These things that they rest on aren't proved:
@@ -163,7 +163,7 @@ proved.stet has the main claims. These things that they rest on aren't proved:
 **Cutting lists**
 - A list has the plan that `Plan.new` gives. There's no list exactly when there's no plan, and the reason is the same.
 - It has one point for each corner, and each point is at least the allowance within every face.
-- If a whole point within 2 units of a corner's exact place keeps the allowance, the corner goes to the nearest such point. If none does, nothing is proved about how far it moves.
+- If a whole point within 50 units of a corner's exact place keeps the allowance, the corner goes to the nearest such point, and a tie goes to the first by x, then y, then z. If none does, nothing is proved about how far it moves.
 - A corner whose exact place is a whole point is given as it is. *
 - The longest move is found exactly. That `greatest_move`, its decimal, is never less is only tested.
 
@@ -189,8 +189,9 @@ If one of these failed, the call would panic, and give no answer.
 - That the search for a plan ends, and passes its check. Its floats only choose which faces to look at exactly, with a margin, and tests fail if that's made 0.
 - That a plan doesn't depend on the order of the points, and which way a gem slides.
 - That a list's `greatest_move` is never less than the true one, and only a hair more. It's raised until an exact comparison says that it's enough.
-- That a point is found when none within 2 units keeps the allowance. That it's within a few times the least possible move is tested only for an edge that runs along an axis, and isn't so for a slanted one (see REVIEWS.md).
-- That a list doesn't depend on the order of the points, and which of several equally near points it has.
+- That a point is found when none within 50 units keeps the allowance. That it's within a few times the least possible move is tested only for an edge that runs along an axis, and needn't be so for a slanted one.
+- That a list doesn't depend on the order of the points.
+- That a list is quick. test/fine.stet times fine gems, and test/sharp.stet times thin lenses.
 - A shape's exact volume, and the decimals for a gap, a volume and a share.
 - That `Shape.new` accepts the corners of any convex shape, and refuses a dent.
 - The margin for rounding in the hull and in the levels (`doubt_within`). Tests compare the rounded rises with exact ones, and fail if it's made 0.
@@ -200,9 +201,9 @@ If one of these failed, the call would panic, and give no answer.
 
 The tests compare the package with tests/plain.tests, which tries every corner and every plane through three points, and with tests/model, a plain version in exact integers whose every answer it has to match. They include ties, points that are in line or in one plane, and coordinates at the limits. test/same.stet compares it with the model on stones of up to 45,000 points, and test/large.stet makes cheaper checks on the 16 awkward shapes. Where the quick way to a hull would take too long, the package uses a shuffled one, whose faces and ties are in another order than the model's. So those shapes get just the cheaper checks.
 
-Clearances and plans are compared with tests/model/gaps.stet, which measures every corner to every face, and with tests/model/shifts.stet, which looks for a larger gem wherever three planes meet. Cutting lists are compared with tests/model/cuts.stet, which tries every whole point near each corner. test/large.stet plans and lists a gem in each awkward shape, and test/turns.stet plans 500 turns in a scan, and lists the best.
+Clearances and plans are compared with tests/model/gaps.stet, which measures every corner to every face, and with tests/model/shifts.stet, which looks for a larger gem wherever three planes meet. Cutting lists are compared with tests/model/cuts.stet, which tries every whole point within 50 units of each corner. test/large.stet plans and lists a gem in each awkward shape, and test/turns.stet plans 500 turns in a scan, and lists the best.
 
-Some margins matter so rarely that no test notices if they're made 0, but a proof then fails. So run `stet prove` as well as `stet test` after a change. A proof that needs a long search can pass here and fail in an importer, so run slow/importers.sh too. It releases the examples above, and a program for each call in the tables.
+Some margins matter so rarely that no test notices if they're made 0, but a proof then fails. So run `stet prove` as well as `stet test` after a change. A proof that needs a long search can pass here and fail in an importer, so run slow/importers.sh too, above all after `stet prove --prune`. It releases the examples above, and a program for each call in the tables.
 
 ## Where things are
 geometry/ has the exact and the rounded arithmetic, the quick hull and the shuffled one, their faces and edges, and the check that they close up. search/ has the searches, which shape.stet and room.stet put together. Each has a folder proofs/ for its lemmas, and geometry/proofs/rough.stet says how a rounding error is bounded.
@@ -212,4 +213,4 @@ geometry/ has the exact and the rounded arithmetic, the quick hull and the shuff
 | Extreme corners | levels.stet simplifies a shape, and lists.stet packs the levels, with fan.stet for tips. zones.stet says in which level a search starts, and hierarchy.stet runs it. |
 | Placements | cluster.stet orders the faces, and walls.stet packs them. contacts.stet finds the gem's corner toward each, with contest.stet. sieve.stet finds the face that blocks it, and skips the groups that bounds.stet rules out. |
 
-plan.stet makes a plan, and choice.stet picks among several. In planning/, limit.stet says what one face allows, peak.stet finds the best fractional placement with the steps in simplex.stet, and ceiling.stet checks that nothing beats it. cutting.stet makes a cutting list, for which planning/place.stet has a corner's exact place, and planning/core.stet finds a whole point that keeps the allowance. Exact gaps are in geometry/gap.stet, and proofs/proved.stet has the lemmas for proved.stet.
+plan.stet makes a plan, and choice.stet picks among several. In planning/, limit.stet says what one face allows, peak.stet finds the best fractional placement with the steps in simplex.stet, and ceiling.stet checks that nothing beats it. cutting.stet makes a cutting list, for which planning/place.stet has a corner's exact place, and planning/core.stet finds a whole point that keeps the allowance. That uses border.stet for one face, bundle.stet to skip many, column.stet to search a box, and cube.stet to look farther. Exact gaps are in geometry/gap.stet, and proofs/proved.stet has the lemmas for proved.stet.

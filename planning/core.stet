@@ -53,8 +53,8 @@ const max_nearest = 50
 // There's nearly always one within this many.
 const block_radius = 2
 
-// Where there's none, this tries the roomiest spot in ever larger boxes, until one reaches the
-// refuge, which has to be a point of the core.
+// The core's nearest point, if it has one within `max_nearest`. Otherwise this tries the roomiest
+// spot in ever larger boxes, until one reaches the refuge, which has to be a point of the core.
 pub fn Core.point_near(self, place: Place, refuge: Point) -> Point {
   claim @is_fair(result, place)
 
