@@ -1,16 +1,21 @@
 // Times lists for 150 corners that have far to go, in sharp crystals of 5,000. A script isn't
 // optimized, so each is measured against its own plan, which takes about 7 ms when it is.
 
-import gemfit { Allowance, CuttingList, Plan, Point, Shape }
+import gemfit { CuttingList, Plan, Point, Shape }
 import ../tests/samples { circle, point, rounded }
 
 data TooSlow { shape: Text, times_as_long: Int }
+data WrongMove { shape: Text, move: Text }
 
+const allowance = 1
 const max_times_as_long = 70
 
 fn main() {
-  for height in [3, 200, 50_000] {
-    examine("a lens {height} high", lens(5000, 500_000_000, height), lens(148, 377_000_000, 1), 1)
+  for (height, expected) in [(3, "94906287.002"), (200, "1482908.212"), (50_000, "11581.138")] {
+    name = "a lens {height} high"
+    list = timed_list(name, lens(5000, 500_000_000, height), lens(148, 377_000_000, 1))
+    move = list.greatest_move.to_fixed(3)
+    if move != expected { fail WrongMove { shape: name, move } }
   }
 }
 
@@ -24,7 +29,7 @@ fn lens(sides: Int, radius: Int, height: Int) -> List<Point> {
 }
 
 // A list that's too slow is timed again, since the machine may have been busy for a moment.
-fn examine(name: Str, crystal_points: [Point], gem_points: [Point], allowance: Allowance) {
+fn timed_list(name: Str, crystal_points: [Point], gem_points: [Point]) -> CuttingList {
   (crystal, gem) = (Shape.hull_of(crystal_points), Shape.hull_of(gem_points))
   var times_as_long = 0
   for _ in 0..2 {
@@ -33,8 +38,8 @@ fn examine(name: Str, crystal_points: [Point], gem_points: [Point], allowance: A
     planned = Clock.monotonic()
     list = CuttingList.new(crystal, gem, allowance)
     times_as_long = (Clock.monotonic() - planned).micros() / (planned - start).micros()
-    Console.print("{name}: {times_as_long} times as long, to move by {list.greatest_move}")
-    if times_as_long <= max_times_as_long { return }
+    Console.print("{name}: {times_as_long} times as long")
+    if times_as_long <= max_times_as_long { return list }
   }
 
   fail TooSlow { shape: name, times_as_long }
