@@ -2,7 +2,7 @@
 A Stet package for planning cuts in a convex stone. Given a shape's integer corners, it builds a Dobkin-Kirkpatrick hierarchy, and uses that to find the farthest corner in any direction in a few steps. It measures widths, tests whether a shifted gem fits in a crystal, and names the face that blocks it. It also plans the largest gem that a crystal holds, with room for the saw, and lists its corners as whole points. No verdict depends on rounding.
 
 ## Using it
-Add it to your project with `stet add PATH/TO/gemfit stones/gemfit`. Your `stet release` then proves for itself the package's claims that your program relies on. That needs no extra steps, but the first release takes about 80 seconds on four cores, which is five minutes of processor time. Later ones reuse the proofs, and take a few seconds.
+Add it to your project with `stet add PATH/TO/gemfit stones/gemfit`. Your `stet release` then proves for itself the package's claims that your program relies on. That needs no extra steps, but the first release takes from 55 to 75 seconds on four cores, or up to five minutes of processor time. Later ones reuse the proofs, and take a few seconds.
 
 ```stet
 import stones/gemfit { Direction, Point, Room, Shape }
