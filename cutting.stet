@@ -4,7 +4,7 @@ import ./geometry/gap { Allowance, full_size }
 import ./geometry/space { Point }
 import ./geometry/surface { Face }
 import ./plan { Plan, PlanError }
-import ./planning/border { is_clear }
+import ./planning/border { keeps_from }
 import ./planning/core { Core }
 import ./planning/place { Place, exact_squared_move, is_before, move_in_units }
 import ./shape { Shape }
@@ -56,25 +56,26 @@ internal spec fn CuttingList.is_right(
   allowance: Int,
 ) -> Bool {
   @points.size == corners.size
-    and every point in @points { is_safe(point, faces, allowance) }
+    and every point in @points { keeps_from_all(point, faces, allowance) }
     and @is_nearest(corners, faces, allowance)
     and any greatest: i128 { @tells(greatest, corners) }
 }
 
-// The saw isn't sent into the allowance, or out of the crystal.
-internal spec fn is_safe(point: Point, faces: [Face], allowance: Int) -> Bool {
-  every face in faces { is_clear(point, face, allowance) }
+// The point keeps the allowance from every face, so the saw isn't sent into it, or out of the
+// crystal.
+internal spec fn keeps_from_all(point: Point, faces: [Face], allowance: Int) -> Bool {
+  every face in faces { keeps_from(point, face, allowance) }
 }
 
-// No safe point within 50 units of a corner's exact place is nearer than the one that's listed, or
-// is as near and comes before it.
+// Of the points within 50 units of a corner's exact place that keep the allowance, none is nearer
+// than the one that's listed, or is as near and comes before it.
 spec fn CuttingList.is_nearest(self, corners: [Point], faces: [Face], allowance: Int) -> Bool {
   require @points.size == corners.size
 
   every at, corner in corners {
     every other: Point {
       (listed, rival) = (@moved(corner, @points[at]), @moved(corner, other))
-      if is_safe(other, faces, allowance) and rival <= 50 * 50 * full_size * full_size {
+      if keeps_from_all(other, faces, allowance) and rival <= 50 * 50 * full_size * full_size {
         listed < rival or (listed == rival and not is_before(other, @points[at]))
       }
     }

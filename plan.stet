@@ -140,12 +140,13 @@ spec fn is_stopped(size: Int, shift: Point, room: Room, allowance: Int) -> Bool 
 // No larger size keeps the berth, at any shift.
 internal spec fn is_unbeaten(size: Int, room: Room, berth: Int) -> Bool {
   every rival: Rival {
-    if is_allowed(rival, room, berth) { rival.size <= size }
+    if keeps_at_contacts(rival, room, berth) { rival.size <= size }
   }
 }
 
-internal spec fn is_allowed(rival: Rival, room: Room, berth: Int) -> Bool {
+// Of the gem's corners, this only looks at the one that the room has for each face.
+internal spec fn keeps_at_contacts(rival: Rival, room: Room, berth: Int) -> Bool {
   every face, plane in room.planes {
-    rival.keeps(plane.normal, plane.offset, room.contacts.corner_for(face), berth)
+    rival.keeps_from(plane.normal, plane.offset, room.contacts.corner_for(face), berth)
   }
 }

@@ -3,14 +3,14 @@
 
 part proofs/proved
 
-import ./cutting { CuttingList, is_safe }
+import ./cutting { CuttingList, keeps_from_all }
 import ./geometry/gap {
   Allowance, GemSize, greater_is_at_least, is_at_least, is_less, less_is_transitive,
   more_is_not_less,
 }
 import ./geometry/space { Direction, Point }
 import ./geometry/surface { Face }
-import ./plan { Plan, PlanError, is_allowed, is_snug, is_unbeaten }
+import ./plan { Plan, PlanError, keeps_at_contacts, is_snug, is_unbeaten }
 import ./planning/limit { Rival }
 import ./room { Clearance, Room, Verdict }
 import ./search/contacts { is_nearest }
@@ -319,7 +319,7 @@ pub fn plan_for(crystal: Shape, gem: Shape, allowance: Allowance) -> Plan fails 
   proof tightest_is_right(found.clearance, fitted, crystal, gem, found.size, found.shift, allowance)
   proof next_size_is_too_near(found, fitted, crystal, gem, allowance)
 
-  // A rival that keeps its whole gem clear keeps the room's corners clear, as it does above.
+  // A rival that keeps the allowance at every corner keeps it at the room's.
   proof no_rival_wins(found.size, fitted, crystal, gem, allowance + 1)
 
   // A much larger gem could be shrunk into a rival that does win.

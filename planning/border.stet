@@ -1,4 +1,5 @@
-// What one face of the crystal allows of a whole point.
+// A border is one face of the crystal, moved inward by one allowance. It says which whole points
+// keep that allowance from that face, and knows nothing of the gem.
 
 import ../geometry/gap { Allowance, full_size, headroom, is_at_least, threshold }
 import ../geometry/space { Coordinate, Direction, Point, max_coordinate }
@@ -8,12 +9,14 @@ import ../geometry/surface { Face }
 pub data Border { normal: Direction, top: i128 }
 
 pub fn Border.of(face: Face, allowance: Allowance) -> Border {
-  claim every point: Point { result.holds(point) == is_clear(point, face, allowance) }
+  claim every point: Point {
+    result.is_kept_by(point) == keeps_from(point, face, allowance)
+  }
 
   least = threshold(allowance, face.normal)
   top = (face.offset * full_size - least).floor_div(full_size)
   prove every point: Point {
-    (face.normal.height(point) <= top) == is_clear(point, face, allowance)
+    (face.normal.height(point) <= top) == keeps_from(point, face, allowance)
   } by {
     spec scaled = headroom(face.normal, face.offset, point)
     gap.enough_is_greater(least - 1, scaled, 1, face.normal, allowance * full_size)
@@ -23,7 +26,8 @@ pub fn Border.of(face: Face, allowance: Allowance) -> Border {
   Border { normal: face.normal, top }
 }
 
-pub fn Border.holds(self, point: Point) -> Bool { @normal.height(point) <= @top }
+// Whether the point keeps the allowance from the face.
+pub fn Border.is_kept_by(self, point: Point) -> Bool { @normal.height(point) <= @top }
 
 // How far beyond the border a point is, rounded.
 pub fn Border.depth(self, point: Point) -> F64 {
@@ -48,7 +52,7 @@ pub type Radius = Int where 0 <= it <= 2 * max_coordinate
 // Whether it cuts into the box.
 pub fn Border.cuts(self, center: Point, radius: Radius) -> Bool {
   claim every point: Point {
-    if is_in_box(point, center, radius) { result or @holds(point) }
+    if is_in_box(point, center, radius) { result or @is_kept_by(point) }
   }
 
   prove every point: Point {
@@ -67,8 +71,8 @@ pub fn Border.cuts(self, center: Point, radius: Radius) -> Bool {
   @normal.height(center) + slope * radius > @top
 }
 
-// The point is at least the allowance within the face.
-pub spec fn is_clear(point: Point, face: Face, allowance: Int) -> Bool {
+// The point keeps the allowance from the face.
+pub spec fn keeps_from(point: Point, face: Face, allowance: Int) -> Bool {
   is_at_least(headroom(face.normal, face.offset, point), face.normal, allowance * full_size)
 }
 

@@ -15,7 +15,7 @@ pub fn rules_out(peak: Peak, limits: [Limit], berth: Berth, size: Int) -> Bool {
   var blend = Blend.zero()
   for slot, weight in peak.weights {
     invariant every rival: Rival {
-      if every limit in limits { limit.allows(rival, berth) } { blend.allows(rival) }
+      if every limit in limits { limit.is_kept_by(rival, berth) } { blend.is_met_by(rival) }
     }
 
     if weight.negative { return false }
@@ -29,7 +29,7 @@ pub fn rules_out(peak: Peak, limits: [Limit], berth: Berth, size: Int) -> Bool {
 data Blend { reach: Integer, x: Integer, y: Integer, z: Integer, bound: Integer }
 
 fn Blend.zero() -> Blend {
-  claim every rival: Rival { result.allows(rival) }
+  claim every rival: Rival { result.is_met_by(rival) }
 
   zero = Integer.from_int(0)
   Blend { reach: zero, x: zero, y: zero, z: zero, bound: zero }
@@ -38,7 +38,7 @@ fn Blend.zero() -> Blend {
 fn Blend.plus(self, limit: Limit, berth: Berth, weight: Integer) -> Blend {
   require not weight.negative
   claim every rival: Rival {
-    if @allows(rival) and limit.allows(rival, berth) { result.allows(rival) }
+    if @is_met_by(rival) and limit.is_kept_by(rival, berth) { result.is_met_by(rival) }
   }
 
   bound = limit.bound(berth)
@@ -51,7 +51,7 @@ fn Blend.plus(self, limit: Limit, berth: Berth, weight: Integer) -> Blend {
   }
 
   prove every rival: Rival {
-    if @allows(rival) and limit.allows(rival, berth) { sum.allows(rival) }
+    if @is_met_by(rival) and limit.is_kept_by(rival, berth) { sum.is_met_by(rival) }
   } by {
     sum_allows(rival, self, limit, bound, weight.value(), sum)
   }
@@ -62,7 +62,7 @@ fn Blend.plus(self, limit: Limit, berth: Berth, weight: Integer) -> Blend {
 fn Blend.rules_out(self, size: Int) -> Bool {
   claim if result {
     every rival: Rival {
-      if rival.parts > 0 and @allows(rival) { rival.size < size }
+      if rival.parts > 0 and @is_met_by(rival) { rival.size < size }
     }
   }
 
@@ -77,7 +77,9 @@ spec fn Blend.height(self, rival: Rival) -> Int {
   rival.height(@reach.value(), @x.value(), @y.value(), @z.value())
 }
 
-spec fn Blend.allows(self, rival: Rival) -> Bool { @height(rival) <= rival.parts * @bound.value() }
+spec fn Blend.is_met_by(self, rival: Rival) -> Bool {
+  @height(rival) <= rival.parts * @bound.value()
+}
 
 proof fn sum_allows(rival: Rival, blend: Blend, limit: Limit, bound: Int, weight: Int, sum: Blend) {
   spec height = rival.height(limit.reach(), limit.normal.x, limit.normal.y, limit.normal.z)
@@ -87,9 +89,9 @@ proof fn sum_allows(rival: Rival, blend: Blend, limit: Limit, bound: Int, weight
   require sum.y.value() == blend.y.value() + weight * limit.normal.y
   require sum.z.value() == blend.z.value() + weight * limit.normal.z
   require sum.bound.value() == blend.bound.value() + weight * bound
-  require weight >= 0, blend.allows(rival), height <= rival.parts * bound
+  require weight >= 0, blend.is_met_by(rival), height <= rival.parts * bound
 
-  claim sum.allows(rival)
+  claim sum.is_met_by(rival)
 
   mul_monotonic(height, rival.parts * bound, weight)
 }

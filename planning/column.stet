@@ -34,7 +34,7 @@ fn span(middle: Coordinate, radius: Radius) -> (Coordinate, Coordinate) {
   (i32(max(middle - radius, -max_coordinate)), i32(min(middle + radius, max_coordinate)))
 }
 
-// Whether the borders hold any point of the box.
+// Whether any point of the box keeps all of the borders.
 pub fn has_room(center: Point, radius: Radius, borders: [Border]) -> Bool {
   var columns = columns_around(center, radius)
   for border in borders { columns = trimmed(columns, border) }
@@ -44,20 +44,20 @@ pub fn has_room(center: Point, radius: Radius, borders: [Border]) -> Bool {
 
 pub fn trimmed(columns: [Column], border: Border) -> List<Column> {
   claim every point: Point {
-    is_among(point, result) == (is_among(point, columns) and border.holds(point))
+    is_among(point, result) == (is_among(point, columns) and border.is_kept_by(point))
   }
 
   columns.filter_map(column => column.within(border))
 }
 
-// The part that the border holds, if there is any.
+// The part that keeps the border, if there is any.
 fn Column.within(self, border: Border) -> Column? {
   claim every point: Point {
-    (result is some(part) and part.has(point)) == (@has(point) and border.holds(point))
+    (result is some(part) and part.has(point)) == (@has(point) and border.is_kept_by(point))
   }
 
-  if border.holds(@at(@low)) == border.holds(@at(@high)) {
-    return if border.holds(@at(@low)) { self } else { none }
+  if border.is_kept_by(@at(@low)) == border.is_kept_by(@at(@high)) {
+    return if border.is_kept_by(@at(@low)) { self } else { none }
   }
 
   (spare, rise) = (border.top - border.normal.height(@at(0)), border.normal.z)

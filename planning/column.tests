@@ -1,6 +1,6 @@
 import ../geometry/space { Direction }
 
-test "a border leaves just the part of a column that it holds" (
+test "a border leaves just the part of a column that keeps it" (
   column: Column,
   normal: Direction,
   height: Coordinate,
@@ -10,6 +10,6 @@ test "a border leaves just the part of a column that it holds" (
   part = column.within(border)
   for z in [column.low, column.high, other, height - 1, height, height + 1] {
     if z < column.low or z > column.high { continue }
-    expect border.holds(column.at(z)) == (part is some(left) and left.low <= z <= left.high)
+    expect border.is_kept_by(column.at(z)) == (part is some(left) and left.low <= z <= left.high)
   }
 }

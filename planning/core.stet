@@ -8,7 +8,7 @@ part proofs/core
 import ../geometry/gap { Allowance, full_size }
 import ../geometry/space { Cuboid, Point, edge }
 import ../geometry/surface { Face }
-import ./border { Border, Radius, is_clear, is_in_box }
+import ./border { Border, Radius, keeps_from, is_in_box }
 import ./bundle { Bundle }
 import ./column { columns_around, has_room, is_among, nearest_among, trimmed }
 import ./cube { Cube }
@@ -24,7 +24,7 @@ pub type Core { borders: List<Border>, tiles: List<Bundle>, patches: List<Bundle
 
 pub fn Core.new(faces: [Face], allowance: Allowance) -> Core {
   claim every point: Point {
-    result.holds(point) == every face in faces { is_clear(point, face, allowance) }
+    result.is_kept_by(point) == every face in faces { keeps_from(point, face, allowance) }
   }
 
   borders = faces.map(face => Border.of(face, allowance))
@@ -104,9 +104,9 @@ fn Core.cutting(self, center: Point, radius: Radius) -> List<Border> {
 }
 
 fn Core.nearest_within(self, units: Radius, place: Place) -> Point? {
-  claim if result is some(point) { @holds(point) and place.is_within(units, point) }
+  claim if result is some(point) { @is_kept_by(point) and place.is_within(units, point) }
   claim every other: Point {
-    if @holds(other) and place.is_within(units, other) {
+    if @is_kept_by(other) and place.is_within(units, other) {
       result is some(point) and place.prefers(point, other)
     }
   }
@@ -126,9 +126,9 @@ fn Core.nearest_within(self, units: Radius, place: Place) -> Point? {
 // cut the box, so it's only trimmed by those that its nearest point turns out to be farthest
 // beyond.
 fn Core.nearest_around(self, center: Point, radius: Radius, place: Place) -> Point? {
-  claim if result is some(point) { @holds(point) }
+  claim if result is some(point) { @is_kept_by(point) }
   claim every other: Point {
-    if @holds(other) and is_in_box(other, center, radius) {
+    if @is_kept_by(other) and is_in_box(other, center, radius) {
       result is some(point) and place.prefers(point, other)
     }
   }
@@ -141,11 +141,11 @@ fn Core.nearest_around(self, center: Point, radius: Radius, place: Place) -> Poi
     }
 
     invariant every point: Point {
-      if @holds(point) and is_in_box(point, center, radius) { is_among(point, columns) }
+      if @is_kept_by(point) and is_in_box(point, center, radius) { is_among(point, columns) }
     }
 
     nearest = try nearest_among(columns, place)
-    broken = borders.filter(border => not border.holds(nearest))
+    broken = borders.filter(border => not border.is_kept_by(nearest))
     worst = broken.max_by(border => border.depth(nearest)) else return nearest
     columns = trimmed(columns, worst)
   }
@@ -158,13 +158,14 @@ spec fn are_bundles_of(bundles: [Bundle], borders: [Border], size: Int) -> Bool 
     and every at, border in borders { bundles[at / size].covers(border) }
 }
 
-pub spec fn Core.holds(self, point: Point) -> Bool {
-  every border in @borders { border.holds(point) }
+// The point keeps the allowance from every face.
+pub spec fn Core.is_kept_by(self, point: Point) -> Bool {
+  every border in @borders { border.is_kept_by(point) }
 }
 
 // The point is in the core, and is preferred to each of the core's that's close to the place.
 pub spec fn Core.is_fair(self, point: Point, place: Place) -> Bool {
-  @holds(point) and every other: Point {
-    if @holds(other) and place.is_within(max_nearest, other) { place.prefers(point, other) }
+  @is_kept_by(point) and every other: Point {
+    if @is_kept_by(other) and place.is_within(max_nearest, other) { place.prefers(point, other) }
   }
 }

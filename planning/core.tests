@@ -64,7 +64,7 @@ test "a point is found a little way up a sharp edge, though the refuge is far al
   (core, refuge) = (core_of(wedge, 1), point(100, 900_000, 5))
   expect core.nearest_around(place.rounded(), 2, place) is none
   found = core.point_near(place, refuge)
-  expect core.borders.all(border => border.holds(found))
+  expect core.borders.all(border => border.is_kept_by(found))
   expect move_in_units(place.squared_move(found)) < 7.0
 }
 

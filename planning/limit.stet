@@ -1,4 +1,5 @@
-// What one face of the crystal allows of a gem's size and shift.
+// A limit pairs one face of the crystal with the gem's corner toward it. It says which sizes and
+// shifts of that gem keep an allowance from that face.
 
 import ../geometry/gap {
   Allowance, Berth, GemSize, full_size, headroom, is_at_least, max_size, scaled_gap, threshold,
@@ -13,17 +14,17 @@ pub data Limit { normal: Direction, offset: Height, corner: Point } where normal
 pub fn Limit.reach(self) -> Height { @normal.height(@corner) }
 
 // A bound on the placed corner's height, in billionths. It asks for a hair less than the berth, so
-// that it allows every placement that keeps the berth, even at a fractional shift.
+// that every placement that keeps the berth meets it, even at a fractional shift.
 pub fn Limit.bound(self, berth: Berth) -> i128 {
   claim every rival: Rival {
-    if @allows(rival, berth) {
+    if @is_kept_by(rival, berth) {
       rival.height(@reach(), @normal.x, @normal.y, @normal.z) <= rival.parts * result
     }
   }
 
   short = threshold(berth, @normal) - 1
   prove every rival: Rival {
-    if @allows(rival, berth) { rival.gap(@normal, @offset, @corner) > rival.parts * short }
+    if @is_kept_by(rival, berth) { rival.gap(@normal, @offset, @corner) > rival.parts * short }
   } by {
     gap.enough_is_greater(
       short,
@@ -39,7 +40,9 @@ pub fn Limit.bound(self, berth: Berth) -> i128 {
 
 // The greatest size that keeps the allowance from this face, or none if no size does.
 pub fn Limit.largest_size(self, shift: Point, allowance: Allowance) -> GemSize? {
-  claim if result is some(size) { size == max_size or @refuses(size + 1, shift, allowance) }
+  claim if result is some(size) {
+    size == max_size or not @is_kept_at(size + 1, shift, allowance)
+  }
 
   least = threshold(allowance, @normal)
   spare = headroom(@normal, @offset, shift) - least
@@ -51,12 +54,9 @@ pub fn Limit.largest_size(self, shift: Point, allowance: Allowance) -> GemSize? 
   Int(min(size, max_size))
 }
 
-pub spec fn Limit.refuses(self, size: Int, shift: Point, allowance: Int) -> Bool {
-  not is_at_least(
-    scaled_gap(@normal, @offset, @corner, size, shift),
-    @normal,
-    allowance * full_size,
-  )
+// The gem keeps the allowance from this face, at this size and whole shift.
+pub spec fn Limit.is_kept_at(self, size: Int, shift: Point, allowance: Int) -> Bool {
+  is_at_least(scaled_gap(@normal, @offset, @corner, size, shift), @normal, allowance * full_size)
 }
 
 // Another placement that a plan is compared with. Its shift is (x, y, z) divided by `parts`, and
@@ -73,17 +73,24 @@ pub spec fn Rival.gap(self, normal: Direction, offset: Int, corner: Point) -> In
   @parts * offset * full_size - @height(normal.height(corner), normal.x, normal.y, normal.z)
 }
 
-pub spec fn Rival.keeps(self, normal: Direction, offset: Int, corner: Point, berth: Int) -> Bool {
+pub spec fn Rival.keeps_from(
+  self,
+  normal: Direction,
+  offset: Int,
+  corner: Point,
+  berth: Int,
+) -> Bool {
   @parts > 0 and is_at_least(@gap(normal, offset, corner), normal, @parts * (berth * full_size))
 }
 
-pub spec fn Limit.allows(self, rival: Rival, berth: Int) -> Bool {
-  rival.keeps(@normal, @offset, @corner, berth)
+// Like `is_kept_at`, for a shift that needn't be whole.
+pub spec fn Limit.is_kept_by(self, rival: Rival, berth: Int) -> Bool {
+  rival.keeps_from(@normal, @offset, @corner, berth)
 }
 
 // Every placement that keeps the berth from all of the faces is smaller than this size.
 pub spec fn is_too_large(size: Int, limits: [Limit], berth: Int) -> Bool {
   every rival: Rival {
-    if every limit in limits { limit.allows(rival, berth) } { rival.size < size }
+    if every limit in limits { limit.is_kept_by(rival, berth) } { rival.size < size }
   }
 }

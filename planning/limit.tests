@@ -1,13 +1,13 @@
 import ../geometry/gap { Gap }
 import ../tests/samples { direction, point }
 
-test "a face allows the size that just keeps the allowance" {
+test "the largest size only just keeps the allowance" {
   limit = Limit { normal: direction(-1, 0, 0), offset: 0, corner: point(-50, 50, 50) }
   expect limit.largest_size(point(135, 500, 500), 10) == 2_500_000_000
   expect limit.largest_size(point(10, 500, 500), 10) is none
 }
 
-test "a face that the gem doesn't grow toward allows every size or none" {
+test "every size or none keeps the allowance from a face that the gem doesn't grow toward" {
   limit = Limit { normal: direction(-1, 0, 0), offset: 0, corner: point(0, 7, 0) }
   expect limit.largest_size(point(10, 0, 0), 10) == max_size
   expect limit.largest_size(point(9, 0, 0), 10) is none

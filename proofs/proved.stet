@@ -123,10 +123,10 @@ proof fn no_rival_wins(size: Int, fitted: Room, crystal: Shape, gem: Shape, bert
   claim none_larger_keeps(crystal, gem, size, berth)
 
   prove every rival: Rival {
-    if rival_keeps(crystal, gem, rival, berth) { is_allowed(rival, fitted, berth) }
+    if rival_keeps(crystal, gem, rival, berth) { keeps_at_contacts(rival, fitted, berth) }
   } by {
     prove every at, plane in fitted.planes {
-      rival.keeps(plane.normal, plane.offset, fitted.contacts.corner_for(at), berth)
+      rival.keeps_from(plane.normal, plane.offset, fitted.contacts.corner_for(at), berth)
     } by {
       prove rival.gap(plane.normal, plane.offset, fitted.contacts.corner_for(at))
         == rival_inside(crystal.faces[at], fitted.contacts.corner_for(at), rival)
@@ -264,7 +264,7 @@ proof fn whole_corners_stay(list: CuttingList, crystal: Shape, gem: Shape, allow
         if lands_on(point, corner, list.plan) { list.points[at] == point }
       }
     } by {
-      prove is_safe(point, crystal.faces, allowance)
+      prove keeps_from_all(point, crystal.faces, allowance)
       prove list.moved(corner, point) == 0
       unmoved_lands_on(list, corner, list.points[at])
     }

@@ -65,7 +65,9 @@ fn time_to_compare(crystal: Shape, points: [Point], allowance: Allowance) -> Dur
   borders = crystal.faces.map(face => Border.of(face, allowance))
   start = Clock.monotonic()
   for at in 0..points.size by 100 {
-    if borders.count(border => border.cuts(points[at], 0)) > 0 { panic("a listed point is safe") }
+    if borders.count(border => border.cuts(points[at], 0)) > 0 {
+      panic("a listed point keeps the allowance")
+    }
   }
 
   (Clock.monotonic() - start) * 100
