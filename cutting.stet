@@ -57,7 +57,7 @@ internal spec fn CuttingList.is_right(
 ) -> Bool {
   @points.size == corners.size
     and every point in @points { keeps_from_all(point, faces, allowance) }
-    and @is_nearest(corners, faces, allowance)
+    and @is_nearest_within_50_units(corners, faces, allowance)
     and any greatest: i128 { @tells(greatest, corners) }
 }
 
@@ -69,7 +69,12 @@ internal spec fn keeps_from_all(point: Point, faces: [Face], allowance: Int) -> 
 
 // Of the points within 50 units of a corner's exact place that keep the allowance, none is nearer
 // than the one that's listed, or is as near and comes before it.
-spec fn CuttingList.is_nearest(self, corners: [Point], faces: [Face], allowance: Int) -> Bool {
+spec fn CuttingList.is_nearest_within_50_units(
+  self,
+  corners: [Point],
+  faces: [Face],
+  allowance: Int,
+) -> Bool {
   require @points.size == corners.size
 
   every at, corner in corners {

@@ -137,16 +137,16 @@ spec fn is_stopped(size: Int, shift: Point, room: Room, allowance: Int) -> Bool 
   }
 }
 
-// No larger size keeps the berth, at any shift.
-internal spec fn is_unbeaten(size: Int, room: Room, berth: Int) -> Bool {
+// No larger size keeps the allowance, at any shift.
+internal spec fn is_unbeaten(size: Int, room: Room, allowance: Int) -> Bool {
   every rival: Rival {
-    if keeps_at_contacts(rival, room, berth) { rival.size <= size }
+    if keeps_at_contacts(rival, room, allowance) { rival.size <= size }
   }
 }
 
 // Of the gem's corners, this only looks at the one that the room has for each face.
-internal spec fn keeps_at_contacts(rival: Rival, room: Room, berth: Int) -> Bool {
+internal spec fn keeps_at_contacts(rival: Rival, room: Room, allowance: Int) -> Bool {
   every face, plane in room.planes {
-    rival.keeps_from(plane.normal, plane.offset, room.contacts.corner_for(face), berth)
+    rival.keeps_from(plane.normal, plane.offset, room.contacts.corner_for(face), allowance)
   }
 }

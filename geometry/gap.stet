@@ -17,8 +17,8 @@ const max_allowance = 1_000_000_000
 
 pub type Allowance = Int where 0 <= it <= max_allowance
 
-// An allowance, or one unit more.
-pub type Berth = Int where 0 <= it <= max_allowance + 1
+// A plan is searched for with one unit to spare, so this allowance can be one past the greatest.
+pub type WideAllowance = Int where 0 <= it <= max_allowance + 1
 
 // How far within a plane a corner is, which is negative if it's beyond. That's usually irrational,
 // so what's kept is `scaled`, the gap in billionths times the length of the plane's normal.
@@ -67,7 +67,7 @@ pub fn Gap.keeps(self, allowance: Allowance) -> Bool {
 }
 
 // The least `scaled` of a gap that's at least so many units.
-pub fn threshold(units: Berth, along: Direction) -> i128 {
+pub fn threshold(units: WideAllowance, along: Direction) -> i128 {
   claim is_at_least(result, along, units * full_size)
   claim not is_at_least(result - 1, along, units * full_size)
 

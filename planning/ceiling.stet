@@ -4,22 +4,22 @@
 // their gaps times those weights. So a size that leaves that sum too small fits nowhere.
 
 import big { Integer }
-import ../geometry/gap { Berth }
+import ../geometry/gap { WideAllowance }
 import ./limit { Limit, Rival, is_too_large }
 import ./peak { Peak }
 
-// Whether the peak shows that neither this size nor a larger one keeps the berth, at any shift.
-pub fn rules_out(peak: Peak, limits: [Limit], berth: Berth, size: Int) -> Bool {
-  claim if result { is_too_large(size, limits, berth) }
+// Whether the peak shows that neither this size nor a larger one keeps the allowance, at any shift.
+pub fn rules_out(peak: Peak, limits: [Limit], allowance: WideAllowance, size: Int) -> Bool {
+  claim if result { is_too_large(size, limits, allowance) }
 
   var blend = Blend.zero()
   for slot, weight in peak.weights {
     invariant every rival: Rival {
-      if every limit in limits { limit.is_kept_by(rival, berth) } { blend.is_met_by(rival) }
+      if every limit in limits { limit.is_kept_by(rival, allowance) } { blend.is_met_by(rival) }
     }
 
     if weight.negative { return false }
-    blend = blend.plus(limits[peak.faces[slot]], berth, weight)
+    blend = blend.plus(limits[peak.faces[slot]], allowance, weight)
   }
 
   blend.rules_out(size)
@@ -35,13 +35,13 @@ fn Blend.zero() -> Blend {
   Blend { reach: zero, x: zero, y: zero, z: zero, bound: zero }
 }
 
-fn Blend.plus(self, limit: Limit, berth: Berth, weight: Integer) -> Blend {
+fn Blend.plus(self, limit: Limit, allowance: WideAllowance, weight: Integer) -> Blend {
   require not weight.negative
   claim every rival: Rival {
-    if @is_met_by(rival) and limit.is_kept_by(rival, berth) { result.is_met_by(rival) }
+    if @is_met_by(rival) and limit.is_kept_by(rival, allowance) { result.is_met_by(rival) }
   }
 
-  bound = limit.bound(berth)
+  bound = limit.bound(allowance)
   sum = Blend {
     reach: @reach.add(weight.mul(Integer.from_i128(limit.reach()))),
     x: @x.add(weight.mul_int(limit.normal.x)),
@@ -51,7 +51,7 @@ fn Blend.plus(self, limit: Limit, berth: Berth, weight: Integer) -> Blend {
   }
 
   prove every rival: Rival {
-    if @is_met_by(rival) and limit.is_kept_by(rival, berth) { sum.is_met_by(rival) }
+    if @is_met_by(rival) and limit.is_kept_by(rival, allowance) { sum.is_met_by(rival) }
   } by {
     sum_allows(rival, self, limit, bound, weight.value(), sum)
   }

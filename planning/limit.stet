@@ -2,7 +2,8 @@
 // shifts of that gem keep an allowance from that face.
 
 import ../geometry/gap {
-  Allowance, Berth, GemSize, full_size, headroom, is_at_least, max_size, scaled_gap, threshold,
+  Allowance, GemSize, WideAllowance, full_size, headroom, is_at_least, max_size, scaled_gap,
+  threshold,
 }
 import ../geometry/space { Direction, Height, Point }
 
@@ -13,25 +14,25 @@ pub data Limit { normal: Direction, offset: Height, corner: Point } where normal
 // How much each billionth of size takes from the gap's `scaled`.
 pub fn Limit.reach(self) -> Height { @normal.height(@corner) }
 
-// A bound on the placed corner's height, in billionths. It asks for a hair less than the berth, so
-// that every placement that keeps the berth meets it, even at a fractional shift.
-pub fn Limit.bound(self, berth: Berth) -> i128 {
+// A bound on the placed corner's height, in billionths. It asks for a hair less than the allowance,
+// so that every placement that keeps the allowance meets it, even at a fractional shift.
+pub fn Limit.bound(self, allowance: WideAllowance) -> i128 {
   claim every rival: Rival {
-    if @is_kept_by(rival, berth) {
+    if @is_kept_by(rival, allowance) {
       rival.height(@reach(), @normal.x, @normal.y, @normal.z) <= rival.parts * result
     }
   }
 
-  short = threshold(berth, @normal) - 1
+  short = threshold(allowance, @normal) - 1
   prove every rival: Rival {
-    if @is_kept_by(rival, berth) { rival.gap(@normal, @offset, @corner) > rival.parts * short }
+    if @is_kept_by(rival, allowance) { rival.gap(@normal, @offset, @corner) > rival.parts * short }
   } by {
     gap.enough_is_greater(
       short,
       rival.gap(@normal, @offset, @corner),
       rival.parts,
       @normal,
-      berth * full_size,
+      allowance * full_size,
     )
   }
 
@@ -78,19 +79,19 @@ pub spec fn Rival.keeps_from(
   normal: Direction,
   offset: Int,
   corner: Point,
-  berth: Int,
+  allowance: Int,
 ) -> Bool {
-  @parts > 0 and is_at_least(@gap(normal, offset, corner), normal, @parts * (berth * full_size))
+  @parts > 0 and is_at_least(@gap(normal, offset, corner), normal, @parts * (allowance * full_size))
 }
 
 // Like `is_kept_at`, for a shift that needn't be whole.
-pub spec fn Limit.is_kept_by(self, rival: Rival, berth: Int) -> Bool {
-  rival.keeps_from(@normal, @offset, @corner, berth)
+pub spec fn Limit.is_kept_by(self, rival: Rival, allowance: Int) -> Bool {
+  rival.keeps_from(@normal, @offset, @corner, allowance)
 }
 
-// Every placement that keeps the berth from all of the faces is smaller than this size.
-pub spec fn is_too_large(size: Int, limits: [Limit], berth: Int) -> Bool {
+// Every placement that keeps the allowance from all of the faces is smaller than this size.
+pub spec fn is_too_large(size: Int, limits: [Limit], allowance: Int) -> Bool {
   every rival: Rival {
-    if every limit in limits { limit.is_kept_by(rival, berth) } { rival.size < size }
+    if every limit in limits { limit.is_kept_by(rival, allowance) } { rival.size < size }
   }
 }

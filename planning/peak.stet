@@ -5,7 +5,7 @@
 // choose which faces to look at exactly, so they change the way there, and never where it ends.
 
 import big { Integer }
-import ../geometry/gap { Berth, full_size }
+import ../geometry/gap { WideAllowance, full_size }
 import ../geometry/space { Point }
 import ./limit { Limit }
 import ./simplex { Constraint, Quad, Vertex, quad }
@@ -18,9 +18,9 @@ pub data Peak {
   weights: Quad,
 }
 
-// The gem stays `berth` units from each face.
-pub fn Peak.find(limits: [Limit], berth: Berth) -> Peak {
-  Peak.at(solve(limits, berth), Point { x: 0, y: 0, z: 0 })
+// The gem keeps the allowance from each face.
+pub fn Peak.find(limits: [Limit], allowance: WideAllowance) -> Peak {
+  Peak.at(solve(limits, allowance), Point { x: 0, y: 0, z: 0 })
 }
 
 // The vertex is measured from the origin.
@@ -41,15 +41,15 @@ fn nearest_shift(vertex: Vertex, origin: Point) -> Point? {
   Point.of(try x, try y, try z)
 }
 
-fn solve(limits: [Limit], berth: Berth) -> Vertex {
+fn solve(limits: [Limit], allowance: WideAllowance) -> Vertex {
   estimates = limits.map(limit => Estimate.of(limit))
   var vertex = Vertex.far()
-  Program { limits, berth, estimates }.settle(edit vertex)
+  Program { limits, allowance, estimates }.settle(edit vertex)
   vertex
 }
 
-// The search for a peak with no berth, which goes on from where it was when its limits change. That
-// takes a step or two, where a new search takes a dozen.
+// The search for a peak with no allowance, which goes on from where it was when its limits change.
+// That takes a step or two, where a new search takes a dozen.
 pub type Climb {
   // The limits are measured from here, so that the floats leave few in doubt near this point.
   origin: Point,
@@ -77,11 +77,11 @@ pub fn Climb.ease(edit self, face: Size, more: Int) {
 
 // It has the shift that `Peak.find` would give for the limits as they are now.
 pub fn Climb.peak(edit self) -> Peak {
-  Program { limits: @limits, berth: 0, estimates: @estimates }.settle(edit @vertex)
+  Program { limits: @limits, allowance: 0, estimates: @estimates }.settle(edit @vertex)
   Peak.at(@vertex, @origin)
 }
 
-type Program { limits: [Limit], berth: Berth, estimates: [Estimate] }
+type Program { limits: [Limit], allowance: WideAllowance, estimates: [Estimate] }
 
 fn Program.settle(self, edit vertex: Vertex) {
   while @most_broken(vertex) is some((face, constraint)) { vertex.step(face, constraint) }
@@ -91,7 +91,7 @@ fn Program.constraint(self, face: Int) -> Constraint {
   limit = @limits[face]
   Constraint {
     factors: [limit.reach(), limit.normal.x, limit.normal.y, limit.normal.z],
-    bound: limit.bound(@berth),
+    bound: limit.bound(@allowance),
   }
 }
 
@@ -104,7 +104,7 @@ fn Program.most_broken(self, vertex: Vertex) -> (Int, Constraint)? {
 
   var worst: (Int, Constraint)? = none, most = 0.0
   for face, estimate in @estimates {
-    if estimate.gap(point) - estimate.doubt(point) > F64(@berth * full_size) { continue }
+    if estimate.gap(point) - estimate.doubt(point) > F64(@allowance * full_size) { continue }
     close = @constraint(face)
     excess = vertex.excess(close)
     if excess.sign() <= 0 { continue }

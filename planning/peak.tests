@@ -18,19 +18,24 @@ test "a gem that could slide goes as far as it can" {
   expect Peak.find(limits_of(box(100, 20, 50), cube(-1, 1)), 2).shift == point(90, 10, 40)
 }
 
-test "a berth that's far too wide can put the peak out of range" {
+test "an allowance that's far too wide can put the peak out of range" {
   expect Peak.find(limits_of(cube(5, 6), pyramid(1)), 1_000_000_000).shift is none
 }
 
-fn expect_none_broken(limits: [Limit], berth: Berth) {
-  (vertex, program) = (solve(limits, berth), Program { limits, berth, estimates: [] })
+fn expect_none_broken(limits: [Limit], allowance: WideAllowance) {
+  (vertex, program) = (solve(limits, allowance), Program { limits, allowance, estimates: [] })
   for face in 0..limits.size { expect vertex.excess(program.constraint(face)).sign() <= 0 }
 }
 
-test "rounding hides no broken constraint" (seed: Int, a: Spread, b: Spread, berth: Berth) {
+test "rounding hides no broken constraint" (
+  seed: Int,
+  a: Spread,
+  b: Spread,
+  allowance: WideAllowance,
+) {
   expect_none_broken(
     limits_of(scatter(seed, 40, a), scatter(seed, 15, b) + [point(0, 0, 0)]),
-    berth,
+    allowance,
   )
 }
 

@@ -118,15 +118,15 @@ proof fn next_size_is_too_near(
   }
 }
 
-proof fn no_rival_wins(size: Int, fitted: Room, crystal: Shape, gem: Shape, berth: Int) {
-  require is_room_for(fitted, crystal, gem), is_unbeaten(size, fitted, berth)
-  claim none_larger_keeps(crystal, gem, size, berth)
+proof fn no_rival_wins(size: Int, fitted: Room, crystal: Shape, gem: Shape, allowance: Int) {
+  require is_room_for(fitted, crystal, gem), is_unbeaten(size, fitted, allowance)
+  claim none_larger_keeps(crystal, gem, size, allowance)
 
   prove every rival: Rival {
-    if rival_keeps(crystal, gem, rival, berth) { keeps_at_contacts(rival, fitted, berth) }
+    if rival_keeps(crystal, gem, rival, allowance) { keeps_at_contacts(rival, fitted, allowance) }
   } by {
     prove every at, plane in fitted.planes {
-      rival.keeps_from(plane.normal, plane.offset, fitted.contacts.corner_for(at), berth)
+      rival.keeps_from(plane.normal, plane.offset, fitted.contacts.corner_for(at), allowance)
     } by {
       prove rival.gap(plane.normal, plane.offset, fitted.contacts.corner_for(at))
         == rival_inside(crystal.faces[at], fitted.contacts.corner_for(at), rival)
