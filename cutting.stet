@@ -1,12 +1,12 @@
-// A planned gem's corners as the whole points that a saw is set by.
+// A planned gem's corners as the whole points that a saw is set by. rounding/ finds those points.
 
 import ./geometry/gap { Allowance, full_size }
 import ./geometry/space { Point }
 import ./geometry/surface { Face }
 import ./plan { Plan, PlanError }
-import ./planning/border { keeps_from }
-import ./planning/core { Core }
-import ./planning/place { Place, exact_squared_move, is_before, move_in_units }
+import ./rounding/border { keeps_from }
+import ./rounding/core { Core }
+import ./rounding/place { Place, exact_squared_move, is_before, move_in_units }
 import ./shape { Shape }
 
 pub data CuttingList {

@@ -3,7 +3,7 @@
 
 import gemfit { Allowance, CuttingList, Point, Shape, max_coordinate }
 import random
-import ../planning/border { Border }
+import ../rounding/border { Border }
 import ../tests/samples { ball, cone, globe }
 import ../tests/stones { scanned_crystal }
 

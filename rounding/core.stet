@@ -8,7 +8,7 @@ part proofs/core
 import ../geometry/gap { Allowance, full_size }
 import ../geometry/space { Cuboid, Point, edge }
 import ../geometry/surface { Face }
-import ./border { Border, Radius, keeps_from, is_in_box }
+import ./border { Border, Radius, is_in_box, keeps_from }
 import ./bundle { Bundle }
 import ./column { columns_around, has_room, is_among, nearest_among, trimmed }
 import ./cube { Cube }

@@ -1,9 +1,9 @@
 // The largest cube that's within some borders and a box, as the box grows around its center.
 
 import ../geometry/space { Direction, Point }
+import ../planning/limit { Limit }
+import ../planning/peak { Climb, Peak }
 import ./border { Border, Radius }
-import ./limit { Limit }
-import ./peak { Climb, Peak }
 
 pub type Cube {
   center: Point,
