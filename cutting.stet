@@ -6,6 +6,7 @@ import ./geometry/surface { Face }
 import ./plan { Plan, PlanError }
 import ./rounding/border { keeps_from }
 import ./rounding/core { Core }
+import ./rounding/far { far_point }
 import ./rounding/place { Place, exact_squared_move, is_before, move_in_units }
 import ./shape { Shape }
 
@@ -40,7 +41,10 @@ fn round_corners(
   places = corners.map(corner => Place.of(corner, plan.size, plan.shift))
 
   // The gem holds the origin, so the shift is a whole point that keeps the allowance.
-  points = places.map(place => core.point_near(place, refuge: plan.shift))
+  points = places.map(place => {
+    core.nearest_within_50_units(place) else far_point(core, place, refuge: plan.shift)
+  })
+
   moves = List.filled_by(places.size, at => places[at].squared_move(points[at]))
   greatest = moves.max() else panic("a gem has corners")
   list = CuttingList { plan, points, greatest_move: move_in_units(greatest) }

@@ -1,24 +1,24 @@
-// The whole points of a crystal that keep an allowance, and the search for one near a place.
+// The whole points of a crystal that keep an allowance, and the search for the nearest to a place.
 //
 // A plan's corners only just keep the allowance, so the nearest whole point often doesn't. Another
 // one beside it usually does, but a sharp tip or edge of the crystal may have none for a long way.
+// This search is proved, and stops at 50 units. far.stet goes on from there.
 
 part proofs/core
 
 import ../geometry/gap { Allowance, full_size }
-import ../geometry/space { Cuboid, Point, edge }
+import ../geometry/space { Cuboid, Point }
 import ../geometry/surface { Face }
 import ./border { Border, Radius, is_in_box, keeps_from }
 import ./bundle { Bundle }
-import ./column { columns_around, has_room, is_among, nearest_among, trimmed }
-import ./cube { Cube }
+import ./column { columns_around, is_among, nearest_among, trimmed }
 import ./place { Place }
 
 // A shape's faces are in an order that keeps those that face the same way together.
 const tile_size = 16
 const patch_size = 256
 
-pub type Core { borders: List<Border>, tiles: List<Bundle>, patches: List<Bundle> }
+pub type Core { pub readonly borders: List<Border>, tiles: List<Bundle>, patches: List<Bundle> }
   claim are_bundles_of(@tiles, @borders, tile_size)
   claim are_bundles_of(@patches, @borders, patch_size)
 
@@ -50,32 +50,13 @@ fn bundles_of(borders: [Border], spots: [Point], size: Int) -> List<Bundle> {
 // A corner gets the core's nearest point, if there's one within this many units.
 const max_nearest = 50
 
-// There's nearly always one within this many.
-const block_radius = 2
+// There's nearly always one within this many, and so small a box is much quicker to search.
+const usual_nearest = 2
 
-// The core's nearest point, if it has one within `max_nearest`. Otherwise this tries the roomiest
-// spot in ever larger boxes, until one reaches the refuge, which has to be a point of the core.
-pub fn Core.point_near(self, place: Place, refuge: Point) -> Point {
-  claim @is_fair(result, place)
+pub fn Core.nearest_within_50_units(self, place: Place) -> Point? {
+  claim @is_nearest_within(max_nearest, result, place)
 
-  if @nearest_within(block_radius, place) is some(point) { return point }
-  if @nearest_within(max_nearest, place) is some(point) { return point }
-
-  start = place.rounded()
-  way = edge(start, refuge)
-  var cube = Cube.new(start, @borders), radius = 2 * block_radius
-  while radius < max(max(way.x.abs(), way.y.abs()), way.z.abs()) {
-    // The few borders that stop the cube usually show that there's no point around it.
-    if cube.grow_box(radius) is (some(spot), tightest)
-        and has_room(spot, block_radius, tightest)
-        and @nearest_around(spot, block_radius, place) is some(point) {
-      return point
-    }
-
-    radius *= 2
-  }
-
-  @nearest_around(refuge, block_radius, place) else panic("the refuge is in the core")
+  @nearest_within(usual_nearest, place) else @nearest_within(max_nearest, place)
 }
 
 fn Core.cutting(self, center: Point, radius: Radius) -> List<Border> {
@@ -104,12 +85,7 @@ fn Core.cutting(self, center: Point, radius: Radius) -> List<Border> {
 }
 
 fn Core.nearest_within(self, units: Radius, place: Place) -> Point? {
-  claim if result is some(point) { @is_kept_by(point) and place.is_within(units, point) }
-  claim every other: Point {
-    if @is_kept_by(other) and place.is_within(units, other) {
-      result is some(point) and place.prefers(point, other)
-    }
-  }
+  claim @is_nearest_within(units, result, place)
 
   start = place.rounded()
   prove every other: Point {
@@ -125,7 +101,7 @@ fn Core.nearest_within(self, units: Radius, place: Place) -> Point? {
 // Of the core's points in the box, the first that's nearest to the place. Thousands of borders may
 // cut the box, so it's only trimmed by those that its nearest point turns out to be farthest
 // beyond.
-fn Core.nearest_around(self, center: Point, radius: Radius, place: Place) -> Point? {
+pub fn Core.nearest_around(self, center: Point, radius: Radius, place: Place) -> Point? {
   claim if result is some(point) { @is_kept_by(point) }
   claim every other: Point {
     if @is_kept_by(other) and is_in_box(other, center, radius) {
@@ -163,9 +139,13 @@ pub spec fn Core.is_kept_by(self, point: Point) -> Bool {
   every border in @borders { border.is_kept_by(point) }
 }
 
-// The point is in the core, and is preferred to each of the core's that's close to the place.
-pub spec fn Core.is_fair(self, point: Point, place: Place) -> Bool {
-  @is_kept_by(point) and every other: Point {
-    if @is_kept_by(other) and place.is_within(max_nearest, other) { place.prefers(point, other) }
-  }
+// What was found is the first of the core's nearest points within so many units of the place. It's
+// none just if there are no such points.
+spec fn Core.is_nearest_within(self, units: Int, found: Point?, place: Place) -> Bool {
+  (found is not some(near) or (@is_kept_by(near) and place.is_within(units, near)))
+    and every other: Point {
+      if @is_kept_by(other) and place.is_within(units, other) {
+        found is some(point) and place.prefers(point, other)
+      }
+    }
 }

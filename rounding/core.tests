@@ -1,9 +1,10 @@
 import ../geometry/space { max_coordinate }
 import ../shape { Shape }
 import ../tests/samples { ball, cube, point, pyramid }
+import ./far { far_point }
 import ./place { move_in_units }
 
-fn core_of(corners: [Point], allowance: Allowance) -> Core {
+pub fn core_of(corners: [Point], allowance: Allowance) -> Core {
   Core.new(Shape.new(corners).faces, allowance)
 }
 
@@ -36,25 +37,24 @@ test "a tie goes to the first point by x, then y, then z" {
 test "a point that's exactly 50 units away is within them" {
   core = core_of(cube(100, 200), 0)
   (x, y, z) = each((500, 1000, 1000), (1000, 1000, 500), (700, 600, 1000), (820, 760, 600))
-  expect core.nearest_within(max_nearest, tenths(x, y, z)) == point(100, 100, 100)
-  expect core.nearest_within(max_nearest, Place { ..tenths(x, y, z), x: x * 100_000_000 - 1 })
-    is none
+  expect core.nearest_within_50_units(tenths(x, y, z)) == point(100, 100, 100)
+  expect core.nearest_within_50_units(Place { ..tenths(x, y, z), x: x * 100_000_000 - 1 }) is none
 }
 
-test "a block may have no point of the core" {
+test "a box may have no point of the core" {
   core = core_of(cube(0, 100), 10)
   expect core.nearest_around(point(7, 50, 50), 2, tenths(70, 500, 500)) is none
   expect core.nearest_around(point(8, 50, 50), 2, tenths(70, 500, 500)) == point(10, 50, 50)
 }
 
-test "a block may run past the range of coordinates" {
+test "a box may run past the range of coordinates" {
   far = each(-max_coordinate, max_coordinate)
   (core, corner) = (core_of(cube(-max_coordinate, max_coordinate), 0), point(far, far, far))
   expect core.nearest_around(corner, 2, Place.of(corner, full_size, point(0, 0, 0))) == corner
 }
 
 // The allowance moves the edge to x = 10.06, and the first whole points are at x = 14.
-test "a point is found a little way up a sharp edge, though the refuge is far along it" {
+test "both searches find a point a little way up a sharp edge, though the refuge is far along it" {
   wedge = [(0, 0), (1000, 100), (1000, -100)].flat_map(((x, z)) => [
     point(x, -1_000_000, x / 20 + z),
     point(x, 1_000_000, x / 20 + z),
@@ -63,15 +63,8 @@ test "a point is found a little way up a sharp edge, though the refuge is far al
   place = tenths(101, 0, 5)
   (core, refuge) = (core_of(wedge, 1), point(100, 900_000, 5))
   expect core.nearest_around(place.rounded(), 2, place) is none
-  found = core.point_near(place, refuge)
+  found =
+    each(core.nearest_within_50_units(place) else panic("no point"), far_point(core, place, refuge))
   expect core.borders.all(border => border.is_kept_by(found))
   expect move_in_units(place.squared_move(found)) < 7.0
-}
-
-// The only whole points in this sliver are its corners.
-test "the search falls back on the refuge" {
-  far = 1_000_000
-  sliver = [point(0, 0, 0), point(0, 1, 0), point(far, 0, 1), point(far + 1, 0, 1)]
-  place = Place { x: 400_000 * full_size, y: full_size / 4, z: 400_000_000 }
-  expect core_of(sliver, 0).point_near(place, point(0, 0, 0)) == point(0, 0, 0)
 }
