@@ -9,7 +9,7 @@ import ./geometry/gap { Allowance, GemSize, full_size, is_at_least, max_size }
 import ./geometry/space { Point }
 import ./planning/ceiling { rules_out }
 import ./planning/limit { Limit, Rival }
-import ./planning/peak { Peak }
+import ./planning/peak { Climb, Peak }
 import ./room { Clearance, Room }
 import ./shape { Shape }
 
@@ -71,8 +71,9 @@ fn place_largest(room: Room, allowance: Allowance) -> Placement? {
 
   claim is_unbeaten(result?.size else 0, room, allowance + 1)
 
-  limits = room.limits()
-  peak = Peak.find(limits, allowance + 1)
+  var climb = Climb.new(room.limits(), allowance + 1)
+  peak = climb.peak()
+  limits = climb.limits
   placement = grow(room, limits, peak, allowance)
   too_large = if placement is some(found) { found.size + 1 } else { 1 }
   if not rules_out(peak, limits, allowance + 1, too_large) { panic("no larger gem fits") }

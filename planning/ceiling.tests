@@ -1,10 +1,10 @@
 import ../tests/samples { cube, pyramid }
-import ./peak { limits_of }
+import ./peak { limits_of, peak_of }
 import ./simplex { quad }
 
 test "a peak rules out just the sizes that are past it" {
   limits = limits_of(cube(0, 1000), cube(-50, 50))
-  peak = Peak.find(limits, 10)
+  peak = peak_of(limits, 10)
   expect rules_out(peak, limits, 10, 9_800_000_001)
   expect not rules_out(peak, limits, 10, 9_800_000_000)
 }

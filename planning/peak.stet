@@ -18,17 +18,41 @@ pub data Peak {
   weights: Quad,
 }
 
-// The gem keeps the allowance from each face.
-pub fn Peak.find(limits: [Limit], allowance: WideAllowance) -> Peak {
-  Peak.at(solve(limits, allowance), Point { x: 0, y: 0, z: 0 })
+// The search for a peak. If its limits change, it goes on from where it was, which takes a step or
+// two where a new search takes a dozen.
+pub type Climb {
+  pub readonly limits: List<Limit>,
+  allowance: WideAllowance,
+  estimates: List<Estimate>,
+  vertex: Vertex,
 }
 
-// The vertex is measured from the origin.
-fn Peak.at(vertex: Vertex, origin: Point) -> Peak {
+// The gem is to keep the allowance from each face.
+pub fn Climb.new(take limits: List<Limit>, allowance: WideAllowance) -> Climb {
+  estimates = limits.map(limit => Estimate.of(limit))
+  Climb { limits, allowance, estimates, vertex: Vertex.far() }
+}
+
+pub fn Climb.add(edit self, limit: Limit) {
+  @limits.push(limit)
+  @estimates.push(Estimate.of(limit))
+}
+
+// Adds to the offset of one of the limits.
+pub fn Climb.ease(edit self, face: Size, more: Int) {
+  @limits[face].offset += more
+  @estimates[face] = Estimate.of(@limits[face])
+  @vertex.raise(face, more * full_size)
+}
+
+// The peak of the limits as they are now. If their offsets were measured from another point than
+// (0, 0, 0), pass that as the origin, and it's added to the shift.
+pub fn Climb.peak(edit self, origin: Point = Point { x: 0, y: 0, z: 0 }) -> Peak {
+  while @most_broken() is some((face, constraint)) { @vertex.step(face, constraint) }
   Peak {
-    shift: nearest_shift(vertex, origin),
-    faces: quad(slot => vertex.ids[slot] else panic("a crystal has faces on every side")),
-    weights: vertex.weights(),
+    shift: nearest_shift(@vertex, origin),
+    faces: quad(slot => @vertex.ids[slot] else panic("a crystal has faces on every side")),
+    weights: @vertex.weights(),
   }
 }
 
@@ -41,53 +65,7 @@ fn nearest_shift(vertex: Vertex, origin: Point) -> Point? {
   Point.of(try x, try y, try z)
 }
 
-fn solve(limits: [Limit], allowance: WideAllowance) -> Vertex {
-  estimates = limits.map(limit => Estimate.of(limit))
-  var vertex = Vertex.far()
-  Program { limits, allowance, estimates }.settle(edit vertex)
-  vertex
-}
-
-// The search for a peak with no allowance, which goes on from where it was when its limits change.
-// That takes a step or two, where a new search takes a dozen.
-pub type Climb {
-  // The limits are measured from here, so that the floats leave few in doubt near this point.
-  origin: Point,
-  limits: List<Limit>,
-  estimates: List<Estimate>,
-  vertex: Vertex,
-}
-
-pub fn Climb.new(origin: Point) -> Climb {
-  Climb { origin, limits: [], estimates: [], vertex: Vertex.far() }
-}
-
-pub fn Climb.add(edit self, limit: Limit) {
-  near = Limit { ..limit, offset: limit.offset - limit.normal.height(@origin) }
-  @limits.push(near)
-  @estimates.push(Estimate.of(near))
-}
-
-// Adds to the offset of a limit. They're numbered from 0, as they were added.
-pub fn Climb.ease(edit self, face: Size, more: Int) {
-  @limits[face].offset += more
-  @estimates[face] = Estimate.of(@limits[face])
-  @vertex.raise(face, more * full_size)
-}
-
-// It has the shift that `Peak.find` would give for the limits as they are now.
-pub fn Climb.peak(edit self) -> Peak {
-  Program { limits: @limits, allowance: 0, estimates: @estimates }.settle(edit @vertex)
-  Peak.at(@vertex, @origin)
-}
-
-type Program { limits: [Limit], allowance: WideAllowance, estimates: [Estimate] }
-
-fn Program.settle(self, edit vertex: Vertex) {
-  while @most_broken(vertex) is some((face, constraint)) { vertex.step(face, constraint) }
-}
-
-fn Program.constraint(self, face: Int) -> Constraint {
+fn Climb.constraint(self, face: Int) -> Constraint {
   limit = @limits[face]
   Constraint {
     factors: [limit.reach(), limit.normal.x, limit.normal.y, limit.normal.z],
@@ -96,19 +74,19 @@ fn Program.constraint(self, face: Int) -> Constraint {
 }
 
 // A constraint that the vertex breaks by about the most, or none if it breaks none at all.
-fn Program.most_broken(self, vertex: Vertex) -> (Int, Constraint)? {
-  point = quad(part => quotient(vertex.point[part], vertex.divisor))
+fn Climb.most_broken(self) -> (Int, Constraint)? {
+  point = quad(part => quotient(@vertex.point[part], @vertex.divisor))
   nearest = @estimates.find_min_by(estimate => estimate.gap(point)) else panic("there are faces")
   constraint = @constraint(nearest)
-  if vertex.excess(constraint).sign() > 0 { return (nearest, constraint) }
+  if @vertex.excess(constraint).sign() > 0 { return (nearest, constraint) }
 
   var worst: (Int, Constraint)? = none, most = 0.0
   for face, estimate in @estimates {
     if estimate.gap(point) - estimate.doubt(point) > F64(@allowance * full_size) { continue }
     close = @constraint(face)
-    excess = vertex.excess(close)
+    excess = @vertex.excess(close)
     if excess.sign() <= 0 { continue }
-    depth = quotient(excess, vertex.divisor) / @limits[face].normal.length()
+    depth = quotient(excess, @vertex.divisor) / @limits[face].normal.length()
     if depth >= most { (worst, most) = ((face, close), depth) }
   }
 

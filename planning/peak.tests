@@ -9,22 +9,30 @@ pub fn limits_of(crystal: [Point], gem_points: [Point]) -> List<Limit> {
   })
 }
 
+pub fn peak_of(limits: [Limit], allowance: WideAllowance) -> Peak {
+  var climb = Climb.new(limits, allowance)
+  climb.peak()
+}
+
 test "a pyramid peaks in the corner of a pyramid, and all four faces stop it" {
-  peak = Peak.find(limits_of(pyramid(100), pyramid(1)), 7)
+  peak = peak_of(limits_of(pyramid(100), pyramid(1)), 7)
   expect peak.shift == point(7, 7, 7) and peak.faces.sorted() == [0, 1, 2, 3]
 }
 
 test "a gem that could slide goes as far as it can" {
-  expect Peak.find(limits_of(box(100, 20, 50), cube(-1, 1)), 2).shift == point(90, 10, 40)
+  expect peak_of(limits_of(box(100, 20, 50), cube(-1, 1)), 2).shift == point(90, 10, 40)
 }
 
 test "an allowance that's far too wide can put the peak out of range" {
-  expect Peak.find(limits_of(cube(5, 6), pyramid(1)), 1_000_000_000).shift is none
+  expect peak_of(limits_of(cube(5, 6), pyramid(1)), 1_000_000_000).shift is none
 }
 
 fn expect_none_broken(limits: [Limit], allowance: WideAllowance) {
-  (vertex, program) = (solve(limits, allowance), Program { limits, allowance, estimates: [] })
-  for face in 0..limits.size { expect vertex.excess(program.constraint(face)).sign() <= 0 }
+  var climb = Climb.new(limits, allowance)
+  _ = climb.peak()
+  for face in 0..limits.size {
+    expect climb.vertex.excess(climb.constraint(face)).sign() <= 0
+  }
 }
 
 test "rounding hides no broken constraint" (

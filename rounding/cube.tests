@@ -1,5 +1,6 @@
+import ../planning/peak { peak_of }
 import ../shape { Shape }
-import ../tests/samples { Spread, pyramid, scatter }
+import ../tests/samples { Spread, point, pyramid, scatter }
 
 test "a cube in a growing box is where a new search would put it" (seed: Int, spread: Spread) {
   crystal = Shape.hull_of(scatter(seed, 12, spread) + pyramid(1))
@@ -12,8 +13,8 @@ test "a cube in a growing box is where a new search would put it" (seed: Int, sp
       Border { normal, top: normal.height(center) + radius }
     })
 
-    limits = (cutting + box).map(border => limit_of(border))
+    limits = (cutting + box).map(border => limit_of(border, point(0, 0, 0)))
     (middle, tightest) = cube.grow_box(radius)
-    expect middle == Peak.find(limits, 0).shift and tightest.all(border => cutting.has(border))
+    expect middle == peak_of(limits, 0).shift and tightest.all(border => cutting.has(border))
   }
 }
