@@ -10,10 +10,10 @@ import ./geometry/gap {
 }
 import ./geometry/space { Direction, Point }
 import ./geometry/surface { Face }
-import ./plan { Plan, PlanError, keeps_at_contacts, is_snug, is_unbeaten }
+import ./plan { Plan, PlanError, is_snug, is_unbeaten, keeps_at_contacts }
 import ./planning/limit { Rival }
 import ./room { Clearance, Room, Verdict }
-import ./search/contacts { is_nearest }
+import ./search/contacts { is_extreme }
 import ./shape { Shape, ShapeError }
 
 // How far beyond a face a shifted corner is, times the length of the face's normal.

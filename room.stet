@@ -6,7 +6,7 @@
 import ./geometry/gap { Allowance, Gap, GemSize, is_less, scaled_gap }
 import ./geometry/space { Distance, Point }
 import ./planning/limit { Limit }
-import ./search/contacts { Contacts, is_nearest, is_small }
+import ./search/contacts { Contacts, is_extreme, is_small }
 import ./search/contest { is_farthest }
 import ./search/sieve { Sieve }
 import ./search/walls { Plane }
@@ -48,7 +48,7 @@ pub fn Room.new(crystal: Shape, gem: Shape) -> Room {
   claim result.planes == crystal.walls.planes
   claim every face, plane in result.planes {
     corner = result.contacts.corner_for(face)
-    is_nearest(corner, plane.normal, gem)
+    is_extreme(corner, plane.normal, gem)
       and (not is_small(gem) or is_farthest(corner, plane.normal, gem.corners))
   }
 
@@ -134,7 +134,7 @@ spec fn Room.is_right(self, verdict: Verdict, shift: Point) -> Bool {
   }
 }
 
-// Whether the first so many faces each hold the gem's nearest corner.
+// Whether the first so many faces each hold the gem's extreme corner toward them.
 spec fn Room.clears(self, count: Int, shift: Point) -> Bool {
   every face in 0..min(count, @planes.size) {
     @planes[face].beyond(@contacts.corner_for(face), shift) <= 0

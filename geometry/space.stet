@@ -52,10 +52,11 @@ pub inline fn Direction.height(self, point: Point) -> Height {
   i128(@x) * point.x + i128(@y) * point.y + i128(@z) * point.z
 }
 
-type Gap = Int where -2 * max_coordinate <= it <= 2 * max_coordinate
+// One coordinate, less another.
+pub type Difference = Int where -2 * max_coordinate <= it <= 2 * max_coordinate
 
 // The way from one point to another.
-pub data Edge { x: Gap, y: Gap, z: Gap }
+pub data Edge { x: Difference, y: Difference, z: Difference }
 
 pub fn edge(from: Point, to: Point) -> Edge {
   Edge { x: Int(to.x) - from.x, y: Int(to.y) - from.y, z: Int(to.z) - from.z }

@@ -5,7 +5,7 @@
 
 part proofs/bundle
 
-import ../geometry/space { Component, Direction, Point, edge, max_coordinate }
+import ../geometry/space { Component, Difference, Direction, Point, edge }
 import ./border { Border, Radius }
 
 // `slack` is the least that any of the borders has to spare at the pivot.
@@ -64,10 +64,8 @@ pub fn Bundle.may_cut(self, center: Point, radius: Radius) -> Bool {
   @x.rise(way.x, radius) + @y.rise(way.y, radius) + @z.rise(way.z, radius) > @slack
 }
 
-type Run = Int where -2 * max_coordinate <= it <= 2 * max_coordinate
-
 // The most that one axis adds to the height of a box.
-fn Range.rise(self, run: Run, radius: Radius) -> i128 {
+fn Range.rise(self, run: Difference, radius: Radius) -> i128 {
   i128(if run > 0 { @high } else { @low }) * run + i128(max(@high, -@low)) * radius
 }
 

@@ -9,15 +9,14 @@ part proofs/core
 import ../geometry/gap { Allowance, full_size }
 import ../geometry/space { Cuboid, Point }
 import ../geometry/surface { Face }
+import ../search/walls { patch_size, tile_size }
 import ./border { Border, Radius, is_in_box, keeps_from }
 import ./bundle { Bundle }
 import ./column { columns_around, is_among, nearest_among, trimmed }
 import ./place { Place }
 
-// A shape's faces are in an order that keeps those that face the same way together.
-const tile_size = 16
-const patch_size = 256
-
+// The borders are bundled by the same tiles and patches as a shape's faces, which face much the
+// same way.
 pub type Core { pub readonly borders: List<Border>, tiles: List<Bundle>, patches: List<Bundle> }
   claim are_bundles_of(@tiles, @borders, tile_size)
   claim are_bundles_of(@patches, @borders, patch_size)

@@ -13,12 +13,10 @@ import ./contest {
   Contenders, Contest, Shortlists, has_each_farthest, is_farthest, is_only_farthest, max_contenders,
   no_shortlists, rows_of,
 }
-import ./walls { Walls }
+import ./walls { Walls, patch_size }
 
 // Past this, it's quicker to ask the hierarchy about each face.
 const max_scanned_per_face = 64
-
-const patch_size = lanes * lanes
 
 type Picks = [u8; lanes]
 

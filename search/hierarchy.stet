@@ -10,7 +10,7 @@ import ../geometry/rough {
 }
 import ../geometry/space { Direction, Point }
 import ./levels { Levels }
-import ./lists { Entry, Lists, Row, end_of_list }
+import ./lists { Entry, EntryRow, Lists, end_of_list }
 import ./zones { Zones, is_start, spare }
 
 pub type Hierarchy {
@@ -53,7 +53,7 @@ inline fn Hierarchy.start(self, direction: Direction) -> Entry {
   row.at(winner_of(row, direction, @frame))
 }
 
-inline fn winner_of(row: Row, direction: Direction, frame: Frame) -> Int {
+inline fn winner_of(row: EntryRow, direction: Direction, frame: Frame) -> Int {
   proved require is_start(row, frame)
 
   // Rounding never changes where a search starts.
@@ -68,7 +68,7 @@ inline fn winner_of(row: Row, direction: Direction, frame: Frame) -> Int {
 }
 
 // A bit for each corner that may be the highest.
-inline fn close_calls(row: Row, direction: Direction, frame: Frame) -> u64 {
+inline fn close_calls(row: EntryRow, direction: Direction, frame: Frame) -> u64 {
   proved require is_start(row, frame)
   claim has_the_highest(result, row, direction)
 
@@ -100,7 +100,7 @@ inline fn close_calls(row: Row, direction: Direction, frame: Frame) -> u64 {
 
 inline fn margin_of(along: Vector, frame: Frame) -> F32 { frame.margin(16.0) * along.walk() }
 
-fn exact_winner(row: Row, close: u64, direction: Direction) -> Int {
+fn exact_winner(row: EntryRow, close: u64, direction: Direction) -> Int {
   proved require close != 0 and every k in lanes..64 { not has_bit(close, k) }
   claim has_bit(close, result) and every k in 0..lanes {
     if has_bit(close, k) { is_ahead(row, result, k, direction) }

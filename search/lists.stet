@@ -27,31 +27,31 @@ const first_hub: i32 = -2  // The other hubs count down from here.
 const zero = Point { x: 0, y: 0, z: 0 }
 
 // Sixteen entries, which are read at once.
-pub data Row {
+pub data EntryRow {
   x: [i32; lanes] = [0; lanes],
   y: [i32; lanes] = [0; lanes],
   z: [i32; lanes] = [0; lanes],
   links: [i32; lanes] = [0; lanes],
 }
 
-pub inline fn Row.at(self, lane: Int) -> Entry {
+pub inline fn EntryRow.at(self, lane: Int) -> Entry {
   require 0 <= lane < lanes
 
   Entry { x: @x[lane], y: @y[lane], z: @z[lane], link: @links[lane] }
 }
 
-pub inline fn Row.set(edit self, lane: Int, entry: Entry) {
+pub inline fn EntryRow.set(edit self, lane: Int, entry: Entry) {
   (@x[lane], @y[lane], @z[lane], @links[lane]) = (entry.x, entry.y, entry.z, entry.link)
 }
 
-pub inline fn Row.vector(self, lane: Int) -> Vector {
+pub inline fn EntryRow.vector(self, lane: Int) -> Vector {
   require 0 <= lane < lanes
 
   Vector { x: F32(@x[lane]), y: F32(@y[lane]), z: F32(@z[lane]) }
 }
 
 // Each list that ends in this row ends at one of the points, measured from the origin.
-pub spec fn Row.ends_among(self, points: [Point], origin: Point) -> Bool {
+pub spec fn EntryRow.ends_among(self, points: [Point], origin: Point) -> Bool {
   every lane in 0..lanes { @at(lane).ends_among(points, origin) }
 }
 
@@ -77,7 +77,7 @@ pub data Hub { fan: Fan, after: Size }
 // The lists of coarser corners come first, so a link is below `level_ends[i]` just if its corner is
 // in level i.
 pub type Lists {
-  pub readonly rows: List<Row>,
+  pub readonly rows: List<EntryRow>,
   hubs: List<Hub>,
   pub readonly level_ends: List<Int>,
   // The corners of the simplest level, each with a link to its list.
@@ -159,7 +159,7 @@ fn Lists.descend_exactly(self, start: Size, direction: Direction) -> Point {
 
 // Each edge's rounded rise, and a floor. An edge that really rises is above its floor, and one that
 // is as far above 0 as its floor is below does rise.
-inline fn Row.rises(self, along: Vector) -> ([F32; lanes], [F32; lanes]) {
+inline fn EntryRow.rises(self, along: Vector) -> ([F32; lanes], [F32; lanes]) {
   claim every k in 0..lanes {
     identical(result.0[k], along.dot(@vector(k)))
       and identical(result.1[k], floor_of(along, @vector(k)))
@@ -213,7 +213,7 @@ pub fn Lists.pack(levels: Levels, points: [Point]) -> Lists {
 
   top = levels.coarsest_first[..levels.sizes[levels.sizes.size - 1]]
   var lists = Lists {
-    rows: List.filled(size.ceil_div(lanes), Row {}),
+    rows: List.filled(size.ceil_div(lanes), EntryRow {}),
     hubs: [],
     level_ends: levels.sizes.map(count => Int(corners[levels.coarsest_first[count - 1]].start) + 1),
     top: top.map(corner => entry_of(points[corner], i32(corners[corner].start))),

@@ -17,10 +17,9 @@ import ./bounds {
   Bound, Bounds, Step, faces_in_doubt, has_tame_limits, is_in_doubt, is_tame_limit, may_cross,
 }
 import ./contacts { Contacts, Profile }
-import ./walls { Plane, Tile, Walls, holds_all }
+import ./walls { Plane, Tile, Walls, holds_all, patch_size }
 
 const rows_per_mask = 64 / lanes
-const patch_size = lanes * lanes
 
 pub type Sieve {
   // Shifts are measured from this one, which puts the gem's center on the crystal's.

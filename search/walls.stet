@@ -9,6 +9,10 @@ import ../geometry/rough {
 import ../geometry/space { Direction, Height, Point }
 import ../geometry/surface { Face }
 
+// How many faces each has.
+pub const tile_size = lanes
+pub const patch_size = lanes * tile_size
+
 pub data Plane { normal: Direction, offset: Height }
 
 // How far beyond the plane a shifted corner is, times the length of the plane's normal.

@@ -12,7 +12,7 @@ import ../geometry/rough {
   rounding, tick, ticks_per_unit, units,
 }
 import ../geometry/space { Component, Direction, Point }
-import ./lists { Entry, Lists, Row, end_of_list }
+import ./lists { Entry, EntryRow, Lists, end_of_list }
 
 // A shape has at least this many corners for each zone.
 const corners_per_zone = 4
@@ -26,11 +26,11 @@ const max_across = 1 << 16
 // The link of a lane that only repeats a row's first corner.
 pub const spare: i32 = -2
 
-const max_contenders = 2 * lanes
+const max_survivors = 2 * lanes
 
 // The directions that point up are a square of zones, and so are those that point down. `across` is
 // 0 if there's only one zone.
-pub type Zones { across: Size, starts: List<Row> } where across <= max_across
+pub type Zones { across: Size, starts: List<EntryRow> } where across <= max_across
 
 pub spec fn Zones.end_among(self, points: [Point], frame: Frame) -> Bool {
   every row in @starts { row.ends_among(points, frame.center) }
@@ -40,7 +40,7 @@ pub spec fn Zones.are_within(self, frame: Frame) -> Bool {
   every row in @starts { is_start(row, frame) }
 }
 
-pub spec fn is_start(row: Row, frame: Frame) -> Bool {
+pub spec fn is_start(row: EntryRow, frame: Frame) -> Bool {
   row.links[0] != spare and every k in 0..lanes {
     row.at(k).way().walk() <= frame.reach
       and (row.links[k] != spare or row.at(k).way() == row.at(0).way())
@@ -49,7 +49,7 @@ pub spec fn is_start(row: Row, frame: Frame) -> Bool {
 
 // Each of the row's corners is measured from the shape's center, and links to where its list goes
 // on. The first of the highest is the extreme corner of some level.
-pub inline fn Zones.start_for(self, direction: Direction) -> read Row {
+pub inline fn Zones.start_for(self, direction: Direction) -> read EntryRow {
   @starts[@zone_of(direction)]
 }
 
@@ -119,7 +119,7 @@ inline fn Zone.edge(self, down: Int, right: Int) -> Vector {
 inline fn scaled_down(part: Int, across: Int) -> F32 { F32(part) * (0.5 / F32(across)) }
 
 // The corners of one level that may be extreme in a zone, coarsest first.
-type Contenders { corners: [Entry; max_contenders], count: Size = 0, level: Int, frame: Frame }
+type Survivors { corners: [Entry; max_survivors], count: Size = 0, level: Int, frame: Frame }
   claim every corner in @corners { corner.way().walk() <= @frame.reach }
 
 pub fn Zones.of(lists: Lists, corner_count: Int, frame: Frame) -> Zones {
@@ -129,7 +129,7 @@ pub fn Zones.of(lists: Lists, corner_count: Int, frame: Frame) -> Zones {
   }
 
   blank = Entry { x: 0, y: 0, z: 0, link: 0 }
-  var top = Contenders { corners: [blank; max_contenders], level: lists.level_ends.size - 1, frame }
+  var top = Survivors { corners: [blank; max_survivors], level: lists.level_ends.size - 1, frame }
   center = frame.center
   for corner in lists.top { top.add(corner.measured_from(center)) }
 
@@ -140,7 +140,7 @@ pub fn Zones.of(lists: Lists, corner_count: Int, frame: Frame) -> Zones {
   splits = most_across.bit_width() - 3
   first = (most_across >> splits).round_down(2)
   across = first << splits
-  var zones = Zones { across, starts: List.filled(2 * across * across, Row {}) }
+  var zones = Zones { across, starts: List.filled(2 * across * across, EntryRow {}) }
   for row in 0..2 * first {
     for column in 0..first { zones.fill(Zone { row, column, across: first }, top, lists) }
   }
@@ -149,7 +149,7 @@ pub fn Zones.of(lists: Lists, corner_count: Int, frame: Frame) -> Zones {
 }
 
 // allow(deep-input): each call halves the zone.
-simd fn Zones.fill(edit self, zone: Zone, inherited: Contenders, lists: Lists) {
+simd fn Zones.fill(edit self, zone: Zone, inherited: Survivors, lists: Lists) {
   require zone.is_on_the_map(), zone.across % 2 == 0
   decreases @across - zone.across
   spec frame = inherited.frame
@@ -177,7 +177,7 @@ simd fn Zones.fill(edit self, zone: Zone, inherited: Contenders, lists: Lists) {
   for at in 0..4 { @fill(zone.quarter(at), kept, lists) }
 }
 
-inline fn Contenders.add(edit self, corner: Entry) {
+inline fn Survivors.add(edit self, corner: Entry) {
   @corners[@count] = checked(corner, @frame)
   @count += 1
 }
@@ -192,10 +192,10 @@ inline fn checked(corner: Entry, frame: Frame) -> Entry {
 
 // Goes down one level, and adds the neighbors that the corners gain there. Returns false if there
 // are too many of those.
-inline fn Contenders.refine(edit self, lists: Lists) -> Bool {
+inline fn Survivors.refine(edit self, lists: Lists) -> Bool {
   @level -= 1
   level_end = lists.level_ends[@level]
-  var added = [end_of_list; max_contenders]
+  var added = [end_of_list; max_survivors]
   for at in 0..@count {
     Entry { x, y, z, link: start } = copy @corners[at]
     var link = start
@@ -205,7 +205,7 @@ inline fn Contenders.refine(edit self, lists: Lists) -> Bool {
       if not (0 <= edge.link < level_end) { break }
       link += 1
       if bitmask_x32(k => added[k] == edge.link) != 0 { continue }
-      if @count == max_contenders { return false }
+      if @count == max_survivors { return false }
       added[@count] = edge.link
       @add(Entry { x: x + edge.x, y: y + edge.y, z: z + edge.z, link: edge.link })
     }
@@ -217,12 +217,12 @@ inline fn Contenders.refine(edit self, lists: Lists) -> Bool {
 }
 
 // Drops each corner that some other is higher than throughout a zone.
-inline fn Contenders.drop_beaten(edit self, zone: Zone, edges: [Vector; 4]) {
+inline fn Survivors.drop_beaten(edit self, zone: Zone, edges: [Vector; 4]) {
   spec given = (old @corners)[..old @count]
 
-  require @count <= max_contenders
+  require @count <= max_survivors
   proved require zone.is_on_the_map() and zone.across % 2 == 0 and identical(edges, zone.edges())
-  claim @frame == old @frame and @count <= max_contenders
+  claim @frame == old @frame and @count <= max_survivors
 
   // Rounding never drops a corner that's the highest along any of the zone's directions.
   claim every corner in given {
@@ -237,7 +237,7 @@ inline fn Contenders.drop_beaten(edit self, zone: Zone, edges: [Vector; 4]) {
 
   var count = 0
   for at in 0..@count {
-    invariant count <= at and every k in at..max_contenders { @corners[k] == (old @corners)[k] }
+    invariant count <= at and every k in at..max_survivors { @corners[k] == (old @corners)[k] }
 
     @corners[count] = @corners[at]
     count += Int(leads[at] <= margin)
@@ -248,23 +248,23 @@ inline fn Contenders.drop_beaten(edit self, zone: Zone, edges: [Vector; 4]) {
 
 inline fn margin_of(frame: Frame) -> F32 { frame.margin(128.0) }
 
-type Heights = [F32; max_contenders]
+type Heights = [F32; max_survivors]
 
 // For each corner, the most that some other leads it by, along all four edges.
-inline fn leads_over(corners: [Entry; max_contenders], count: Size, edges: [Vector; 4]) -> Heights {
-  require count <= max_contenders
+inline fn leads_over(corners: [Entry; max_survivors], count: Size, edges: [Vector; 4]) -> Heights {
+  require count <= max_survivors
   claim every k in 0..count { is_lead(result[k], corners[k], corners[..count], edges) }
 
-  var xs = [F32(0); max_contenders], ys = [F32(0); max_contenders], zs = [F32(0); max_contenders]
+  var xs = [F32(0); max_survivors], ys = [F32(0); max_survivors], zs = [F32(0); max_survivors]
   for at, corner in corners[..count] {
     (xs[at], ys[at], zs[at]) = (F32(corner.x), F32(corner.y), F32(corner.z))
   }
 
   (a, b) = (heights_along(edges[0], xs, ys, zs), heights_along(edges[1], xs, ys, zs))
   (c, d) = (heights_along(edges[2], xs, ys, zs), heights_along(edges[3], xs, ys, zs))
-  var leads = [F32(0); max_contenders]
+  var leads = [F32(0); max_survivors]
   for other in 0..count {
-    for k in 0..max_contenders {
+    for k in 0..max_survivors {
       lead = least_of(a[other] - a[k], b[other] - b[k], c[other] - c[k], d[other] - d[k])
       prove k >= count or identical(lead, lead_over(corners[other], corners[k], edges))
       leads[k] = greater(lead, leads[k])
@@ -277,12 +277,12 @@ inline fn leads_over(corners: [Entry; max_contenders], count: Size, edges: [Vect
 inline fn least_of(a: F32, b: F32, c: F32, d: F32) -> F32 { lesser(lesser(a, b), lesser(c, d)) }
 
 inline fn heights_along(edge: Vector, xs: Heights, ys: Heights, zs: Heights) -> Heights {
-  claim every k in 0..max_contenders {
+  claim every k in 0..max_survivors {
     identical(result[k], edge.dot(Vector { x: xs[k], y: ys[k], z: zs[k] }))
   }
 
-  var heights = [F32(0); max_contenders]
-  for k in 0..max_contenders {
+  var heights = [F32(0); max_survivors]
+  for k in 0..max_survivors {
     heights[k] = edge.dot(Vector { x: xs[k], y: ys[k], z: zs[k] })
   }
 
@@ -290,14 +290,14 @@ inline fn heights_along(edge: Vector, xs: Heights, ys: Heights, zs: Heights) -> 
 }
 
 // A corner whose list has run out is marked, which saves a search from reading the list.
-inline fn Contenders.row(self, lists: Lists) -> Row {
+inline fn Survivors.row(self, lists: Lists) -> EntryRow {
   require @count > 0
   claim is_start(result, @frame)
   claim every points: List<Point> {
     if lists.end_among(points) { result.ends_among(points, @frame.center) }
   }
 
-  var row = Row {}
+  var row = EntryRow {}
   for lane, corner in @corners[..@count] {
     next = lists.entry(corner.link)
     is_over = next.link == end_of_list

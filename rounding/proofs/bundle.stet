@@ -54,7 +54,7 @@ proof fn cut_is_seen(bundle: Bundle, part: Border, center: Point, radius: Radius
   rise_is_enough(bundle.z, part.normal.z, way.z, radius)
 }
 
-proof fn rise_is_enough(range: Range, part: Int, run: Run, radius: Radius) {
+proof fn rise_is_enough(range: Range, part: Int, run: Difference, radius: Radius) {
   require range.low <= part <= range.high
   claim part * run + part.abs() * radius <= range.rise(run, radius)
 }

@@ -4,7 +4,7 @@ part of contacts
 
 // The corner is the gem's own. Either it's farther along the normal than every other, or it's the
 // one that the hierarchy gives.
-pub spec fn is_nearest(corner: Point, normal: Direction, gem: Shape) -> Bool {
+pub spec fn is_extreme(corner: Point, normal: Direction, gem: Shape) -> Bool {
   gem.corners.has(corner)
     and (is_only_farthest(corner, normal, gem.corners) or corner == gem.extreme(normal))
 }
@@ -17,7 +17,7 @@ pub spec fn is_contact(corner: Point, height: F32, normal: Direction, gem: Shape
 }
 
 spec fn is_found(corner: Point, height: F32, normal: Direction, gem: Shape) -> Bool {
-  is_nearest(corner, normal, gem)
+  is_extreme(corner, normal, gem)
     and identical(height, Vector.slope_of(normal).dot(gem.walls.frame.place(corner)))
 }
 

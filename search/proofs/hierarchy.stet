@@ -2,32 +2,32 @@
 
 part of hierarchy
 
-spec fn height_at(row: Row, lane: Int, direction: Direction) -> Int {
+spec fn height_at(row: EntryRow, lane: Int, direction: Direction) -> Int {
   opaque
 
   if 0 <= lane < lanes { row.at(lane).way().height(direction) } else { 0 }
 }
 
 // Of two corners that tie, the first is ahead.
-spec fn is_ahead(row: Row, lane: Int, other: Int, direction: Direction) -> Bool {
+spec fn is_ahead(row: EntryRow, lane: Int, other: Int, direction: Direction) -> Bool {
   height_at(row, other, direction) < height_at(row, lane, direction)
     or (height_at(row, other, direction) == height_at(row, lane, direction) and lane <= other)
 }
 
-spec fn is_first_highest(row: Row, lane: Int, direction: Direction) -> Bool {
+spec fn is_first_highest(row: EntryRow, lane: Int, direction: Direction) -> Bool {
   0 <= lane < lanes
     and row.links[lane] != spare
     and every k in 0..lanes { row.links[k] == spare or is_ahead(row, lane, k, direction) }
 }
 
-spec fn is_highest(row: Row, lane: Int, direction: Direction, count: Int) -> Bool {
+spec fn is_highest(row: EntryRow, lane: Int, direction: Direction, count: Int) -> Bool {
   every k in 0..count {
     height_at(row, k, direction) <= height_at(row, lane, direction)
   }
 }
 
 // There's a bit for each highest corner, and for no spare lane.
-spec fn has_the_highest(bits: u64, row: Row, direction: Direction) -> Bool {
+spec fn has_the_highest(bits: u64, row: EntryRow, direction: Direction) -> Bool {
   (any k in 0..lanes { has_bit(bits, k) and is_highest(row, k, direction, lanes) })
     and (every k in 0..64 {
       if has_bit(bits, k) { k < lanes and row.links[k] != spare }
@@ -37,7 +37,7 @@ spec fn has_the_highest(bits: u64, row: Row, direction: Direction) -> Bool {
     }
 }
 
-proof fn one_is_highest(row: Row, direction: Direction, count: Int) {
+proof fn one_is_highest(row: EntryRow, direction: Direction, count: Int) {
   require 1 <= count <= lanes, row.links[0] != spare
   require every k in 0..lanes { row.links[k] != spare or row.at(k).way() == row.at(0).way() }
   claim any k in 0..count {
