@@ -1,8 +1,8 @@
 // Rounded tests that rule out many faces at once, and never one that a shifted gem crosses.
 //
-// The gem crosses a face if the shift's height along the face's slope is over the face's limit.
+// The gem crosses a face if the shift's height along the face's slope is over the face's leeway.
 // Each tile and each patch has a bound, which a shift can only clear if it crosses none of their
-// faces. A limit or a bound has to be cleared by a margin, for the rounding.
+// faces. A leeway or a bound has to be cleared by a margin, for the rounding.
 
 part proofs/bounds
 
@@ -11,27 +11,33 @@ import ../geometry/rough {
   Cone, Row, Vector, Vectors, greater, is_near, is_scale, is_within, lanes, least, lesser, max_slop,
   rounding,
 }
-import ./walls { Cones, Tile, holds_all }
+import ./walls { Cones, holds_all }
 
-// A shift, rounded. The limits already allow for the errors that don't depend on it.
+// A tile's faces, as one gem meets them. A face's leeway is how far the centered gem can go along
+// its slope before it crosses. Every shift clears a spare lane's.
+pub data SieveTile { slopes: Vectors, leeways: Row }
+
+// A shift, rounded. The leeways already allow for the errors that don't depend on it.
 pub data Step { way: Vector, margin: F32 }
 
 pub inline fn Step.of(way: Vector) -> Step { Step { way, margin: 64.0 * rounding * way.walk() } }
 
-// Here a tile's offsets are its faces' limits.
-pub inline fn faces_in_doubt(tile: Tile, step: Step) -> u64 {
+pub inline fn faces_in_doubt(tile: SieveTile, step: Step) -> u64 {
   claim every k in 0..64 { has_bit(result, k) == is_in_doubt(tile, k, step) }
 
-  bitmask_x16(k => tile.slopes.at(k).dot(step.way, step.margin) > tile.offsets[k])
+  bitmask_x16(k => tile.slopes.at(k).dot(step.way, step.margin) > tile.leeways[k])
 }
 
 // It bounds the faces whose slopes are in a cone. It's exact for a shift to the pivot, and looser
 // the farther a shift is from there. So any pivot gives the same answers, but the best is where the
 // gem nearly touches all of those faces.
-pub data Bound { cone: Cone, pivot: Vector, limit: F32 }
+pub data Bound { cone: Cone, pivot: Vector, leeway: F32 }
 
-pub inline fn Bound.around(tiles: [Tile], cone: Cone, guess: Vector) -> Bound {
-  proved require every tile in tiles { has_tame_limits(tile) and holds_all(cone, tile, max_slop) }
+pub inline fn Bound.around(tiles: [SieveTile], cone: Cone, guess: Vector) -> Bound {
+  proved require every tile in tiles {
+    has_tame_leeways(tile) and holds_all(cone, tile.slopes, max_slop)
+  }
+
   claim identical(result.cone, cone)
   claim every tile in tiles { result.covers(tile) }
 
@@ -63,8 +69,8 @@ inline fn tamed(part: F32) -> F32 {
   lesser(greater(part, -max_pivot), max_pivot)
 }
 
-inline fn lessen(edit slacks: Row, tile: Tile, pivot: Vector) {
-  proved require has_tame_limits(tile) and pivot.is_within(max_pivot)
+inline fn lessen(edit slacks: Row, tile: SieveTile, pivot: Vector) {
+  proved require has_tame_leeways(tile) and pivot.is_within(max_pivot)
   proved require every k in 0..lanes { -max_slack <= slacks[k] <= max_slack }
   claim every k in 0..lanes {
     -max_slack <= slacks[k] <= (old slacks)[k] and slacks[k] <= slack_of(tile, k, pivot)
@@ -73,13 +79,13 @@ inline fn lessen(edit slacks: Row, tile: Tile, pivot: Vector) {
   for k in 0..lanes {
     invariant every j in k..lanes { identical(slacks[j], (old slacks)[j]) }
 
-    proof slack_is_tame(tile.slopes.at(k), tile.offsets[k], pivot)
-    slacks[k] = lesser(slacks[k], tile.offsets[k] - tile.slopes.at(k).dot(pivot))
+    proof slack_is_tame(tile.slopes.at(k), tile.leeways[k], pivot)
+    slacks[k] = lesser(slacks[k], tile.leeways[k] - tile.slopes.at(k).dot(pivot))
   }
 }
 
 inline fn Bound.with_slack(cone: Cone, pivot: Vector, slack: F32) -> Bound {
-  Bound { cone, pivot, limit: cone.middle.dot(pivot, slack) - margin_of(pivot, slack) }
+  Bound { cone, pivot, leeway: cone.middle.dot(pivot, slack) - margin_of(pivot, slack) }
 }
 
 inline fn margin_of(pivot: Vector, slack: F32) -> F32 {
@@ -88,20 +94,20 @@ inline fn margin_of(pivot: Vector, slack: F32) -> F32 {
 
 pub inline fn Bound.doubts(self, step: Step) -> Bool {
   looseness = @cone.spread.dot(step.way.minus(@pivot).abs())
-  looseness > @cone.middle.dot(step.way.times(-1.0), @limit) - step.margin
+  looseness > @cone.middle.dot(step.way.times(-1.0), @leeway) - step.margin
 }
 
 // A bound in each lane. Every shift clears a spare lane's.
 pub data Bounds {
   cones: Cones = Cones {},
   pivots: Vectors = Vectors {},
-  limits: Row = [F32.infinity(); lanes],
+  leeways: Row = [F32.infinity(); lanes],
 }
 
 pub inline fn Bounds.at(self, lane: Int) -> Bound {
   require 0 <= lane < lanes
 
-  Bound { cone: @cones.at(lane), pivot: @pivots.at(lane), limit: @limits[lane] }
+  Bound { cone: @cones.at(lane), pivot: @pivots.at(lane), leeway: @leeways[lane] }
 }
 
 // The lane already has the bound's cone.
@@ -111,7 +117,7 @@ pub inline fn Bounds.set(edit self, lane: Int, bound: Bound) {
   claim every k in 0..lanes { k == lane or identical(@at(k), (old self).at(k)) }
 
   @pivots.set(lane, bound.pivot)
-  @limits[lane] = bound.limit
+  @leeways[lane] = bound.leeway
 }
 
 pub inline fn Bounds.in_doubt(self, step: Step) -> u64 {

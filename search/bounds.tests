@@ -5,12 +5,12 @@ import ../tests/samples { direction, point }
 fn rounded(way: Point) -> Vector { Vector.between(point(0, 0, 0), way) }
 
 // A tile with one face, which the step crosses by as little as an F32 can show.
-fn barely_crossed(normal: Direction, way: Vector) -> Tile {
+fn barely_crossed(normal: Direction, way: Vector) -> SieveTile {
   slope = Vector.slope_of(normal)
   height = F64(slope.x) * F64(way.x) + F64(slope.y) * F64(way.y) + F64(slope.z) * F64(way.z) - 1e-6
-  var tile = Tile { slopes: Vectors {}, offsets: [far; lanes] }
+  var tile = SieveTile { slopes: Vectors {}, leeways: [far; lanes] }
   for lane in 0..lanes { tile.slopes.set(lane, slope) }
-  tile.offsets[0] = if F64(F32(height)) <= height {
+  tile.leeways[0] = if F64(F32(height)) <= height {
     F32(height)
   } else {
     F32(height).nextafter(-far)

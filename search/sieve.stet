@@ -1,6 +1,6 @@
 // Finds the first face that a shifted gem crosses, without testing most of them.
 //
-// The bounds of the patches, then those of the tiles, and then the faces' own limits rule out the
+// The bounds of the patches, then those of the tiles, and then the faces' own leeways rule out the
 // faces that the gem is clear of. All of this is rounded, so only the caller's exact test can say
 // that a face is crossed.
 
@@ -14,10 +14,11 @@ import ../geometry/rough {
 import ../geometry/space { Component, Edge, Point, edge }
 import ../shape { Shape }
 import ./bounds {
-  Bound, Bounds, Step, faces_in_doubt, has_tame_limits, is_in_doubt, is_tame_limit, may_cross,
+  Bound, Bounds, SieveTile, Step, faces_in_doubt, has_tame_leeways, is_in_doubt, is_tame_leeway,
+  may_cross,
 }
 import ./contacts { Contacts, Profile }
-import ./walls { Plane, Tile, Walls, holds_all, patch_size }
+import ./walls { Plane, Walls, holds_all, patch_size }
 
 const rows_per_mask = 64 / lanes
 
@@ -26,8 +27,7 @@ pub type Sieve {
   centering: Edge,
   patch_bounds: List<Bounds>,
   tile_bounds: List<Bounds>,
-  // Here a tile's offsets are the faces' limits.
-  tiles: List<Tile>,
+  tiles: List<SieveTile>,
 }
   claim @tile_bounds.size == @tiles.size.ceil_div(lanes)
   claim @patch_bounds.size == @tile_bounds.size.ceil_div(lanes)
@@ -41,7 +41,7 @@ pub simd fn Sieve.new(walls: Walls, gem: Shape, contacts: Contacts, profile: Pro
 
   centering = edge(gem.walls.frame.center, walls.frame.center)
   var patch_bounds = walls.patch_cones.map(cones => Bounds { cones })
-  var tile_bounds = walls.tile_cones.map(cones => Bounds { cones }), tiles = List<Tile>()
+  var tile_bounds = walls.tile_cones.map(cones => Bounds { cones }), tiles = List<SieveTile>()
   tiles.reserve_exact(walls.tiles.size)
   for patch in 0..walls.tile_cones.size {
     invariant tiles.size == min(patch * lanes, walls.tiles.size)
@@ -59,7 +59,7 @@ pub simd fn Sieve.new(walls: Walls, gem: Shape, contacts: Contacts, profile: Pro
     pivot = total.times(0.5 / F32(members.size))
     cone = walls.patch_cones[patch / lanes].at(patch % lanes)
     prove every lane, tile in members {
-      has_tame_limits(tile) and holds_all(cone, tile, max_slop)
+      has_tame_leeways(tile) and holds_all(cone, tile.slopes, max_slop)
     } by {
       tile_is_held(tile, patch * lanes + lane, walls, contacts, centering)
     }
@@ -75,7 +75,7 @@ pub simd fn Sieve.new(walls: Walls, gem: Shape, contacts: Contacts, profile: Pro
 
 // Adds a patch's tiles, and sets their bounds. Returns the sum of their pivots.
 inline fn add_tiles(
-  edit tiles: List<Tile>,
+  edit tiles: List<SieveTile>,
   edit bounds: Bounds,
   patch: Size,
   walls: Walls,
@@ -117,14 +117,14 @@ inline fn add_tiles(
   total
 }
 
-// A tile with its faces' limits, and whether the centered gem all but touches one of them.
+// A tile with its faces' leeways, and whether the centered gem all but touches one of them.
 inline fn sieve_tile(
   at: Size,
   walls: Walls,
   gem: Shape,
   contacts: Contacts,
   heights: [Row],
-) -> (Tile, Bool) {
+) -> (SieveTile, Bool) {
   proved require at < walls.tiles.size
     and contacts.are_right(heights, walls, gem)
     and heights.size == walls.tiles.size
@@ -139,41 +139,44 @@ inline fn sieve_tile(
   tile = walls.tiles[at]
   centering = edge(gem.walls.frame.center, walls.frame.center)
   doubt = doubt_of(walls.frame, gem.walls.frame)
-  var limits = [F32(0); lanes]
-  for k in 0..lanes { limits[k] = tile.offsets[k] - heights[at][k] - doubt }
+  var leeways = [F32(0); lanes]
+  for k in 0..lanes { leeways[k] = tile.offsets[k] - heights[at][k] - doubt }
 
   prove every k in 0..lanes {
-    is_limit_at(limits[k], at * lanes + k, walls.planes, contacts, centering)
+    is_leeway_at(leeways[k], at * lanes + k, walls.planes, contacts, centering)
   } by {
-    rough_limit_is_low(at, k, walls, gem, contacts, heights)
+    rough_leeway_is_low(at, k, walls, gem, contacts, heights)
   }
 
   // Where the centered gem all but touches, that doubt would swamp the small shifts that matter.
-  is_close = bitmask_x16(k => limits[k].abs() < 16.0 * doubt) != 0
-  if is_close { limits = close_limits(walls.planes, contacts, at, centering) }
-  (Tile { slopes: tile.slopes, offsets: limits }, is_close)
+  is_close = bitmask_x16(k => leeways[k].abs() < 16.0 * doubt) != 0
+  if is_close {
+    leeways = close_leeways(walls.planes, contacts, at, centering)
+  }
+
+  (SieveTile { slopes: tile.slopes, leeways }, is_close)
 }
 
-// A rounded limit is off by less than this, so this much is taken off it.
+// A rounded leeway is off by less than this, so this much is taken off it.
 inline fn doubt_of(crystal: Frame, gem: Frame) -> F32 { crystal.margin(16.0) + gem.margin(16.0) }
 
-// A tile's limits, worked out exactly and then rounded down.
-fn close_limits(planes: [Plane], contacts: Contacts, tile: Size, centering: Edge) -> Row {
+// A tile's leeways, worked out exactly and then rounded down.
+fn close_leeways(planes: [Plane], contacts: Contacts, tile: Size, centering: Edge) -> Row {
   claim every k in 0..lanes {
-    is_limit_at(result[k], tile * lanes + k, planes, contacts, centering)
+    is_leeway_at(result[k], tile * lanes + k, planes, contacts, centering)
   }
 
-  var limits = [far; lanes]
+  var leeways = [far; lanes]
   for lane in 0..min(lanes, planes.size - tile * lanes) {
-    limits[lane] =
-      close_limit(planes[tile * lanes + lane], contacts.at(tile * lanes + lane), centering)
+    leeways[lane] =
+      close_leeway(planes[tile * lanes + lane], contacts.at(tile * lanes + lane), centering)
   }
 
-  limits
+  leeways
 }
 
-inline fn close_limit(plane: Plane, corner: Point, centering: Edge) -> F32 {
-  claim is_tame_limit(result) and is_limit(result, plane, corner, centering)
+inline fn close_leeway(plane: Plane, corner: Point, centering: Edge) -> F32 {
+  claim is_tame_leeway(result) and is_leeway(result, plane, corner, centering)
 
   Plane { normal, offset } = plane
   (x, y, z) = (centering.x + corner.x, centering.y + corner.y, centering.z + corner.z)
@@ -184,8 +187,8 @@ inline fn close_limit(plane: Plane, corner: Point, centering: Edge) -> F32 {
 }
 
 inline fn rounded_down(ticks: Int) -> F32 {
-  limit = F32(ticks) * tick
-  limit - 4.0 * rounding * limit.abs()
+  leeway = F32(ticks) * tick
+  leeway - 4.0 * rounding * leeway.abs()
 }
 
 // The first face that's crossed. `is_crossed` is only asked about those that the gem may cross.

@@ -57,17 +57,17 @@ test "a gem that's all but the crystal itself" (seed: Int, bits: u8) {
 
 fn expect_just_under(normal: Direction, touch: Point, corner: Point) {
   plane = Plane { normal, offset: normal.height(touch) }
-  limit = close_limit(plane, corner, Edge { x: 0, y: 0, z: 0 })
-  ticks = i128((F64(limit) * F64(ticks_per_unit)).ceil().to_int() else panic("not finite"))
+  leeway = close_leeway(plane, corner, Edge { x: 0, y: 0, z: 0 })
+  ticks = i128((F64(leeway) * F64(ticks_per_unit)).ceil().to_int() else panic("not finite"))
   exact = ((plane.offset - normal.height(corner)) * ticks_per_unit).floor_div(normal.largest_part())
   expect ticks <= exact and exact - ticks <= 1 + exact.abs() / 1_000_000
 }
 
-test "a close limit is just under the exact one" (normal: Direction, touch: Point, corner: Point) {
+test "a close leeway is just under the exact one" (normal: Direction, touch: Point, corner: Point) {
   expect_just_under(normal, touch, corner)
 }
 
-test "a close limit that would round up is rounded down" {
+test "a close leeway that would round up is rounded down" {
   expect_just_under(
     Direction { x: 3, y: 1, z: 0 },
     point(0, each(1, -2, 999_999_997), 0),

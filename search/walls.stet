@@ -45,10 +45,10 @@ pub type Walls {
   claim every tile in @tiles { tile.is_tame() }
   claim every face, plane in @planes { @tiles[face / lanes].has(face % lanes, plane, @frame) }
   claim every at, tile in @tiles {
-    holds_all(@tile_cones[at / lanes].at(at % lanes), tile, max_slop)
+    holds_all(@tile_cones[at / lanes].at(at % lanes), tile.slopes, max_slop)
   }
   claim every at, tile in @tiles {
-    holds_all(@patch_cones[at / lanes / lanes].at(at / lanes % lanes), tile, max_slop)
+    holds_all(@patch_cones[at / lanes / lanes].at(at / lanes % lanes), tile.slopes, max_slop)
   }
 
 pub simd fn Walls.of(faces: [Face], frame: Frame) -> Walls {
@@ -131,13 +131,13 @@ inline fn cones_of_patches(tile_cones: [Cones], tiles: [Tile]) -> List<Cones> {
   proved require every at, tile in tiles { is_cone_of(tile_cones[at / lanes].at(at % lanes), tile) }
   claim result.size == tile_cones.size.ceil_div(lanes)
   claim every at, tile in tiles {
-    holds_all(result[at / lanes / lanes].at(at / lanes % lanes), tile, max_slop)
+    holds_all(result[at / lanes / lanes].at(at / lanes % lanes), tile.slopes, max_slop)
   }
 
   var cones = List.filled(tile_cones.size.ceil_div(lanes), Cones {})
   for patch, parts in tile_cones {
     invariant every at in 0..min(patch * lanes, tiles.size) {
-      holds_all(cones[at / lanes / lanes].at(at / lanes % lanes), tiles[at], max_slop)
+      holds_all(cones[at / lanes / lanes].at(at / lanes % lanes), tiles[at].slopes, max_slop)
     }
 
     members = tiles[patch * lanes..].first_items(lanes)
@@ -151,7 +151,7 @@ inline fn cones_of_patches(tile_cones: [Cones], tiles: [Tile]) -> List<Cones> {
 inline fn cone_of_patch(parts: Cones, tiles: [Tile]) -> Cone {
   proved require 1 <= tiles.size <= lanes and every tile in tiles { tile.is_tame() }
   proved require every lane, tile in tiles { is_cone_of(parts.at(lane), tile) }
-  claim every tile in tiles { holds_all(result, tile, max_slop) }
+  claim every tile in tiles { holds_all(result, tile.slopes, max_slop) }
 
   var lows = Vectors {}, highs = Vectors {}
   for lane in 0..lanes {
@@ -164,7 +164,7 @@ inline fn cone_of_patch(parts: Cones, tiles: [Tile]) -> Cone {
 
   (low, high) = (lowest(lows), highest(highs))
   prove low.is_within(1.005) and high.is_within(1.005)
-  prove every lane, tile in tiles { holds_all(cone_between(low, high), tile, max_slop) } by {
+  prove every lane, tile in tiles { holds_all(cone_between(low, high), tile.slopes, max_slop) } by {
     prove is_below(low, lows.at(lane)) and is_below(highs.at(lane), high)
     widening_error(parts.at(lane), tile, low, high)
   }

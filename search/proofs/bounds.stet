@@ -3,67 +3,68 @@
 part of bounds
 
 // What's known of a step that crosses a face, after the errors in the face's slope and the step.
-pub spec fn may_cross(slope: Vector, limit: F32, way: Vector) -> Bool {
+pub spec fn may_cross(slope: Vector, leeway: F32, way: Vector) -> Bool {
   opaque
 
-  way.is_within(5e9) and F64(limit) <= slope.fine_dot(way) + 4.0 * rounding * way.fine_walk() - 1e-9
+  way.is_within(5e9)
+    and F64(leeway) <= slope.fine_dot(way) + 4.0 * rounding * way.fine_walk() - 1e-9
 }
 
-pub spec fn is_tame_limit(limit: F32) -> Bool { -4e12 <= limit <= 4e12 }
+pub spec fn is_tame_leeway(leeway: F32) -> Bool { -4e12 <= leeway <= 4e12 }
 
-pub spec fn has_tame_limits(tile: Tile) -> Bool {
+pub spec fn has_tame_leeways(tile: SieveTile) -> Bool {
   opaque
 
   every k in 0..lanes {
-    tile.slopes.at(k).is_within(1.001) and is_tame_limit(tile.offsets[k])
+    tile.slopes.at(k).is_within(1.001) and is_tame_leeway(tile.leeways[k])
   }
 }
 
-pub spec fn is_in_doubt(tile: Tile, lane: Int, step: Step) -> Bool {
+pub spec fn is_in_doubt(tile: SieveTile, lane: Int, step: Step) -> Bool {
   opaque
 
-  0 <= lane < lanes and tile.slopes.at(lane).dot(step.way, step.margin) > tile.offsets[lane]
+  0 <= lane < lanes and tile.slopes.at(lane).dot(step.way, step.margin) > tile.leeways[lane]
 }
 
 // It doubts each step that may cross one of the tile's faces.
-pub spec fn Bound.covers(self, tile: Tile) -> Bool {
+pub spec fn Bound.covers(self, tile: SieveTile) -> Bool {
   opaque
 
   every k in 0..lanes {
     every way: Vector {
-      if may_cross(tile.slopes.at(k), tile.offsets[k], way) { @doubts(Step.of(way)) }
+      if may_cross(tile.slopes.at(k), tile.leeways[k], way) { @doubts(Step.of(way)) }
     }
   }
 }
 
-spec fn slack_of(tile: Tile, lane: Int, pivot: Vector) -> F32 {
+spec fn slack_of(tile: SieveTile, lane: Int, pivot: Vector) -> F32 {
   require 0 <= lane < lanes
 
-  tile.offsets[lane] - tile.slopes.at(lane).dot(pivot)
+  tile.leeways[lane] - tile.slopes.at(lane).dot(pivot)
 }
 
-proof fn slack_is_tame(slope: Vector, limit: F32, pivot: Vector) {
-  require slope.is_within(1.001), is_tame_limit(limit), pivot.is_within(max_pivot)
-  claim -max_slack <= limit - slope.dot(pivot) <= max_slack
+proof fn slack_is_tame(slope: Vector, leeway: F32, pivot: Vector) {
+  require slope.is_within(1.001), is_tame_leeway(leeway), pivot.is_within(max_pivot)
+  claim -max_slack <= leeway - slope.dot(pivot) <= max_slack
 }
 
-pub proof fn crossed_face_is_in_doubt(tile: Tile, lane: Int, way: Vector) {
+pub proof fn crossed_face_is_in_doubt(tile: SieveTile, lane: Int, way: Vector) {
   require 0 <= lane < lanes,
-    has_tame_limits(tile),
-    may_cross(tile.slopes.at(lane), tile.offsets[lane], way)
+    has_tame_leeways(tile),
+    may_cross(tile.slopes.at(lane), tile.leeways[lane], way)
   claim is_in_doubt(tile, lane, Step.of(way))
 
-  step_margin_is_enough(tile.slopes.at(lane), tile.offsets[lane], way)
+  step_margin_is_enough(tile.slopes.at(lane), tile.leeways[lane], way)
 }
 
-proof fn step_margin_is_enough(slope: Vector, limit: F32, way: Vector) {
-  require slope.is_small(), is_tame_limit(limit), may_cross(slope, limit, way)
-  claim slope.dot(way, Step.of(way).margin) > limit
+proof fn step_margin_is_enough(slope: Vector, leeway: F32, way: Vector) {
+  require slope.is_small(), is_tame_leeway(leeway), may_cross(slope, leeway, way)
+  claim slope.dot(way, Step.of(way).margin) > leeway
 
   (margin, scale) = (Step.of(way).margin, way.fine_walk() + 1e-9)
   size_of_step(way)
   rough.sum_error(slope, way, margin, scale, 0.001 * scale)
-  add_up_step(slope.fine_dot(way), way.fine_walk(), margin, slope.dot(way, margin), limit)
+  add_up_step(slope.fine_dot(way), way.fine_walk(), margin, slope.dot(way, margin), leeway)
 }
 
 spec fn is_margin(margin: F32, length: F64) -> Bool {
@@ -79,21 +80,24 @@ proof fn size_of_step(way: Vector) {
   rough.walk_error(way)
 }
 
-proof fn add_up_step(height: F64, length: F64, margin: F32, total: F32, limit: F32) {
+proof fn add_up_step(height: F64, length: F64, margin: F32, total: F32, leeway: F32) {
   spec scale = length + 1e-9
 
   require is_scale(scale),
     is_margin(margin, length),
-    is_tame_limit(limit),
+    is_tame_leeway(leeway),
     is_within(height, 1.02 * scale)
-  require F64(limit) <= height + 4.0 * rounding * length - 1e-9
+  require F64(leeway) <= height + 4.0 * rounding * length - 1e-9
   require is_near(F64(total), height + F64(margin), 3.3 * rounding * (scale + 0.001 * scale))
 
-  claim total > limit
+  claim total > leeway
 }
 
-proof fn bound_covers(tiles: [Tile], cone: Cone, pivot: Vector, slack: F32) {
-  require every tile in tiles { has_tame_limits(tile) and holds_all(cone, tile, max_slop) }
+proof fn bound_covers(tiles: [SieveTile], cone: Cone, pivot: Vector, slack: F32) {
+  require every tile in tiles {
+    has_tame_leeways(tile) and holds_all(cone, tile.slopes, max_slop)
+  }
+
   require pivot.is_within(max_pivot), -max_slack <= slack <= max_slack
   require every tile in tiles {
     every k in 0..lanes { slack <= slack_of(tile, k, pivot) }
@@ -102,12 +106,12 @@ proof fn bound_covers(tiles: [Tile], cone: Cone, pivot: Vector, slack: F32) {
   claim every tile in tiles { Bound.with_slack(cone, pivot, slack).covers(tile) } by {
     prove every k in 0..lanes {
       every way: Vector {
-        if may_cross(tile.slopes.at(k), tile.offsets[k], way) {
+        if may_cross(tile.slopes.at(k), tile.leeways[k], way) {
           Bound.with_slack(cone, pivot, slack).doubts(Step.of(way))
         }
       }
     } by {
-      bound_margin_is_enough(cone, pivot, slack, tile.slopes.at(k), tile.offsets[k], way)
+      bound_margin_is_enough(cone, pivot, slack, tile.slopes.at(k), tile.leeways[k], way)
     }
   }
 }
@@ -117,16 +121,16 @@ proof fn bound_margin_is_enough(
   pivot: Vector,
   slack: F32,
   slope: Vector,
-  limit: F32,
+  leeway: F32,
   way: Vector,
 ) {
   require cone.holds(slope, max_slop),
     slope.is_small(),
-    is_tame_limit(limit),
-    may_cross(slope, limit, way)
+    is_tame_leeway(leeway),
+    may_cross(slope, leeway, way)
   require pivot.is_within(max_pivot),
     -max_slack <= slack <= max_slack,
-    slack <= limit - slope.dot(pivot)
+    slack <= leeway - slope.dot(pivot)
   claim Bound.with_slack(cone, pivot, slack).doubts(Step.of(way))
 
   Cone { middle, spread } = cone
@@ -135,7 +139,7 @@ proof fn bound_margin_is_enough(
   size_of_step(way)
   size_of_pivot(pivot, slack)
   share_scale(way.fine_walk(), pivot.fine_walk(), slack, step.margin, margin, scale)
-  slack_is_used_up(slope, limit, way, pivot, slack, scale)
+  slack_is_used_up(slope, leeway, way, pivot, slack, scale)
   looseness_error(cone, slope, way, pivot, scale)
   room_error(middle, way, pivot, slack, step.margin, margin, scale)
   add_up_bound(
@@ -186,14 +190,14 @@ proof fn share_scale(step: F64, pivot: F64, slack: F32, step_margin: F32, margin
 // From the pivot, a step that crosses the face rises by more than the slack.
 proof fn slack_is_used_up(
   slope: Vector,
-  limit: F32,
+  leeway: F32,
   way: Vector,
   pivot: Vector,
   slack: F32,
   scale: F64,
 ) {
-  require slope.is_small(), is_tame_limit(limit), may_cross(slope, limit, way)
-  require pivot.is_within(max_pivot), slack <= limit - slope.dot(pivot)
+  require slope.is_small(), is_tame_leeway(leeway), may_cross(slope, leeway, way)
+  require pivot.is_within(max_pivot), slack <= leeway - slope.dot(pivot)
   require 1e-9 <= scale <= 2e13,
     way.fine_walk() <= scale,
     pivot.fine_walk() <= scale,
@@ -211,7 +215,7 @@ proof fn slack_is_used_up(
     slope.fine_dot(pivot),
     way.fine_walk(),
     slope.dot(pivot),
-    limit,
+    leeway,
     slack,
     scale,
   )
@@ -222,43 +226,51 @@ proof fn add_up_slack(
   base: F64,
   length: F64,
   rounded: F32,
-  limit: F32,
+  leeway: F32,
   slack: F32,
   scale: F64,
 ) {
   require is_scale(scale),
     0.0 <= length <= scale <= 2e13,
-    is_tame_limit(limit),
+    is_tame_leeway(leeway),
     is_within(F64(slack), scale)
   require is_within(height, 1.02 * scale), is_within(base, 1.02 * scale)
   require is_near(F64(rounded), base, 3.2 * rounding * scale)
-  require F64(limit) <= height + 4.0 * rounding * length - 1e-9, slack <= limit - rounded
+  require F64(leeway) <= height + 4.0 * rounding * length - 1e-9, slack <= leeway - rounded
   claim F64(slack) <= height - base + 12.0 * rounding * scale - 5e-10
 
   prove is_within(F64(rounded), 1.03 * scale)
-  prove is_within(F64(limit), 2.1 * scale)
-  prove F64(limit) <= height + 4.1 * rounding * scale - 1e-9
+  prove is_within(F64(leeway), 2.1 * scale)
+  prove F64(leeway) <= height + 4.1 * rounding * scale - 1e-9
 
-  rough.subtraction_error(limit, rounded, 3.2 * scale)
-  add_up_difference(height, base, F64(limit), F64(rounded), F64(limit - rounded), F64(slack), scale)
+  rough.subtraction_error(leeway, rounded, 3.2 * scale)
+  add_up_difference(
+    height,
+    base,
+    F64(leeway),
+    F64(rounded),
+    F64(leeway - rounded),
+    F64(slack),
+    scale,
+  )
 }
 
 proof fn add_up_difference(
   height: F64,
   base: F64,
-  limit: F64,
+  leeway: F64,
   rounded: F64,
   gap: F64,
   slack: F64,
   scale: F64,
 ) {
   require is_scale(scale), is_within(height, 1.02 * scale), is_within(base, 1.02 * scale)
-  require is_within(limit, 2.1 * scale),
+  require is_within(leeway, 2.1 * scale),
     is_within(slack, scale),
     is_near(rounded, base, 3.2 * rounding * scale)
   require is_within(rounded, 1.03 * scale), is_within(gap, 1.01 * (3.2 * scale)), slack <= gap
-  require limit <= height + 4.1 * rounding * scale - 1e-9
-  require is_near(gap, limit - rounded, 1.01 * rounding * (3.2 * scale))
+  require leeway <= height + 4.1 * rounding * scale - 1e-9
+  require is_near(gap, leeway - rounded, 1.01 * rounding * (3.2 * scale))
   claim slack <= height - base + 12.0 * rounding * scale - 5e-10
 }
 
@@ -394,7 +406,7 @@ proof fn add_up_room(
   base: F64,
   slack: F32,
   top: F32,
-  limit: F32,
+  leeway: F32,
   total: F32,
   room: F32,
   step_margin: F32,
@@ -411,9 +423,9 @@ proof fn add_up_room(
   require is_within(F64(top), 1.03 * (scale + scale)),
     is_near(F64(top), base + F64(slack), 3.3 * rounding * (scale + scale))
   require is_within(F64(total), 1.03 * (1.001 * scale + 2.1 * scale))
-  require is_near(F64(total), back + F64(limit), 3.3 * rounding * (1.001 * scale + 2.1 * scale))
+  require is_near(F64(total), back + F64(leeway), 3.3 * rounding * (1.001 * scale + 2.1 * scale))
   require is_within(back, 1.02 * (1.001 * scale)),
-    is_less_by(limit, top, margin, scale),
+    is_less_by(leeway, top, margin, scale),
     is_less_by(room, total, step_margin, scale)
   claim F64(room) <= F64(slack) + base - height - 36.0 * rounding * scale + 1e-11
 }

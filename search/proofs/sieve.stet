@@ -5,7 +5,7 @@ part of sieve
 // How many faces its tiles have room for.
 pub spec fn Sieve.face_room(self) -> Int { @tiles.size * lanes }
 
-// The step clears neither the face's limit, nor its tile's bound, nor its patch's.
+// The step clears neither the face's leeway, nor its tile's bound, nor its patch's.
 pub spec fn Sieve.suspects(self, face: Int, step: Step) -> Bool {
   0 <= face < @face_room()
     and is_in_doubt(@tiles[face / lanes], face % lanes, step)
@@ -24,7 +24,7 @@ pub spec fn Sieve.misses_nothing(self, planes: [Plane], contacts: Contacts) -> B
 }
 
 // How far the centered corner can go along the face's slope before it crosses, in whole ticks.
-spec fn exact_limit(plane: Plane, corner: Point, centering: Edge) -> Int {
+spec fn exact_leeway(plane: Plane, corner: Point, centering: Edge) -> Int {
   Plane { normal, offset } = plane
   height = normal.x * (centering.x + corner.x)
     + normal.y * (centering.y + corner.y)
@@ -32,28 +32,28 @@ spec fn exact_limit(plane: Plane, corner: Point, centering: Edge) -> Int {
   ((offset - height) * ticks_per_unit).floor_div(normal.largest_part())
 }
 
-// The rounded limit is never above the exact one.
-spec fn is_limit(limit: F32, plane: Plane, corner: Point, centering: Edge) -> Bool {
+// The rounded leeway is never above the exact one.
+spec fn is_leeway(leeway: F32, plane: Plane, corner: Point, centering: Edge) -> Bool {
   opaque
 
-  exact = exact_limit(plane, corner, centering)
-  Int.min_value() <= exact <= Int.max_value() and F64(limit) <= units(exact)
+  exact = exact_leeway(plane, corner, centering)
+  Int.min_value() <= exact <= Int.max_value() and F64(leeway) <= units(exact)
 }
 
-spec fn is_limit_at(
-  limit: F32,
+spec fn is_leeway_at(
+  leeway: F32,
   face: Int,
   planes: [Plane],
   contacts: Contacts,
   centering: Edge,
 ) -> Bool {
-  is_tame_limit(limit)
+  is_tame_leeway(leeway)
     and (not (0 <= face < planes.size)
-      or is_limit(limit, planes[face], contacts.corner_for(face), centering))
+      or is_leeway(leeway, planes[face], contacts.corner_for(face), centering))
 }
 
 spec fn is_sieve_tile(
-  tile: Tile,
+  tile: SieveTile,
   at: Int,
   walls: Walls,
   contacts: Contacts,
@@ -64,15 +64,15 @@ spec fn is_sieve_tile(
   0 <= at < walls.tiles.size
     and identical(tile.slopes, walls.tiles[at].slopes)
     and every k in 0..lanes {
-      is_limit_at(tile.offsets[k], at * lanes + k, walls.planes, contacts, centering)
+      is_leeway_at(tile.leeways[k], at * lanes + k, walls.planes, contacts, centering)
     }
 }
 
-proof fn tile_is_held(tile: Tile, at: Int, walls: Walls, contacts: Contacts, centering: Edge) {
+proof fn tile_is_held(tile: SieveTile, at: Int, walls: Walls, contacts: Contacts, centering: Edge) {
   require is_sieve_tile(tile, at, walls, contacts, centering)
-  claim has_tame_limits(tile)
-  claim holds_all(walls.tile_cones[at / lanes].at(at % lanes), tile, max_slop)
-  claim holds_all(walls.patch_cones[at / patch_size].at(at / lanes % lanes), tile, max_slop)
+  claim has_tame_leeways(tile)
+  claim holds_all(walls.tile_cones[at / lanes].at(at % lanes), tile.slopes, max_slop)
+  claim holds_all(walls.patch_cones[at / patch_size].at(at / lanes % lanes), tile.slopes, max_slop)
 }
 
 proof fn nothing_is_missed(sieve: Sieve, walls: Walls, contacts: Contacts) {
@@ -101,7 +101,7 @@ proof fn nothing_is_missed(sieve: Sieve, walls: Walls, contacts: Contacts) {
     (at, lane) = (face / lanes, face % lanes)
     (tile, way) = (sieve.tiles[at], way_from(sieve.centering, shift))
     tile_is_held(tile, at, walls, contacts, sieve.centering)
-    crossing_is_seen(tile.offsets[lane], plane, contacts.corner_for(face), sieve.centering, shift)
+    crossing_is_seen(tile.leeways[lane], plane, contacts.corner_for(face), sieve.centering, shift)
     bounds.crossed_face_is_in_doubt(tile, lane, way)
 
     // So neither its tile nor its patch is skipped.
@@ -111,12 +111,12 @@ proof fn nothing_is_missed(sieve: Sieve, walls: Walls, contacts: Contacts) {
 }
 
 // A shift that crosses a face by the least amount still looks as if it may.
-proof fn crossing_is_seen(limit: F32, plane: Plane, corner: Point, centering: Edge, shift: Point) {
-  require is_limit(limit, plane, corner, centering), plane.beyond(corner, shift) > 0
-  claim may_cross(Vector.slope_of(plane.normal), limit, way_from(centering, shift))
+proof fn crossing_is_seen(leeway: F32, plane: Plane, corner: Point, centering: Edge, shift: Point) {
+  require is_leeway(leeway, plane, corner, centering), plane.beyond(corner, shift) > 0
+  claim may_cross(Vector.slope_of(plane.normal), leeway, way_from(centering, shift))
 
   way = Way { x: shift.x - centering.x, y: shift.y - centering.y, z: shift.z - centering.z }
-  (normal, exact) = (plane.normal, exact_limit(plane, corner, centering))
+  (normal, exact) = (plane.normal, exact_leeway(plane, corner, centering))
   prove identical(way_from(centering, shift), way.rounded())
   rough.ticks_error(normal, way)
   prove exact * normal.largest_part() < ticks_per_unit * way.height(normal)
@@ -126,7 +126,7 @@ proof fn crossing_is_seen(limit: F32, plane: Plane, corner: Point, centering: Ed
   rough.slope_error(normal, way, scale)
   rough.length_error(way)
   add_up_crossing(
-    limit,
+    leeway,
     exact,
     way.ticks(normal),
     way.walk(),
@@ -137,7 +137,7 @@ proof fn crossing_is_seen(limit: F32, plane: Plane, corner: Point, centering: Ed
 }
 
 proof fn add_up_crossing(
-  limit: F32,
+  leeway: F32,
   exact: Int,
   ticks: Component,
   walk: Component,
@@ -146,19 +146,19 @@ proof fn add_up_crossing(
   scale: F64,
 ) {
   require 0 <= walk <= 12_000_000_000, -walk * ticks_per_unit <= ticks <= walk * ticks_per_unit
-  require Int.min_value() <= exact < ticks + walk, F64(limit) <= units(exact)
+  require Int.min_value() <= exact < ticks + walk, F64(leeway) <= units(exact)
   require is_scale(scale),
     scale == F64(walk) + 1e-9,
     is_near(length, F64(walk), 0.001 * F64(walk) + 1e-30)
   require is_near(height, units(ticks), 2.5 * rounding * scale)
-  claim F64(limit) <= height + 4.0 * rounding * length - 1e-9
+  claim F64(leeway) <= height + 4.0 * rounding * length - 1e-9
 
-  prove F64(limit) <= units(ticks + walk - 1) + 0.01 * rounding * scale by {
+  prove F64(leeway) <= units(ticks + walk - 1) + 0.01 * rounding * scale by {
     cases exact >= 0, exact >= -walk * ticks_per_unit * 2 - 2
   }
 }
 
-proof fn rough_limit_is_low(
+proof fn rough_leeway_is_low(
   at: Int,
   lane: Int,
   walls: Walls,
@@ -168,7 +168,7 @@ proof fn rough_limit_is_low(
 ) {
   require 0 <= at < walls.tiles.size, 0 <= lane < lanes
   require contacts.are_right(heights, walls, gem), heights.size == walls.tiles.size
-  claim is_limit_at(
+  claim is_leeway_at(
     walls.tiles[at].offsets[lane] - heights[at][lane] - doubt_of(walls.frame, gem.walls.frame),
     at * lanes + lane,
     walls.planes,
@@ -178,7 +178,7 @@ proof fn rough_limit_is_low(
 
   (face, offset, height) = (at * lanes + lane, walls.tiles[at].offsets[lane], heights[at][lane])
   prove walls.tiles[at].is_tame()
-  limit_is_tame(offset, height, walls.frame, gem.walls.frame)
+  leeway_is_tame(offset, height, walls.frame, gem.walls.frame)
   if face < walls.planes.size {
     (plane, corner) = (walls.planes[face], contacts.corner_for(face))
     walls.face_is_held(at, lane)
@@ -186,8 +186,8 @@ proof fn rough_limit_is_low(
     prove gem.walls.frame.covers(corner)
     prove every point: Point {
       if walls.frame.covers(point) and plane.normal.height(point) == plane.offset {
-        is_limit(
-          limit_between(point, corner, plane, walls.frame, gem.walls.frame),
+        is_leeway(
+          leeway_between(point, corner, plane, walls.frame, gem.walls.frame),
           plane,
           corner,
           edge(gem.walls.frame.center, walls.frame.center),
@@ -201,16 +201,16 @@ proof fn rough_limit_is_low(
 
 proof fn rounding_is_down(ticks: Int) {
   require Int.min_value() <= ticks <= Int.max_value()
-  claim is_tame_limit(rounded_down(ticks)) and F64(rounded_down(ticks)) <= units(ticks)
+  claim is_tame_leeway(rounded_down(ticks)) and F64(rounded_down(ticks)) <= units(ticks)
 }
 
-proof fn limit_is_tame(offset: F32, height: F32, crystal: Frame, gem: Frame) {
+proof fn leeway_is_tame(offset: F32, height: F32, crystal: Frame, gem: Frame) {
   require -far <= offset <= far, -far <= height <= far
-  claim is_tame_limit(offset - height - doubt_of(crystal, gem))
+  claim is_tame_leeway(offset - height - doubt_of(crystal, gem))
 }
 
 // The point is in the plane, and the corner is the gem's.
-spec fn limit_between(
+spec fn leeway_between(
   point: Point,
   corner: Point,
   plane: Plane,
@@ -223,8 +223,8 @@ spec fn limit_between(
 
 proof fn doubt_is_enough(point: Point, corner: Point, plane: Plane, crystal: Frame, gem: Frame) {
   require crystal.covers(point), gem.covers(corner), plane.normal.height(point) == plane.offset
-  claim is_limit(
-    limit_between(point, corner, plane, crystal, gem),
+  claim is_leeway(
+    leeway_between(point, corner, plane, crystal, gem),
     plane,
     corner,
     edge(gem.center, crystal.center),
@@ -232,7 +232,7 @@ proof fn doubt_is_enough(point: Point, corner: Point, plane: Plane, crystal: Fra
 
   (normal, slope) = (plane.normal, Vector.slope_of(plane.normal))
   (outer, inner) = (crystal.way_to(point), gem.way_to(corner))
-  exact = exact_limit(plane, corner, edge(gem.center, crystal.center))
+  exact = exact_leeway(plane, corner, edge(gem.center, crystal.center))
   rough.place_error(crystal, normal, point)
   rough.place_error(gem, normal, corner)
   rough.ticks_error(normal, outer)
@@ -262,7 +262,7 @@ proof fn doubt_is_enough(point: Point, corner: Point, plane: Plane, crystal: Fra
     gem.scale(),
   )
   size_of_doubt(crystal, gem)
-  add_up_limit(
+  add_up_leeway(
     slope.dot(crystal.place(point)),
     slope.dot(gem.place(corner)),
     doubt_of(crystal, gem),
@@ -302,7 +302,7 @@ proof fn size_of_doubt(crystal: Frame, gem: Frame) {
   claim 15.0 * rounding * scale <= F64(doubt_of(crystal, gem)) <= 0.001 * scale
 }
 
-proof fn add_up_limit(
+proof fn add_up_leeway(
   offset: F32,
   height: F32,
   doubt: F32,

@@ -47,18 +47,18 @@ proof fn lane_is_right(face: Face, frame: Frame) {
   rough.slope_is_small(face.normal)
 }
 
-pub spec fn holds_all(cone: Cone, tile: Tile, roundings: F64) -> Bool {
+pub spec fn holds_all(cone: Cone, slopes: Vectors, roundings: F64) -> Bool {
   opaque
 
-  every k in 0..lanes { cone.holds(tile.slopes.at(k), roundings) }
+  every k in 0..lanes { cone.holds(slopes.at(k), roundings) }
 }
 
 // A tile's cone is tighter than it has to be, since its patch's is made from it.
 const tile_slop = 4.5
 
 spec fn is_cone_of(cone: Cone, tile: Tile) -> Bool {
-  holds_all(cone, tile, tile_slop)
-    and holds_all(cone, tile, max_slop)
+  holds_all(cone, tile.slopes, tile_slop)
+    and holds_all(cone, tile.slopes, max_slop)
     and low_of(cone).is_within(1.005)
     and high_of(cone).is_within(1.005)
 }
@@ -98,7 +98,7 @@ proof fn between_error_on_axis(low: F32, high: F32, slope: F32) {
 proof fn widening_error(part: Cone, tile: Tile, low: Vector, high: Vector) {
   require tile.is_tame(), is_cone_of(part, tile), low.is_within(1.005), high.is_within(1.005)
   require is_below(low, low_of(part)), is_below(high_of(part), high)
-  claim holds_all(cone_between(low, high), tile, max_slop)
+  claim holds_all(cone_between(low, high), tile.slopes, max_slop)
 
   prove every k in 0..lanes { cone_between(low, high).holds(tile.slopes.at(k), max_slop) } by {
     slope = tile.slopes.at(k)

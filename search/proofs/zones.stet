@@ -20,11 +20,11 @@ spec fn ticks_of(direction: Direction) -> Ticks {
 spec fn Ticks.walk(self) -> Int { @x.abs() + @y.abs() + @z.abs() }
 
 // How far outside its zone a direction can be. It's 32 roundings of its length.
-spec fn leeway(walk: Int) -> Int { walk / (1 << 19) }
+spec fn tolerance(walk: Int) -> Int { walk / (1 << 19) }
 
 spec fn is_in_line(part: Int, walk: Int, line: Int, across: Int) -> Bool {
-  (2 * line - across) * walk - across * leeway(walk) <= across * part
-    and across * part <= (2 * line + 2 - across) * walk + across * leeway(walk)
+  (2 * line - across) * walk - across * tolerance(walk) <= across * part
+    and across * part <= (2 * line + 2 - across) * walk + across * tolerance(walk)
 }
 
 spec fn Zone.is_down(self) -> Bool { @row >= @across }
@@ -358,8 +358,8 @@ proof fn line_in_whole_numbers(ticks: Span, length: Span, line: Int, across: Int
   require F64(ticks) / F64(length) <= F64(2 * line + 2 - across) / F64(across) + 24.0 * rounding
   claim is_in_line(ticks, length, line, across)
 
-  cross_multiply(2 * line - across, across, ticks, length, leeway(length))
-  cross_multiply(across - 2 * line - 2, across, -ticks, length, leeway(length))
+  cross_multiply(2 * line - across, across, ticks, length, tolerance(length))
+  cross_multiply(across - 2 * line - 2, across, -ticks, length, tolerance(length))
 }
 
 proof fn cross_multiply(border: Span, across: Span, ticks: Span, length: Span, slack: Span) {
@@ -368,7 +368,7 @@ proof fn cross_multiply(border: Span, across: Span, ticks: Span, length: Span, s
     ticks_per_unit <= length <= 3 * ticks_per_unit,
     -length <= ticks <= length
   require F64(border) / F64(across) <= F64(ticks) / F64(length) + 24.1 * rounding,
-    slack == leeway(length)
+    slack == tolerance(length)
   claim border * length - across * slack <= across * ticks
 
   (low, high) = (border * length, across * (ticks + slack))
@@ -694,7 +694,7 @@ proof fn lead_spreads(zone: Zone, ticks: Ticks, gap: Ticks, reach: Int) {
   // This is the nearest direction that's really in the zone.
   (s, t) = (min(max(sum, a * walk), (a + 2) * walk), min(max(difference, b * walk), (b + 2) * walk))
   mix_leads(a, b, n, walk, s, t, gap, 3000 * n * reach)
-  small_move(sum, difference, s, t, n * walk, n * leeway(walk), gap)
+  small_move(sum, difference, s, t, n * walk, n * tolerance(walk), gap)
   same_direction(ticks, n, gap)
   add_up_spread(
     ticks.x * gap.x + ticks.y * gap.y + ticks.z.abs() * gap.z,
@@ -718,7 +718,7 @@ proof fn same_direction(ticks: Ticks, n: Int, gap: Ticks) {
 proof fn add_up_spread(height: Int, nearest: Int, n: Int, walk: Int, length: Int, reach: Int) {
   require n >= 1, reach >= 1, walk >= ticks_per_unit, 0 <= length <= 2 * reach
   require ticks_per_unit * nearest >= walk * (3000 * n * reach)
-  require 2 * n * height >= nearest - 2 * (n * leeway(walk)) * length
+  require 2 * n * height >= nearest - 2 * (n * tolerance(walk)) * length
   claim height > 2 * reach
 }
 
