@@ -30,7 +30,7 @@ pub fn Choice.best_of(crystal: Shape, gems: [Shape], allowance: Allowance) -> Ch
   }
 
   claim if fails :no_room {
-    every gem in gems { Plan.find(crystal, gem, allowance) is none }
+    every gem in gems { Plan.new(crystal, gem, allowance) fails :no_room }
   }
 
   // The plan is the one that its gem would get alone.
@@ -41,7 +41,7 @@ pub fn Choice.best_of(crystal: Shape, gems: [Shape], allowance: Allowance) -> Ch
 
   claim if succeeds {
     every at, gem in gems {
-      if Plan.find(crystal, gem, allowance) is some(plan) { result.beats(at, plan, gems) }
+      if Plan.new(crystal, gem, allowance) returns plan { result.beats(at, plan, gems) }
     }
   }
 
@@ -50,17 +50,18 @@ pub fn Choice.best_of(crystal: Shape, gems: [Shape], allowance: Allowance) -> Ch
   for at, gem in gems {
     invariant if best is some(choice) {
       0 <= choice.gem < at
-        and identical(Plan.find(crystal, gems[choice.gem], allowance), some(choice.plan))
+        and identical(Plan.new(crystal, gems[choice.gem], allowance), choice.plan)
         and most.value() == bulk(gems[choice.gem], choice.plan)
     }
 
     invariant every done in 0..at {
-      if Plan.find(crystal, gems[done], allowance) is some(plan) {
+      if Plan.new(crystal, gems[done], allowance) returns plan {
         best is some(choice) and choice.beats(done, plan, gems)
       }
     }
 
-    plan = Plan.find(crystal, gem, allowance) else continue
+    // Every gem holds the origin, so this can only fail for want of room.
+    plan = Plan.new(crystal, gem, allowance) catch _ { continue }
     volume = exact_volume(gem.six_volumes(), plan.size)
     if best is none or volume.compare(most) > 0 {
       (best, most) = (Choice { gem: at, plan }, volume)

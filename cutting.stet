@@ -22,7 +22,7 @@ pub data CuttingList {
 pub fn CuttingList.new(crystal: Shape, gem: Shape, allowance: Allowance) -> CuttingList
     fails PlanError {
   claim (fails :origin_outside) == not gem.holds_origin()
-  claim if fails :no_room { Plan.find(crystal, gem, allowance) is none }
+  claim if fails :no_room { Plan.new(crystal, gem, allowance) fails :no_room }
   claim if succeeds { identical(Plan.new(crystal, gem, allowance), result.plan) }
   claim if succeeds { result.is_right(gem.corners, crystal.faces, allowance) }
 

@@ -36,57 +36,36 @@ PlanError is Shown {
 // No larger size than the plan's would keep the allowance plus one unit, at any shift.
 pub fn Plan.new(crystal: Shape, gem: Shape, allowance: Allowance) -> Plan fails PlanError {
   claim (fails :origin_outside) == not gem.holds_origin()
-  claim if succeeds { identical(Plan.find(crystal, gem, allowance), some(result)) }
-  claim if fails :no_room { Plan.find(crystal, gem, allowance) is none }
+  claim if succeeds { result.is_snug(Room.new(crystal, gem), allowance) }
+  claim if succeeds {
+    is_unbeaten(result.size, Room.new(crystal, gem), allowance + 1)
+  }
+
+  claim if fails :no_room { is_unbeaten(0, Room.new(crystal, gem), allowance + 1) }
 
   if not gem.holds_origin() { fail :origin_outside }
-  Plan.find(crystal, gem, allowance) else fail :no_room
-}
-
-// The gem has to hold the origin. Returns none if there's no room.
-internal fn Plan.find(crystal: Shape, gem: Shape, allowance: Allowance) -> Plan? {
-  claim if result is some(plan) {
-    is_snug(plan.size, plan.shift, plan.clearance, Room.new(crystal, gem), allowance)
-  }
-
-  claim is_unbeaten(result?.size else 0, Room.new(crystal, gem), allowance + 1)
-
-  Placement { size, shift, clearance } = try place_largest(Room.new(crystal, gem), allowance)
-  volume = exact_volume(gem.six_volumes(), size)
-  Plan {
-    size,
-    shift,
-    clearance,
-    volume: ratio(volume, exact_volume(6, full_size)),
-    share: ratio(volume, exact_volume(crystal.six_volumes(), full_size)),
-  }
-}
-
-data Placement { size: GemSize, shift: Point, clearance: Clearance }
-
-fn place_largest(room: Room, allowance: Allowance) -> Placement? {
-  claim if result is some(found) {
-    is_snug(found.size, found.shift, found.clearance, room, allowance)
-  }
-
-  claim is_unbeaten(result?.size else 0, room, allowance + 1)
-
+  room = Room.new(crystal, gem)
   var climb = Climb.new(room.limits(), allowance + 1)
   peak = climb.peak()
-  limits = climb.limits
-  placement = grow(room, limits, peak, allowance)
-  too_large = if placement is some(found) { found.size + 1 } else { 1 }
-  if not rules_out(peak, limits, allowance + 1, too_large) { panic("no larger gem fits") }
-  placement
+  plan = grow(crystal, gem, room, climb.limits, peak, allowance)
+  too_large = (plan?.size else 0) + 1
+  if not rules_out(peak, climb.limits, allowance + 1, too_large) { panic("no larger gem fits") }
+  plan else fail :no_room
 }
 
-// The largest size at the peak's shift. One of the peak's own faces usually decides it. If another
-// is too near, the size drops to what the tightest face allows, which is Newton's method.
-fn grow(room: Room, limits: [Limit], peak: Peak, allowance: Allowance) -> Placement? {
+// The plan with the largest size at the peak's shift. One of the peak's own faces usually decides
+// that. If another is too near, the size drops to what the tightest face allows, which is Newton's
+// method.
+fn grow(
+  crystal: Shape,
+  gem: Shape,
+  room: Room,
+  limits: [Limit],
+  peak: Peak,
+  allowance: Allowance,
+) -> Plan? {
   proved require room.has_limits(limits)
-  claim if result is some(found) {
-    is_snug(found.size, found.shift, found.clearance, room, allowance)
-  }
+  claim if result is some(plan) { plan.is_snug(room, allowance) }
 
   shift = try peak.shift
   var size: GemSize = max_size
@@ -95,11 +74,17 @@ fn grow(room: Room, limits: [Limit], peak: Peak, allowance: Allowance) -> Placem
   }
 
   loop {
-    // The face that set the size still refuses one billionth more.
+    // The face that set the size is still too near at one billionth more.
     invariant is_stopped(size, shift, room, allowance)
 
     clearance = room.clearance(size, shift)
-    if clearance.keeps(allowance) { return Placement { size, shift, clearance } }
+    if clearance.keeps(allowance) {
+      exact = exact_volume(gem.six_volumes(), size)
+      volume = ratio(exact, exact_volume(6, full_size))
+      share = ratio(exact, exact_volume(crystal.six_volumes(), full_size))
+      return Plan { size, shift, clearance, volume, share }
+    }
+
     size = try limits[clearance.face].largest_size(shift, allowance)
   }
 }
@@ -115,17 +100,11 @@ fn ratio(volume: Integer, whole: Integer) -> F64 {
   volume.divide_to_float(whole) else panic("a shape has a volume")
 }
 
-// The placement has this clearance and keeps the allowance, and one billionth more wouldn't.
-internal spec fn is_snug(
-  size: Int,
-  shift: Point,
-  clearance: Clearance,
-  room: Room,
-  allowance: Int,
-) -> Bool {
-  room.is_tightest(clearance, room.planes.size, size, shift)
-    and is_at_least(clearance.gap.scaled.value(), clearance.gap.along, allowance * full_size)
-    and is_stopped(size, shift, room, allowance)
+// The plan has its own clearance and keeps the allowance, and one billionth more wouldn't.
+internal spec fn Plan.is_snug(self, room: Room, allowance: Int) -> Bool {
+  room.is_tightest(@clearance, room.planes.size, @size, @shift)
+    and is_at_least(@clearance.gap.scaled.value(), @clearance.gap.along, allowance * full_size)
+    and is_stopped(@size, @shift, room, allowance)
 }
 
 spec fn is_stopped(size: Int, shift: Point, room: Room, allowance: Int) -> Bool {

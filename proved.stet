@@ -10,7 +10,7 @@ import ./geometry/gap {
 }
 import ./geometry/space { Direction, Point }
 import ./geometry/surface { Face }
-import ./plan { Plan, PlanError, is_snug, is_unbeaten, keeps_at_contacts }
+import ./plan { Plan, PlanError, is_unbeaten, keeps_at_contacts }
 import ./planning/limit { Rival }
 import ./room { Clearance, Room, Verdict }
 import ./search/contacts { is_extreme }

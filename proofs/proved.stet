@@ -108,7 +108,7 @@ proof fn next_size_is_too_near(
   allowance: Int,
 ) {
   require is_room_for(fitted, crystal, gem)
-  require is_snug(found.size, found.shift, found.clearance, fitted, allowance)
+  require found.is_snug(fitted, allowance)
   claim found.size == gap.max_size
     or not keeps(crystal, gem, found.size + 1, found.shift, allowance)
 
