@@ -1,5 +1,6 @@
-// What's claimed of the package, from the points that are given to the answers. This file is only
-// here for its claims.
+// The promises that README.md makes, in its order. Each function here makes the calls that a user
+// would, and is named for what it claims of them. The file is only here for those claims. The terms
+// that they use come last, and their lemmas are in proofs/proved.stet.
 
 part proofs/proved
 
@@ -16,27 +17,32 @@ import ./room { Clearance, Room, Verdict }
 import ./search/contacts { is_extreme }
 import ./shape { Shape, ShapeError }
 
-// How far beyond a face a shifted corner is, times the length of the face's normal.
-spec fn beyond(face: Face, corner: Point, shift: Point) -> Int {
-  normal = face.normal
-  normal.x * (corner.x + shift.x)
-    + normal.y * (corner.y + shift.y)
-    + normal.z * (corner.z + shift.z)
-    - face.offset
+// Shapes
+
+pub fn corners_are_given_points(points: [Point], direction: Direction) -> (Shape, Point)
+    fails ShapeError {
+  // The extreme corner is one of the points, and so is each corner of each face.
+  claim if succeeds and result is (shape, extreme) {
+    points.has(extreme) and every face in shape.faces {
+      every corner in face.corners { points.has(corner) }
+    }
+  }
+
+  shape = Shape.hull_of(points)
+  extreme = shape.extreme(direction)
+  (shape, extreme)
 }
 
-pub fn place(crystal: Shape, gem: Shape, shift: Point) -> Verdict {
-  spec held = if result is :blocked(block) { block.face } else { crystal.faces.size }
+// Claimed elsewhere:
+// - A shape has exactly the corners that were given: `Shape.new`, in shape.stet.
+// - A width is the gap between two extreme corners: `Shape.width`, in shape.stet.
+// - Rounding never makes a search pass over a farther corner: `winner_of` in search/hierarchy.stet,
+//   `Lists.descend` in search/lists.stet, and `Survivors.drop_beaten` in search/zones.stet.
 
-  // A gem is refused only if the corner that's named is its own, and is beyond the face that's
-  // named.
-  claim if result is :blocked(block) {
-    0 <= block.face < crystal.faces.size
-      and gem.corners.has(block.corner)
-      and block.overshoot.along == crystal.faces[block.face].normal
-      and block.overshoot.scaled == beyond(crystal.faces[block.face], block.corner, shift)
-      and block.overshoot.scaled > 0
-  }
+// Placements
+
+pub fn no_crossed_face_is_missed(crystal: Shape, gem: Shape, shift: Point) -> Verdict {
+  spec held = if result is :blocked(block) { block.face } else { crystal.faces.size }
 
   // Each face holds the gem's extreme corner toward it, if the gem is approved. If it's refused,
   // each face before the one that's named does.
@@ -58,11 +64,53 @@ pub fn place(crystal: Shape, gem: Shape, shift: Point) -> Verdict {
     every at in 0..held { holds(crystal.faces[at], gem.corners, shift) }
   }
 
+  Room.new(crystal, gem).check(shift)
+}
+
+// The spec's guarantee, from the corners that a planner gives.
+pub fn gem_is_approved_just_if_it_fits(
+  crystal: Shape,
+  gem_corners: [Point],
+  shift: Point,
+) -> Verdict fails ShapeError {
+  claim if succeeds and gem_corners.size <= 256 {
+    (result is :fits) == every face in crystal.faces { holds(face, gem_corners, shift) }
+  }
+
+  gem = Shape.new(gem_corners)
+  verdict = no_crossed_face_is_missed(crystal, gem, shift)
+  prove verdict == refusal_is_real(crystal, gem, shift)
+  verdict
+}
+
+pub fn fitting_gem_is_never_refused(crystal: Shape, gem_points: [Point], shift: Point) -> Verdict
+    fails ShapeError {
+  claim if succeeds and every face in crystal.faces { holds(face, gem_points, shift) } {
+    result is :fits
+  }
+
+  refusal_is_real(crystal, Shape.hull_of(gem_points), shift)
+}
+
+pub fn refusal_is_real(crystal: Shape, gem: Shape, shift: Point) -> Verdict {
+  // The corner that's named is the gem's own, and is beyond the face by just the overshoot.
+  claim if result is :blocked(block) {
+    0 <= block.face < crystal.faces.size
+      and gem.corners.has(block.corner)
+      and block.overshoot.along == crystal.faces[block.face].normal
+      and block.overshoot.scaled == beyond(crystal.faces[block.face], block.corner, shift)
+      and block.overshoot.scaled > 0
+  }
+
+  Room.new(crystal, gem).check(shift)
+}
+
+pub fn refusal_names_farthest_corner(crystal: Shape, gem: Shape, shift: Point) -> Verdict {
   claim if gem.corners.size <= 256 and result is :blocked(block) {
     is_farthest(block.corner, crystal.faces[block.face], gem.corners)
   }
 
-  // A refusal names the extreme corner, unless it has found one that's farther than all the others.
+  // For any gem it's the extreme corner, unless one was found that's farther than all the others.
   claim if result is :blocked(block) and gem.extreme(block.overshoot.along) returns extreme {
     face = crystal.faces[block.face]
     block.corner == extreme
@@ -70,31 +118,202 @@ pub fn place(crystal: Shape, gem: Shape, shift: Point) -> Verdict {
         and not is_farthest(extreme, face, gem.corners))
   }
 
-  Room.new(crystal, gem).check(shift)
+  fitted = Room.new(crystal, gem)
+  verdict = fitted.check(shift)
+  prove if verdict is :blocked(block) { is_extreme(block.corner, block.overshoot.along, gem) }
+  verdict
 }
 
-// The spec's guarantee, from the corners that a planner gives.
-pub fn place_corners(crystal: Shape, gem_corners: [Point], shift: Point) -> Verdict
-    fails ShapeError {
-  // A gem of up to 256 corners is approved just if each of them is within every face.
-  claim if succeeds and gem_corners.size <= 256 {
-    (result is :fits) == every face in crystal.faces { holds(face, gem_corners, shift) }
+// Clearances
+
+pub fn clearance_is_exact_and_least(
+  crystal: Shape,
+  gem: Shape,
+  size: GemSize,
+  shift: Point,
+) -> Clearance {
+  claim is_real(result, crystal, gem, size, shift)
+  claim if is_trusted(gem, crystal) { is_least(result, crystal, gem, size, shift) }
+
+  fitted = Room.new(crystal, gem)
+  clearance = fitted.clearance(size, shift)
+  proof tightest_is_right(clearance, fitted, crystal, gem, size, shift, 0)
+  clearance
+}
+
+pub fn clearance_keeps_just_if_gem_does(
+  crystal: Shape,
+  gem: Shape,
+  size: GemSize,
+  shift: Point,
+  allowance: Allowance,
+) -> Bool {
+  claim if keeps(crystal, gem, size, shift, allowance) { result }
+  claim if result and is_trusted(gem, crystal) { keeps(crystal, gem, size, shift, allowance) }
+
+  fitted = Room.new(crystal, gem)
+  clearance = fitted.clearance(size, shift)
+  proof tightest_is_right(clearance, fitted, crystal, gem, size, shift, allowance)
+  clearance.keeps(allowance)
+}
+
+pub fn gap_is_negative_just_if_refused(
+  crystal: Shape,
+  gem: Shape,
+  shift: Point,
+) -> (Clearance, Verdict) {
+  claim (result.0.gap.scaled.value() < 0) == (result.1 is :blocked(_))
+
+  fitted = Room.new(crystal, gem)
+  clearance = fitted.clearance(billion, shift)
+  proof negative_if_crossed(clearance, fitted, shift)
+  (clearance, fitted.check(shift))
+}
+
+// Plans
+
+pub fn plan_keeps_allowance(crystal: Shape, gem: Shape, allowance: Allowance) -> Plan
+    fails PlanError {
+  claim if succeeds and is_trusted(gem, crystal) {
+    keeps(crystal, gem, result.size, result.shift, allowance)
   }
 
-  place(crystal, Shape.new(gem_corners), shift)
+  // Its clearance is that of its own size and shift.
+  claim if succeeds {
+    is_real(result.clearance, crystal, gem, result.size, result.shift)
+  }
+
+  claim if succeeds and is_trusted(gem, crystal) {
+    is_least(result.clearance, crystal, gem, result.size, result.shift)
+  }
+
+  fitted = Room.new(crystal, gem)
+  found = Plan.new(crystal, gem, allowance)
+  proof tightest_is_right(found.clearance, fitted, crystal, gem, found.size, found.shift, allowance)
+  found
 }
 
-// This starts from points, so that the shapes that tests generate for it are real ones.
-pub fn place_hulls(
+pub fn plan_cannot_grow_at_its_shift(crystal: Shape, gem: Shape, allowance: Allowance) -> Plan
+    fails PlanError {
+  claim if succeeds and result.size < 2 * billion * billion {
+    not keeps(crystal, gem, result.size + 1, result.shift, allowance)
+  }
+
+  fitted = Room.new(crystal, gem)
+  found = Plan.new(crystal, gem, allowance)
+  proof next_size_is_too_near(found, fitted, crystal, gem, allowance)
+  found
+}
+
+pub fn no_larger_gem_has_a_unit_to_spare(crystal: Shape, gem: Shape, allowance: Allowance) -> Plan
+    fails PlanError {
+  claim if succeeds { none_larger_keeps(crystal, gem, result.size, allowance + 1) }
+  claim if fails :no_room { none_larger_keeps(crystal, gem, 0, allowance + 1) }
+
+  fitted = Room.new(crystal, gem)
+  found = Plan.new(crystal, gem, allowance) catch :no_room {
+    proof no_rival_wins(0, fitted, crystal, gem, allowance + 1)
+    fail :no_room
+  }
+
+  // A rival that keeps the allowance at every corner keeps it at the room's.
+  proof no_rival_wins(found.size, fitted, crystal, gem, allowance + 1)
+  found
+}
+
+pub fn plan_loses_one_part_in_r(crystal: Shape, gem: Shape, allowance: Allowance) -> Plan
+    fails PlanError {
+  claim if succeeds { loses_little(crystal, gem, result.size, allowance) }
+  claim if fails :no_room { loses_little(crystal, gem, 0, allowance) }
+
+  found = no_larger_gem_has_a_unit_to_spare(crystal, gem, allowance) catch :no_room {
+    proof spare_unit_costs_little(crystal, gem, 0, allowance)
+    fail :no_room
+  }
+
+  // A much larger gem could be shrunk into one that has a unit to spare.
+  proof spare_unit_costs_little(crystal, gem, found.size, allowance)
+  found
+}
+
+pub fn plan_needs_the_origin(crystal: Shape, gem: Shape, allowance: Allowance) -> Plan
+    fails PlanError {
+  claim (fails :origin_outside) == any face in gem.faces { face.offset < 0 }
+
+  Plan.new(crystal, gem, allowance)
+}
+
+// Claimed elsewhere:
+// - The best of several gems has the most volume, and the plan that it would get alone:
+//   `Choice.best_of`, in choice.stet.
+
+// Cutting lists
+
+pub fn listed_points_keep_allowance(crystal: Shape, gem: Shape, allowance: Allowance) -> CuttingList
+    fails PlanError {
+  claim if succeeds { result.points.size == gem.corners.size }
+
+  // The saw is never sent into the allowance, or out of the crystal.
+  claim if succeeds {
+    every face in crystal.faces {
+      every point in result.points {
+        is_at_least(
+          (face.offset - face.normal.height(point)) * billion,
+          face.normal,
+          allowance * billion,
+        )
+      }
+    }
+  }
+
+  CuttingList.new(crystal, gem, allowance)
+}
+
+pub fn whole_corner_is_not_moved(crystal: Shape, gem: Shape, allowance: Allowance) -> CuttingList
+    fails PlanError {
+  claim if succeeds and is_trusted(gem, crystal) {
+    every at, corner in gem.corners {
+      every point: Point {
+        if lands_on(point, corner, result.plan) { result.points[at] == point }
+      }
+    }
+  }
+
+  found = plan_keeps_allowance(crystal, gem, allowance)
+  list = CuttingList.new(crystal, gem, allowance)
+  prove identical(list.plan, found)
+  proof whole_corners_stay(list, crystal, gem, allowance)
+  list
+}
+
+// Claimed elsewhere, by `CuttingList.new` in cutting.stet:
+// - A list has the plan that `Plan.new` gives, or fails as that does.
+// - A corner goes to the nearest point within 50 units: `CuttingList.is_nearest_within_50_units`.
+// - The longest move is found exactly: `CuttingList.tells`.
+
+// What's only tested. These start from points, so that the shapes that tests generate are real
+// ones.
+
+pub fn no_point_is_beyond_its_shape(points: [Point], direction: Direction) -> (Shape, Point)
+    fails ShapeError {
+  // No point is farther along the direction than the extreme corner.
+  tested claim if succeeds and result is (_, extreme) {
+    every point in points { direction.height(point) <= direction.height(extreme) }
+  }
+
+  // Every point is within every face.
+  tested claim if succeeds and result is (shape, _) {
+    every face in shape.faces { holds(face, points, Point { x: 0, y: 0, z: 0 }) }
+  }
+
+  corners_are_given_points(points, direction)
+}
+
+pub fn verdict_is_right_for_any_gem(
   crystal_points: [Point],
   gem_points: [Point],
   shift: Point,
 ) -> (Shape, Shape, Verdict) fails ShapeError {
-  // A gem that fits is never refused.
-  claim if succeeds and result is (crystal, _, verdict) {
-    if every face in crystal.faces { holds(face, gem_points, shift) } { verdict is :fits }
-  }
-
   // An approved gem has no point beyond any face.
   tested claim if succeeds and result is (crystal, _, :fits) {
     every face in crystal.faces { holds(face, gem_points, shift) }
@@ -107,31 +326,19 @@ pub fn place_hulls(
   }
 
   (crystal, gem) = (Shape.hull_of(crystal_points), Shape.hull_of(gem_points))
-  verdict = place(crystal, gem, shift)
+  verdict = Room.new(crystal, gem).check(shift)
   (crystal, gem, verdict)
 }
 
-pub fn extreme_of(points: [Point], direction: Direction) -> (Shape, Point) fails ShapeError {
-  // The extreme corner is one of the points, and so is each corner of each face.
-  claim if succeeds and result is (shape, extreme) {
-    points.has(extreme) and every face in shape.faces {
-      every corner in face.corners { points.has(corner) }
-    }
-  }
+// The terms that the claims use
 
-  // No point is farther along the direction.
-  tested claim if succeeds and result is (_, extreme) {
-    every point in points { direction.height(point) <= direction.height(extreme) }
-  }
-
-  // Every point is within every face.
-  tested claim if succeeds and result is (shape, _) {
-    every face in shape.faces { holds(face, points, Point { x: 0, y: 0, z: 0 }) }
-  }
-
-  shape = Shape.hull_of(points)
-  extreme = shape.extreme(direction)
-  (shape, extreme)
+// How far beyond a face a shifted corner is, times the length of the face's normal.
+spec fn beyond(face: Face, corner: Point, shift: Point) -> Int {
+  normal = face.normal
+  normal.x * (corner.x + shift.x)
+    + normal.y * (corner.y + shift.y)
+    + normal.z * (corner.z + shift.z)
+    - face.offset
 }
 
 spec fn holds(face: Face, points: [Point], shift: Point) -> Bool {
@@ -196,34 +403,6 @@ spec fn is_least(
   }
 }
 
-pub fn measure(
-  crystal: Shape,
-  gem: Shape,
-  size: GemSize,
-  shift: Point,
-  allowance: Allowance,
-) -> (Clearance, Bool, Verdict) {
-  spec found = result.0
-  spec is_kept = result.1
-  spec verdict = result.2
-
-  claim is_real(found, crystal, gem, size, shift)
-  claim if is_trusted(gem, crystal) { is_least(found, crystal, gem, size, shift) }
-
-  // A placement is said to keep an allowance just if all of the gem does.
-  claim if keeps(crystal, gem, size, shift, allowance) { is_kept }
-  claim if is_kept and is_trusted(gem, crystal) { keeps(crystal, gem, size, shift, allowance) }
-
-  // At full size, the gap is negative just when the quick check refuses.
-  claim if size == billion { (found.gap.scaled.value() < 0) == (verdict is :blocked(_)) }
-
-  fitted = Room.new(crystal, gem)
-  clearance = fitted.clearance(size, shift)
-  proof tightest_is_right(clearance, fitted, crystal, gem, size, shift, allowance)
-  proof negative_if_crossed(clearance, fitted, size, shift)
-  (clearance, clearance.keeps(allowance), fitted.check(shift))
-}
-
 // Like `inside`, for a shift of (x, y, z) divided by `parts`, and multiplied by `parts`.
 spec fn rival_inside(face: Face, corner: Point, rival: Rival) -> Int {
   normal = face.normal
@@ -282,86 +461,9 @@ spec fn loses_little(crystal: Shape, gem: Shape, size: Int, allowance: Int) -> B
   }
 }
 
-pub fn plan_for(crystal: Shape, gem: Shape, allowance: Allowance) -> Plan fails PlanError {
-  // A gem is refused just if the origin is beyond one of its faces.
-  claim (fails :origin_outside) == any face in gem.faces { face.offset < 0 }
-
-  // A plan keeps the allowance, and has its own clearance.
-  claim if succeeds {
-    is_real(result.clearance, crystal, gem, result.size, result.shift)
-  }
-
-  claim if succeeds and is_trusted(gem, crystal) {
-    keeps(crystal, gem, result.size, result.shift, allowance)
-      and is_least(result.clearance, crystal, gem, result.size, result.shift)
-  }
-
-  // At its shift, the next size doesn't, if there is one.
-  claim if succeeds and result.size < 2 * billion * billion {
-    not keeps(crystal, gem, result.size + 1, result.shift, allowance)
-  }
-
-  // No larger gem has one more unit to spare. If there's no room, no gem has.
-  claim if succeeds { none_larger_keeps(crystal, gem, result.size, allowance + 1) }
-  claim if fails :no_room { none_larger_keeps(crystal, gem, 0, allowance + 1) }
-
-  // So only a gem that's thin, for its units, loses much to whole shifts.
-  claim if succeeds { loses_little(crystal, gem, result.size, allowance) }
-  claim if fails :no_room { loses_little(crystal, gem, 0, allowance) }
-
-  fitted = Room.new(crystal, gem)
-  found = Plan.new(crystal, gem, allowance) catch :no_room {
-    proof no_rival_wins(0, fitted, crystal, gem, allowance + 1)
-    proof spare_unit_costs_little(crystal, gem, 0, allowance)
-    fail :no_room
-  }
-
-  proof tightest_is_right(found.clearance, fitted, crystal, gem, found.size, found.shift, allowance)
-  proof next_size_is_too_near(found, fitted, crystal, gem, allowance)
-
-  // A rival that keeps the allowance at every corner keeps it at the room's.
-  proof no_rival_wins(found.size, fitted, crystal, gem, allowance + 1)
-
-  // A much larger gem could be shrunk into a rival that does win.
-  proof spare_unit_costs_little(crystal, gem, found.size, allowance)
-  found
-}
-
 // The sized and shifted corner is exactly this point.
 spec fn lands_on(point: Point, corner: Point, found: Plan) -> Bool {
   corner.x * found.size + found.shift.x * billion == point.x * billion
     and corner.y * found.size + found.shift.y * billion == point.y * billion
     and corner.z * found.size + found.shift.z * billion == point.z * billion
-}
-
-pub fn list_for(crystal: Shape, gem: Shape, allowance: Allowance) -> CuttingList fails PlanError {
-  claim if succeeds { result.points.size == gem.corners.size }
-
-  // The saw is never sent into the allowance, or out of the crystal.
-  claim if succeeds {
-    every face in crystal.faces {
-      every point in result.points {
-        is_at_least(
-          (face.offset - face.normal.height(point)) * billion,
-          face.normal,
-          allowance * billion,
-        )
-      }
-    }
-  }
-
-  // A corner whose exact place is a whole point is given as it is.
-  claim if succeeds and is_trusted(gem, crystal) {
-    every at, corner in gem.corners {
-      every point: Point {
-        if lands_on(point, corner, result.plan) { result.points[at] == point }
-      }
-    }
-  }
-
-  found = plan_for(crystal, gem, allowance)
-  list = CuttingList.new(crystal, gem, allowance)
-  prove identical(list.plan, found)
-  proof whole_corners_stay(list, crystal, gem, allowance)
-  list
 }

@@ -78,24 +78,27 @@ proof fn farthest_is_nearest(face: Face, farthest: Point, other: Point, size: In
     <= inside(face, other, size, shift)
 }
 
-proof fn negative_if_crossed(found: Clearance, fitted: Room, size: Int, shift: Point) {
+proof fn negative_if_crossed(found: Clearance, fitted: Room, shift: Point) {
   spec least = found.gap.scaled.value()
 
-  require fitted.is_tightest(found, fitted.planes.size, size, shift)
+  require fitted.is_tightest(found, fitted.planes.size, billion, shift)
 
-  claim if size == billion and least < 0 {
-    fitted.planes[found.face].beyond(found.corner, shift) > 0
-  }
-
-  claim if size == billion and least >= 0 {
+  claim if least < 0 { fitted.planes[found.face].beyond(found.corner, shift) > 0 }
+  claim if least >= 0 {
     every at, plane in fitted.planes { plane.beyond(fitted.contacts.corner_for(at), shift) <= 0 }
   }
 
-  if size == billion and least >= 0 {
+  if least >= 0 {
     prove every at, plane in fitted.planes {
       plane.beyond(fitted.contacts.corner_for(at), shift) <= 0
     } by {
-      greater_is_at_least(least, found.gap.along, fitted.gap_at(at, size, shift), plane.normal, 0)
+      greater_is_at_least(
+        least,
+        found.gap.along,
+        fitted.gap_at(at, billion, shift),
+        plane.normal,
+        0,
+      )
     }
   }
 }
