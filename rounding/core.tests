@@ -1,6 +1,6 @@
 import ../geometry/space { max_coordinate }
 import ../shape { Shape }
-import ../tests/samples { ball, cube, point, pyramid }
+import ../tests/samples { ball, cube, point, pyramid, wedge }
 import ./far { far_point }
 import ./place { move_in_units }
 
@@ -55,13 +55,9 @@ test "a box may run past the range of coordinates" {
 
 // The allowance moves the edge to x = 10.06, and the first whole points are at x = 14.
 test "both searches find a point a little way up a sharp edge, though the refuge is far along it" {
-  wedge = [(0, 0), (1000, 100), (1000, -100)].flat_map(((x, z)) => [
-    point(x, -1_000_000, x / 20 + z),
-    point(x, 1_000_000, x / 20 + z),
-  ])
-
+  crystal = wedge(1000, -50, 150).map(p => point(p.x, 1000 * p.y, p.z))
   place = tenths(101, 0, 5)
-  (core, refuge) = (core_of(wedge, 1), point(100, 900_000, 5))
+  (core, refuge) = (core_of(crystal, 1), point(100, 900_000, 5))
   expect core.nearest_around(place.rounded(), 2, place) is none
   found =
     each(core.nearest_within_50_units(place) else panic("no point"), far_point(core, place, refuge))

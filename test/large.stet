@@ -4,7 +4,7 @@ import gemfit { CuttingList, Plan, Point, Room, Shape, full_size, max_coordinate
 import random
 import ../tests/model/gaps { keeps }
 import ../tests/samples {
-  ball, circle, cone, direction, facet, point, prism, pyramid, scatter, spiral, twisted_curve,
+  ball, bowl, circle, cone, direction, facet, point, prism, pyramid, scatter, spiral, twisted_curve,
 }
 import ../tests/steps { lists_of, longest_search, step_limit }
 import ../tests/stones { scanned_crystal }
@@ -23,7 +23,7 @@ fn main() {
   examine("shallow double cone", circle(50_000, 0) + [point(far / 2, 5, 1), point(-far / 2, 0, -1)])
   examine("cone with a low tip", circle(50_000, 0) + [point(0, 0, far), point(far - 9, 0, 10)])
   examine("two arcs", List.filled_by(50_000, i => skew_arcs(i / 2 - 12_500, i % 2 == 0)))
-  examine("bowl", List.filled_by(200 * 200, i => bowl(i % 200 - 100, i / 200 - 100)))
+  examine("bowl", bowl(200))
   examine("solid block", List.filled_by(125_000, i => point(i % 50, i / 50 % 50, i / 2500)))
   examine("nudged grid", scatter(3, 20_000, :nudged))
   examine(
@@ -42,8 +42,6 @@ fn main() {
 fn skew_arcs(t: Int, is_upper: Bool) -> Point {
   if is_upper { point(t, 0, 500_000_000 - t * t) } else { point(0, t, t * t - 500_000_000) }
 }
-
-fn bowl(x: Int, y: Int) -> Point { point(x, y, x * x + y * y) }
 
 fn examine(name: Str, points: [Point]) {
   start = Clock.monotonic()

@@ -4,7 +4,7 @@
 import gemfit { Point, Room, Shape, max_coordinate }
 import random { Rng }
 import ../tests/model/model { Model }
-import ../tests/samples { ball, circle, cone, direction, point, prism, twisted_curve }
+import ../tests/samples { ball, bowl, circle, cone, direction, point, prism, twisted_curve }
 import ../tests/stones { between, cut_gem, on_sphere, sawn_block, scanned_crystal }
 
 data Different { shape: Text, about: Text }
@@ -27,7 +27,7 @@ fn main() {
     prism(1500),
     twisted_curve(2000),
     circle(2000, 0) + [point(0, 0, 1)],
-    List.filled_by(2500, i => bowl(i % 50 - 25, i / 50 - 25)),
+    bowl(50),
   ]
 
   stones = List.filled_by(awkward.size, at => build("awkward shape {at}", awkward[at]))
@@ -35,8 +35,6 @@ fn main() {
     for gem in stones { place(edit rng, "awkward shape {at}", crystal, gem) }
   }
 }
-
-fn bowl(x: Int, y: Int) -> Point { point(x, y, x * x + y * y) }
 
 fn plan(edit rng: Rng, name: Str, points: [Point]) {
   crystal = build(name, points)

@@ -1,9 +1,5 @@
-import gemfit { Choice, ChoiceError, Plan, Point, Shape, max_coordinate }
-import ./samples { box, cube, point, pyramid }
-
-fn around_origin(x: Int, y: Int, z: Int) -> List<Point> {
-  cube(-1, 1).map(p => point(x * p.x, y * p.y, z * p.z))
-}
+import gemfit { Choice, ChoiceError, Plan, Shape, max_coordinate }
+import ./samples { around_origin, box, cube, point, pyramid }
 
 test "the greatest volume is chosen, and not the greatest size, and a tie goes to the first" {
   crystal = Shape.new(box(4000, 2000, 1000))

@@ -1,10 +1,9 @@
 import gemfit { Allowance, Choice, CuttingList, Plan, Point, Shape, max_coordinate }
 import random
 import ./model/cuts { exact_place, nearest_keeping, point_keeps, squared_distance }
-import ./samples { Spread, ball, box, cone, cube, point, pyramid, scatter }
-
-fn around_origin(x: Int, y: Int, z: Int) -> Shape {
-  Shape.new(cube(-1, 1).map(p => point(x * p.x, y * p.y, z * p.z)))
+import ./samples {
+  Spread, around_origin, ball, box, cone, cube, point, pyramid, scattered_crystal, scattered_gem,
+  wedge,
 }
 
 test "corners that are whole are listed as they are" {
@@ -40,7 +39,7 @@ test "a corner that isn't whole is rounded" {
 
 test "the best of several gems has a list" {
   crystal = Shape.new(box(4000, 2000, 1000))
-  gems = [around_origin(5, 5, 5), around_origin(40, 20, 10)]
+  gems = [Shape.new(around_origin(5, 5, 5)), Shape.new(around_origin(40, 20, 10))]
   best = Choice.best_of(crystal, gems, 10)
   list = CuttingList.new(crystal, gems[best.gem], 10)
   expect best.gem == 1 and list.plan == best.plan and list.points.size == 8
@@ -49,7 +48,7 @@ test "the best of several gems has a list" {
 }
 
 test "corners that land on the same point both stay" {
-  list = CuttingList.new(Shape.new(cube(0, 100)), around_origin(1000, 1000, 1), 10)
+  list = CuttingList.new(Shape.new(cube(0, 100)), Shape.new(around_origin(1000, 1000, 1)), 10)
   expect list.points.size == 8 and list.greatest_move == 0.04
   expect list.points[0] == point(10, 10, 89) and list.points[1] == point(10, 10, 89)
 }
@@ -94,11 +93,6 @@ test "a corner isn't rounded out of the crystal" {
 // The exact place is about (20.67, 20.67, 50.00), and (21, 21, 50) is 4.62 from the slanted face.
 test "a corner isn't rounded into the allowance" {
   expect checked_list(pyramid(100), box(1, 1, 3), 5)?.points.last() == point(20, 21, 50)
-}
-
-// The edge is at x = 0, and the back is at x = length, where z runs from low to high.
-fn wedge(length: Int, low: Int, high: Int) -> List<Point> {
-  [-length, length].flat_map(y => [point(0, y, 0), point(length, y, low), point(length, y, high)])
 }
 
 // Its first corner goes into the edge of a wedge.
@@ -192,10 +186,7 @@ test "a gem that's too large for a contest is listed" {
 }
 
 test "any shapes get the right list" (seed: Int, a: Spread, b: Spread) {
-  scale = if a == :tight { 9 } else { 1 }
-  crystal =
-    (scatter(seed, 8, a) + pyramid(1)).map(p => point(scale * p.x, scale * p.y, scale * p.z))
-  _ = checked_list(crystal, scatter(seed +% 1, 8, b) + pyramid(1), seed.floor_mod(12))
+  _ = checked_list(scattered_crystal(seed, a), scattered_gem(seed +% 1, b), seed.floor_mod(12))
 }
 
 // A gem of the crystal's own shape reaches into all of its tips.

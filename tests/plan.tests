@@ -4,7 +4,9 @@ import gemfit {
 import random
 import ./model/gaps
 import ./model/shifts { fits_somewhere }
-import ./samples { Spread, ball, box, cone, cube, point, pyramid, scatter, squash }
+import ./samples {
+  Spread, ball, box, cone, cube, point, pyramid, scattered_crystal, scattered_gem, squash,
+}
 
 // Checks all that the ticket asks of a plan, or of "no room", against the plain versions.
 fn checked_plan(crystal_points: [Point], gem_points: [Point], allowance: Allowance) -> Plan? {
@@ -112,16 +114,13 @@ type Margin = zero | slight | wide
 
 // The origin is inside some of these gems, and a corner of others.
 test "any shapes get the right plan" (seed: Int, a: Spread, b: Spread, margin: Margin) {
-  scale = if a == :tight { 9 } else { 1 }
-  crystal =
-    (scatter(seed, 8, a) + pyramid(1)).map(p => point(scale * p.x, scale * p.y, scale * p.z))
   allowance = match margin {
     :zero => 0
     :slight => seed.floor_mod(12)
     :wide => seed.floor_mod(12) * 50_000_000
   }
 
-  _ = checked_plan(crystal, scatter(seed +% 1, 8, b) + pyramid(1), allowance)
+  _ = checked_plan(scattered_crystal(seed, a), scattered_gem(seed +% 1, b), allowance)
 }
 
 test "a thin, slanted crystal gets the right plan" (seed: Int, spread: Spread, is_needle: Bool) {
@@ -129,7 +128,7 @@ test "a thin, slanted crystal gets the right plan" (seed: Int, spread: Spread, i
     point(p.x, if is_needle { p.x + p.y / 10_000_000 } else { p.y }, p.x + p.z / 10_000_000)
   })
 
-  _ = checked_plan(crystal, scatter(seed, 8, spread) + pyramid(1), seed.floor_mod(16))
+  _ = checked_plan(crystal, scattered_gem(seed, spread), seed.floor_mod(16))
 }
 
 // In so small a ball, rounding the shift often brings another face nearest.

@@ -32,6 +32,17 @@ fn coordinate(edit rng: random.Rng, spread: Spread) -> Int {
   }
 }
 
+// Eight scattered points and a small pyramid, so that they're never flat and hold the origin.
+pub fn scattered_gem(seed: Int, spread: Spread) -> List<Point> {
+  scatter(seed, 8, spread) + pyramid(1)
+}
+
+// The same, but a tight one is enlarged so that it has room for an allowance.
+pub fn scattered_crystal(seed: Int, spread: Spread) -> List<Point> {
+  scale = if spread == :tight { 9 } else { 1 }
+  scattered_gem(seed, spread).map(p => point(scale * p.x, scale * p.y, scale * p.z))
+}
+
 pub fn squash(points: [Point], by: Int) -> List<Point> {
   points.map(p => point(p.x, p.y / by, p.z))
 }
@@ -43,6 +54,16 @@ pub fn box(x: Int, y: Int, z: Int) -> List<Point> {
 pub fn cube(low: Int, high: Int) -> List<Point> {
   ends = [low, high]
   box(1, 1, 1).map(p => point(ends[p.x], ends[p.y], ends[p.z]))
+}
+
+// A box that runs this far each way from the origin.
+pub fn around_origin(x: Int, y: Int, z: Int) -> List<Point> {
+  cube(-1, 1).map(p => point(x * p.x, y * p.y, z * p.z))
+}
+
+// The edge is at x = 0, and the back is at x = length, where z runs from low to high.
+pub fn wedge(length: Int, low: Int, high: Int) -> List<Point> {
+  [-length, length].flat_map(y => [point(0, y, 0), point(length, y, low), point(length, y, high)])
 }
 
 pub fn pyramid(side: Int) -> List<Point> {
@@ -83,6 +104,14 @@ pub fn cone(sides: Int) -> List<Point> {
 }
 
 pub fn prism(sides: Int) -> List<Point> { circle(sides, -1000) + circle(sides, 1000) }
+
+// A square grid that's lifted onto a paraboloid.
+pub fn bowl(side: Int) -> List<Point> {
+  List.filled_by(side * side, i => {
+    (x, y) = (i % side - side / 2, i / side - side / 2)
+    point(x, y, x * x + y * y)
+  })
+}
 
 // One turn of a screw, from the lowest z to the highest.
 pub fn spiral(count: Int) -> List<Point> {
