@@ -6,9 +6,11 @@ import random
 import ../rounding/border { Border }
 import ../tests/samples { ball, cone, globe }
 import ../tests/stones { scanned_crystal }
+import ../tests/timing { expect_quick, time_of }
 
-data TooSlow { shapes: Text, percent: Int }
 data WrongPoints { shapes: Text, checksum: Int }
+
+const max_times_as_long = 0.1
 
 fn main() {
   stone = Shape.new(globe(40_000, max_coordinate))
@@ -45,30 +47,25 @@ fn checksum_of(points: [Point]) -> Int {
   sum
 }
 
-// A list that's too slow is timed again, since the machine may have been busy for a moment.
 fn timed_list(name: Str, crystal: Shape, gem: Shape, allowance: Allowance) -> CuttingList {
-  var percent = 0
-  for _ in 0..2 {
-    start = Clock.monotonic()
-    list = CuttingList.new(crystal, gem, allowance)
-    time = Clock.monotonic() - start
-    percent = 100 * time.micros() / time_to_compare(crystal, list.points, allowance).micros()
-    Console.print("{name}: {time}, which is {percent}%")
-    if percent < 10 { return list }
-  }
-
-  fail TooSlow { shapes: name, percent }
+  expect_quick(
+    name,
+    max_times_as_long,
+    work: () => CuttingList.new(crystal, gem, allowance),
+    yardstick: list => time_to_compare(crystal, list.points, allowance),
+  )
 }
 
 // This is estimated from one point in a hundred.
 fn time_to_compare(crystal: Shape, points: [Point], allowance: Allowance) -> Duration {
   borders = crystal.faces.map(face => Border.of(face, allowance))
-  start = Clock.monotonic()
-  for at in 0..points.size by 100 {
-    if borders.count(border => border.cuts(points[at], 0)) > 0 {
-      panic("a listed point keeps the allowance")
+  time = time_of(() => {
+    for at in 0..points.size by 100 {
+      if borders.count(border => border.cuts(points[at], 0)) > 0 {
+        panic("a listed point keeps the allowance")
+      }
     }
-  }
+  })
 
-  (Clock.monotonic() - start) * 100
+  time * 100
 }

@@ -3,12 +3,12 @@
 
 import gemfit { CuttingList, Plan, Point, Shape }
 import ../tests/samples { circle, point, rounded }
+import ../tests/timing { expect_quick, time_of }
 
-data TooSlow { shape: Text, times_as_long: Int }
 data WrongMove { shape: Text, move: Text }
 
 const allowance = 1
-const max_times_as_long = 70
+const max_times_as_long = 70.0
 
 fn main() {
   for (height, expected) in [(3, "94906287.002"), (200, "1482908.212"), (50_000, "11581.138")] {
@@ -28,19 +28,12 @@ fn lens(sides: Int, radius: Int, height: Int) -> List<Point> {
   })
 }
 
-// A list that's too slow is timed again, since the machine may have been busy for a moment.
 fn timed_list(name: Str, crystal_points: [Point], gem_points: [Point]) -> CuttingList {
   (crystal, gem) = (Shape.hull_of(crystal_points), Shape.hull_of(gem_points))
-  var times_as_long = 0
-  for _ in 0..2 {
-    start = Clock.monotonic()
-    _ = Plan.new(crystal, gem, allowance)
-    planned = Clock.monotonic()
-    list = CuttingList.new(crystal, gem, allowance)
-    times_as_long = (Clock.monotonic() - planned).micros() / (planned - start).micros()
-    Console.print("{name}: {times_as_long} times as long")
-    if times_as_long <= max_times_as_long { return list }
-  }
-
-  fail TooSlow { shape: name, times_as_long }
+  expect_quick(
+    name,
+    max_times_as_long,
+    work: () => CuttingList.new(crystal, gem, allowance),
+    yardstick: _ => time_of(() => { _ = Plan.new(crystal, gem, allowance) }),
+  )
 }
