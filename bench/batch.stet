@@ -1,5 +1,6 @@
-// Plans gems in a batch of crystals, as TICKET.md describes. The one argument is how many crystals.
-// It prints a digest of every answer, and logs how long each kind of call took.
+// Times a planner's batch. Each crystal is asked for extreme corners and widths, and then many gems
+// are tried in it at many shifts. The one argument is how many crystals. It prints a digest of
+// every answer, and logs how long each kind of call took.
 
 import gemfit { Direction, Point, Room, Shape }
 import random { Rng }

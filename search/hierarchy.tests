@@ -1,6 +1,6 @@
 import gemfit { Shape }
 import ../tests/model/model { Model }
-import ../tests/samples { ball, circle, direction, point }
+import ../tests/samples { ball, bowl, circle, direction, point }
 
 test "the bits that rounding drops can decide a close contest" (points: [Point]) {
   model = Model.of(points) else return
@@ -22,7 +22,7 @@ test "a direction on the border of a zone gets the right corner" {
   set_time_limit(120s)
   points = each(
     ball(1, 520, 1_000_000_000),
-    List.filled_by(23 * 23, i => bowl(i % 23 - 11, i / 23 - 11)),
+    bowl(23).map(p => point(12 * p.x, 12 * p.y, p.z)),
     circle(520, 0) + [point(0, 0, 1)],
   )
 
@@ -37,5 +37,3 @@ test "a direction on the border of a zone gets the right corner" {
     }
   }
 }
-
-fn bowl(x: Int, y: Int) -> Point { point(12 * x, 12 * y, x * x + y * y) }

@@ -8,7 +8,8 @@ import ./samples {
   Spread, ball, box, cone, cube, point, pyramid, scattered_crystal, scattered_gem, squash,
 }
 
-// Checks all that the ticket asks of a plan, or of "no room", against the plain versions.
+// Checks a plan, or "no room", against the plain versions. It has to keep the allowance, and no
+// larger gem may have a unit to spare.
 fn checked_plan(crystal_points: [Point], gem_points: [Point], allowance: Allowance) -> Plan? {
   (crystal, gem) = (Shape.hull_of(crystal_points), Shape.hull_of(gem_points))
   plan = Plan.new(crystal, gem, allowance) catch :no_room {
