@@ -1,216 +1,143 @@
 # gemfit
-A Stet package for planning cuts in a convex stone. Given a shape's integer corners, it builds a Dobkin-Kirkpatrick hierarchy, and uses that to find the farthest corner in any direction in a few steps. It measures widths, tests whether a shifted gem fits in a crystal, and names the face that blocks it. It also plans the largest gem that a crystal holds, with room for the saw, and lists its corners as whole points. No verdict depends on rounding.
+gemfit is a Stet package for planning how to cut a gem from a crystal. You give it the corners of both as whole numbers. It finds the largest gem of that cut that the crystal holds with room for the saw, and lists the points to set the saw by. It can also find a stone's farthest corner in any direction, measure its width, and quickly test whether a gem fits at a given place. No verdict depends on rounding.
 
-## Using it
-Add it to your project with `stet add PATH/TO/gemfit stones/gemfit`. Your `stet release` then proves for itself the package's claims that your program relies on. That needs no extra steps, but the first release takes from 55 to 75 seconds on four cores, or up to five minutes of processor time. Later ones reuse the proofs, and take a few seconds.
+Add it to your project with `stet add PATH/TO/gemfit stones/gemfit`. Your first `stet release` proves the package's claims for itself, which takes about a minute on four cores, or up to five minutes of processor time. Later releases take a few seconds.
 
-```stet
-import stones/gemfit { Direction, Point, Room, Shape }
-
-fn pyramid(size: gemfit.Coordinate) -> Shape {
-  Shape.new([
-    Point { x: 0, y: 0, z: 0 },
-    Point { x: size, y: 0, z: 0 },
-    Point { x: 0, y: size, z: 0 },
-    Point { x: 0, y: 0, z: size },
-  ])
-}
-
-fn main() {
-  crystal = pyramid(100)
-  Console.print("{crystal.extreme(Direction { x: 1, y: 2, z: 3 })}")  // The corner (0, 0, 100)
-  Console.print("{crystal.width(Direction { x: 0, y: 0, z: 5 }).to_float()}")  // 100
-
-  // Make a room once for each gem, and then try as many shifts as you like.
-  room = Room.new(crystal: crystal, gem: pyramid(40))
-  for step in [Point { x: 20, y: 20, z: 20 }, Point { x: 20, y: 20, z: 21 }] {
-    match room.check(step) {
-      :fits => Console.print("It fits")  // The first only touches the slanted face.
-      :blocked(block) => Console.print("Blocked by {crystal.faces[block.face].normal}")  // (1, 1, 1)
-    }
-  }
-}
-```
-
-| Call | What it does |
-|-|-|
-| `Shape.new(corners)` | Builds a shape. It fails if the points are `:flat`, or if one is `:not_a_corner`, since that may be a dent. |
-| `Shape.hull_of(points)` | Builds the smallest convex shape around any points that aren't flat. It fills in dents, so use it for a crystal only if you know that it's convex. |
-| `shape.corners`, `.faces`, `.level_sizes` | A face has an outward `normal`, an `offset` and its `corners` in order. |
-| `shape.extreme(direction)` | Returns a corner that's as far along the direction as any. |
-| `shape.width(direction)` | Returns a `Distance`. Its `to_float()` is in your units, and its `scaled` is the exact width times the direction's length. |
-| `Room.new(crystal, gem)` | Finds the gem's extreme corner toward each face of the crystal. |
-| `room.check(shift)` | Returns `:fits`, or `:blocked` with the `face`, the gem's `corner` and its `overshoot`. Touching a face counts as fitting. |
-
-The package is for convex stones alone. `Shape.new` only sees points, so it can't tell that a stone has a groove between two of its outer corners. It fills that in, and a gem may then be approved there.
-
-Coordinates and shifts run from -10⁹ to 10⁹, which lets every face's normal fit in 64 bits. A direction is any three Ints that can be negated and aren't all 0. For numbers from outside, use `Point.of(x, y, z)` and `Direction.of(x, y, z)`, which return none for what's out of range.
-
-## Planning
-A *size* is a whole number of billionths, from 1 to 2 × 10¹⁸, so `full_size` is 1,000,000,000. The gem's corners are multiplied by it, without rounding, and then shifted by whole units. An *allowance* is the room to leave for the saw, from 0 to 10⁹ units. For numbers from outside, use `GemSize.of(n)` and `Allowance.of(n)`.
-
-```stet
-import stones/gemfit { Choice, Plan, Point, Room, Shape, full_size }
-
-// This uses `pyramid` from above.
-fn main() {
-  (crystal, gem) = (pyramid(100), pyramid(40))
-  clearance = Room.new(crystal, gem).clearance(full_size, Point { x: 15, y: 16, z: 17 })
-  Console.print(clearance.gap.to_float().to_fixed(3))  // 6.928, to the slanted face
-  Console.print("{clearance.keeps(6)}, {clearance.keeps(7)}")  // true, false
-
-  plan = Plan.new(crystal, gem, allowance: 5)
-  Console.print("{plan.size} at {plan.shift}")  // 1833493649 at (6, 6, 6)
-
-  upside_down = Shape.new(gem.corners.map(p => Point { x: p.x, y: -p.y, z: -p.z }))
-  best = Choice.best_of(crystal, [upside_down, gem], allowance: 5)
-  Console.print("Gem {best.gem} takes {best.plan.share.to_fixed(2)}")  // Gem 1 takes 0.39
-}
-```
-
-| Call | What it does |
-|-|-|
-| `room.clearance(size, shift)` | Returns the first `face` that has the least `gap`, and the gem's `corner` toward it, as it is in the gem. The gap is negative beyond the face. Its `to_float()` is in your units, and its `scaled` is a `big.Integer`: the exact gap in billionths, times the length of the face's normal. |
-| `clearance.keeps(allowance)` | Says whether every gap is at least the allowance. |
-| `Plan.new(crystal, gem, allowance)` | Returns a `size` and a `shift` that keep the allowance, their `clearance`, and as decimals the sized gem's `volume` and its `share` of the crystal. It fails with `:no_room`, or with `:origin_outside` unless `gem.holds_origin()`. |
-| `Choice.best_of(crystal, gems, allowance)` | Returns the `plan` with the greatest volume, and its `gem`'s index, from 0. A tie goes to the first, and gems with no room are skipped. It fails with `:no_room` if none is left, or with `:origin_outside(index)` for the first gem that doesn't hold the origin. |
-
-No size that's larger than a plan's keeps the allowance plus one unit, even at a fractional shift. Likewise, `:no_room` means that no size keeps the allowance plus one unit. A gem that could slide is put as far as it goes toward +x, then +y, then +z.
-
-**Whole shifts cost up to one part in r.** Take the largest gem that keeps the allowance at any shift, even a fractional one. If it holds a ball of radius r units, the plan's size falls short of its size by at most one part in r, plus one billionth. "No room" counts as the size 0. So a gem that's only a few units thick may be lost altogether, however wide it is. Your units are too coarse if you can't spare one part in r: to lose at most 0.1%, choose them so that the gem holds a ball of radius 1,000.
-
-For example, take the gem (0, 0, 0), (1000, 0, 0), (0, 1000, 0) and (0, 0, 1), and the allowance 10. The size 980,000,000 keeps that in a box of 1000 × 1000 × 22, but the plan has the size 1,000,000, and in a box 21 high there's "no room". In units 1,000 times as fine, both plans have the size 979,999,000.
-
-demo/main.stet plans a round gem in a grown crystal. Build it with `stet build demo/main.stet -o tmp/demo`, and run `tmp/demo`.
-
-## Cutting lists
-A saw takes only whole units. A *cutting list* gives the planned gem's corners as whole points, in the crystal's coordinates.
+## From a crystal to a cutting list
+This is a whole program. It plans a small pyramid in a larger one, with an *allowance* of 5 units between the gem and every face of the crystal.
 
 ```stet
 import stones/gemfit { CuttingList, Point, Shape }
 
-// This uses `pyramid` from above.
 fn main() {
-  list = CuttingList.new(pyramid(100), pyramid(40), allowance: 5)
+  crystal = Shape.new([
+    Point { x: 0, y: 0, z: 0 },
+    Point { x: 100, y: 0, z: 0 },
+    Point { x: 0, y: 100, z: 0 },
+    Point { x: 0, y: 0, z: 100 },
+  ])
+
+  gem = Shape.new([
+    Point { x: 0, y: 0, z: 0 },
+    Point { x: 40, y: 0, z: 0 },
+    Point { x: 0, y: 40, z: 0 },
+    Point { x: 0, y: 0, z: 40 },
+  ])
+
+  list = CuttingList.new(crystal, gem, allowance: 5)
+  Console.print("The size is {list.plan.size} billionths, at {list.plan.shift}.")
   for point in list.points {
-    // (6, 6, 6), (6, 6, 79), (6, 79, 6) and (79, 6, 6)
-    Console.print("({point.x}, {point.y}, {point.z})")
+    Console.print("Cut at ({point.x}, {point.y}, {point.z}).")
   }
 
-  Console.print("{list.greatest_move}")  // 0.33974596
+  Console.print("No corner moved more than {list.greatest_move} units.")
 }
 ```
 
+It prints this.
+
+```text
+The size is 1833493649 billionths, at Point { x: 6, y: 6, z: 6 }.
+Cut at (6, 6, 6).
+Cut at (6, 6, 79).
+Cut at (6, 79, 6).
+Cut at (79, 6, 6).
+No corner moved more than 0.33974596 units.
+```
+
+A *plan* multiplies the gem's corners by a *size*, which is counted in billionths, and then adds a whole *shift*. So this gem grows to about 1.83 times the size that was given. It grows from the origin, which has to be inside it or on its surface. It's never turned, so give each turn as another shape. If it could slide, it goes as far as it can toward +x, then +y, then +z, which leaves the spare stone in one piece.
+
+A saw takes only whole units, so the *cutting list* moves each planned corner to a whole point that keeps the allowance.
+
 | Call | What it does |
 |-|-|
-| `CuttingList.new(crystal, gem, allowance)` | Returns the `plan` that `Plan.new` gives, or fails as that does. Its `points` has one for each of `gem.corners`, in that order, even if some are the same. Its `greatest_move` is the longest distance from a corner's exact place to its point, in your units, rounded up. |
-| `CuttingList.new(crystal, gems[best.gem], allowance)` | Returns the list for `best.plan`, the best of several. |
+| `Shape.new(corners)` | Builds a shape, which has `corners`, `faces` and its hierarchy's `level_sizes`. A face has an outward `normal`, an `offset` and its `corners` in order. The call fails if the points are `:flat`, or if one is `:not_a_corner`, since that may be a dent. |
+| `Shape.hull_of(points)` | Builds the smallest convex shape around any points that aren't flat. It fills in dents. |
+| `Plan.new(crystal, gem, allowance)` | Returns the `size` and `shift`, their `clearance`, and the gem's `volume` and `share` of the crystal. It fails with `:no_room`, or with `:origin_outside` unless `gem.holds_origin()`. |
+| `Choice.best_of(crystal, gems, allowance)` | Returns the `plan` with the greatest volume, and its `gem`'s index. It skips gems with no room, and fails with `:no_room` if none is left. It fails with `:origin_outside(index)` if a gem doesn't hold the origin. |
+| `CuttingList.new(crystal, gem, allowance)` | Returns the `plan` that `Plan.new` gives, or fails as that does. Its `points` has one for each of `gem.corners`, in that order, even if some are the same. Its `greatest_move` is the farthest that a corner moved, rounded up. |
 
-Every point keeps the allowance, so the gem that's cut to the list does too. A corner goes to the nearest whole point that keeps it, if there's one within 50 units of its exact place. Exactly 50 counts as within, and a tie goes to the first by x, then y, then z. There's nearly always one within 2 units, but a very sharp tip or edge of the crystal may have none within 50. The corner then goes to one that's farther in, which may be far from the nearest, and can be millions of units away in a sliver. Such a list isn't refused, so look at `greatest_move`.
+## Trying a placement of your own
+Make a `Room` once for a crystal and a gem, and then try as many shifts as you like.
 
-## Speed
-All of these are on one core of a shared EPYC with AVX-512. Runs differ by up to a factor of two.
+| Call | What it does |
+|-|-|
+| `Room.new(crystal, gem)` | Finds the gem's extreme corner toward each face of the crystal. |
+| `room.check(shift)` | Returns `:fits`, or `:blocked` with the index of the `face`, the gem's `corner` and its `overshoot`. Touching a face counts as fitting. |
+| `room.clearance(size, shift)` | Returns the `face` with the least `gap`, and the gem's `corner` toward it, before it's sized or shifted. The gap is negative beyond the face. `full_size` is the size of the gem as it was given. |
+| `clearance.keeps(allowance)` | Says whether every gap is at least the allowance. |
+| `shape.extreme(direction)` | Returns a corner that's as far along the direction as any. |
+| `shape.width(direction)` | Returns the distance between the two planes that hold the shape along the direction. |
 
-bench/batch.stet is a planner's batch. Each of 40 crystals has up to 20,000 points, and is asked for 50,000 extreme corners and 50,000 widths. Then 100 gems are each tried in it at 5,000 shifts. That takes 2.7 s in the package, and peaks at under 14 MB.
+For a width, an overshoot or a gap, `to_float()` is in your units. Its `scaled` is exact: it's the distance times the length of the direction or the face's normal, and for a gap it's in billionths.
 
-| Building a crystal | `extreme` | `width` | Building a gem | `Room.new` | `check` |
-|-:|-:|-:|-:|-:|-:|
-| 12 ms | 60 ns | 85 ns | 110 µs | 70 µs | 60 ns |
+Among 10,000 corners, `extreme` and `check` each take about 70 ns. Among 5,000, a clearance or a plan takes about 2 ms, and a cutting list about 7 ms.
 
-bench/main.stet times a round stone of any size.
+## Limits
+**Stones have to be convex.** `Shape.new` only sees points, so it can't tell that a stone has a groove between two of its outer corners. It fills that in, and a gem may then be approved there.
 
-| Corners | Building the shape | `extreme` | A scan of the corners | `Room.new` | `check` | A scan of the faces |
-|-:|-:|-:|-:|-:|-:|-:|
-| 100 | 0.2 ms | 76 ns | 340 ns | 16 µs | 36 ns | 420 ns |
-| 10,000 | 15 ms | 70 ns | 28 µs | 0.14 ms | 68 ns | 43 µs |
-| 1,000,000 | 5 s | 460 ns | 2.8 ms | 62 ms | 2.8 µs | 4.6 ms |
+**Numbers have ranges.** Coordinates and shifts run from -10⁹ to 10⁹, sizes from 1 to 2 × 10¹⁸, and allowances from 0 to 10⁹. A direction is any three Ints that can be negated and aren't all 0. For numbers from outside, use `Point.of`, `GemSize.of`, `Allowance.of` and `Direction.of`, which return none for what's out of range.
 
-The largest run peaks at 710 MB. Building a shape takes about n log n steps. An awkward one, such as a fine rim under a tiny table, can take several times as long as a round stone of as many points. `extreme` takes about log n steps, or log² n where very many edges meet at a tip. `check` skips groups of faces that the gem is well clear of, so it's slowest when the gem nearly touches most of them. A room takes about 60 bytes for each of the crystal's faces.
+**Whole shifts cost up to one part in r.** Take the largest gem that keeps the allowance at any shift, even a fractional one. If it holds a ball of radius r units, the plan's size falls short of its size by at most one part in r, plus one billionth. "No room" counts as the size 0. So a gem that's only a few units thick may be lost altogether, however wide it is. To lose at most 0.1%, choose units so fine that the gem holds a ball of radius 1,000.
 
-The searches compare rounded numbers, sixteen at a time, with a margin for the rounding. Whatever is within the margin is settled in exact integers, so a tie takes longer but gets the same answer.
+**A corner gets its nearest point only within 50 units.** There's nearly always a whole point within 2 units that keeps the allowance, but a very sharp tip or edge of the crystal may have none within 50. The corner then goes to a point farther in, which may not be the nearest, and can be millions of units away in a sliver. Such a list isn't refused, so look at `greatest_move`.
 
-bench/plans.stet chooses among 500 turns of a 151-corner gem in a scan of about 5,000 corners, which takes 1 s. Most of that is each plan's `clearance`, which measures every face in big integers, and takes 1.3 ms there. So `check` is still the call for trying many shifts. One plan in a round stone of 1,000,000 corners takes 0.4 s, or 0.9 s if the gem has as many.
-
-The best turn's cutting list takes 7 ms. A list skips groups of faces that a corner is well clear of. With its plan, it takes 0.2 s for a round gem of 40,000 corners in a round stone of as many, and 1.5 s for 10,000 in 1,000,000. A corner with no point within 50 units is compared with every face, so the slowest that were found for 150 corners in 5,000 take 0.3 s, in a thin lens.
+**Some proofs stop at 256 corners.** The promises with a * below are proved for a gem of up to 256 corners. For a larger gem they hold if its extreme corners are right, which is only tested.
 
 ## What's proved
-proved.stet has the main claims. These things that they rest on aren't proved:
-- **That an extreme corner is the farthest** is only tested. So the lines with a * are proved for a gem of up to 256 corners. For a larger gem, they hold if its extreme corners are right.
-- **That a shape has the right `faces`** is only tested, apart from a check that they close up. So is that `Shape.hull_of` keeps the right `corners`. Below, "face" and "corner" mean those that the shape lists.
-- **That a call returns,** and doesn't panic or run forever, is only tested. Some lines rest on the checks in the next section, which panic if they fail.
-- **The decimals** are only tested. What's proved of a width, an overshoot or a gap is its exact `scaled`.
-
-**Placements**
-- An approved gem has every corner within every face. *
-- A gem that fits is never refused. A refusal names one of the gem's corners, and a face that it's beyond by exactly the overshoot.
-- That face is the first that's crossed, and no corner is farther beyond it. *
-
-**Clearances**
-- A clearance names one of the gem's corners and a face, and has the exact gap between them.
-- That's the least gap of any corner to any face, and a tie goes to the first face. *
-- A placement that keeps an allowance is always said to.
-- A placement that's said to keep an allowance has every corner at least that far within every face. *
-- At full size, the gap is negative exactly when `check` refuses.
-
-**Plans**
-- A plan has every corner at least the allowance within every face, and its clearance is that of its own size and shift. *
-- At a plan's shift, one billionth more doesn't keep the allowance, unless the size is already the greatest, 2 × 10¹⁸. That no other shift does much better is checked on every call, as the next section says.
-- A plan falls short of any size that keeps the allowance, at any shift, by at most one part in r plus one billionth, if the gem holds a ball of radius r at that size. So does "no room", as the size 0. This rests on that same check.
-- A gem is refused with `:origin_outside` exactly when the origin is beyond one of its faces. `Choice.best_of` refuses exactly when it's given such a gem, and names the first.
-- The best of several has the plan that its gem would get alone. It's "no room" only if every gem would get that.
-- No other gem's plan has more volume, and a tie goes to the first. Measuring each gem's volume at full size is only tested.
-
-**Cutting lists**
-- A list has the plan that `Plan.new` gives. There's no list exactly when there's no plan, and the reason is the same.
-- It has one point for each corner, and each point is at least the allowance within every face.
-- If a whole point within 50 units of a corner's exact place keeps the allowance, the corner goes to the nearest such point, and a tie goes to the first by x, then y, then z. If none does, nothing is proved about how far it moves.
-- A corner whose exact place is a whole point is given as it is. *
-- The longest move is found exactly. That `greatest_move`, its decimal, is never less is only tested.
+Each promise ends with the function that claims it, which is in proved.stet unless it's one of the calls above. The promises are about calls that return, and "face" and "corner" mean those that a shape lists.
 
 **Shapes**
-- The extreme corner is one of the shape's corners. Each of those, and each corner of a face, is one of the points that you gave.
-- If `Shape.new` succeeds, its corners are exactly the points that you gave.
-- A width is exactly the gap between the extreme corners in two opposite directions, however large the numbers are. It's the true width only if those are the farthest.
-- Where the search for an extreme corner compares rounded numbers, the rounding never makes it pass over a farther corner. That the hierarchy gives it the right corners to compare is only tested.
+- The extreme corner, and each corner of a face, is one of the points that you gave (`corners_are_given_points`).
+- If `Shape.new` succeeds, its corners are exactly the points that you gave (`Shape.new`).
+- A width is exactly the gap between the extreme corners in two opposite directions (`Shape.width`).
 
-## What's checked at run time
-If one of these failed, the call would panic, and give no answer.
+**Placements**
+- An approved gem has every corner within every face, and a refusal names the first face that's crossed* (`no_crossed_face_is_missed`, `gem_is_approved_just_if_it_fits`).
+- A gem that fits is never refused (`fitting_gem_is_never_refused`).
+- A refusal names one of the gem's corners, as it was before the shift, and a face that the shift puts it beyond by exactly the overshoot (`refusal_is_real`).
+- No corner is farther beyond that face* (`refusal_names_farthest_corner`).
 
-- **The faces close up.** Each edge of a face is also an edge of another face, where it runs the other way, and the surface bends inward there. Each corner of a face is in its plane. This is checked exactly whenever a shape is built, and it's proved that the check means all of that.
-- **No larger gem fits with one more unit to spare,** and none at all if the answer is "no room". The search for a plan isn't proved. It ends with four faces and a weight for each, which are checked exactly on every call. It's proved that the check rules out every larger size, at every whole or fractional shift, for a gem of any number of corners.
-- The whole-number square root that sets a face's allowance, in a plan or a cutting list, is right.
-- Where two corners of a gem of up to 256 are nearly level toward a face, `Room.new` asks the hierarchy, and checks its answer exactly. The proofs for such gems rest on that check.
-- Each corner that a search may start from is within the shape's bounds, which the margins for rounding rest on.
-- Where an index or a sum isn't proved to fit, it's checked, so nothing wraps.
+**Clearances**
+- A clearance has the exact gap between one of the gem's corners and a face. That's the least gap, and a tie goes to the first face* (`clearance_is_exact_and_least`).
+- A placement that keeps an allowance is always said to. One that's said to really does* (`clearance_keeps_just_if_gem_does`).
+- At full size, the gap is negative exactly when `check` refuses (`gap_is_negative_just_if_refused`).
+
+**Plans**
+- A plan keeps the allowance at every corner, and has the clearance of its own size and shift* (`plan_keeps_allowance`).
+- At a plan's shift, one billionth more doesn't keep the allowance, unless the size is already the greatest (`plan_cannot_grow_at_its_shift`).
+- No larger gem keeps the allowance plus one unit at any shift, and after "no room" no gem does. The search isn't proved, so this is checked on every call, by a check that is (`no_larger_gem_has_a_unit_to_spare`). The limit of one part in r rests on the same check (`plan_loses_one_part_in_r`).
+- A gem is refused with `:origin_outside` exactly when the origin is beyond one of its faces (`plan_needs_the_origin`).
+- The best of several gems has the plan that it would get alone. No other gem's plan has more volume, and a tie goes to the first. A refusal names the first gem that doesn't hold the origin, and "no room" means that every gem would get that (`Choice.best_of`).
+
+**Cutting lists**
+- A list has one point for each corner, and each keeps the allowance from every face (`listed_points_keep_allowance`).
+- A corner whose exact place is a whole point isn't moved* (`whole_corner_is_not_moved`).
+- If a whole point within 50 units of a corner's exact place keeps the allowance, the corner goes to the nearest such point. Exactly 50 counts, and a tie goes to the first by x, then y, then z (`CuttingList.is_nearest_within_50_units`, in cutting.stet).
+- A list has the plan or the failure that `Plan.new` gives, and its longest move is found exactly (`CuttingList.new`).
+
+Some of these rest on further checks that the calls make as they run, and a call panics if one fails. Those check that a shape's faces close up, that a square root is right, that a search starts within the shape, and that a close call between two corners was settled rightly.
 
 ## What's only tested
-- **That the extreme corner really is the farthest.** Widths rest on this, and so do the approval, the clearance and the planned allowance of a gem of more than 256 corners.
-- **That every point that you gave is within every face of its shape,** and that `Shape.hull_of` keeps just the true corners. So a gem that's made by `hull_of` is only proved to fit by the corners that it kept.
-- That the search for a plan ends, and passes its check. Its floats only choose which faces to look at exactly, with a margin, and tests fail if that's made 0.
-- That a plan doesn't depend on the order of the points, and which way a gem slides.
-- That a list's `greatest_move` is never less than the true one, and only a hair more. It's raised until an exact comparison says that it's enough.
-- That a point is found when none within 50 units keeps the allowance. That it's within a few times the least possible move is tested only for an edge that runs along an axis, and needn't be so for a slanted one.
-- That a list doesn't depend on the order of the points.
-- That a list is quick. test/fine.stet times fine gems, and test/sharp.stet times thin lenses.
-- A shape's exact volume, and the decimals for a gap, a volume and a share.
-- That `Shape.new` accepts the corners of any convex shape, and refuses a dent.
-- The margin for rounding in the hull and in the levels (`doubt_within`). Tests compare the rounded rises with exact ones, and fail if it's made 0.
-- That a level never drops two neighbors.
-- That no shape takes far longer to build than a ball of as many points. test/growth.stet times 25 awkward ones.
-- That a search takes few steps. On the shapes that were tried, no way down the levels takes more than 40 + b² comparisons, where the number of corners has b bits. That's counted on eight kinds of generated shape, on cones of 3 to 129 sides, on 944 gems with small tops, and on 16 awkward shapes of up to 100,000 corners.
+- It's only tested that the extreme corner really is the farthest. Widths rest on that, and so do the promises with a * for a gem of over 256 corners. It's proved only that rounding never makes the search pass over a farther corner.
+- It's only tested that a shape has the right faces, that `Shape.hull_of` keeps the right corners, and that `Shape.new` accepts every convex shape and refuses a dent.
+- Volumes are only tested, including those that the best of several is chosen by. So are all decimals, and that `greatest_move` is never too small.
+- It's only tested that a call returns, that it's quick, that the order of the points doesn't matter, and which way a gem slides.
+- Nothing is proved about how far a corner moves if no point within 50 units keeps the allowance.
 
-The tests compare the package with tests/plain.tests, which tries every corner and every plane through three points, and with tests/model, a plain version in exact integers whose every answer it has to match. They include ties, points that are in line or in one plane, and coordinates at the limits. test/same.stet compares it with the model on stones of up to 45,000 points, and test/large.stet makes cheaper checks on the 16 awkward shapes. Where the quick way to a hull would take too long, the package uses a shuffled one, whose faces and ties are in another order than the model's. So those shapes get just the cheaper checks.
+The tests compare the package with slow, plain versions, on ties, awkward shapes and numbers at the limits.
 
-Clearances and plans are compared with tests/model/gaps.stet, which measures every corner to every face, and with tests/model/shifts.stet, which looks for a larger gem wherever three planes meet. Cutting lists are compared with tests/model/cuts.stet, which tries every whole point within 50 units of each corner. test/large.stet plans and lists a gem in each awkward shape, and test/turns.stet plans 500 turns in a scan, and lists the best.
+## Working on the package
+The top folder has the public calls, which gemfit.stet gathers. A folder's proofs/ has its lemmas, and NOTES.md has the rules that must always hold.
 
-Some margins matter so rarely that no test notices if they're made 0, but a proof then fails. So run `stet prove` as well as `stet test` after a change. A proof that needs a long search can pass here and fail in an importer, so run slow/importers.sh too, above all after `stet prove --prune`. It releases the examples above, and a program for each call in the tables.
-
-## Where things are
-geometry/ has the exact and the rounded arithmetic, the quick hull and the shuffled one, their faces and edges, and the check that they close up. search/ has the searches, which shape.stet and room.stet put together. Each has a folder proofs/ for its lemmas, and geometry/proofs/rough.stet says how a rounding error is bounded.
-
-| For | Files in search/ |
+| Folder | What it has |
 |-|-|
-| Extreme corners | levels.stet simplifies a shape, and lists.stet packs the levels, with fan.stet for tips. zones.stet says in which level a search starts, and hierarchy.stet runs it. |
-| Placements | cluster.stet orders the faces, and walls.stet packs them. contacts.stet finds the gem's corner toward each, with contest.stet. sieve.stet finds the face that blocks it, and skips the groups that bounds.stet rules out. |
+| geometry/ | Exact and rounded arithmetic, and hulls. |
+| search/ | The Dobkin-Kirkpatrick hierarchy for extreme corners, and the search for a face that blocks a gem. |
+| planning/ | The search for a plan, and its check. |
+| rounding/ | The searches for a corner's whole point. |
+| tests/ | Tests of the public calls, with the shared helpers and the plain versions. A module's own tests are beside it. |
+| test/ | Scripts for large and timed runs, which only `stet test --scripts` runs. |
+| demo/, bench/ | A round gem in a grown crystal, and the benchmarks. |
 
-plan.stet makes a plan, and choice.stet picks among several. In planning/, limit.stet says what one face allows, peak.stet finds the best fractional placement with the steps in simplex.stet, and ceiling.stet checks that nothing beats it. cutting.stet makes a cutting list, for which planning/place.stet has a corner's exact place, and planning/core.stet finds a whole point that keeps the allowance. That uses border.stet for one face, bundle.stet to skip many, column.stet to search a box, and cube.stet to look farther. Exact gaps are in geometry/gap.stet, and proofs/proved.stet has the lemmas for proved.stet.
+After a change, run `stet prove` as well as `stet test --scripts`, since only a proof notices some mistakes in the margins for rounding. Run slow/importers.sh too, above all after `stet prove --prune`, since a proof can pass here and fail in a program that imports the package.

@@ -39,18 +39,49 @@ release() (
     && stet release
 )
 
-example() {
-  awk -v wanted="$1" '/^```/ { on = /stet/ && ++count == wanted; next } on' README.md
+# Prints README.md's block of this kind.
+block() {
+  awk -v wanted="$1" '/^```/ { on = $0 == "```" wanted; next } on' README.md
 }
 
-pyramid=$(example 1 | sed -n '/^fn pyramid/,/^}/p')
+check example "$(block stet)" "$(block text)"
 
-check fitting "$(example 1)" \
-  'Point { x: 0, y: 0, z: 100 }' 100 'It fits' 'Blocked by Direction { x: 1, y: 1, z: 1 }'
-check planning "$(example 2)
-$pyramid" 6.928 'true, false' '1833493649 at Point { x: 6, y: 6, z: 6 }' 'Gem 1 takes 0.39'
-check cutting "$(example 3)
-$pyramid" '(6, 6, 6)' '(6, 6, 79)' '(6, 79, 6)' '(79, 6, 6)' 0.33974596
+placements='import stones/gemfit { Choice, Direction, Point, Room, Shape, full_size }
+
+fn pyramid(size: gemfit.Coordinate) -> Shape {
+  Shape.new([
+    Point { x: 0, y: 0, z: 0 },
+    Point { x: size, y: 0, z: 0 },
+    Point { x: 0, y: size, z: 0 },
+    Point { x: 0, y: 0, z: size },
+  ])
+}
+
+fn main() {
+  (crystal, gem) = (pyramid(100), pyramid(40))
+  Console.print("{crystal.extreme(Direction { x: 1, y: 2, z: 3 })}")
+  Console.print("{crystal.width(Direction { x: 0, y: 0, z: 5 }).to_float()}")
+
+  room = Room.new(crystal: crystal, gem: gem)
+  for step in [Point { x: 20, y: 20, z: 20 }, Point { x: 20, y: 20, z: 21 }] {
+    match room.check(step) {
+      :fits => Console.print("It fits")
+      :blocked(block) => Console.print("Blocked by {crystal.faces[block.face].normal}")
+    }
+  }
+
+  clearance = room.clearance(full_size, Point { x: 15, y: 16, z: 17 })
+  Console.print(clearance.gap.to_float().to_fixed(3))
+  Console.print("{clearance.keeps(6)}, {clearance.keeps(7)}")
+
+  upside_down = Shape.new(gem.corners.map(p => Point { x: p.x, y: -p.y, z: -p.z }))
+  best = Choice.best_of(crystal, [upside_down, gem], allowance: 5)
+  Console.print("Gem {best.gem} takes {best.plan.share.to_fixed(2)}")
+}'
+
+check placements "$placements" \
+  'Point { x: 0, y: 0, z: 100 }' 100 'It fits' 'Blocked by Direction { x: 1, y: 1, z: 1 }' \
+  6.928 'true, false' 'Gem 1 takes 0.39'
 
 # A release proves just what its program reaches. So each call in the README's tables is made alone,
 # and then they're all made together.
