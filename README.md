@@ -1,7 +1,7 @@
 # gemfit
 gemfit is a Stet package for planning how to cut a gem from a crystal. You give it the corners of both as whole numbers. It finds the largest gem of that cut that the crystal holds with room for the saw, and lists the points to set the saw by. It can also find a stone's farthest corner in any direction, measure its width, and quickly test whether a gem fits at a given place. No verdict depends on rounding.
 
-Add it to your project with `stet add PATH/TO/gemfit stones/gemfit`. Your first `stet release` proves the package's claims for itself, which takes about a minute on four cores, or up to five minutes of processor time. Later releases take a few seconds.
+Add it to your project with `stet add PATH/TO/gemfit stones/gemfit`. Your first `stet release` proves the package's claims for itself, which takes one to two minutes on four cores, or about five minutes of processor time. Later releases take a few seconds.
 
 ## From a crystal to a cutting list
 This is a whole program. It plans a small pyramid in a larger one, with an *allowance* of 5 units between the gem and every face of the crystal.
